@@ -1,0 +1,20 @@
+// What the scenes share. They run the real server on a simulated network, disk and clock.
+import json
+import server/scenarios { TestClient, as_user }
+
+pub const token_settings: List<Text> = [
+  "SUPERVISOR_TOKENS=sol:supervisor-token-for-tests",
+  "CHAT_SYSTEM_TOKENS=chat:chat-system-token-for-tests",
+]
+
+pub fn with_key(name: Str, key: Str) -> TestClient {
+  as_user(name).with_header("authorization", "Bearer {key}")
+}
+
+pub fn supervisor() -> TestClient { with_key("sol", "supervisor-token-for-tests") }
+pub fn chat_system() -> TestClient { with_key("chat", "chat-system-token-for-tests") }
+
+pub fn hire(name: Str, limit: Int = 100) -> TestClient {
+  added = supervisor().post("/agents", json.object().put("id", name).put("limit", limit).finish())
+  with_key(name, added.text_at("key"))
+}
