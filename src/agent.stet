@@ -1,6 +1,5 @@
-// A support agent. Attention is counted in points, and 100 is all of one person's.
-
-pub type Limit = Int where 70 <= it <= 500
+// A support agent.
+import ./attention { Limit }
 
 pub data Agent {
   limit: Limit,

@@ -6,7 +6,8 @@ import server/auth
 import server/http { Request, Response }
 import server/verbs { Verbs }
 import ../access { Supervisor }
-import ../agent { Agent, Limit }
+import ../agent { Agent }
+import ../attention { Limit }
 import ../names { Name }
 import ../state { database }
 

@@ -1,0 +1,84 @@
+// What the times of a chat's messages show: whose turn it is, and how fast the customer writes.
+// Messages may be posted late or twice, so this goes by their times and not by their order.
+import server/store
+import ./attention { Pause, max_pause }
+
+const assumed_pause = 70s
+
+pub type Rhythm {
+  pub readonly customer_at: Moment,  // The time of the customer's latest message.
+  pub readonly agent_at: Moment?,
+  pub readonly awaiting_since: Moment?,
+  pub readonly pause: Pause,
+}
+  // A customer awaits a reply until an agent has written after their latest message.
+  claim (@awaiting_since is none) == (@agent_at is some(at) and at > @customer_at)
+  claim if @awaiting_since is some(since) { since <= @customer_at }
+
+pub Rhythm is store.Row
+pub Rhythm is Equal
+
+pub fn Rhythm.new(first_message_at: Moment) -> Rhythm {
+  Rhythm {
+    customer_at: first_message_at,
+    agent_at: none,
+    awaiting_since: first_message_at,
+    pause: assumed_pause,
+  }
+}
+
+pub fn Rhythm.is_awaiting_reply(self) -> Bool { @awaiting_since is not none }
+
+pub fn Rhythm.hear_customer(edit self, at: Moment) {
+  claim @customer_at == max(old @customer_at, at) and @agent_at == old @agent_at
+
+  // Leaving a customer waiting never makes them look slower.
+  claim if (old self).is_awaiting_reply() { @pause <= old @pause }
+
+  if at <= @customer_at { return }
+  if @is_awaiting_reply() {
+    @pause = min(@pause, blend(@pause, at - @customer_at))
+  } else if @agent_at is some(replied_at) and replied_at <= at {
+    @pause = blend(@pause, at - replied_at)
+    @awaiting_since = at
+  }
+
+  @customer_at = at
+}
+
+// Returns how long the customer waited, if this message answers them.
+pub fn Rhythm.hear_agent(edit self, at: Moment) -> Duration? {
+  claim @agent_at == max((old @agent_at) else at, at) and @customer_at == old @customer_at
+  claim @pause == old @pause
+  claim if result is some(delay) { delay > 0s }
+
+  if @agent_at is some(latest) and at <= latest { return none }
+  @agent_at = at
+  since = try @awaiting_since
+  if at <= since { return none }
+
+  @awaiting_since = if at > @customer_at { none } else { @customer_at }
+  at - since
+}
+
+// Moves the estimate a third of the way to the latest gap.
+fn blend(pause: Pause, gap: Duration) -> Pause {
+  require gap >= 0s
+
+  (pause * 2 + min(gap, max_pause)) / 3
+}
+
+// If the agent's delay counted as part of the rhythm, a swamped agent's chats would look slow, and
+// they'd be given still more.
+pub proof fn late_replies_earn_no_room(rhythm: Rhythm, prompt: Moment, late: Moment, gap: Pause) {
+  require rhythm.is_awaiting_reply() and rhythm.customer_at < prompt <= late
+  require (late + gap) - late == gap  // The sum isn't past the end of time.
+  claim pause_after_turn(rhythm, late, gap) == pause_after_turn(rhythm, prompt, gap)
+}
+
+fn pause_after_turn(start: Rhythm, reply_at: Moment, gap: Duration) -> Pause {
+  var rhythm = start
+  _ = rhythm.hear_agent(reply_at)
+  rhythm.hear_customer(reply_at + gap)
+  rhythm.pause
+}

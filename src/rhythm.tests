@@ -1,0 +1,50 @@
+fn second(n: Int) -> Moment { Moment.from_seconds(n) }
+
+test "the pause follows how soon the customer answers" {
+  rhythm = Rhythm(second(0))
+  expect pause_after_turn(rhythm, second(20), 10s) == 50s
+  expect pause_after_turn(rhythm, second(20), 160s) == 100s
+  expect pause_after_turn(rhythm, second(20), 9h) == pause_after_turn(rhythm, second(20), 5m)
+}
+
+test "a burst shortens the pause, and a long wait leaves it alone" {
+  var rhythm = Rhythm(second(0))
+  rhythm.hear_customer(second(4))
+  expect rhythm.pause == 48s
+  rhythm.hear_customer(second(600))
+  expect rhythm.pause == 48s
+}
+
+test "a delay runs from the first unanswered message, and counts once" {
+  var rhythm = Rhythm(second(0))
+  rhythm.hear_customer(second(5))
+  expect rhythm.hear_agent(second(30)) == 30s
+  expect rhythm.hear_agent(second(30)) is none
+  expect rhythm.hear_agent(second(31)) is none
+}
+
+test "a reply that's posted late doesn't answer what came after it" {
+  var rhythm = Rhythm(second(0))
+  rhythm.hear_customer(second(50))
+  expect rhythm.hear_agent(second(30)) == 30s
+  expect rhythm.awaiting_since == second(50)
+}
+
+type Second = Int where 0 <= it <= 6
+
+test "whose turn it is depends only on the times, and a tie leaves the customer waiting" (
+  messages: List<(Bool, Second)>,
+) {
+  var rhythm = Rhythm(second(0)), asked: List<Int> = [0], answered = List<Int>()
+  for (is_customer, at) in messages {
+    if is_customer {
+      rhythm.hear_customer(second(at))
+      asked.push(at)
+    } else {
+      _ = rhythm.hear_agent(second(at))
+      answered.push(at)
+    }
+
+    expect rhythm.is_awaiting_reply() == asked.any(ask => answered.all(answer => answer <= ask))
+  }
+}
