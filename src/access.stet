@@ -59,3 +59,28 @@ pub Supervisor is verbs.Caller<Text> {
     Supervisor { by }
   }
 }
+
+pub check ChatSystem { pub readonly by: SignedIn<Text> }
+
+pub ChatSystem is verbs.Caller<Text> {
+  checks = ["not an agent", "not a supervisor"]
+  fn admit(take by: SignedIn<Text>, _given: (), edit _tx: NoDatabase) -> ChatSystem {
+    permit(by.role == chat_system_role)
+    ChatSystem { by }
+  }
+}
+
+// A supervisor or the chat system, who may both see every chat and agent.
+pub check Overseer {}
+
+pub Overseer is verbs.Caller<Text> {
+  checks = ["not an agent"]
+  fn admit(take by: SignedIn<Text>, _given: (), edit _tx: NoDatabase) -> Overseer {
+    permit(is_overseer(by))
+    Overseer {}
+  }
+}
+
+fn is_overseer(by: SignedIn<Text>) -> Bool {
+  by.role == supervisor_role or by.role == chat_system_role
+}

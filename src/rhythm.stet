@@ -29,6 +29,8 @@ pub fn Rhythm.new(first_message_at: Moment) -> Rhythm {
 
 pub fn Rhythm.is_awaiting_reply(self) -> Bool { @awaiting_since is not none }
 
+pub fn Rhythm.latest_at(self) -> Moment { max(@customer_at, @agent_at else @customer_at) }
+
 pub fn Rhythm.hear_customer(edit self, at: Moment) {
   claim @customer_at == max(old @customer_at, at) and @agent_at == old @agent_at
 

@@ -1,6 +1,6 @@
 // What the scenes share. They run the real server on a simulated network, disk and clock.
 import json
-import server/scenarios { TestClient, as_user }
+import server/scenarios { Reply, TestClient, as_user, wait }
 
 pub const token_settings: List<Text> = [
   "SUPERVISOR_TOKENS=sol:supervisor-token-for-tests",
@@ -17,4 +17,14 @@ pub fn chat_system() -> TestClient { with_key("chat", "chat-system-token-for-tes
 pub fn hire(name: Str, limit: Int = 100) -> TestClient {
   added = supervisor().post("/agents", json.object().put("id", name).put("limit", limit).finish())
   with_key(name, added.text_at("key"))
+}
+
+pub fn message(sender: Str, at: Moment, topic: Str = "general") -> Text {
+  json.object().put("from", sender).put("at", at).put("topic", topic).finish()
+}
+
+// Each message is a second after the last, so that no two are tied.
+pub fn writes(sender: Str, chat: Str, topic: Str = "general") -> Reply {
+  wait(1s)
+  chat_system().post("/chats/{chat}/messages", message(sender, Clock.now(), topic))
 }

@@ -3,6 +3,7 @@ import error
 import server/saved_state { Tx }
 import server/store
 import ./agent { Agent }
+import ./chat { Chat }
 
 pub data AgentIndexes { key_hash: store.Index<Text> }
 
@@ -12,8 +13,22 @@ pub AgentIndexes is store.Indexes<Text, Agent> {
   }
 }
 
+pub data ChatIndexes {
+  line: store.Index<Moment>,  // The customers who need an agent, in the order that they get one.
+}
+
+pub ChatIndexes is store.Indexes<Text, Chat> {
+  fn add_keys(edit self, _id: Text, chat: Chat) {
+    if chat.rhythm.awaiting_since is some(since) { @line.add(since) }
+  }
+}
+
 pub type State {
   pub agents: store.Table<Text, Agent, store.InMemory, AgentIndexes> = store.Table(),
+  pub chats: store.Table<Text, Chat, store.InMemory, ChatIndexes> = store.Table(),
+
+  // When each past chat was closed. It keeps a message that's posted late from opening it again.
+  pub closed: store.Table<Text, Moment, store.OnDisk> = store.Table(),
 }
 
 pub State is store.Tables
@@ -25,6 +40,12 @@ pub fn State.agent_with_key(self, hash: Str) -> Text? {
   id
 }
 
+pub fn State.chat(self, id: Str) -> Chat {
+  if @chats.get(id) is some(chat) { return chat }
+  if @closed.has(id) { fail error.new(410, "the chat is closed", code: "closed") }
+  fail error.not_found()
+}
+
 pub State is saved_state.Stored {
   fn check_caller(self, user: saved_state.AppUser, _now: Moment) {
     hash = user.key_hash else return
@@ -32,9 +53,13 @@ pub State is saved_state.Stored {
   }
 
   fn rules(before: State, after: State, edit tx: Tx) {
-    State { agents } = after
+    State { agents, chats, closed } = after
 
     agents_stay = agents.all_changes(before.agents, (_, _, agent) => agent is not none)
     tx.guard_rule("an agent's record is never removed", agents_stay)
+
+    chats_stay =
+      chats.all_changes(before.chats, (id, _, chat) => chat is not none or closed.has(id))
+    tx.guard_rule("a chat stays until it's closed", chats_stay)
   }
 }

@@ -1,0 +1,52 @@
+// The routes by which the chat system reports on chats, and sees where they are.
+import error
+import json { Json }
+import server/http { Request, Response }
+import server/verbs { Verbs }
+import ../access { ChatSystem, Overseer }
+import ../dispatch { Message }
+import ../names { Name }
+import ../state { database }
+import ./views { ChatView, Page, Paging, view_chat }
+
+pub fn add_routes(edit router: http.Router<Text>) {
+  router.write("POST /chats/:id/messages", post_message)
+  router.write("POST /chats/:id/close", close)
+  router.read("GET /chats/:id", show)
+  router.read("GET /line", show_line)
+}
+
+// A time outside these is a mistake, which would jump the line or hide later messages.
+const max_message_age = 168h
+const max_clock_lead = 1m
+
+type Sender = | customer
+data PostedMessage is Json { from: Sender, at: Moment, topic: Name? }
+
+fn post_message(caller: ChatSystem, request: Request, id: Name, posted: PostedMessage) -> Response {
+  database.write(request, caller.by, (state, tx) => {
+    is_recent = tx.now - max_message_age <= posted.at <= tx.now + max_clock_lead
+    error.check(is_recent, "`at` is over a week old, or over a minute ahead", code: "bad_time")
+
+    dispatch.hear_customer(edit state, id, Message { at: posted.at, topic: posted.topic })
+    http.json_of(200, view_chat(id, state.chat(id)))
+  })
+}
+
+fn close(caller: ChatSystem, request: Request, id: Name) -> Response {
+  database.write(request, caller.by, (state, tx) => {
+    dispatch.close(edit state, id, tx.now)
+    http.empty(204)
+  })
+}
+
+fn show(_: Overseer, request: Request, id: Name) -> ChatView {
+  database.read(request, state => view_chat(id, state.chat(id)))
+}
+
+fn show_line(_: Overseer, request: Request, paging: Paging) -> Page<ChatView> {
+  database.read(request, state => {
+    line = state.chats.all_by(it => it.line)
+    Page.of(line.page(paging.cursor, paging.limit, (id, chat) => view_chat(id, chat)))
+  })
+}
