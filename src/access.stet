@@ -81,6 +81,33 @@ pub Overseer is verbs.Caller<Text> {
   }
 }
 
+pub data AgentPath { id: Text }
+
+// The agent whom the path names.
+pub check ThatAgent { pub readonly by: SignedIn<Text> }
+
+pub ThatAgent is verbs.Caller<Text> {
+  checks = ["not another agent", "not a supervisor", "not the chat system"]
+  fn admit(take by: SignedIn<Text>, given: AgentPath, edit _tx: NoDatabase) -> ThatAgent {
+    permit(is_agent(by, given.id))
+    ThatAgent { by }
+  }
+}
+
+pub check ThatAgentOrOverseer { pub readonly by: SignedIn<Text> }
+
+pub ThatAgentOrOverseer is verbs.Caller<Text> {
+  checks = ["not another agent"]
+  fn admit(take by: SignedIn<Text>, given: AgentPath, edit _tx: NoDatabase) -> ThatAgentOrOverseer {
+    permit(is_agent(by, given.id) or is_overseer(by))
+    ThatAgentOrOverseer { by }
+  }
+}
+
+fn is_agent(by: SignedIn<Text>, agent_id: Str) -> Bool {
+  by.role == agent_role and by.id == caller_id_of(agent_id)
+}
+
 fn is_overseer(by: SignedIn<Text>) -> Bool {
   by.role == supervisor_role or by.role == chat_system_role
 }

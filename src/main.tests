@@ -1,5 +1,6 @@
+import tasks
 import server/scenarios { anonymous, kill, start }
-import ./scenes { chat_system, hire, message, supervisor, token_settings, writes }
+import ./scenes { asks, chat_system, hire, message, supervisor, token_settings, writes }
 
 with scenarios
 
@@ -54,5 +55,36 @@ test "a closed chat leaves the line, and a late message doesn't open it again" {
 
     expect writes("customer", "a").status() == 410
     expect supervisor().get("/line").int_at("items.size") == 0
+  })
+}
+
+test "an agent is given customers in turn until the next wouldn't fit" {
+  with_server(() => {
+    ana = hire("ana", limit: 90)
+    expect asks(ana).text_at("reason") == "nobody_waiting"
+    for chat in ["d", "c", "b", "a"] { _ = writes("customer", chat) }
+    expect writes("agent", "d").text_at("error") == "not_assigned"
+    for chat in ["d", "c", "b"] { expect asks(ana).text_at("id") == chat }
+
+    refused = asks(ana)
+    expect refused.text_at("outcome") == "refused" and refused.text_at("reason") == "over_limit"
+    expect refused.int_at("load") == 90 and refused.text_at("front.chat") == "a"
+
+    _ = chat_system().post("/chats/d/close", "")
+    expect asks(ana).text_at("id") == "a"
+    expect ana.get("/agents/ana").int_at("chats.size") == 3
+  })
+}
+
+test "agents who ask at once neither share a customer nor pass their limits" {
+  with_server(() => {
+    team = [hire("ana", limit: 70), hire("ben", limit: 70)]
+    for i in 0..6 { _ = writes("customer", "c{i}") }
+    answers = simulate(only: [], () => tasks.map_index(6, i => asks(team[i % 2])))
+
+    assigned = answers.filter(answer => answer.text_at("outcome") == "assigned")
+    expect assigned.size == 4 and Set.of(assigned.map(answer => answer.text_at("id"))).size == 4
+    everyone = supervisor().get("/agents")
+    expect everyone.int_at("items.0.load") == 60 and everyone.int_at("items.1.load") == 60
   })
 }

@@ -28,3 +28,5 @@ pub fn writes(sender: Str, chat: Str, topic: Str = "general") -> Reply {
   wait(1s)
   chat_system().post("/chats/{chat}/messages", message(sender, Clock.now(), topic))
 }
+
+pub fn asks(agent: TestClient) -> Reply { agent.post("/agents/{agent.name}/next", "") }

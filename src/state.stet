@@ -15,11 +15,13 @@ pub AgentIndexes is store.Indexes<Text, Agent> {
 
 pub data ChatIndexes {
   line: store.Index<Moment>,  // The customers who need an agent, in the order that they get one.
+  desk: store.Index<Text>,    // The chats that weigh on each agent, and their total weight.
 }
 
 pub ChatIndexes is store.Indexes<Text, Chat> {
   fn add_keys(edit self, _id: Text, chat: Chat) {
-    if chat.rhythm.awaiting_since is some(since) { @line.add(since) }
+    if chat.is_in_line() and chat.rhythm.awaiting_since is some(since) { @line.add(since) }
+    if chat.agent() is some(agent) and chat.weight() > 0 { @desk.add_amount(agent, chat.weight()) }
   }
 }
 
@@ -46,6 +48,14 @@ pub fn State.chat(self, id: Str) -> Chat {
   fail error.not_found()
 }
 
+pub fn State.agent(self, id: Str) -> Agent { error.found(@agents.get(id)) }
+
+pub fn State.load(self, agent_id: Str) -> Size { @chats.sum_by(it => it.desk, agent_id) }
+
+pub fn State.desk(self, agent_id: Str) -> List<(Text, Chat)> {
+  @chats.all_with_key(it => it.desk, agent_id).to_list()
+}
+
 pub State is saved_state.Stored {
   fn check_caller(self, user: saved_state.AppUser, _now: Moment) {
     hash = user.key_hash else return
@@ -61,5 +71,16 @@ pub State is saved_state.Stored {
     chats_stay =
       chats.all_changes(before.chats, (id, _, chat) => chat is not none or closed.has(id))
     tx.guard_rule("a chat stays until it's closed", chats_stay)
+
+    within_limit = chats.all_new_values(
+      before.chats,
+      chat => chat.status,
+      status => {
+        :active(id) = status else return true
+        agents.get(id) is some(agent) and after.load(id) <= agent.limit
+      },
+    )
+
+    tx.guard_rule("a chat is assigned only within its agent's limit", within_limit)
   }
 }

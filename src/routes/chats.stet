@@ -20,7 +20,7 @@ pub fn add_routes(edit router: http.Router<Text>) {
 const max_message_age = 168h
 const max_clock_lead = 1m
 
-type Sender = | customer
+type Sender = customer | agent
 data PostedMessage is Json { from: Sender, at: Moment, topic: Name? }
 
 fn post_message(caller: ChatSystem, request: Request, id: Name, posted: PostedMessage) -> Response {
@@ -28,7 +28,12 @@ fn post_message(caller: ChatSystem, request: Request, id: Name, posted: PostedMe
     is_recent = tx.now - max_message_age <= posted.at <= tx.now + max_clock_lead
     error.check(is_recent, "`at` is over a week old, or over a minute ahead", code: "bad_time")
 
-    dispatch.hear_customer(edit state, id, Message { at: posted.at, topic: posted.topic })
+    message = Message { at: posted.at, topic: posted.topic }
+    match posted.from {
+      :customer => dispatch.hear_customer(edit state, id, message)
+      :agent => dispatch.hear_agent(edit state, id, message)
+    }
+
     http.json_of(200, view_chat(id, state.chat(id)))
   })
 }

@@ -3,7 +3,8 @@
 import json { Json }
 import server/http
 import server/store
-import ../chat { Chat }
+import ../chat { Chat, Status }
+import ../refusal { Front, Reason, Refusal }
 
 pub type PageSize = Int where 1 <= it <= 200
 pub data Paging is http.Query { cursor: Text = "", limit: PageSize = 50 }
@@ -13,13 +14,42 @@ pub Page<T: Json> is Json
 
 pub fn Page.of(take page: store.Page<T>) -> Page<T> { Page { items: page.items, next: page.next } }
 
-pub data ChatView is Json { id: Text, topic: Text, demand: Int, awaiting_since: Moment? }
+pub type StatusName = new | active
+
+pub data ChatView is Json {
+  id: Text,
+  topic: Text,
+  status: StatusName,
+  agent: Text?,
+  demand: Int,
+  awaiting_since: Moment?,
+}
 
 pub fn view_chat(id: Str, chat: Chat) -> ChatView {
   ChatView {
     id,
     topic: chat.topic,
+    status: name_status(chat.status),
+    agent: chat.agent(),
     demand: chat.demand(),
     awaiting_since: chat.rhythm.awaiting_since,
   }
+}
+
+table name_status(status: Status) -> StatusName {
+  :new       => :new
+  :active(_) => :active
+}
+
+pub data RefusalView is Json {
+  reason: Reason,
+  explanation: Text,
+  load: Int,
+  limit: Int,
+  front: Front?,
+}
+
+pub fn view_refusal(refusal: Refusal) -> RefusalView {
+  Refusal { reason, load, limit, front } = refusal
+  RefusalView { reason, explanation: reason.explanation, load, limit, front }
 }
