@@ -5,17 +5,28 @@ import ./names { Name }
 import ./rhythm { Rhythm }
 
 const work_seconds = 30
+const park_after = 3m
 
-pub type Status = new | active(agent: Text)
+// New and returning customers are in line. A parked or returning one has their earlier agent here.
+pub type Status = new | active(agent: Text) | parked(agent: Text) | returning(agent: Text)
 
-pub type Chat { pub readonly topic: Name, pub readonly rhythm: Rhythm, pub readonly status: Status }
-  claim if @status is :new { @rhythm.is_awaiting_reply() }
+pub type Chat {
+  pub readonly topic: Name,
+  pub readonly rhythm: Rhythm,
+  pub readonly status: Status,
+
+  // When the latest message reached this service. Silence is counted from here and not from the
+  // message's own time, so that a chat isn't parked between the messages of a backlog.
+  pub readonly heard_at: Moment,
+}
+  claim if @status is :parked(_) { not @rhythm.is_awaiting_reply() }
+  claim if @status is :new | :returning(_) { @rhythm.is_awaiting_reply() }
 
 pub Chat is store.Row
 pub Chat is Equal
 
-pub fn Chat.new(topic: Name, first_message_at: Moment) -> Chat {
-  Chat { topic, rhythm: Rhythm(first_message_at), status: :new }
+pub fn Chat.new(topic: Name, first_message_at: Moment, now: Moment) -> Chat {
+  Chat { topic, rhythm: Rhythm(first_message_at), status: :new, heard_at: now }
 }
 
 pub fn Chat.demand(self) -> Demand { attention.demand(work_seconds, @rhythm.pause) }
@@ -23,28 +34,43 @@ pub fn Chat.demand(self) -> Demand { attention.demand(work_seconds, @rhythm.paus
 pub fn Chat.agent(self) -> Text? {
   match @status {
     :new => none
-    :active(agent) => agent
+    :active(agent) | :parked(agent) | :returning(agent) => agent
   }
 }
 
 // What the chat adds to its agent's load.
 pub fn Chat.weight(self) -> Size {
   match @status {
-    :new => 0
+    :new | :returning(_) => 0
     :active(_) => @demand()
+    :parked(_) => 0
   }
 }
 
-pub fn Chat.is_in_line(self) -> Bool { @status is :new }
+pub fn Chat.is_in_line(self) -> Bool { @status is :new | :returning(_) }
+
+// When the chat takes its next step, if nobody writes before then.
+pub fn Chat.due_at(self) -> Moment? {
+  match @status {
+    :new | :returning(_) => none
+    :active(_) => if @rhythm.is_awaiting_reply() { none } else { @heard_at + park_after }
+    :parked(_) => none
+  }
+}
 
 pub fn Chat.set_topic(edit self, topic: Name) { @topic = topic }
 
-pub fn Chat.hear_customer(edit self, at: Moment) { @rhythm.hear_customer(at) }
+pub fn Chat.hear_customer(edit self, at: Moment, now: Moment) {
+  if at > @rhythm.latest_at() { @heard_at = now }
+  @rhythm.hear_customer(at)
+  if @status is :parked(agent) and @rhythm.is_awaiting_reply() { @status = :returning(agent) }
+}
 
 // Returns how long the customer waited, if this message answers them.
-pub fn Chat.hear_agent(edit self, at: Moment) -> Duration? {
+pub fn Chat.hear_agent(edit self, at: Moment, now: Moment) -> Duration? {
   require not @is_in_line()
 
+  if at > @rhythm.latest_at() { @heard_at = now }
   @rhythm.hear_agent(at)
 }
 
@@ -52,4 +78,11 @@ pub fn Chat.assign(edit self, agent: Str) {
   require @is_in_line()
 
   @status = :active(agent)
+}
+
+// Takes the step that `due_at` gives the time of.
+pub fn Chat.time_out(edit self) {
+  require @due_at() is not none
+
+  if @status is :active(agent) { @status = :parked(agent) }
 }

@@ -11,27 +11,29 @@ const default_topic = "general"
 pub data Message { at: Moment, topic: Name? = none }
 
 // A customer's first message opens their chat.
-pub fn hear_customer(edit state: State, id: Str, message: Message) {
+pub fn hear_customer(edit state: State, id: Str, message: Message, now: Moment) {
   var chat = if state.chats.has(id) or state.closed.has(id) {
     state.chat(id)
   } else {
-    Chat(default_topic, message.at)
+    Chat(default_topic, message.at, now)
   }
 
   follow_topic(edit chat, message)
-  chat.hear_customer(message.at)
+  chat.hear_customer(message.at, now)
   state.chats.put(id, chat)
+  if chat.agent() is some(agent_id) { hand_back(edit state, agent_id) }
 }
 
-pub fn hear_agent(edit state: State, id: Str, message: Message) {
+pub fn hear_agent(edit state: State, id: Str, message: Message, now: Moment) {
   var chat = state.chat(id)
   if chat.is_in_line() {
     fail error.conflict("the chat has no agent", code: "not_assigned")
   }
 
   follow_topic(edit chat, message)
-  _ = chat.hear_agent(message.at)
+  _ = chat.hear_agent(message.at, now)
   state.chats.put(id, chat)
+  if chat.agent() is some(agent_id) { hand_back(edit state, agent_id) }
 }
 
 // A message that's posted late doesn't undo a later change of topic.
@@ -41,9 +43,18 @@ fn follow_topic(edit chat: Chat, message: Message) {
 
 pub fn close(edit state: State, id: Str, now: Moment) {
   if state.closed.has(id) { return }
-  _ = state.chat(id)
+  chat = state.chat(id)
   state.chats.remove(id)
   state.closed.insert(id, now)
+  if chat.agent() is some(agent_id) { hand_back(edit state, agent_id) }
+}
+
+// Called for a chat whose `due_at` has come.
+pub fn time_out(edit state: State, id: Str) {
+  var chat = state.chats.get(id) else panic("a chat that's due is open")
+  chat.time_out()
+  state.chats.put(id, chat)
+  if chat.agent() is some(agent_id) { hand_back(edit state, agent_id) }
 }
 
 pub type Answer = assigned(chat: Text) | refused(Refusal)
@@ -63,7 +74,15 @@ pub fn ask_for_next(edit state: State, agent_id: Str) -> Answer {
 fn front_of_line(state: State) -> Front? {
   first = state.chats.all_by(it => it.line).limit(1).to_list()
   (id, chat) = try first.first()
-  Front { chat: id, demand: chat.demand() }
+  Front { chat: id, demand: chat.demand(), is_returning: chat.status is :returning(_) }
+}
+
+// Gives an agent each of their returning customers who fits, without being asked. It follows every
+// change that can free some of their room.
+fn hand_back(edit state: State, agent_id: Str) {
+  for id in state.chats.all_by(it => it.returning_to).under(agent_id).keys() {
+    _ = assign_if_room(edit state, id, agent_id)
+  }
 }
 
 // This is the only place where a chat is given to an agent.

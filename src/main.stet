@@ -6,9 +6,11 @@ import settings
 import system
 import server/config
 import server/http
+import server/jobs
 import server/saved_state
 import server/saved_state_disk
 import ./access
+import ./dispatch
 import ./routes/agents
 import ./routes/chats
 import ./state { database }
@@ -17,6 +19,13 @@ fn add_routes(edit router: http.Router<Text>) {
   agents.add_routes(edit router)
   chats.add_routes(edit router)
   router.health("/healthz", () => true)
+  router.background(() => {
+    jobs.when_due(
+      database,
+      state => state.chats.times(it => it.due),
+      (state, _, id) => dispatch.time_out(edit state, id),
+    )
+  })
 }
 
 fn main() {
@@ -24,7 +33,7 @@ fn main() {
   host = settings.host("HOST") else "127.0.0.1"
   port = settings.port("PORT") else 8080
   tokens = access.read_tokens()
-  http_config = http.Config { max_body: 65_536 }
+  http_config = http.Config { max_body: 65_536, logged_params: ["id"] }
 
   // Check the settings first, since opening the data may upgrade it, and that can't be undone.
   http_config.validate(host)

@@ -1,6 +1,8 @@
 import tasks
-import server/scenarios { anonymous, kill, start }
-import ./scenes { asks, chat_system, hire, message, supervisor, token_settings, writes }
+import server/scenarios { TestClient, anonymous, kill, start, wait }
+import ./scenes {
+  asks, chat_system, closes, hire, message, place_of, serves, supervisor, token_settings, writes,
+}
 
 with scenarios
 
@@ -70,7 +72,7 @@ test "an agent is given customers in turn until the next wouldn't fit" {
     expect refused.text_at("outcome") == "refused" and refused.text_at("reason") == "over_limit"
     expect refused.int_at("load") == 90 and refused.text_at("front.chat") == "a"
 
-    _ = chat_system().post("/chats/d/close", "")
+    closes("d")
     expect asks(ana).text_at("id") == "a"
     expect ana.get("/agents/ana").int_at("chats.size") == 3
   })
@@ -86,5 +88,60 @@ test "agents who ask at once neither share a customer nor pass their limits" {
     expect assigned.size == 4 and Set.of(assigned.map(answer => answer.text_at("id"))).size == 4
     everyone = supervisor().get("/agents")
     expect everyone.int_at("items.0.load") == 60 and everyone.int_at("items.1.load") == 60
+  })
+}
+
+test "a silent chat is parked, even across a crash, but not one that awaits a reply" {
+  with_server(() => {
+    ana = hire("ana")
+    serves(ana, "waiting")
+    _ = writes("customer", "waiting")
+    serves(ana, "quiet")
+    wait(170s)
+    expect place_of("quiet") == "active with ana"
+
+    kill()
+    start([])
+    wait(15s)
+    expect place_of("quiet") == "parked with ana"
+    expect writes("agent", "quiet").text_at("status") == "parked"
+
+    wait(2h)
+    expect place_of("waiting") == "active with ana"
+    _ = writes("customer", "quiet")
+    expect place_of("quiet") == "active with ana"
+  })
+}
+
+// Leaves the customer "back" in line, since Ana filled up while they were away. The customer
+// "fresh" has waited longer.
+fn return_to_a_full_desk(ana: TestClient) {
+  serves(ana, "back")
+  wait(1h)
+  for chat in ["a", "b", "c", "fresh"] { _ = writes("customer", chat) }
+  for _ in 0..3 { _ = asks(ana) }
+  expect writes("customer", "back").text_at("status") == "returning"
+}
+
+test "a returning customer whose agent is full goes to the next who asks, ahead of a new one" {
+  with_server(() => {
+    return_to_a_full_desk(hire("ana", limit: 90))
+    ben = hire("ben")
+    for chat in ["back", "fresh"] { expect asks(ben).text_at("id") == chat }
+  })
+}
+
+test "a returning customer goes to their earlier agent as soon as there's room" {
+  is_closed = each(true, false)
+  with_server(() => {
+    return_to_a_full_desk(hire("ana", limit: 90))
+    if is_closed {
+      closes("a")
+    } else {
+      _ = writes("agent", "a")
+      wait(15m)
+    }
+
+    expect place_of("back") == "active with ana"
   })
 }

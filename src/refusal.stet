@@ -6,6 +6,6 @@ pub table Reason | explanation: Str {
 }
 
 // The customer at the front of the line.
-pub data Front { chat: Text, demand: Int }
+pub data Front { chat: Text, demand: Int, is_returning: Bool }
 
 pub data Refusal { reason: Reason, load: Int, limit: Int, front: Front? }

@@ -30,3 +30,20 @@ pub fn writes(sender: Str, chat: Str, topic: Str = "general") -> Reply {
 }
 
 pub fn asks(agent: TestClient) -> Reply { agent.post("/agents/{agent.name}/next", "") }
+
+// A new customer writes, and the agent takes the chat and answers.
+pub fn serves(agent: TestClient, chat: Str, topic: Str = "general") {
+  _ = writes("customer", chat, topic)
+  expect asks(agent).text_at("id") == chat
+  expect writes("agent", chat, topic).status() == 200
+}
+
+pub fn closes(chat: Str) {
+  expect chat_system().post("/chats/{chat}/close", "").status() == 204
+}
+
+// As in "parked with ana".
+pub fn place_of(chat: Str) -> Text {
+  shown = chat_system().get("/chats/{chat}")
+  "{shown.text_at("status")} with {shown.text_at("agent")}"
+}

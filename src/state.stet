@@ -14,14 +14,27 @@ pub AgentIndexes is store.Indexes<Text, Agent> {
 }
 
 pub data ChatIndexes {
-  line: store.Index<Moment>,  // The customers who need an agent, in the order that they get one.
-  desk: store.Index<Text>,    // The chats that weigh on each agent, and their total weight.
+  // The customers who need an agent, in the order that they get one.
+  line: store.Index<(Int, Moment)>,
+  returning_to: store.Index<(Text, Moment)>,  // The returning ones, by their earlier agent.
+  desk: store.Index<Text>,  // The chats that weigh on each agent, and their total weight.
+  due: store.Due,
 }
 
 pub ChatIndexes is store.Indexes<Text, Chat> {
   fn add_keys(edit self, _id: Text, chat: Chat) {
-    if chat.is_in_line() and chat.rhythm.awaiting_since is some(since) { @line.add(since) }
     if chat.agent() is some(agent) and chat.weight() > 0 { @desk.add_amount(agent, chat.weight()) }
+    @due.add(chat.due_at())
+
+    since = chat.rhythm.awaiting_since else return
+    match chat.status {
+      :returning(agent) => {
+        @line.add((0, since))
+        @returning_to.add((agent, since))
+      }
+      :new => @line.add((1, since))
+      :active(_) | :parked(_) => {}
+    }
   }
 }
 
@@ -56,6 +69,16 @@ pub fn State.desk(self, agent_id: Str) -> List<(Text, Chat)> {
   @chats.all_with_key(it => it.desk, agent_id).to_list()
 }
 
+// Whether one of the agent's earlier customers is in line, though the agent has room for them.
+fn State.keeps_someone_waiting(self, agent_id: Str) -> Bool {
+  agent = @agents.get(agent_id) else return false
+  load = @load(agent_id)
+  @chats
+    .all_by(it => it.returning_to)
+    .under(agent_id)
+    .any(row => agent.has_room(load, row.value().demand()))
+}
+
 pub State is saved_state.Stored {
   fn check_caller(self, user: saved_state.AppUser, _now: Moment) {
     hash = user.key_hash else return
@@ -82,5 +105,31 @@ pub State is saved_state.Stored {
     )
 
     tx.guard_rule("a chat is assigned only within its agent's limit", within_limit)
+
+    place_is_kept = chats.all_changes(before.chats, (_, old_chat, chat) => {
+      chat?.status != :new or old_chat is none or old_chat?.status == :new
+    })
+
+    tx.guard_rule("a customer who has had an agent is never new again", place_is_kept)
+
+    serves_nobody_new = chats.all_changes(before.chats, (_, old_chat, chat) => {
+      chat?.agent() is none or old_chat?.agent() is not none
+    })
+
+    returning_first = serves_nobody_new or chats.all_by(it => it.returning_to).limit(1).count() == 0
+    tx.guard_rule("no new customer is served while a returning one waits", returning_first)
+
+    nobody_kept_waiting = agents.all_changes(
+      before.agents,
+      (id, _, _) => not after.keeps_someone_waiting(id),
+    )
+      and chats.all_changes(before.chats, (_, old_chat, _) => {
+        not (old_chat?.agent() is some(id) and after.keeps_someone_waiting(id))
+      })
+
+    tx.guard_rule(
+      "a returning customer doesn't wait while their agent has room",
+      nobody_kept_waiting,
+    )
   }
 }

@@ -30,8 +30,8 @@ fn post_message(caller: ChatSystem, request: Request, id: Name, posted: PostedMe
 
     message = Message { at: posted.at, topic: posted.topic }
     match posted.from {
-      :customer => dispatch.hear_customer(edit state, id, message)
-      :agent => dispatch.hear_agent(edit state, id, message)
+      :customer => dispatch.hear_customer(edit state, id, message, tx.now)
+      :agent => dispatch.hear_agent(edit state, id, message, tx.now)
     }
 
     http.json_of(200, view_chat(id, state.chat(id)))

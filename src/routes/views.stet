@@ -14,7 +14,7 @@ pub Page<T: Json> is Json
 
 pub fn Page.of(take page: store.Page<T>) -> Page<T> { Page { items: page.items, next: page.next } }
 
-pub type StatusName = new | active
+pub type StatusName = new | active | parked | returning
 
 pub data ChatView is Json {
   id: Text,
@@ -37,8 +37,10 @@ pub fn view_chat(id: Str, chat: Chat) -> ChatView {
 }
 
 table name_status(status: Status) -> StatusName {
-  :new       => :new
-  :active(_) => :active
+  :new          => :new
+  :active(_)    => :active
+  :parked(_)    => :parked
+  :returning(_) => :returning
 }
 
 pub data RefusalView is Json {
