@@ -3,15 +3,14 @@ import server/store
 import ./attention { Demand }
 import ./names { Name }
 import ./rhythm { Rhythm }
-
-const work_seconds = 30
-const park_after = 3m
+import ./topic { Timing }
 
 // New and returning customers are in line. A parked or returning one has their earlier agent here.
 pub type Status = new | active(agent: Text) | parked(agent: Text) | returning(agent: Text)
 
 pub type Chat {
   pub readonly topic: Name,
+  pub readonly timing: Timing,  // The topic's, as it was at the latest message.
   pub readonly rhythm: Rhythm,
   pub readonly status: Status,
 
@@ -25,11 +24,11 @@ pub type Chat {
 pub Chat is store.Row
 pub Chat is Equal
 
-pub fn Chat.new(topic: Name, first_message_at: Moment, now: Moment) -> Chat {
-  Chat { topic, rhythm: Rhythm(first_message_at), status: :new, heard_at: now }
+pub fn Chat.new(topic: Name, timing: Timing, first_message_at: Moment, now: Moment) -> Chat {
+  Chat { topic, timing, rhythm: Rhythm(first_message_at), status: :new, heard_at: now }
 }
 
-pub fn Chat.demand(self) -> Demand { attention.demand(work_seconds, @rhythm.pause) }
+pub fn Chat.demand(self) -> Demand { attention.demand(@timing.work_seconds, @rhythm.pause) }
 
 pub fn Chat.agent(self) -> Text? {
   match @status {
@@ -53,12 +52,15 @@ pub fn Chat.is_in_line(self) -> Bool { @status is :new | :returning(_) }
 pub fn Chat.due_at(self) -> Moment? {
   match @status {
     :new | :returning(_) => none
-    :active(_) => if @rhythm.is_awaiting_reply() { none } else { @heard_at + park_after }
+    :active(_) => if @rhythm.is_awaiting_reply() { none } else { @heard_at + @timing.park_after() }
     :parked(_) => none
   }
 }
 
-pub fn Chat.set_topic(edit self, topic: Name) { @topic = topic }
+pub fn Chat.set_topic(edit self, topic: Name, timing: Timing) {
+  @topic = topic
+  @timing = timing
+}
 
 pub fn Chat.hear_customer(edit self, at: Moment, now: Moment) {
   if at > @rhythm.latest_at() { @heard_at = now }

@@ -15,10 +15,10 @@ pub fn hear_customer(edit state: State, id: Str, message: Message, now: Moment) 
   var chat = if state.chats.has(id) or state.closed.has(id) {
     state.chat(id)
   } else {
-    Chat(default_topic, message.at, now)
+    Chat(default_topic, state.topic(default_topic).timing, message.at, now)
   }
 
-  follow_topic(edit chat, message)
+  follow_topic(state, edit chat, message)
   chat.hear_customer(message.at, now)
   state.chats.put(id, chat)
   if chat.agent() is some(agent_id) { hand_back(edit state, agent_id) }
@@ -30,15 +30,17 @@ pub fn hear_agent(edit state: State, id: Str, message: Message, now: Moment) {
     fail error.conflict("the chat has no agent", code: "not_assigned")
   }
 
-  follow_topic(edit chat, message)
+  follow_topic(state, edit chat, message)
   _ = chat.hear_agent(message.at, now)
   state.chats.put(id, chat)
   if chat.agent() is some(agent_id) { hand_back(edit state, agent_id) }
 }
 
 // A message that's posted late doesn't undo a later change of topic.
-fn follow_topic(edit chat: Chat, message: Message) {
-  if message.at >= chat.rhythm.latest_at() { chat.set_topic(message.topic else chat.topic) }
+fn follow_topic(state: State, edit chat: Chat, message: Message) {
+  if message.at < chat.rhythm.latest_at() { return }
+  topic = message.topic else chat.topic
+  chat.set_topic(topic, state.topic(topic).timing)
 }
 
 pub fn close(edit state: State, id: Str, now: Moment) {

@@ -13,11 +13,13 @@ import ./access
 import ./dispatch
 import ./routes/agents
 import ./routes/chats
+import ./routes/topics
 import ./state { database }
 
 fn add_routes(edit router: http.Router<Text>) {
   agents.add_routes(edit router)
   chats.add_routes(edit router)
+  topics.add_routes(edit router)
   router.health("/healthz", () => true)
   router.background(() => {
     jobs.when_due(

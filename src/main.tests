@@ -145,3 +145,21 @@ test "a returning customer goes to their earlier agent as soon as there's room" 
     expect place_of("back") == "active with ana"
   })
 }
+
+test "a topic's timing sets its chats' demand, and when they're parked" {
+  with_server(() => {
+    timing = `{"work_seconds":70,"park_after_seconds":600}`
+    expect supervisor().put("/topics/router", timing).status() == 200
+    expect supervisor().get("/topics").int_at("items.0.work_seconds") == 70
+
+    ana = hire("ana")
+    serves(ana, "a", topic: "router")
+    late = chat_system().post("/chats/a/messages", message("customer", Clock.now() - 1m, "billing"))
+    expect late.text_at("topic") == "router" and late.int_at("demand") == 50
+
+    wait(590s)
+    expect place_of("a") == "active with ana"
+    wait(15s)
+    expect place_of("a") == "parked with ana"
+  })
+}

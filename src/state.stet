@@ -4,6 +4,7 @@ import server/saved_state { Tx }
 import server/store
 import ./agent { Agent }
 import ./chat { Chat }
+import ./topic { Topic }
 
 pub data AgentIndexes { key_hash: store.Index<Text> }
 
@@ -41,6 +42,7 @@ pub ChatIndexes is store.Indexes<Text, Chat> {
 pub type State {
   pub agents: store.Table<Text, Agent, store.InMemory, AgentIndexes> = store.Table(),
   pub chats: store.Table<Text, Chat, store.InMemory, ChatIndexes> = store.Table(),
+  pub topics: store.Table<Text, Topic> = store.Table(),
 
   // When each past chat was closed. It keeps a message that's posted late from opening it again.
   pub closed: store.Table<Text, Moment, store.OnDisk> = store.Table(),
@@ -62,6 +64,8 @@ pub fn State.chat(self, id: Str) -> Chat {
 }
 
 pub fn State.agent(self, id: Str) -> Agent { error.found(@agents.get(id)) }
+
+pub fn State.topic(self, id: Str) -> Topic { @topics.get(id) else topic.unknown }
 
 pub fn State.load(self, agent_id: Str) -> Size { @chats.sum_by(it => it.desk, agent_id) }
 
@@ -86,7 +90,7 @@ pub State is saved_state.Stored {
   }
 
   fn rules(before: State, after: State, edit tx: Tx) {
-    State { agents, chats, closed } = after
+    State { agents, chats, topics: _, closed } = after
 
     agents_stay = agents.all_changes(before.agents, (_, _, agent) => agent is not none)
     tx.guard_rule("an agent's record is never removed", agents_stay)

@@ -1,0 +1,38 @@
+// The routes by which supervisors tune each topic.
+import json { Json }
+import server/http { Request, Response }
+import server/verbs { Verbs }
+import ../access { Supervisor }
+import ../names { Name }
+import ../state { database }
+import ../topic { Timing, Topic }
+import ./views { Page, Paging }
+
+pub fn add_routes(edit router: http.Router<Text>) {
+  router.write("PUT /topics/:id", set_timing)
+  router.read("GET /topics", list)
+}
+
+data TopicView is Json { id: Text, work_seconds: Int, park_after_seconds: Int }
+
+fn view_topic(id: Str, topic: Topic) -> TopicView {
+  Timing { work_seconds, park_after_seconds } = topic.timing
+  TopicView { id, work_seconds, park_after_seconds }
+}
+
+fn set_timing(caller: Supervisor, request: Request, id: Name, timing: Timing) -> Response {
+  database.write(request, caller.by, (state, _) => {
+    var topic = state.topic(id)
+    topic.timing = timing
+    state.topics.put(id, topic)
+    http.json_of(200, view_topic(id, topic))
+  })
+}
+
+fn list(_: Supervisor, request: Request, paging: Paging) -> Page<TopicView> {
+  database.read(request, state => {
+    Page.of(
+      state.topics.all().page(paging.cursor, paging.limit, (id, topic) => view_topic(id, topic))
+    )
+  })
+}
