@@ -3,10 +3,19 @@ import server/store
 import ./attention { Demand }
 import ./names { Name }
 import ./rhythm { Rhythm }
-import ./topic { Timing }
+import ./topic { Percent, Timing }
+
+const hold_time = 10m
+
+// Room that an agent keeps for a parked customer's return.
+pub data Hold { points: Size, until: Moment }
 
 // New and returning customers are in line. A parked or returning one has their earlier agent here.
-pub type Status = new | active(agent: Text) | parked(agent: Text) | returning(agent: Text)
+pub type Status =
+  | new
+  | active(agent: Text)
+  | parked(agent: Text, hold: Hold?)
+  | returning(agent: Text)
 
 pub type Chat {
   pub readonly topic: Name,
@@ -18,7 +27,7 @@ pub type Chat {
   // message's own time, so that a chat isn't parked between the messages of a backlog.
   pub readonly heard_at: Moment,
 }
-  claim if @status is :parked(_) { not @rhythm.is_awaiting_reply() }
+  claim if @status is :parked(_, _) { not @rhythm.is_awaiting_reply() }
   claim if @status is :new | :returning(_) { @rhythm.is_awaiting_reply() }
 
 pub Chat is store.Row
@@ -33,7 +42,7 @@ pub fn Chat.demand(self) -> Demand { attention.demand(@timing.work_seconds, @rhy
 pub fn Chat.agent(self) -> Text? {
   match @status {
     :new => none
-    :active(agent) | :parked(agent) | :returning(agent) => agent
+    :active(agent) | :parked(agent, _) | :returning(agent) => agent
   }
 }
 
@@ -42,9 +51,11 @@ pub fn Chat.weight(self) -> Size {
   match @status {
     :new | :returning(_) => 0
     :active(_) => @demand()
-    :parked(_) => 0
+    :parked(_, hold) => hold?.points else 0
   }
 }
+
+pub fn Chat.has_hold(self) -> Bool { @status is :parked(_, some(_)) }
 
 pub fn Chat.is_in_line(self) -> Bool { @status is :new | :returning(_) }
 
@@ -53,7 +64,7 @@ pub fn Chat.due_at(self) -> Moment? {
   match @status {
     :new | :returning(_) => none
     :active(_) => if @rhythm.is_awaiting_reply() { none } else { @heard_at + @timing.park_after() }
-    :parked(_) => none
+    :parked(_, hold) => hold?.until
   }
 }
 
@@ -65,7 +76,7 @@ pub fn Chat.set_topic(edit self, topic: Name, timing: Timing) {
 pub fn Chat.hear_customer(edit self, at: Moment, now: Moment) {
   if at > @rhythm.latest_at() { @heard_at = now }
   @rhythm.hear_customer(at)
-  if @status is :parked(agent) and @rhythm.is_awaiting_reply() { @status = :returning(agent) }
+  if @status is :parked(agent, _) and @rhythm.is_awaiting_reply() { @status = :returning(agent) }
 }
 
 // Returns how long the customer waited, if this message answers them.
@@ -82,9 +93,14 @@ pub fn Chat.assign(edit self, agent: Str) {
   @status = :active(agent)
 }
 
-// Takes the step that `due_at` gives the time of.
-pub fn Chat.time_out(edit self) {
+// Takes the step that `due_at` gives the time of: a silent chat is parked, and later its hold ends.
+pub fn Chat.time_out(edit self, return_percent: Percent, now: Moment) {
   require @due_at() is not none
 
-  if @status is :active(agent) { @status = :parked(agent) }
+  hold = Hold { points: (@demand() * return_percent).ceil_div(100), until: now + hold_time }
+  @status = match @status {
+    :active(agent) => :parked(agent, hold)
+    :parked(agent, _) => :parked(agent, none)
+    :new | :returning(_) => panic("a chat in line is never due")
+  }
 }

@@ -3,7 +3,7 @@ import error
 import ./agent { Agent }
 import ./chat { Chat }
 import ./names { Name }
-import ./refusal { Front, Reason, Refusal }
+import ./refusal { Front, Refusal }
 import ./state { State }
 
 const default_topic = "general"
@@ -12,16 +12,26 @@ pub data Message { at: Moment, topic: Name? = none }
 
 // A customer's first message opens their chat.
 pub fn hear_customer(edit state: State, id: Str, message: Message, now: Moment) {
-  var chat = if state.chats.has(id) or state.closed.has(id) {
+  earlier = if state.chats.has(id) or state.closed.has(id) {
     state.chat(id)
   } else {
     Chat(default_topic, state.topic(default_topic).timing, message.at, now)
   }
 
+  var chat = earlier
   follow_topic(state, edit chat, message)
   chat.hear_customer(message.at, now)
   state.chats.put(id, chat)
-  if chat.agent() is some(agent_id) { hand_back(edit state, agent_id) }
+
+  agent_id = chat.agent() else return
+  if earlier.has_hold() and chat.is_in_line() {
+    learn(edit state, earlier.topic, has_returned: true)
+
+    // The room was kept for this customer, so they're offered it before anyone else.
+    _ = assign_if_room(edit state, id, agent_id)
+  }
+
+  hand_back(edit state, agent_id)
 }
 
 pub fn hear_agent(edit state: State, id: Str, message: Message, now: Moment) {
@@ -46,17 +56,25 @@ fn follow_topic(state: State, edit chat: Chat, message: Message) {
 pub fn close(edit state: State, id: Str, now: Moment) {
   if state.closed.has(id) { return }
   chat = state.chat(id)
+  if chat.has_hold() { learn(edit state, chat.topic, has_returned: false) }
   state.chats.remove(id)
   state.closed.insert(id, now)
   if chat.agent() is some(agent_id) { hand_back(edit state, agent_id) }
 }
 
 // Called for a chat whose `due_at` has come.
-pub fn time_out(edit state: State, id: Str) {
+pub fn time_out(edit state: State, id: Str, now: Moment) {
   var chat = state.chats.get(id) else panic("a chat that's due is open")
-  chat.time_out()
+  if chat.has_hold() { learn(edit state, chat.topic, has_returned: false) }
+  chat.time_out(state.topic(chat.topic).return_percent, now)
   state.chats.put(id, chat)
   if chat.agent() is some(agent_id) { hand_back(edit state, agent_id) }
+}
+
+fn learn(edit state: State, topic_id: Str, has_returned: Bool) {
+  var topic = state.topic(topic_id)
+  topic.learn(has_returned)
+  state.topics.put(topic_id, topic)
 }
 
 pub type Answer = assigned(chat: Text) | refused(Refusal)
@@ -69,8 +87,7 @@ pub fn ask_for_next(edit state: State, agent_id: Str) -> Answer {
     return :assigned(next.chat)
   }
 
-  reason: Reason = if front is none { :nobody_waiting } else { :over_limit }
-  :refused(Refusal { reason, load: state.load(agent_id), limit: agent.limit, front })
+  :refused(Refusal(agent, state.load(agent_id), state.kept_room(agent_id), front))
 }
 
 fn front_of_line(state: State) -> Front? {

@@ -25,7 +25,7 @@ fn add_routes(edit router: http.Router<Text>) {
     jobs.when_due(
       database,
       state => state.chats.times(it => it.due),
-      (state, _, id) => dispatch.time_out(edit state, id),
+      (state, tx, id) => dispatch.time_out(edit state, id, tx.now),
     )
   })
 }

@@ -163,3 +163,43 @@ test "a topic's timing sets its chats' demand, and when they're parked" {
     expect place_of("a") == "parked with ana"
   })
 }
+
+test "room is kept for a parked customer for ten minutes" {
+  with_server(() => {
+    ana = hire("ana")
+    serves(ana, "quiet")
+    wait(3m)
+    for chat in ["a", "b", "c"] { _ = writes("customer", chat) }
+    for chat in ["a", "b"] { expect asks(ana).text_at("id") == chat }
+
+    wait(590s)
+    refused = asks(ana)
+    expect refused.text_at("reason") == "room_kept"
+    expect refused.int_at("load") == 75 and refused.int_at("kept_room") == 15
+
+    wait(10s)
+    expect asks(ana).text_at("id") == "c"
+    expect place_of("quiet") == "parked with ana"
+  })
+}
+
+test "the room that's kept follows how often the topic's customers come back" {
+  with_server(() => {
+    ana = hire("ana")
+    serves(ana, "back", topic: "billing")
+    serves(ana, "closed", topic: "hours")
+    serves(ana, "gone", topic: "hours")
+    wait(4m)
+    _ = writes("customer", "back", topic: "billing")
+    for chat in ["back", "closed"] { closes(chat) }
+    wait(10m)
+
+    learned = supervisor().get("/topics")
+    expect learned.int_at("items.0.return_percent") == 55
+    expect learned.int_at("items.1.return_percent") == 41
+
+    serves(ana, "next", topic: "billing")
+    wait(4m)
+    expect ana.get("/agents/ana").int_at("kept_room") == 17
+  })
+}

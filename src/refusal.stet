@@ -1,11 +1,23 @@
 // Why an agent who asked for another customer didn't get one.
+import ./agent { Agent }
 
 pub table Reason | explanation: Str {
   nobody_waiting | "No customer is waiting."
   over_limit     | "The next customer would take the agent over their limit."
+  room_kept      | "The next customer would only fit in room that's kept for parked customers."
 }
 
 // The customer at the front of the line.
 pub data Front { chat: Text, demand: Int, is_returning: Bool }
 
-pub data Refusal { reason: Reason, load: Int, limit: Int, front: Front? }
+pub data Refusal { reason: Reason, load: Int, kept_room: Int, limit: Int, front: Front? }
+
+pub fn Refusal.new(agent: Agent, load: Int, kept_room: Int, take front: Front?) -> Refusal {
+  reason: Reason = match front {
+    none => :nobody_waiting
+    some(next) if load - kept_room + next.demand <= agent.limit => :room_kept
+    some(_) => :over_limit
+  }
+
+  Refusal { reason, load, kept_room, limit: agent.limit, front }
+}

@@ -34,7 +34,7 @@ pub ChatIndexes is store.Indexes<Text, Chat> {
         @returning_to.add((agent, since))
       }
       :new => @line.add((1, since))
-      :active(_) | :parked(_) => {}
+      :active(_) | :parked(_, _) => {}
     }
   }
 }
@@ -67,10 +67,15 @@ pub fn State.agent(self, id: Str) -> Agent { error.found(@agents.get(id)) }
 
 pub fn State.topic(self, id: Str) -> Topic { @topics.get(id) else topic.unknown }
 
+// The demand of an agent's active chats, plus the room kept for their parked ones.
 pub fn State.load(self, agent_id: Str) -> Size { @chats.sum_by(it => it.desk, agent_id) }
 
 pub fn State.desk(self, agent_id: Str) -> List<(Text, Chat)> {
   @chats.all_with_key(it => it.desk, agent_id).to_list()
+}
+
+pub fn State.kept_room(self, agent_id: Str) -> Int {
+  @desk(agent_id).sum(((_, chat)) => if chat.has_hold() { chat.weight() } else { 0 })
 }
 
 // Whether one of the agent's earlier customers is in line, though the agent has room for them.

@@ -9,6 +9,26 @@ pub data Timing is Json { work_seconds: WorkSeconds, park_after_seconds: Silence
 
 pub fn Timing.park_after(self) -> Duration { Duration.from_seconds(@park_after_seconds) }
 
-pub data Topic { timing: Timing }
+pub type Percent = Int where 0 <= it <= 100
 
-pub const unknown = Topic { timing: Timing { work_seconds: 30, park_after_seconds: 180 } }
+// `return_percent` is how many of its parked customers came back while room was kept for them.
+pub data Topic { timing: Timing, return_percent: Percent }
+
+pub const unknown = Topic {
+  timing: Timing { work_seconds: 30, park_after_seconds: 180 },
+  return_percent: 50,
+}
+
+// Moves the estimate a tenth of the way to the latest outcome. Rounding the step down stops it at
+// 9 or 91, so a return is never taken to be impossible or certain.
+pub fn Topic.learn(edit self, has_returned: Bool) {
+  outcome = if has_returned { 100 } else { 0 }
+  @return_percent += (outcome - @return_percent) / 10
+}
+
+test "a run of one outcome never makes the other impossible" {
+  (has_returned, settled) = each((true, 91), (false, 9))
+  var topic = unknown
+  for _ in 0..100 { topic.learn(has_returned) }
+  expect topic.return_percent == settled
+}

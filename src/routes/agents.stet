@@ -34,12 +34,12 @@ fn add(caller: Supervisor, request: Request, new: NewAgent) -> Response {
   })
 }
 
-data AgentView is Json { id: Text, limit: Int, load: Int, chats: List<ChatView> }
+data AgentView is Json { id: Text, limit: Int, load: Int, kept_room: Int, chats: List<ChatView> }
 
 fn view_agent(state: State, id: Str) -> AgentView {
   agent = state.agent(id)
   chats = state.desk(id).map(((chat_id, chat)) => view_chat(chat_id, chat))
-  AgentView { id, limit: agent.limit, load: state.load(id), chats }
+  AgentView { id, limit: agent.limit, load: state.load(id), kept_room: state.kept_room(id), chats }
 }
 
 fn list(_: Overseer, request: Request, paging: Paging) -> Page<AgentView> {

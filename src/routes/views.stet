@@ -39,7 +39,7 @@ pub fn view_chat(id: Str, chat: Chat) -> ChatView {
 table name_status(status: Status) -> StatusName {
   :new          => :new
   :active(_)    => :active
-  :parked(_)    => :parked
+  :parked(_, _) => :parked
   :returning(_) => :returning
 }
 
@@ -47,11 +47,12 @@ pub data RefusalView is Json {
   reason: Reason,
   explanation: Text,
   load: Int,
+  kept_room: Int,
   limit: Int,
   front: Front?,
 }
 
 pub fn view_refusal(refusal: Refusal) -> RefusalView {
-  Refusal { reason, load, limit, front } = refusal
-  RefusalView { reason, explanation: reason.explanation, load, limit, front }
+  Refusal { reason, load, kept_room, limit, front } = refusal
+  RefusalView { reason, explanation: reason.explanation, load, kept_room, limit, front }
 }
