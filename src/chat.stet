@@ -104,3 +104,9 @@ pub fn Chat.time_out(edit self, return_percent: Percent, now: Moment) {
     :new | :returning(_) => panic("a chat in line is never due")
   }
 }
+
+// For when the agent's shift ends. The customer keeps their place, and the agent keeps no room.
+pub fn Chat.release(edit self) {
+  agent = @agent() else return
+  @status = if @rhythm.is_awaiting_reply() { :returning(agent) } else { :parked(agent, none) }
+}

@@ -1,6 +1,7 @@
 // What happens to the chats when a message arrives, an agent asks for work, or time passes.
 import error
 import ./agent { Agent }
+import ./attention { Limit }
 import ./chat { Chat }
 import ./names { Name }
 import ./refusal { Front, Refusal }
@@ -75,6 +76,19 @@ fn learn(edit state: State, topic_id: Str, has_returned: Bool) {
   var topic = state.topic(topic_id)
   topic.learn(has_returned)
   state.topics.put(topic_id, topic)
+}
+
+pub fn set_shift(edit state: State, agent_id: Str, is_on_shift: Bool) {
+  state.agents.put(agent_id, Agent { ..state.agent(agent_id), is_on_shift })
+  if is_on_shift { return hand_back(edit state, agent_id) }
+
+  for (id, _) in state.desk(agent_id) { _ = state.chats.update(id, chat => chat.release()) }
+}
+
+// Lowering a limit takes no chat away.
+pub fn set_limit(edit state: State, agent_id: Str, limit: Limit) {
+  state.agents.put(agent_id, Agent { ..state.agent(agent_id), limit })
+  hand_back(edit state, agent_id)
 }
 
 pub type Answer = assigned(chat: Text) | refused(Refusal)

@@ -1,7 +1,9 @@
+import json
 import tasks
 import server/scenarios { TestClient, anonymous, kill, start, wait }
 import ./scenes {
-  asks, chat_system, closes, hire, message, place_of, serves, supervisor, token_settings, writes,
+  asks, chat_system, closes, hire, message, place_of, serves, supervisor, token_settings, with_key,
+  writes,
 }
 
 with scenarios
@@ -201,5 +203,47 @@ test "the room that's kept follows how often the topic's customers come back" {
     serves(ana, "next", topic: "billing")
     wait(4m)
     expect ana.get("/agents/ana").int_at("kept_room") == 17
+  })
+}
+
+test "when a shift ends, waiting customers go to the front of the line and the rest are parked" {
+  with_server(() => {
+    (ana, ben) = (hire("ana"), hire("ben"))
+    for chat in ["waiting", "answered"] { serves(ana, chat) }
+    for chat in ["fresh", "waiting"] { _ = writes("customer", chat) }
+    expect ana.put("/agents/ana/shift", `{"on_shift":false}`).int_at("load") == 0
+    expect place_of("answered") == "parked with ana"
+    expect asks(ana).text_at("reason") == "off_shift"
+    expect asks(ben).text_at("id") == "waiting"
+
+    expect writes("customer", "answered").text_at("status") == "returning"
+    _ = ana.put("/agents/ana/shift", `{"on_shift":true}`)
+    expect place_of("answered") == "active with ana"
+  })
+}
+
+test "a lower limit takes no chat away, and a higher one lets a returning customer in" {
+  with_server(() => {
+    return_to_a_full_desk(hire("ana", limit: 90))
+    for (limit, load) in [(70, 90), (106, 90), (107, 107)] {
+      body = json.object().put("limit", limit).finish()
+      expect supervisor().put("/agents/ana/limit", body).int_at("load") == load
+    }
+  })
+}
+
+test "an agent whose key is revoked loses their chats, until they have a new key and shift" {
+  with_server(() => {
+    ana = hire("ana")
+    serves(ana, "a")
+    expect supervisor().delete("/agents/ana/key").status() == 204
+    expect asks(ana).status() == 401
+    expect writes("customer", "a").text_at("status") == "returning"
+    expect chat_system().put("/agents/ana/shift", `{"on_shift":true}`).text_at("error") == "no_key"
+
+    back = with_key("ana", supervisor().post("/agents/ana/key", "").text_at("key"))
+    expect back.put("/agents/ana/shift", `{"on_shift":true}`).text_at("chats.0.id") == "a"
+    _ = supervisor().post("/agents/ana/key", "")
+    expect asks(back).status() == 401
   })
 }

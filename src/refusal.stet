@@ -2,6 +2,7 @@
 import ./agent { Agent }
 
 pub table Reason | explanation: Str {
+  off_shift      | "The agent is off shift."
   nobody_waiting | "No customer is waiting."
   over_limit     | "The next customer would take the agent over their limit."
   room_kept      | "The next customer would only fit in room that's kept for parked customers."
@@ -14,6 +15,7 @@ pub data Refusal { reason: Reason, load: Int, kept_room: Int, limit: Int, front:
 
 pub fn Refusal.new(agent: Agent, load: Int, kept_room: Int, take front: Front?) -> Refusal {
   reason: Reason = match front {
+    _ if not agent.is_on_shift => :off_shift
     none => :nobody_waiting
     some(next) if load - kept_room + next.demand <= agent.limit => :room_kept
     some(_) => :over_limit

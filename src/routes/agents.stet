@@ -18,6 +18,10 @@ pub fn add_routes(edit router: http.Router<Text>) {
   router.read("GET /agents", list)
   router.read("GET /agents/:id", show)
   router.write("POST /agents/:id/next", ask_for_next)
+  router.write("PUT /agents/:id/shift", set_shift)
+  router.write("PUT /agents/:id/limit", set_limit)
+  router.write("POST /agents/:id/key", replace_key)
+  router.write("DELETE /agents/:id/key", revoke_key)
 }
 
 data NewAgent is Json { id: Name, limit: Limit = 100 }
@@ -29,17 +33,36 @@ fn add(caller: Supervisor, request: Request, new: NewAgent) -> Response {
       fail error.conflict("an agent has that id", code: "id_taken")
     }
 
-    state.agents.insert(new.id, Agent { limit: new.limit, key_hash: codec.hex(key.hash) })
+    state.agents.insert(new.id, Agent {
+      limit: new.limit,
+      is_on_shift: true,
+      key_hash: codec.hex(key.hash),
+    })
+
     http.json_of(201, new).with_token("key", key)
   })
 }
 
-data AgentView is Json { id: Text, limit: Int, load: Int, kept_room: Int, chats: List<ChatView> }
+data AgentView is Json {
+  id: Text,
+  on_shift: Bool,
+  limit: Int,
+  load: Int,
+  kept_room: Int,
+  chats: List<ChatView>,
+}
 
 fn view_agent(state: State, id: Str) -> AgentView {
   agent = state.agent(id)
   chats = state.desk(id).map(((chat_id, chat)) => view_chat(chat_id, chat))
-  AgentView { id, limit: agent.limit, load: state.load(id), kept_room: state.kept_room(id), chats }
+  AgentView {
+    id,
+    on_shift: agent.is_on_shift,
+    limit: agent.limit,
+    load: state.load(id),
+    kept_room: state.kept_room(id),
+    chats,
+  }
 }
 
 fn list(_: Overseer, request: Request, paging: Paging) -> Page<AgentView> {
@@ -63,5 +86,44 @@ fn ask_for_next(caller: ThatAgent, request: Request, id: Name) -> Response {
     }
 
     http.json_of(200, answer)
+  })
+}
+
+data NewShift is Json { on_shift: Bool }
+
+fn set_shift(caller: ThatAgentOrOverseer, request: Request, id: Name, new: NewShift) -> Response {
+  database.write(request, caller.by, (state, _) => {
+    if new.on_shift and state.agent(id).key_hash is none {
+      fail error.conflict("the agent's key was revoked", code: "no_key")
+    }
+
+    dispatch.set_shift(edit state, id, new.on_shift)
+    http.json_of(200, view_agent(state, id))
+  })
+}
+
+data NewLimit is Json { limit: Limit }
+
+fn set_limit(caller: Supervisor, request: Request, id: Name, new: NewLimit) -> Response {
+  database.write(request, caller.by, (state, _) => {
+    dispatch.set_limit(edit state, id, new.limit)
+    http.json_of(200, view_agent(state, id))
+  })
+}
+
+fn replace_key(caller: Supervisor, request: Request, id: Name) -> Response {
+  key = auth.new_token()
+  database.write(request, caller.by, (state, _) => {
+    state.agents.put(id, Agent { ..state.agent(id), key_hash: codec.hex(key.hash) })
+    http.json(201, json.object().put("id", id).finish()).with_token("key", key)
+  })
+}
+
+// Someone who has left mustn't keep their chats or be handed more, so this ends their shift too.
+fn revoke_key(caller: Supervisor, request: Request, id: Name) -> Response {
+  database.write(request, caller.by, (state, _) => {
+    state.agents.put(id, Agent { ..state.agent(id), key_hash: none })
+    dispatch.set_shift(edit state, id, is_on_shift: false)
+    http.empty(204)
   })
 }
