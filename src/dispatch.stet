@@ -1,10 +1,11 @@
 // What happens to the chats when a message arrives, an agent asks for work, or time passes.
 import error
+import server/saved_state { Tx }
 import ./agent { Agent }
 import ./attention { Limit }
 import ./chat { Chat }
 import ./names { Name }
-import ./refusal { Front, Refusal }
+import ./refusal { Front, LoggedRefusal, Refusal }
 import ./state { State }
 
 const default_topic = "general"
@@ -94,14 +95,25 @@ pub fn set_limit(edit state: State, agent_id: Str, limit: Limit) {
 pub type Answer = assigned(chat: Text) | refused(Refusal)
 
 // Only the front of the line is offered, so that nobody is passed over for being hard work.
-pub fn ask_for_next(edit state: State, agent_id: Str) -> Answer {
+pub fn ask_for_next(edit state: State, edit tx: Tx, agent_id: Str) -> Answer {
   agent = state.agent(agent_id)
   front = front_of_line(state)
   if front is some(next) and assign_if_room(edit state, next.chat, agent_id) {
     return :assigned(next.chat)
   }
 
-  :refused(Refusal(agent, state.load(agent_id), state.kept_room(agent_id), front))
+  refusal = Refusal(agent, state.load(agent_id), state.kept_room(agent_id), front)
+  log_refusal(edit state, edit tx, agent_id, refusal)
+  :refused(refusal)
+}
+
+fn log_refusal(edit state: State, edit tx: Tx, agent: Str, refusal: Refusal) {
+  latest = state.refusals.all_with_key(it => it.agent, agent).reversed().limit(1).to_list()
+  if latest is [(id, logged)] and logged.covers(refusal, tx.now) {
+    state.refusals.put(id, LoggedRefusal { ..logged, requests: logged.requests + 1 })
+  } else {
+    state.refusals.insert(tx.new_id(), LoggedRefusal { agent, at: tx.now, requests: 1, refusal })
+  }
 }
 
 fn front_of_line(state: State) -> Front? {

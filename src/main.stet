@@ -13,12 +13,14 @@ import ./access
 import ./dispatch
 import ./routes/agents
 import ./routes/chats
+import ./routes/reports
 import ./routes/topics
 import ./state { database }
 
 fn add_routes(edit router: http.Router<Text>) {
   agents.add_routes(edit router)
   chats.add_routes(edit router)
+  reports.add_routes(edit router)
   topics.add_routes(edit router)
   router.health("/healthz", () => true)
   router.background(() => {

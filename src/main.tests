@@ -247,3 +247,28 @@ test "an agent whose key is revoked loses their chats, until they have a new key
     expect asks(back).status() == 401
   })
 }
+
+test "a supervisor sees each refusal with the numbers behind it, newest first" {
+  with_server(() => {
+    (ana, ben) = (hire("ana", limit: 90), hire("ben"))
+    for _ in 0..3 { _ = asks(ben) }
+    wait(1m)
+    _ = asks(ben)
+    return_to_a_full_desk(ana)
+    _ = asks(ana)
+
+    kill()
+    start([])
+    everyone = supervisor().get("/refusals")
+    expect everyone.int_at("items.size") == 3
+    expect everyone.text_at("items.0.agent") == "ana"
+    expect everyone.text_at("items.0.reason") == "over_limit"
+    expect everyone.int_at("items.0.load") == 90 and everyone.int_at("items.0.limit") == 90
+    expect everyone.json_at("items.0.front") == `{"chat":"back","demand":17,"is_returning":true}`
+
+    his = supervisor().get("/refusals?agent=ben")
+    expect his.int_at("items.size") == 2
+    expect his.int_at("items.0.requests") == 1 and his.int_at("items.1.requests") == 3
+    expect supervisor().get("/refusals?agent=nobody").status() == 404
+  })
+}

@@ -23,3 +23,10 @@ pub fn Refusal.new(agent: Agent, load: Int, kept_room: Int, take front: Front?) 
 
   Refusal { reason, load, kept_room, limit: agent.limit, front }
 }
+
+pub data LoggedRefusal { agent: Text, at: Moment, requests: Int, refusal: Refusal }
+
+// An agent's screen may ask every second, so a minute of the same answer is one entry.
+pub fn LoggedRefusal.covers(self, refusal: Refusal, now: Moment) -> Bool {
+  @refusal == refusal and @at <= now < @at + 1m
+}

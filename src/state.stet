@@ -4,6 +4,7 @@ import server/saved_state { Tx }
 import server/store
 import ./agent { Agent }
 import ./chat { Chat }
+import ./refusal { LoggedRefusal }
 import ./topic { Topic }
 
 pub data AgentIndexes { key_hash: store.Index<Text> }
@@ -39,6 +40,12 @@ pub ChatIndexes is store.Indexes<Text, Chat> {
   }
 }
 
+pub data RefusalIndexes { agent: store.Index<Text> }
+
+pub RefusalIndexes is store.Indexes<Text, LoggedRefusal> {
+  fn add_keys(edit self, _id: Text, logged: LoggedRefusal) { @agent.add(logged.agent) }
+}
+
 pub type State {
   pub agents: store.Table<Text, Agent, store.InMemory, AgentIndexes> = store.Table(),
   pub chats: store.Table<Text, Chat, store.InMemory, ChatIndexes> = store.Table(),
@@ -46,6 +53,7 @@ pub type State {
 
   // When each past chat was closed. It keeps a message that's posted late from opening it again.
   pub closed: store.Table<Text, Moment, store.OnDisk> = store.Table(),
+  pub refusals: store.Table<Text, LoggedRefusal, store.OnDisk, RefusalIndexes> = store.Table(),
 }
 
 pub State is store.Tables
@@ -95,7 +103,7 @@ pub State is saved_state.Stored {
   }
 
   fn rules(before: State, after: State, edit tx: Tx) {
-    State { agents, chats, topics: _, closed } = after
+    State { agents, chats, topics: _, closed, refusals: _ } = after
 
     agents_stay = agents.all_changes(before.agents, (_, _, agent) => agent is not none)
     tx.guard_rule("an agent's record is never removed", agents_stay)

@@ -78,9 +78,10 @@ fn show(_: ThatAgentOrOverseer, request: Request, id: Name) -> AgentView {
 type AnswerView = assigned(ChatView) | refused(RefusalView)
 AnswerView is Json { tag = :member("outcome") }
 
+// A refusal is a 200 too, since a 4xx would discard its entry in the log.
 fn ask_for_next(caller: ThatAgent, request: Request, id: Name) -> Response {
-  database.write(request, caller.by, (state, _) => {
-    answer: AnswerView = match dispatch.ask_for_next(edit state, id) {
+  database.write(request, caller.by, (state, tx) => {
+    answer: AnswerView = match dispatch.ask_for_next(edit state, edit tx, id) {
       :assigned(chat_id) => :assigned(view_chat(chat_id, state.chat(chat_id)))
       :refused(refusal) => :refused(view_refusal(refusal))
     }
