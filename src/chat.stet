@@ -13,7 +13,7 @@ pub data Hold { points: Size, until: Moment }
 // New and returning customers are in line. A parked or returning one has their earlier agent here.
 pub type Status =
   | new
-  | active(agent: Text)
+  | active(agent: Text, since: Moment)
   | parked(agent: Text, hold: Hold?)
   | returning(agent: Text)
 
@@ -42,7 +42,7 @@ pub fn Chat.demand(self) -> Demand { attention.demand(@timing.work_seconds, @rhy
 pub fn Chat.agent(self) -> Text? {
   match @status {
     :new => none
-    :active(agent) | :parked(agent, _) | :returning(agent) => agent
+    :active(agent, _) | :parked(agent, _) | :returning(agent) => agent
   }
 }
 
@@ -50,7 +50,7 @@ pub fn Chat.agent(self) -> Text? {
 pub fn Chat.weight(self) -> Size {
   match @status {
     :new | :returning(_) => 0
-    :active(_) => @demand()
+    :active(_, _) => @demand()
     :parked(_, hold) => hold?.points else 0
   }
 }
@@ -63,7 +63,11 @@ pub fn Chat.is_in_line(self) -> Bool { @status is :new | :returning(_) }
 pub fn Chat.due_at(self) -> Moment? {
   match @status {
     :new | :returning(_) => none
-    :active(_) => if @rhythm.is_awaiting_reply() { none } else { @heard_at + @timing.park_after() }
+    :active(_, _) => if @rhythm.is_awaiting_reply() {
+      none
+    } else {
+      @heard_at + @timing.park_after()
+    }
     :parked(_, hold) => hold?.until
   }
 }
@@ -79,18 +83,23 @@ pub fn Chat.hear_customer(edit self, at: Moment, now: Moment) {
   if @status is :parked(agent, _) and @rhythm.is_awaiting_reply() { @status = :returning(agent) }
 }
 
-// Returns how long the customer waited, if this message answers them.
+// Returns how long the customer waited for their agent, if this message answers them. That leaves
+// out their time in line, which says nothing about this agent's load.
 pub fn Chat.hear_agent(edit self, at: Moment, now: Moment) -> Duration? {
   require not @is_in_line()
 
   if at > @rhythm.latest_at() { @heard_at = now }
-  @rhythm.hear_agent(at)
+  delay = try @rhythm.hear_agent(at)
+  :active(_, assigned_at) = @status else panic("a parked customer awaits no reply")
+
+  // The two times are from different clocks, so a reply can seem to come before the assignment.
+  min(delay, max(at - assigned_at, 0s))
 }
 
-pub fn Chat.assign(edit self, agent: Str) {
+pub fn Chat.assign(edit self, agent: Str, now: Moment) {
   require @is_in_line()
 
-  @status = :active(agent)
+  @status = :active(agent, now)
 }
 
 // Takes the step that `due_at` gives the time of: a silent chat is parked, and later its hold ends.
@@ -99,7 +108,7 @@ pub fn Chat.time_out(edit self, return_percent: Percent, now: Moment) {
 
   hold = Hold { points: (@demand() * return_percent).ceil_div(100), until: now + hold_time }
   @status = match @status {
-    :active(agent) => :parked(agent, hold)
+    :active(agent, _) => :parked(agent, hold)
     :parked(agent, _) => :parked(agent, none)
     :new | :returning(_) => panic("a chat in line is never due")
   }

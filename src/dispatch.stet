@@ -4,6 +4,7 @@ import server/saved_state { Tx }
 import ./agent { Agent }
 import ./attention { Limit }
 import ./chat { Chat }
+import ./delays { Tally }
 import ./names { Name }
 import ./refusal { Front, LoggedRefusal, Refusal }
 import ./state { State }
@@ -30,10 +31,10 @@ pub fn hear_customer(edit state: State, id: Str, message: Message, now: Moment) 
     learn(edit state, earlier.topic, has_returned: true)
 
     // The room was kept for this customer, so they're offered it before anyone else.
-    _ = assign_if_room(edit state, id, agent_id)
+    _ = assign_if_room(edit state, id, agent_id, now)
   }
 
-  hand_back(edit state, agent_id)
+  hand_back(edit state, agent_id, now)
 }
 
 pub fn hear_agent(edit state: State, id: Str, message: Message, now: Moment) {
@@ -43,9 +44,24 @@ pub fn hear_agent(edit state: State, id: Str, message: Message, now: Moment) {
   }
 
   follow_topic(state, edit chat, message)
-  _ = chat.hear_agent(message.at, now)
+  agent_id = chat.agent() else panic("a chat that's out of the line has an agent")
+  if chat.hear_agent(message.at, now) is some(delay) {
+    tally_delay(edit state, agent_id, message.at, delay)
+  }
+
   state.chats.put(id, chat)
-  if chat.agent() is some(agent_id) { hand_back(edit state, agent_id) }
+  hand_back(edit state, agent_id, now)
+}
+
+fn tally_delay(edit state: State, agent_id: Str, replied_at: Moment, delay: Duration) {
+  load = state.load(agent_id)
+  active_chats = state.desk(agent_id).count(((_, chat)) => chat.status is :active(_, _))
+  for whose in [agent_id, delays.everyone] {
+    key = delays.key(whose, replied_at, load, active_chats)
+    var tally = state.delays.get(key) else Tally {}
+    tally.add(Tally.of(delay))
+    state.delays.put(key, tally)
+  }
 }
 
 // A message that's posted late doesn't undo a later change of topic.
@@ -61,7 +77,7 @@ pub fn close(edit state: State, id: Str, now: Moment) {
   if chat.has_hold() { learn(edit state, chat.topic, has_returned: false) }
   state.chats.remove(id)
   state.closed.insert(id, now)
-  if chat.agent() is some(agent_id) { hand_back(edit state, agent_id) }
+  if chat.agent() is some(agent_id) { hand_back(edit state, agent_id, now) }
 }
 
 // Called for a chat whose `due_at` has come.
@@ -70,7 +86,7 @@ pub fn time_out(edit state: State, id: Str, now: Moment) {
   if chat.has_hold() { learn(edit state, chat.topic, has_returned: false) }
   chat.time_out(state.topic(chat.topic).return_percent, now)
   state.chats.put(id, chat)
-  if chat.agent() is some(agent_id) { hand_back(edit state, agent_id) }
+  if chat.agent() is some(agent_id) { hand_back(edit state, agent_id, now) }
 }
 
 fn learn(edit state: State, topic_id: Str, has_returned: Bool) {
@@ -79,17 +95,17 @@ fn learn(edit state: State, topic_id: Str, has_returned: Bool) {
   state.topics.put(topic_id, topic)
 }
 
-pub fn set_shift(edit state: State, agent_id: Str, is_on_shift: Bool) {
+pub fn set_shift(edit state: State, agent_id: Str, is_on_shift: Bool, now: Moment) {
   state.agents.put(agent_id, Agent { ..state.agent(agent_id), is_on_shift })
-  if is_on_shift { return hand_back(edit state, agent_id) }
+  if is_on_shift { return hand_back(edit state, agent_id, now) }
 
   for (id, _) in state.desk(agent_id) { _ = state.chats.update(id, chat => chat.release()) }
 }
 
 // Lowering a limit takes no chat away.
-pub fn set_limit(edit state: State, agent_id: Str, limit: Limit) {
+pub fn set_limit(edit state: State, agent_id: Str, limit: Limit, now: Moment) {
   state.agents.put(agent_id, Agent { ..state.agent(agent_id), limit })
-  hand_back(edit state, agent_id)
+  hand_back(edit state, agent_id, now)
 }
 
 pub type Answer = assigned(chat: Text) | refused(Refusal)
@@ -98,7 +114,7 @@ pub type Answer = assigned(chat: Text) | refused(Refusal)
 pub fn ask_for_next(edit state: State, edit tx: Tx, agent_id: Str) -> Answer {
   agent = state.agent(agent_id)
   front = front_of_line(state)
-  if front is some(next) and assign_if_room(edit state, next.chat, agent_id) {
+  if front is some(next) and assign_if_room(edit state, next.chat, agent_id, tx.now) {
     return :assigned(next.chat)
   }
 
@@ -124,19 +140,19 @@ fn front_of_line(state: State) -> Front? {
 
 // Gives an agent each of their returning customers who fits, without being asked. It follows every
 // change that can free some of their room.
-fn hand_back(edit state: State, agent_id: Str) {
+fn hand_back(edit state: State, agent_id: Str, now: Moment) {
   for id in state.chats.all_by(it => it.returning_to).under(agent_id).keys() {
-    _ = assign_if_room(edit state, id, agent_id)
+    _ = assign_if_room(edit state, id, agent_id, now)
   }
 }
 
 // This is the only place where a chat is given to an agent.
-fn assign_if_room(edit state: State, id: Str, agent_id: Str) -> Bool {
+fn assign_if_room(edit state: State, id: Str, agent_id: Str, now: Moment) -> Bool {
   agent = state.agents.get(agent_id) else panic("an agent's record is never removed")
   var chat = state.chats.get(id) else panic("the chat was found in the line")
   if not agent.has_room(state.load(agent_id), chat.demand()) { return false }
 
-  chat.assign(agent_id)
+  chat.assign(agent_id, now)
   state.chats.put(id, chat)
   true
 }

@@ -272,3 +272,49 @@ test "a supervisor sees each refusal with the numbers behind it, newest first" {
     expect supervisor().get("/refusals?agent=nobody").status() == 404
   })
 }
+
+// The customer writes, and the agent answers exactly `delay` later.
+fn takes_to_reply(chat: Str, delay: Duration) {
+  wait(150s)
+  asked_at = Clock.now()
+  _ = chat_system().post("/chats/{chat}/messages", message("customer", asked_at))
+  wait(delay)
+  for _ in 0..2 {
+    _ = chat_system().post("/chats/{chat}/messages", message("agent", asked_at + delay))
+  }
+}
+
+test "reply delays are reported by load, by agent and by hour, without the time in line" {
+  with_server(() => {
+    (ana, ben) = (hire("ana"), hire("ben"))
+    for chat in ["b", "a", "a2"] { _ = writes("customer", chat) }
+    wait(20m)
+    for agent in [ben, ana] { _ = writes("agent", asks(agent).text_at("id")) }
+
+    wait(1h)
+    _ = asks(ana)
+    for delay in [60s, 90s] { takes_to_reply("a", delay) }
+
+    kill()
+    start([])
+    report = supervisor().get("/reply-delays")
+    expect report.int_at("by_load.size") == 2
+    expect report.int_at("by_load.0.load_from") == 30 and report.int_at("by_load.0.replies") == 2
+    expect report.int_at("by_load.0.over_a_minute") == 0
+
+    slow = `"replies":2,"over_a_minute":1,"mean_seconds":75,"longest_seconds":90}`
+    expect report.json_at("by_load.1") == `{"load_from":40,"load_to":49,` + slow
+    expect report.json_at("by_active_chats.1") == `{"active_chats":2,` + slow
+
+    for (query, band, replies) in [
+      ("agent=ben", 30, 1),
+      ("to=2027-03-01T10:00:00Z", 30, 2),
+      ("agent=ana&from=2027-03-01T18:59:00%2B08:00", 40, 2),
+    ] {
+      part = supervisor().get("/reply-delays?{query}")
+      expect part.int_at("by_load.size") == 1
+      expect part.int_at("by_load.0.load_from") == band
+        and part.int_at("by_load.0.replies") == replies
+    }
+  })
+}

@@ -4,6 +4,7 @@ import server/saved_state { Tx }
 import server/store
 import ./agent { Agent }
 import ./chat { Chat }
+import ./delays
 import ./refusal { LoggedRefusal }
 import ./topic { Topic }
 
@@ -35,7 +36,7 @@ pub ChatIndexes is store.Indexes<Text, Chat> {
         @returning_to.add((agent, since))
       }
       :new => @line.add((1, since))
-      :active(_) | :parked(_, _) => {}
+      :active(_, _) | :parked(_, _) => {}
     }
   }
 }
@@ -54,6 +55,7 @@ pub type State {
   // When each past chat was closed. It keeps a message that's posted late from opening it again.
   pub closed: store.Table<Text, Moment, store.OnDisk> = store.Table(),
   pub refusals: store.Table<Text, LoggedRefusal, store.OnDisk, RefusalIndexes> = store.Table(),
+  pub delays: store.Table<delays.Key, delays.Tally, store.OnDisk> = store.Table(),
 }
 
 pub State is store.Tables
@@ -103,7 +105,7 @@ pub State is saved_state.Stored {
   }
 
   fn rules(before: State, after: State, edit tx: Tx) {
-    State { agents, chats, topics: _, closed, refusals: _ } = after
+    State { agents, chats, topics: _, closed, refusals: _, delays: _ } = after
 
     agents_stay = agents.all_changes(before.agents, (_, _, agent) => agent is not none)
     tx.guard_rule("an agent's record is never removed", agents_stay)
@@ -116,7 +118,7 @@ pub State is saved_state.Stored {
       before.chats,
       chat => chat.status,
       status => {
-        :active(id) = status else return true
+        :active(id, _) = status else return true
         agents.get(id) is some(agent) and after.load(id) <= agent.limit
       },
     )

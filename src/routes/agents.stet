@@ -93,12 +93,12 @@ fn ask_for_next(caller: ThatAgent, request: Request, id: Name) -> Response {
 data NewShift is Json { on_shift: Bool }
 
 fn set_shift(caller: ThatAgentOrOverseer, request: Request, id: Name, new: NewShift) -> Response {
-  database.write(request, caller.by, (state, _) => {
+  database.write(request, caller.by, (state, tx) => {
     if new.on_shift and state.agent(id).key_hash is none {
       fail error.conflict("the agent's key was revoked", code: "no_key")
     }
 
-    dispatch.set_shift(edit state, id, new.on_shift)
+    dispatch.set_shift(edit state, id, new.on_shift, tx.now)
     http.json_of(200, view_agent(state, id))
   })
 }
@@ -106,8 +106,8 @@ fn set_shift(caller: ThatAgentOrOverseer, request: Request, id: Name, new: NewSh
 data NewLimit is Json { limit: Limit }
 
 fn set_limit(caller: Supervisor, request: Request, id: Name, new: NewLimit) -> Response {
-  database.write(request, caller.by, (state, _) => {
-    dispatch.set_limit(edit state, id, new.limit)
+  database.write(request, caller.by, (state, tx) => {
+    dispatch.set_limit(edit state, id, new.limit, tx.now)
     http.json_of(200, view_agent(state, id))
   })
 }
@@ -122,9 +122,9 @@ fn replace_key(caller: Supervisor, request: Request, id: Name) -> Response {
 
 // Someone who has left mustn't keep their chats or be handed more, so this ends their shift too.
 fn revoke_key(caller: Supervisor, request: Request, id: Name) -> Response {
-  database.write(request, caller.by, (state, _) => {
+  database.write(request, caller.by, (state, tx) => {
     state.agents.put(id, Agent { ..state.agent(id), key_hash: none })
-    dispatch.set_shift(edit state, id, is_on_shift: false)
+    dispatch.set_shift(edit state, id, is_on_shift: false, now: tx.now)
     http.empty(204)
   })
 }

@@ -1,15 +1,21 @@
 // What supervisors can look back on.
+import error
 import format
 import json { Json }
+import time { Seconds }
 import server/http { Request }
 import server/verbs { Verbs }
 import ../access { Supervisor }
+import ../delays { Tally }
 import ../names { Name }
 import ../refusal { LoggedRefusal }
 import ../state { database }
 import ./views { Page, Paging, RefusalView, view_refusal }
 
-pub fn add_routes(edit router: http.Router<Text>) { router.read("GET /refusals", list_refusals) }
+pub fn add_routes(edit router: http.Router<Text>) {
+  router.read("GET /refusals", list_refusals)
+  router.read("GET /reply-delays", report_delays)
+}
 
 data Whose is http.Query { agent: Name? }
 
@@ -39,5 +45,52 @@ fn list_refusals(
     _ = state.agent(agent)
     theirs = state.refusals.all_with_key(it => it.agent, agent)
     Page.of(theirs.reversed().page(cursor, limit, view_logged))
+  })
+}
+
+data Span is http.Query { from: Moment?, to: Moment? }
+
+data TallyView { replies: Int, over_a_minute: Int, mean_seconds: Seconds, longest_seconds: Seconds }
+data AtLoad { load_from: Int, load_to: Int, tally: format.Flat<TallyView> }
+data AtChatCount { active_chats: Int, tally: format.Flat<TallyView> }
+data DelayReport is Json { by_load: List<AtLoad>, by_active_chats: List<AtChatCount> }
+
+fn view_tally(tally: Tally) -> format.Flat<TallyView> {
+  Tally { replies, over_a_minute, total, longest } = tally
+  mean = (total / replies).round_down(1ms)
+  format.Flat {
+    value: TallyView { replies, over_a_minute, mean_seconds: mean, longest_seconds: longest },
+  }
+}
+
+fn report_delays(_: Supervisor, request: Request, whose: Whose, span: Span) -> DelayReport {
+  if span.from is some(from) and span.to is some(to) {
+    error.check(from < to, "`from` has to be before `to`", code: "bad_time")
+  }
+
+  database.read(request, state => {
+    if whose.agent is some(agent) { _ = state.agent(agent) }
+    owner: Text = whose.agent else delays.everyone
+    var rows = state.delays.all().under(owner)
+    if span.from is some(from) { rows = rows.from((owner, from.round_down(delays.period))) }
+    if span.to is some(to) { rows = rows.before((owner, to)) }
+
+    var by_load = Map<Int, Tally>(), by_count = Map<Int, Tally>()
+    for row in take rows {
+      (_, _, band, active_chats) = row.key()
+      by_load.get_or_insert(band, Tally {}).add(row.value())
+      by_count.get_or_insert(active_chats, Tally {}).add(row.value())
+    }
+
+    loads = by_load.map((band, tally) => {
+      AtLoad { load_from: band, load_to: band + delays.band_width - 1, tally: view_tally(tally) }
+    })
+
+    counts =
+      by_count.map((active_chats, tally) => AtChatCount { active_chats, tally: view_tally(tally) })
+    DelayReport {
+      by_load: loads.sorted_by(row => row.load_from),
+      by_active_chats: counts.sorted_by(row => row.active_chats),
+    }
   })
 }

@@ -38,7 +38,7 @@ pub fn view_chat(id: Str, chat: Chat) -> ChatView {
 
 table name_status(status: Status) -> StatusName {
   :new          => :new
-  :active(_)    => :active
+  :active(_, _) => :active
   :parked(_, _) => :parked
   :returning(_) => :returning
 }
