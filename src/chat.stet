@@ -17,6 +17,11 @@ pub type Status =
   | parked(agent: Text, hold: Hold?)
   | returning(agent: Text)
 
+// A status as callers see it.
+pub type Stage = new | active | parked | returning | closed
+
+pub data Move { at: Moment, chat: Text, stage: Stage, agent: Text? }
+
 pub type Chat {
   pub readonly topic: Name,
   pub readonly timing: Timing,  // The topic's, as it was at the latest message.
@@ -43,6 +48,15 @@ pub fn Chat.agent(self) -> Text? {
   match @status {
     :new => none
     :active(agent, _) | :parked(agent, _) | :returning(agent) => agent
+  }
+}
+
+pub fn Chat.stage(self) -> Stage {
+  match @status {
+    :new => :new
+    :active(_, _) => :active
+    :parked(_, _) => :parked
+    :returning(_) => :returning
   }
 }
 

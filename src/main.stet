@@ -13,6 +13,7 @@ import ./access
 import ./dispatch
 import ./routes/agents
 import ./routes/chats
+import ./routes/moves
 import ./routes/reports
 import ./routes/topics
 import ./state { database }
@@ -20,6 +21,7 @@ import ./state { database }
 fn add_routes(edit router: http.Router<Text>) {
   agents.add_routes(edit router)
   chats.add_routes(edit router)
+  moves.add_routes(edit router)
   reports.add_routes(edit router)
   topics.add_routes(edit router)
   router.health("/healthz", () => true)

@@ -318,3 +318,33 @@ test "reply delays are reported by load, by agent and by hour, without the time 
     }
   })
 }
+
+test "the feed has each of a chat's moves once, including those that nobody asked for" {
+  with_server(() => {
+    ana = hire("ana")
+    serves(ana, "a")
+    wait(1h)
+    _ = writes("customer", "a")
+    _ = ana.put("/agents/ana/shift", `{"on_shift":false}`)
+    _ = asks(hire("ben"))
+    closes("a")
+
+    var last_id = ""
+    for (status, agent) in [
+      ("new", ""),
+      ("active", "ana"),
+      ("parked", "ana"),
+      ("active", "ana"),
+      ("returning", "ana"),
+      ("active", "ben"),
+      ("closed", ""),
+    ] {
+      next = chat_system().get("/moves?limit=1&after={last_id}")
+      expect next.text_at("items.0.status") == status
+      if agent != "" { expect next.text_at("items.0.agent") == agent }
+      last_id = next.text_at("items.0.id")
+    }
+
+    expect chat_system().get("/moves?after={last_id}").int_at("items.size") == 0
+  })
+}

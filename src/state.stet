@@ -3,7 +3,7 @@ import error
 import server/saved_state { Tx }
 import server/store
 import ./agent { Agent }
-import ./chat { Chat }
+import ./chat { Chat, Move, Stage }
 import ./delays
 import ./refusal { LoggedRefusal }
 import ./topic { Topic }
@@ -54,6 +54,7 @@ pub type State {
 
   // When each past chat was closed. It keeps a message that's posted late from opening it again.
   pub closed: store.Table<Text, Moment, store.OnDisk> = store.Table(),
+  pub moves: store.Table<Text, Move, store.OnDisk> = store.Table(),
   pub refusals: store.Table<Text, LoggedRefusal, store.OnDisk, RefusalIndexes> = store.Table(),
   pub delays: store.Table<delays.Key, delays.Tally, store.OnDisk> = store.Table(),
 }
@@ -98,14 +99,33 @@ fn State.keeps_someone_waiting(self, agent_id: Str) -> Bool {
     .any(row => agent.has_room(load, row.value().demand()))
 }
 
+fn moves_between(before: State, after: State, now: Moment) -> List<Move> {
+  var moves = List<Move>()
+  _ = after.chats.all_changes(before.chats, (id, old_chat, chat) => {
+    (stage, agent) = (chat?.stage() else Stage.closed, chat?.agent())
+    if old_chat?.stage() != stage or old_chat?.agent() != agent {
+      moves.push(Move { at: now, chat: id, stage, agent })
+    }
+
+    true
+  })
+
+  moves
+}
+
 pub State is saved_state.Stored {
   fn check_caller(self, user: saved_state.AppUser, _now: Moment) {
     hash = user.key_hash else return
     if @agent_with_key(hash) is none { fail error.new(401, code: "key_revoked") }
   }
 
+  // Moves are recorded here, so that no route or job can leave one out.
+  fn add_to_change(before: State, edit after: State, edit tx: Tx) {
+    for move in moves_between(before, after, tx.now) { after.moves.insert(tx.new_id(), move) }
+  }
+
   fn rules(before: State, after: State, edit tx: Tx) {
-    State { agents, chats, topics: _, closed, refusals: _, delays: _ } = after
+    State { agents, chats, topics: _, closed, moves: _, refusals: _, delays: _ } = after
 
     agents_stay = agents.all_changes(before.agents, (_, _, agent) => agent is not none)
     tx.guard_rule("an agent's record is never removed", agents_stay)

@@ -3,7 +3,7 @@
 import json { Json }
 import server/http
 import server/store
-import ../chat { Chat, Status }
+import ../chat { Chat, Stage }
 import ../refusal { Front, Reason, Refusal }
 
 pub type PageSize = Int where 1 <= it <= 200
@@ -14,12 +14,10 @@ pub Page<T: Json> is Json
 
 pub fn Page.of(take page: store.Page<T>) -> Page<T> { Page { items: page.items, next: page.next } }
 
-pub type StatusName = new | active | parked | returning
-
 pub data ChatView is Json {
   id: Text,
   topic: Text,
-  status: StatusName,
+  status: Stage,
   agent: Text?,
   demand: Int,
   awaiting_since: Moment?,
@@ -29,18 +27,11 @@ pub fn view_chat(id: Str, chat: Chat) -> ChatView {
   ChatView {
     id,
     topic: chat.topic,
-    status: name_status(chat.status),
+    status: chat.stage(),
     agent: chat.agent(),
     demand: chat.demand(),
     awaiting_since: chat.rhythm.awaiting_since,
   }
-}
-
-table name_status(status: Status) -> StatusName {
-  :new          => :new
-  :active(_, _) => :active
-  :parked(_, _) => :parked
-  :returning(_) => :returning
 }
 
 pub data RefusalView is Json {
