@@ -1,0 +1,56 @@
+// These break each rule in `State.rules` on purpose. The routes never do, so nothing else would
+// notice if a rule were weakened.
+
+const now = Moment.epoch()
+
+fn new_chat() -> Chat { Chat("general", topic.unknown.timing, now, now) }
+
+fn active_chat(agent: Str) -> Chat {
+  var chat = new_chat()
+  chat.assign(agent, now)
+  chat
+}
+
+fn returning_chat(agent: Str) -> Chat {
+  var chat = active_chat(agent)
+  chat.release()
+  chat
+}
+
+// Ana is full, and one of her customers is waiting for her. Ben is idle.
+fn rule_broken_by(make_edit: fn(edit State)) -> Text? {
+  var before = State {}
+  for id in ["ana", "ben"] {
+    before.agents.insert(id, Agent { limit: 89, is_on_shift: true, key_hash: none })
+  }
+
+  for id in ["a", "b"] { before.chats.insert(id, active_chat("ana")) }
+  before.chats.insert("back", returning_chat("ana"))
+  before.chats.insert("fresh", new_chat())
+
+  var after = copy before, tx = saved_state.fake_tx("", now)
+  make_edit(edit after)
+  saved_state.run_rules(before, after, edit tx)
+  "{(try tx.broken_rule).text()}"
+}
+
+expect rule_broken_by(state => state.chats.put("back", active_chat("ben"))) is none
+
+expect rule_broken_by(state => state.agents.remove("ben")) == "an agent's record is never removed"
+expect rule_broken_by(state => state.chats.remove("fresh")) == "a chat stays until it's closed"
+
+expect rule_broken_by(state => state.chats.put("back", active_chat("ana")))
+  == "a chat is assigned only within its agent's limit"
+
+expect rule_broken_by(state => state.chats.put("back", new_chat()))
+  == "a customer who has had an agent is never new again"
+
+expect rule_broken_by(state => state.chats.put("fresh", active_chat("ben")))
+  == "no new customer is served while a returning one waits"
+
+test "room that's freed has to go to the agent's returning customer" {
+  rule = "a returning customer doesn't wait while their agent has room"
+  expect rule_broken_by(state => state.chats.put("a", active_chat("ben"))) == rule
+  expect rule_broken_by(state => { _ = state.agents.update("ana", agent => agent.limit = 90) })
+    == rule
+}
