@@ -1,6 +1,8 @@
 import json
 import tasks
-import server/scenarios { TestClient, anonymous, kill, start, wait }
+import server/access_test { Customer }
+import server/request_search
+import server/scenarios { Reply, TestClient, anonymous, kill, start, wait }
 import ./scenes {
   asks, chat_system, closes, hire, message, place_of, serves, supervisor, token_settings, with_key,
   writes,
@@ -346,5 +348,99 @@ test "the feed has each of a chat's moves once, including those that nobody aske
     }
 
     expect chat_system().get("/moves?after={last_id}").int_at("items.size") == 0
+  })
+}
+
+fn asks_with_key(agent: TestClient, key: Int) -> Reply {
+  asks(agent.with_header("idempotency-key", "ask-{key}"))
+}
+
+test "whatever fails, an agent keeps the chat they were told of, and a retry gets no second one" {
+  set_time_limit(5m)
+  with_server(() => {
+    ana = hire("ana")
+    for chat in ["a", "b", "c"] { _ = writes("customer", chat) }
+    replies = simulate(() => tasks.map_index(2, key => asks_with_key(ana, key)))
+
+    for key, reply in replies {
+      chat = asks_with_key(ana, key).text_at("id")
+      if reply.end is :status(200) { expect reply.text_at("id") == chat }
+      expect place_of(chat) == "active with ana"
+    }
+
+    expect supervisor().get("/line").int_at("items.size") == 1
+    expect chat_system().get("/moves").int_at("items.size") == 5
+  })
+}
+
+test "a customer who writes just as their chat falls due isn't left parked" {
+  early = each(2ms, 0ms, -1ms)
+  with_server(() => {
+    ana = hire("ana")
+    _ = writes("customer", "a")
+    _ = asks(ana)
+    due = Clock.now() + 1s + 3m
+    _ = writes("agent", "a")
+    simulate(only: [], () => {
+      wait(due - early - Clock.now() - 1s)
+      _ = writes("customer", "a")
+      wait(5m)
+    })
+
+    expect place_of("a") == "active with ana"
+  })
+}
+
+// The access test calls whoever is kept apart a customer. Here that's an agent.
+fn set_up_agent(name: Str) -> Customer {
+  agent = hire(name, limit: 70)
+  _ = asks(agent)
+  _ = supervisor().put("/topics/quick", `{"work_seconds":30,"park_after_seconds":10}`)
+  for chat in ["{name}-done", "{name}-open"] { serves(agent, chat, topic: "quick") }
+  closes("{name}-done")
+  _ = agent.put("/agents/{name}/shift", `{"on_shift":true}`)
+
+  Customer {
+    people: [agent],
+    staff: [supervisor(), chat_system()],
+    staff_only: ["/* except /healthz /agents/:id /agents/:id/next /agents/:id/shift"],
+  }
+}
+
+test "each route keeps agents apart" {
+  set_time_limit(5m)
+  access_test.run(with_server, set_up_agent)
+}
+
+test "no sequence of requests breaks a rule" (seed: request_search.Seed) {
+  request_search.run(with_server, seed, set_up_agent)
+}
+
+test "each route is open to just the roles that README.md gives" {
+  with_server(() => {
+    callers = [hire("ana"), hire("ben"), chat_system(), supervisor()]
+    for (method, path, allowed) in [
+      ("POST", "/chats/a/messages", "chat"),
+      ("POST", "/chats/a/close", "chat"),
+      ("GET", "/chats/a", "chat sol"),
+      ("GET", "/line", "chat sol"),
+      ("GET", "/moves", "chat sol"),
+      ("GET", "/agents", "chat sol"),
+      ("GET", "/agents/ana", "ana chat sol"),
+      ("PUT", "/agents/ana/shift", "ana chat sol"),
+      ("POST", "/agents/ana/next", "ana"),
+      ("POST", "/agents", "sol"),
+      ("PUT", "/agents/ana/limit", "sol"),
+      ("POST", "/agents/cy/key", "sol"),
+      ("DELETE", "/agents/cy/key", "sol"),
+      ("PUT", "/topics/a", "sol"),
+      ("GET", "/topics", "sol"),
+      ("GET", "/refusals", "sol"),
+      ("GET", "/reply-delays", "sol"),
+    ] {
+      admitted = callers.filter(caller => caller.call(method, path, "").status() != 403)
+      expect (path, admitted.map(caller => caller.name).join(" ")) == (path, allowed)
+      expect anonymous().call(method, path, "").status() == 401
+    }
   })
 }
