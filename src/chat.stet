@@ -92,6 +92,10 @@ pub fn Chat.set_topic(edit self, topic: Name, timing: Timing) {
 }
 
 pub fn Chat.hear_customer(edit self, at: Moment, now: Moment) {
+  // Whatever a customer writes, they aren't left parked unless an agent has written since.
+  claim if @stage() == :parked { @rhythm.agent_at is some(replied_at) and replied_at > at }
+  claim @agent() == (old self).agent()
+
   if at > @rhythm.latest_at() { @heard_at = now }
   @rhythm.hear_customer(at)
   if @status is :parked(agent, _) and @rhythm.is_awaiting_reply() { @status = :returning(agent) }

@@ -112,6 +112,10 @@ pub type Answer = assigned(chat: Text) | refused(Refusal)
 
 // Only the front of the line is offered, so that nobody is passed over for being hard work.
 pub fn ask_for_next(edit state: State, edit tx: Tx, agent_id: Str) -> Answer {
+  claim if succeeds and result is :assigned(id) and (old state).chats.row(id)?.stage() == :new {
+    every other: Text { (old state).chats.row(other)?.stage() != :returning }
+  }
+
   agent = state.agent(agent_id)
   front = front_of_line(state)
   if front is some(next) and assign_if_room(edit state, next.chat, agent_id, tx.now) {
@@ -133,6 +137,14 @@ fn log_refusal(edit state: State, edit tx: Tx, agent: Str, refusal: Refusal) {
 }
 
 fn front_of_line(state: State) -> Front? {
+  claim if result is some(front) {
+    front.is_returning == (state.chats.row(front.chat)?.stage() == :returning)
+  }
+
+  claim every other: Text {
+    if state.chats.row(other)?.stage() == :returning { result?.is_returning == true }
+  }
+
   first = state.chats.all_by(it => it.line).limit(1).to_list()
   (id, chat) = try first.first()
   Front { chat: id, demand: chat.demand(), is_returning: chat.status is :returning(_) }
@@ -148,6 +160,16 @@ fn hand_back(edit state: State, agent_id: Str, now: Moment) {
 
 // This is the only place where a chat is given to an agent.
 fn assign_if_room(edit state: State, id: Str, agent_id: Str, now: Moment) -> Bool {
+  claim state.agents.row(agent_id) is some(taker)
+    and (old state).chats.row(id) is some(waiting)
+    and result
+      == (taker.is_on_shift and (old state).load(agent_id) + waiting.demand() <= taker.limit)
+  claim if result {
+    state.chats.row(id)?.status == :active(agent_id, now)
+  } else {
+    identical(state, old state)
+  }
+
   agent = state.agents.get(agent_id) else panic("an agent's record is never removed")
   var chat = state.chats.get(id) else panic("the chat was found in the line")
   if not agent.has_room(state.load(agent_id), chat.demand()) { return false }

@@ -10,6 +10,7 @@ import server/jobs
 import server/saved_state
 import server/saved_state_disk
 import ./access
+import ./chat
 import ./dispatch
 import ./routes/agents
 import ./routes/chats
@@ -17,6 +18,8 @@ import ./routes/moves
 import ./routes/reports
 import ./routes/topics
 import ./state { database }
+
+claim never uses chat.Chat.assign except [dispatch.assign_if_room]
 
 fn add_routes(edit router: http.Router<Text>) {
   agents.add_routes(edit router)

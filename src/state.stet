@@ -128,11 +128,13 @@ pub State is saved_state.Stored {
     State { agents, chats, topics: _, closed, moves: _, refusals: _, delays: _ } = after
 
     agents_stay = agents.all_changes(before.agents, (_, _, agent) => agent is not none)
-    tx.guard_rule("an agent's record is never removed", agents_stay)
+    kept_agents_stay = tx.keeps_rule("an agent's record is never removed", agents_stay)
+    proved require kept_agents_stay
 
     chats_stay =
       chats.all_changes(before.chats, (id, _, chat) => chat is not none or closed.has(id))
-    tx.guard_rule("a chat stays until it's closed", chats_stay)
+    kept_chats_stay = tx.keeps_rule("a chat stays until it's closed", chats_stay)
+    proved require kept_chats_stay
 
     within_limit = chats.all_new_values(
       before.chats,
@@ -149,7 +151,9 @@ pub State is saved_state.Stored {
       chat?.status != :new or old_chat is none or old_chat?.status == :new
     })
 
-    tx.guard_rule("a customer who has had an agent is never new again", place_is_kept)
+    kept_place_is_kept =
+      tx.keeps_rule("a customer who has had an agent is never new again", place_is_kept)
+    proved require kept_place_is_kept
 
     serves_nobody_new = chats.all_changes(before.chats, (_, old_chat, chat) => {
       chat?.agent() is none or old_chat?.agent() is not none
