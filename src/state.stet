@@ -99,6 +99,22 @@ fn State.keeps_someone_waiting(self, agent_id: Str) -> Bool {
     .any(row => agent.has_room(load, row.value().demand()))
 }
 
+// Each is listed once, since the end of a shift can move a hundred of one agent's chats.
+fn agents_affected(before: State, after: State) -> Set<Text> {
+  var ids = Set<Text>()
+  _ = after.agents.all_changes(before.agents, (id, _, _) => {
+    ids.add(id)
+    true
+  })
+
+  _ = after.chats.all_changes(before.chats, (_, old_chat, _) => {
+    if old_chat?.agent() is some(id) { ids.add(id) }
+    true
+  })
+
+  ids
+}
+
 fn moves_between(before: State, after: State, now: Moment) -> List<Move> {
   var moves = List<Move>()
   _ = after.chats.all_changes(before.chats, (id, old_chat, chat) => {
@@ -162,14 +178,8 @@ pub State is saved_state.Stored {
     returning_first = serves_nobody_new or chats.all_by(it => it.returning_to).limit(1).count() == 0
     tx.guard_rule("no new customer is served while a returning one waits", returning_first)
 
-    nobody_kept_waiting = agents.all_changes(
-      before.agents,
-      (id, _, _) => not after.keeps_someone_waiting(id),
-    )
-      and chats.all_changes(before.chats, (_, old_chat, _) => {
-        not (old_chat?.agent() is some(id) and after.keeps_someone_waiting(id))
-      })
-
+    nobody_kept_waiting =
+      not agents_affected(before, after).any(id => after.keeps_someone_waiting(id))
     tx.guard_rule(
       "a returning customer doesn't wait while their agent has room",
       nobody_kept_waiting,

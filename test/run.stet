@@ -1,0 +1,77 @@
+// A rush at the built server, with real sockets and files: every agent fills the largest desk that
+// the limits allow, with the longest ids, and then the server is killed.
+//
+// It runs in an empty folder, with the program's path in PROGRAM and its address in URL.
+import exec
+import json { Json }
+import settings
+import tasks
+import unix
+import web
+
+const agent_count = 20
+const chats_each = 100  // The highest limit over the lowest demand.
+const supervisor_token = "supervisor-token-for-tests"
+const chat_system_token = "chat-system-token-for-tests"
+
+data Hired is Json { key: Text }
+data Chat is Json { id: Text }
+data Refused is Json { reason: Text }
+data Agent is Json { load: Int, chats: List<Chat> }
+data Agents is Json { items: List<Agent> }
+
+// Starts the server, and waits until it says that it's ready.
+fn start() -> exec.Child {
+  program = settings.program("PROGRAM") else panic("PROGRAM isn't set")
+  options = exec.Start {
+    output: :pipe,
+    overrides: exec.any_environment(),
+    env: [
+      exec.Variable { name: "SUPERVISOR_TOKENS", value: "sol:{supervisor_token}" },
+      exec.Variable { name: "CHAT_SYSTEM_TOKENS", value: "chat:{chat_system_token}" },
+    ],
+  }
+
+  :started(server) = exec.start(program, options) else panic("the server didn't start")
+  if Exec.stream(server, :output)?.next() is none { panic("the server didn't start") }
+  server
+}
+
+fn client(token: Str) -> web.Client {
+  url = settings.url("URL") else panic("URL isn't set")
+  web.Client { site: web.site(url), auth: web.bearer_from_secret(copy token, url) }
+}
+
+fn main() {
+  var server = start()
+  (supervisor, chat_system) = (client(supervisor_token), client(chat_system_token))
+  timing = `{"work_seconds":1,"park_after_seconds":86400}`
+  _ = supervisor.request("/topics/general", web.Request { method: "PUT", body: :json(timing) })
+
+  _ = tasks.map_index(agent_count * chats_each + 1, max_tasks: 32, i => {
+    message = json.object().put("from", "customer").put("at", Clock.now()).finish()
+    chat_system.post_json<Chat>("/chats/{i.zero_pad(100)}/messages", message)
+  })
+
+  _ = tasks.map_index(agent_count, i => {
+    id = i.zero_pad(100)
+    new_agent = json.object().put("id", id).put("limit", 500).finish()
+    agent = client(supervisor.post_json<Hired>("/agents", new_agent).key)
+    for _ in 0..chats_each { _ = agent.post_json<Chat>("/agents/{id}/next", `{}`) }
+    refused = agent.post_json<Refused>("/agents/{id}/next", `{}`)
+    if refused.reason != "over_limit" { panic("a full agent was refused for another reason") }
+  })
+
+  _ = exec.stop(server, :kill, 0s)
+  server = start()
+  agents = supervisor.get_json<Agents>("/agents").items
+  chat_ids = Set.of(agents.flat_map(agent => agent.chats.map(chat => chat.id)))
+  if agents.any(agent => agent.load != 500) { panic("an agent's load is wrong") }
+  if chat_ids.size != agent_count * chats_each { panic("a chat is lost or shared") }
+
+  // On Windows, :term is a kill.
+  stopped = exec.stop(server, :term, 10s)
+  if stopped is not :exited(0) and Process.system() is not :windows {
+    panic("the server didn't stop cleanly")
+  }
+}
