@@ -13,3 +13,19 @@
 5. Nobody loses their place: a chat stays until the chat system closes it, and a customer who has had an agent never counts as new again.
 6. Leaving a customer waiting never makes their chat look lighter.
 7. A supervisor can see why each request for more work was refused.
+
+## Other rules
+- A load can pass its limit when chats speed up or the limit is lowered. No chat is taken away for that.
+- Among returning customers, and among new ones, whoever has awaited a reply longest is first, and a tie goes by id. But one who fits their earlier agent is handed back wherever they stand, and kept room is offered first to the customer it was kept for.
+- A customer's message and an agent's with the same time leave the customer awaiting a reply.
+- Messages may be posted twice or out of order, and whose turn it is goes by their times. A customer's message that's posted after a later one adds nothing to the pause or the delays.
+- A message dated over a week ago, or over a minute ahead, gets 400.
+- Each gap moves the pause a third of the way, and counts as five minutes at most.
+- Silence is counted from when the latest message reached the service.
+- An agent's message gets 409 while the chat is in line, and leaves a parked chat parked.
+- A chat's topic is `general` until a message names one. A topic's new timing applies to a chat from its next message.
+- A new agent is on shift. When a shift ends, their customers who await a reply become returning ones, and the rest are parked with no room kept. Only a caller ends a shift: an agent who just walks away keeps their chats.
+- Revoking a key ends the agent's shift, and another can't begin until they have a new key.
+- A reply delay runs from the customer's first unanswered message, or from the assignment if that's later. It's filed under the load when the reply is posted, and `from` and `to` are widened to whole hours.
+- The same refusal repeated within a minute is one entry, with a count of `requests`.
+- Moves, refusals, delays and the ids of closed chats are kept for good.
