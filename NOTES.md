@@ -20,7 +20,7 @@
 - A customer's message and an agent's with the same time leave the customer awaiting a reply.
 - Messages may be posted twice or out of order, and whose turn it is goes by their times. A customer's message that's posted after a later one adds nothing to the pause or the delays.
 - A message dated over a week ago, or over a minute ahead, gets 400.
-- Each gap moves the pause a third of the way, and counts as five minutes at most.
+- Each gap moves the pause a third of the way, and counts as five minutes at most. While the customer awaits a reply, a gap can only shorten it.
 - Silence is counted from when the latest message reached the service.
 - An agent's message gets 409 while the chat is in line, and leaves a parked chat parked.
 - A chat's topic is `general` until a message names one. A topic's new timing applies to a chat from its next message.

@@ -51,7 +51,7 @@ The line, agents, topics and refusals come in pages of `items`. Pass `limit` (up
 
 ## What's proved, and what isn't
 Proved, taking the store on trust:
-- A parked chat has an agent's message later than its customer's latest one, so it's never awaiting a reply.
+- A parked chat has an agent's message later than its customer's latest one, so it's never awaiting a reply. That the route records each posted message under the right sender is only tested.
 - One function gives chats to agents, and it does so exactly when the agent is on shift and their load plus the chat's demand is within their limit. That the load adds up the right chats is only tested.
 - An agent who asks for work never gets a new customer while a returning one waits.
 - No route or timer drops a chat without recording it as closed, or makes a customer new again.
