@@ -150,6 +150,47 @@ test "a returning customer goes to their earlier agent as soon as there's room" 
   })
 }
 
+test "an agent's message that names a lighter topic makes room for a returning customer" {
+  with_server(() => {
+    return_to_a_full_desk(hire("ana", limit: 90))
+    _ = supervisor().put("/topics/hours", `{"work_seconds":5,"park_after_seconds":180}`)
+    _ = writes("agent", "a", topic: "hours")
+    expect place_of("back") == "active with ana"
+  })
+}
+
+test "room for just one of two returning customers goes to the one who has waited longer" {
+  (first, second) = each(("x", "y"), ("y", "x"))
+  with_server(() => {
+    ana = hire("ana", limit: 90)
+    for chat in ["x", "y"] { serves(ana, chat) }
+    wait(1h)
+    for chat in ["a", "b", "c"] { serves(ana, chat) }
+    for chat in [first, second] { _ = writes("customer", chat) }
+
+    closes("a")
+    expect place_of(first) == "active with ana"
+    expect place_of(second) == "returning with ana"
+  })
+}
+
+test "a message that's posted twice or late doesn't restart the silence" {
+  (sender, age) = each(("agent", 0ms), ("agent", 500ms), ("customer", 500ms))
+  with_server(() => {
+    _ = writes("customer", "a")
+    _ = asks(hire("ana"))
+    wait(1s)
+    replied_at = Clock.now()
+    _ = chat_system().post("/chats/a/messages", message("agent", replied_at))
+
+    wait(170s)
+    again = chat_system().post("/chats/a/messages", message(sender, replied_at - age))
+    expect again.text_at("status") == "active"
+    wait(15s)
+    expect place_of("a") == "parked with ana"
+  })
+}
+
 test "a topic's timing sets its chats' demand, and when they're parked" {
   with_server(() => {
     timing = `{"work_seconds":70,"park_after_seconds":600}`
@@ -184,6 +225,21 @@ test "room is kept for a parked customer for ten minutes" {
     wait(10s)
     expect asks(ana).text_at("id") == "c"
     expect place_of("quiet") == "parked with ana"
+  })
+}
+
+test "a refusal blames kept room only if the customer would fit without it" {
+  (limit, reason) = each((89, "over_limit"), (90, "room_kept"), (104, "room_kept"))
+  with_server(() => {
+    ana = hire("ana", limit)
+    serves(ana, "quiet")
+    wait(3m)
+    for chat in ["a", "b"] { serves(ana, chat) }
+    _ = writes("customer", "c")
+
+    refused = asks(ana)
+    expect refused.int_at("load") == 75 and refused.int_at("kept_room") == 15
+    expect refused.int_at("front.demand") == 30 and refused.text_at("reason") == reason
   })
 }
 
@@ -318,6 +374,20 @@ test "reply delays are reported by load, by agent and by hour, without the time 
       expect part.int_at("by_load.0.load_from") == band
         and part.int_at("by_load.0.replies") == replies
     }
+  })
+}
+
+test "in the report of delays, a parked chat's kept room is load but not an active chat" {
+  with_server(() => {
+    ana = hire("ana")
+    serves(ana, "quiet")
+    wait(4m)
+    serves(ana, "a")
+
+    report = supervisor().get("/reply-delays")
+    expect report.int_at("by_load.1.load_from") == 40
+    expect report.int_at("by_active_chats.size") == 1
+    expect report.int_at("by_active_chats.0.active_chats") == 1
   })
 }
 
