@@ -5,15 +5,23 @@ import ./attention { Pause, max_pause }
 
 const assumed_pause = 70s
 
+// This keeps a row small, however often a waiting customer writes.
+const max_follow_ups = 50
+
 pub type Rhythm {
   pub readonly customer_at: Moment,  // The time of the customer's latest message.
   pub readonly agent_at: Moment?,
   pub readonly awaiting_since: Moment?,
   pub readonly pause: Pause,
+
+  // When the customer has written since `awaiting_since`, oldest first. A reply that's posted late
+  // answers only some of these.
+  follow_ups: List<Moment> = [],
 }
   // A customer awaits a reply until an agent has written after their latest message.
   claim (@awaiting_since is none) == (@agent_at is some(at) and at > @customer_at)
   claim if @awaiting_since is some(since) { since <= @customer_at }
+  claim every at in @follow_ups { at <= @customer_at }
 
 pub Rhythm is store.Row
 pub Rhythm is Equal
@@ -40,6 +48,8 @@ pub fn Rhythm.hear_customer(edit self, at: Moment) {
   if at <= @customer_at { return }
   if @is_awaiting_reply() {
     @pause = min(@pause, blend(@pause, at - @customer_at))
+    if @follow_ups.size >= max_follow_ups { _ = @follow_ups.remove(0) }
+    @follow_ups.push(at)
   } else if @agent_at is some(replied_at) and replied_at <= at {
     @pause = blend(@pause, at - replied_at)
     @awaiting_since = at
@@ -59,7 +69,8 @@ pub fn Rhythm.hear_agent(edit self, at: Moment) -> Duration? {
   since = try @awaiting_since
   if at <= since { return none }
 
-  @awaiting_since = if at > @customer_at { none } else { @customer_at }
+  @follow_ups.retain(written_at => written_at >= at)
+  @awaiting_since = if at > @customer_at { none } else { @follow_ups.first() else @customer_at }
   at - since
 }
 

@@ -30,6 +30,28 @@ test "a reply that's posted late doesn't answer what came after it" {
   expect rhythm.awaiting_since == second(50)
 }
 
+test "after a reply that's posted late, the wait runs from the first message that it missed" {
+  var rhythm = Rhythm(second(0))
+  for at in [20, 40, 50] { rhythm.hear_customer(second(at)) }
+  expect rhythm.hear_agent(second(30)) == 30s
+  expect rhythm.awaiting_since == second(40)
+  expect rhythm.hear_agent(second(60)) == 20s
+}
+
+test "only a waiting customer's first message and their latest fifty are remembered" {
+  (last, since) = each((50, 1), (51, 2))
+  var rhythm = Rhythm(second(0))
+  for at in 1..=last { rhythm.hear_customer(second(at)) }
+  expect rhythm.hear_agent(second(1)) == 1s
+  expect rhythm.awaiting_since == second(since)
+}
+
+test "a late reply leaves the customer waiting in a row that was saved without follow-ups" {
+  var rhythm = Rhythm { ..Rhythm(second(0)), customer_at: second(50) }
+  _ = rhythm.hear_agent(second(30))
+  expect rhythm.awaiting_since == second(50)
+}
+
 type Second = Int where 0 <= it <= 6
 
 test "whose turn it is depends only on the times, and a tie leaves the customer waiting" (
