@@ -1,28 +1,37 @@
 // Generated days at a small center. After each step, the spec's rules are checked by looking at
-// every chat, without the indexes that the dispatcher and `State.rules` share.
+// every chat, without the indexes that the dispatcher and `State.rules` share. The whole center is
+// also compared with model.tests, which works out demand, kept room and due times for itself.
 import random
+import ./model { Model }
 import ./topic { Timing, Topic }
 
 const team: List<Text> = ["ana", "ben"]
-const topics: List<(Name, Int)> = [("light", 8), ("usual", 30), ("heavy", 120)]
+const topics: List<Name> = ["light", "usual", "heavy", "general"]
 
 type Who = Int where 0 <= it < 2
 type Which = Int where 0 <= it < 12
-type About = Int where 0 <= it < 3
-type Lateness = Int where 0 <= it < 4
+type About = Int where 0 <= it < 4
+
+// In seconds. The route takes anything from a minute ahead to a week old.
+type Lateness = Int where -60 <= it <= 604_800
+
+// The last two give a message the time of an earlier one, as a repeat or a tie has.
+type Dated = just_now | late(Lateness) | as_last_question | as_last_reply
 
 type Step =
-  | customer_writes(Which, About, Lateness)
-  | agent_writes(Which, Lateness)
+  | customer_writes(Which, About?, Dated)
+  | agent_writes(Which, About?, Dated)
   | asks(Who)
   | closes(Which)
   | shift(Who, Bool)
   | limit(Who, Limit)
+  | retime(About, Timing)
   | seconds_pass(u8)
 
 type Center {
   state: State = State {},
-  now: Moment = Moment.from_seconds(1_000),
+  model: Model = Model {},
+  now: Moment = Moment.from_seconds(1_000_000),
   closings: List<Int> = List.filled(12, 0),  // A closed chat's slot is reused under a new id.
   asked_at: Map<Text, Moment> = Map(),
   answered_at: Map<Text, Moment> = Map(),
@@ -32,12 +41,12 @@ type Center {
 fn Center.new() -> Center {
   var center = Center {}
   for id in team {
-    center.state.agents.insert(id, Agent { limit: 80, is_on_shift: true, key_hash: none })
+    center.state.agents.insert(id, Agent { limit: 80, is_on_shift: true, key_hash: id })
+    center.model.agents[id] = model.Agent { limit: 80 }
   }
 
-  for (id, work_seconds) in topics {
-    timing = Timing { work_seconds, park_after_seconds: 60 }
-    center.state.topics.insert(id, Topic { timing, return_percent: 50 })
+  for about, work_seconds in [8, 30, 120] {
+    center.apply(:retime(about, Timing { work_seconds, park_after_seconds: 60 }))
   }
 
   center
@@ -45,43 +54,79 @@ fn Center.new() -> Center {
 
 fn Center.chat_id(self, which: Which) -> Text { "{which}-{@closings[which]}" }
 
+fn Center.message(self, id: Str, about: About?, dated: Dated) -> Message {
+  at = match dated {
+    :just_now => @now
+    :late(seconds) => @now - 1s * seconds
+    :as_last_question => @asked_at.get(id) else @now
+    :as_last_reply => @answered_at.get(id) else @now
+  }
+
+  Message { at, topic: about.map(it => topics[it]) }
+}
+
 fn Center.apply(edit self, step: Step) {
   @now += 1s
   before = copy @state
   match step {
-    :customer_writes(which, about, lateness) => {
-      (id, at) = (@chat_id(which), @now - 1s * lateness)
-      hear_customer(edit @state, id, Message { at, topic: topics[about].0 }, @now)
-      @asked_at[id] = max(at, @asked_at.get(id) else at)
+    :customer_writes(which, about, dated) => {
+      id = @chat_id(which)
+      @customer_writes(id, @message(id, about, dated))
     }
-    :agent_writes(which, lateness) => {
-      (id, at) = (@chat_id(which), @now - 1s * lateness)
-      hear_agent(edit @state, id, Message { at }, @now) catch _ {
-        expect before.chats.get(id)?.stage() is none | some(:new | :returning)
-        return
-      }
-
-      @answered_at[id] = max(at, @answered_at.get(id) else at)
+    :agent_writes(which, about, dated) => {
+      id = @chat_id(which)
+      @agent_writes(id, @message(id, about, dated))
     }
     :asks(who) => @ask(team[who])
     :closes(which) => if @asked_at.swap_remove(@chat_id(which)) is not none {
       close(edit @state, @chat_id(which), @now)
+      @model.close(@chat_id(which))
       @closings[which] += 1
     }
-    :shift(who, is_on_shift) => set_shift(edit @state, team[who], is_on_shift, @now)
-    :limit(who, limit) => set_limit(edit @state, team[who], limit, @now)
+    :shift(who, is_on_shift) => {
+      set_shift(edit @state, team[who], is_on_shift, @now)
+      @model.set_shift(team[who], is_on_shift)
+    }
+    :limit(who, limit) => {
+      set_limit(edit @state, team[who], limit, @now)
+      @model.agents[team[who]].limit = limit
+    }
+    :retime(about, timing) => {
+      @state.topics.put(topics[about], Topic { ..@state.topic(topics[about]), timing })
+      edit topic = @model.topics.get_or_insert(topics[about], model.Topic {})
+      (topic.work, topic.silence) = (1s * timing.work_seconds, 1s * timing.park_after_seconds)
+    }
     :seconds_pass(seconds) => return @pass(1s * seconds)
   }
 
   @check_change(before)
 }
 
+fn Center.customer_writes(edit self, id: Str, message: Message) {
+  hear_customer(edit @state, id, message, @now)
+  @model.customer_writes(id, message.at, message.topic, @now)
+  @asked_at[id] = max(message.at, @asked_at.get(id) else message.at)
+}
+
+fn Center.agent_writes(edit self, id: Str, message: Message) {
+  is_accepted = @model.agent_writes(id, message.at, message.topic, @now)
+  hear_agent(edit @state, id, message, @now) catch _ {
+    expect @state.chats.get(id)?.stage() is none | some(:new | :returning)
+    expect not is_accepted
+    return
+  }
+
+  expect is_accepted
+  @answered_at[id] = max(message.at, @answered_at.get(id) else message.at)
+}
+
 fn Center.pass(edit self, time: Duration) {
   @now += time
-  for (id, chat) in @state.chats.all().to_list() {
-    if chat.due_at() is some(due) and due <= @now {
+  for id in @model.chats.keys() {
+    if @model.chats[id].due_at() is some(due) and due <= @now {
       before = copy @state
       time_out(edit @state, id, @now)
+      @model.time_out(id, @now)
       @check_change(before)
     }
   }
@@ -92,12 +137,14 @@ fn Center.ask(edit self, agent: Str) {
   front =
     waiting.min_by(((id, chat)) => (chat.stage() == :new, chat.rhythm.awaiting_since else @now, id))
   fits = front is some((_, chat)) and @fits(agent, chat.demand())
+  outcome = @model.asks(agent, @now)
 
   var tx = saved_state.fake_tx(agent, @now)
   match ask_for_next(edit @state, edit tx, agent) {
-    :assigned(id) => expect fits and front?.0 == id
+    :assigned(id) => expect fits and front?.0 == id and outcome == "assigned"
     :refused(refusal) => {
       expect not fits and refusal.load == @load(agent) and refusal.front?.chat == front?.0
+      expect refusal.reason.name == outcome and refusal.kept_room == @model.kept_room(agent)
       logged = @state.refusals.all().values().filter(entry => entry.agent == agent)
       expect logged.last()?.refusal == refusal
       @seen.add(refusal.reason.name)
@@ -142,28 +189,92 @@ fn Center.check_change(edit self, before: State) {
 
     if chat.stage() != :active { expect chat.agent() == earlier?.agent() }
   }
+
+  @model.hand_back(@now)
+  @compare_with_model()
+}
+
+fn Center.compare_with_model(self) {
+  for id, plain in @model.chats {
+    chat = @state.chat(id)
+    expect (id, chat.stage().name, chat.agent()) == (id, plain.stage.name, plain.agent)
+    expect chat.topic == plain.topic and chat.demand() == plain.demand()
+    expect chat.rhythm.awaiting_since == plain.awaiting_since() and chat.due_at() == plain.due_at()
+  }
+
+  expect @state.chats.all_by(it => it.line).keys() == @model.line()
+  for agent in team { expect @state.load(agent) == @model.load(agent) }
+  for id in topics {
+    expect @state.topic(id).return_percent == @model.topic(id).return_percent
+  }
+}
+
+fn Center.compare_delays(self) {
+  var groups = Map<delays.Key, List<Duration>>()
+  for reply in @model.replies {
+    hour = Moment.from_seconds(reply.at.seconds() / 3_600 * 3_600)
+    for whose in [reply.agent, ""] {
+      key = (whose, hour, reply.load / 10 * 10, reply.active_chats)
+      groups.get_or_insert(key, []).push(reply.delay)
+    }
+  }
+
+  expect @state.delays.size() == groups.size
+  for key, waits in groups {
+    expect @state.delays.get(key) == Tally {
+      replies: waits.size,
+      over_a_minute: waits.count(wait => wait > 60s),
+      total: waits.sum(),
+      longest: waits.max() else never,
+    }
+  }
 }
 
 test "the rules hold after any steps" (steps: List<Step>) {
   var center = Center()
   for step in steps { center.apply(step) }
+  center.compare_delays()
+}
+
+fn draw_topic(edit rng: random.Rng) -> About? {
+  if rng.below(3) == 0 { rng.below(4) } else { none }
+}
+
+fn draw_date(edit rng: random.Rng) -> Dated {
+  match rng.below(20) {
+    0..=9 => :just_now
+    10..=13 => :late(rng.below(4))
+    14..=16 => :late(rng.below(400) - 60)
+    17 => :late(rng.below(604_801))
+    18 => :as_last_question
+    else => :as_last_reply
+  }
 }
 
 // Generated lists are short, and seldom fill a desk and then bring a customer back to it.
 test "the rules hold through a long, busy day" {
   var center = Center(), rng = random.new(each(0..4))
   for _ in 0..3_000 {
-    center.apply(match rng.below(40) {
-      0..=7 => :customer_writes(rng.below(12), rng.below(3), rng.below(4))
-      8..=22 => :agent_writes(rng.below(12), rng.below(4))
+    center.apply(match rng.below(41) {
+      0..=7 => :customer_writes(rng.below(12), draw_topic(edit rng), draw_date(edit rng))
+      8..=22 => :agent_writes(rng.below(12), draw_topic(edit rng), draw_date(edit rng))
       23..=31 => :asks(rng.below(2))
       32..=33 => :closes(rng.below(12))
       34 => :shift(rng.below(2), rng.below(4) > 0)
       35 => :limit(rng.below(2), 70 + rng.below(60))
+      36 => {
+        timing = Timing {
+          work_seconds: 1 + rng.below(120),
+          park_after_seconds: 10 + rng.below(110),
+        }
+
+        :retime(rng.below(4), timing)
+      }
       else => :seconds_pass(u8(rng.below(200)))
     })
   }
 
+  center.compare_delays()
   expect center.seen.keys().sorted()
     == ["nobody_waiting", "off_shift", "other agent", "over_limit", "room_kept", "same agent"]
 }
@@ -171,7 +282,11 @@ test "the rules hold through a long, busy day" {
 test "kept room goes to the customer it was kept for, and not to one who came back earlier" {
   var center = Center()
   for which in 0..2 {
-    for step in [Step.customer_writes(which, 1, 0), :asks(0), :agent_writes(which, 0)] {
+    for step in [
+      Step.customer_writes(which, 1, :just_now),
+      :asks(0),
+      :agent_writes(which, none, :just_now),
+    ] {
       center.apply(step)
     }
 
@@ -180,10 +295,10 @@ test "kept room goes to the customer it was kept for, and not to one who came ba
 
   // Ana keeps 14 points for chat 1, and no longer any for chat 0. These bring her load to 74 of 80.
   for which in 2..4 {
-    for step in [Step.customer_writes(which, 1, 0), :asks(0)] { center.apply(step) }
+    for step in [Step.customer_writes(which, 1, :just_now), :asks(0)] { center.apply(step) }
   }
 
-  for which in 0..2 { center.apply(:customer_writes(which, 1, 0)) }
+  for which in 0..2 { center.apply(:customer_writes(which, 1, :just_now)) }
   expect center.state.chat("0-0").stage() == :returning
   expect center.state.chat("1-0").stage() == :active
 }

@@ -1,0 +1,172 @@
+// A slow, plain dispatcher, written from README.md and NOTES.md. It imports none of the real code,
+// so that one slip can't change both. dispatch.tests runs the two side by side.
+
+pub data Agent { limit: Int, is_on_shift: Bool = true }
+pub data Topic { work: Duration = 30s, silence: Duration = 180s, return_percent: Int = 50 }
+pub data Reply { agent: Text, at: Moment, load: Int, active_chats: Int, delay: Duration }
+
+pub type Stage = new | active | parked | returning
+
+pub data Chat {
+  topic: Text,
+  timing: Topic,
+  heard_at: Moment,
+  asked: List<Moment>,
+  answered: List<Moment> = [],
+  pause: Duration = 70s,
+  stage: Stage = :new,
+  agent: Text? = none,
+  moved_at: Moment,
+  kept_room: Int = 0,
+}
+
+pub fn Chat.awaiting_since(self) -> Moment? {
+  @asked.filter(ask => @answered.all(answer => answer <= ask)).min()
+}
+
+// The fewest points that cover the agent's share of the time.
+pub fn Chat.demand(self) -> Int {
+  for points in 5..70 {
+    if points * (@timing.work + @pause).ms() >= 100 * @timing.work.ms() { return points }
+  }
+
+  70
+}
+
+pub fn Chat.due_at(self) -> Moment? {
+  if @stage == :active and @awaiting_since() is none { return @heard_at + @timing.silence }
+  if @kept_room > 0 { @moved_at + 10m } else { none }
+}
+
+pub data Model {
+  agents: Map<Text, Agent> = Map(),
+  topics: Map<Text, Topic> = Map(),
+  chats: Map<Text, Chat> = Map(),
+  replies: List<Reply> = [],
+}
+
+pub fn Model.topic(self, id: Str) -> Topic { @topics.get(id) else Topic {} }
+
+fn Model.active_chats(self, agent: Str) -> List<Chat> {
+  @chats.values().filter(chat => chat.agent == agent and chat.stage == :active)
+}
+
+pub fn Model.kept_room(self, agent: Str) -> Int {
+  @chats.map((_, chat) => if chat.agent == agent { chat.kept_room } else { 0 }).sum()
+}
+
+pub fn Model.load(self, agent: Str) -> Int {
+  @active_chats(agent).sum(chat => chat.demand()) + @kept_room(agent)
+}
+
+pub fn Model.line(self) -> List<Text> {
+  @chats.keys()
+    .filter(id => @chats[id].stage is :new | :returning)
+    .sorted_by(id => (@chats[id].stage == :new, @chats[id].awaiting_since() else never, id))
+}
+
+fn Model.offer(edit self, id: Str, agent: Str, now: Moment) -> Bool {
+  if not @agents[agent].is_on_shift { return false }
+  if @load(agent) + @chats[id].demand() > @agents[agent].limit { return false }
+  @chats[id] = Chat { ..@chats[id], stage: :active, agent, moved_at: now }
+  true
+}
+
+// This follows every step, and looks at the whole line, whatever the step was.
+pub fn Model.hand_back(edit self, now: Moment) {
+  for id in @line() {
+    if copy @chats[id].agent is some(agent) { _ = @offer(id, agent, now) }
+  }
+}
+
+fn Model.stop_keeping_room(edit self, id: Str, has_returned: Bool) {
+  if @chats[id].kept_room == 0 { return }
+  @chats[id].kept_room = 0
+  edit percent = @topics.get_or_insert(@chats[id].topic, Topic {}).return_percent
+  if has_returned { percent += (100 - percent) / 10 } else { percent -= percent / 10 }
+}
+
+fn Model.note_message(edit self, id: Str, at: Moment, topic: Text?, now: Moment) {
+  times = @chats[id].asked + @chats[id].answered
+  if times.all(time => time < at) { @chats[id].heard_at = now }
+  if times.all(time => time <= at) {
+    if topic is some(named) { @chats[id].topic = named }
+    @chats[id].timing = @topic(@chats[id].topic)
+  }
+}
+
+pub fn Model.customer_writes(edit self, id: Str, at: Moment, topic: Text?, now: Moment) {
+  if not @chats.has(id) {
+    @chats[id] = Chat {
+      topic: "general",
+      timing: Topic {},
+      heard_at: now,
+      asked: [at],
+      moved_at: now,
+    }
+  }
+
+  earlier = copy @chats[id]
+  needs_reply = earlier.answered.all(answer => answer <= at)
+  if needs_reply { @stop_keeping_room(id, has_returned: true) }
+  @note_message(id, at, topic, now)
+  if earlier.asked.any(ask => ask >= at) { return }
+  @chats[id].asked.push(at)
+  if not needs_reply { return }
+
+  was_waiting = earlier.awaiting_since() is not none
+  gap = at - ((if was_waiting { earlier.asked } else { earlier.answered }).max() else never)
+  pause = (earlier.pause * 2 + min(gap, 5m)) / 3
+  if pause < earlier.pause or not was_waiting { @chats[id].pause = pause }
+
+  if earlier.stage == :parked { @chats[id].stage = :returning }
+  if earlier.kept_room > 0 { _ = @offer(id, earlier.agent else never, now) }
+}
+
+// Returns false if the message is refused.
+pub fn Model.agent_writes(edit self, id: Str, at: Moment, topic: Text?, now: Moment) -> Bool {
+  chat = copy @chats.get(id) else return false
+  if chat.stage is :new | :returning { return false }
+
+  if chat.awaiting_since() is some(since) and since < at and chat.agent is some(agent) {
+    delay = max(at - max(since, chat.moved_at), 0s)
+    active_chats = @active_chats(agent).size
+    @replies.push(Reply { agent, at, load: @load(agent), active_chats, delay })
+  }
+
+  @note_message(id, at, topic, now)
+  @chats[id].answered.push(at)
+  true
+}
+
+// Returns "assigned", or the reason for a refusal.
+pub fn Model.asks(edit self, agent: Str, now: Moment) -> Text {
+  if not @agents[agent].is_on_shift { return "off_shift" }
+  [id, ..] = @line() else return "nobody_waiting"
+  if @offer(id, agent, now) { return "assigned" }
+
+  demand = (@active_chats(agent) + [@chats[id]]).sum(chat => chat.demand())
+  if demand > @agents[agent].limit { "over_limit" } else { "room_kept" }
+}
+
+pub fn Model.close(edit self, id: Str) {
+  @stop_keeping_room(id, has_returned: false)
+  _ = @chats.swap_remove(id)
+}
+
+pub fn Model.set_shift(edit self, agent: Str, is_on_shift: Bool) {
+  @agents[agent].is_on_shift = is_on_shift
+  for _, edit chat in @chats {
+    if is_on_shift or chat.agent != agent { continue }
+    chat.kept_room = 0
+    chat.stage = if chat.awaiting_since() is none { :parked } else { :returning }
+  }
+}
+
+pub fn Model.time_out(edit self, id: Str, now: Moment) {
+  chat = copy @chats[id]
+  if chat.stage == :parked { return @stop_keeping_room(id, has_returned: false) }
+
+  kept_room = (chat.demand() * @topic(chat.topic).return_percent + 99) / 100
+  @chats[id] = Chat { ..chat, stage: :parked, moved_at: now, kept_room }
+}
