@@ -86,6 +86,13 @@ pub fn Chat.due_at(self) -> Moment? {
   }
 }
 
+pub spec fn Chat.differs_only_in_status(self, other: Chat) -> Bool {
+  @topic == other.topic
+    and @timing == other.timing
+    and identical(@rhythm, other.rhythm)
+    and @heard_at == other.heard_at
+}
+
 pub fn Chat.set_topic(edit self, topic: Name, timing: Timing) {
   @topic = topic
   @timing = timing
@@ -122,7 +129,7 @@ pub fn Chat.assign(edit self, agent: Str, now: Moment) {
 
 // Takes the step that `due_at` gives the time of: a silent chat is parked, and later its hold ends.
 pub fn Chat.time_out(edit self, return_percent: Percent, now: Moment) {
-  require @due_at() is not none
+  require @due_at() is some(due) and due <= now
 
   hold = Hold { points: (@demand() * return_percent).ceil_div(100), until: now + hold_time }
   @status = match @status {

@@ -158,6 +158,11 @@ fn hand_back(edit state: State, agent_id: Str, now: Moment) {
   }
 }
 
+spec fn is_assigned(before: Chat?, after: Chat?, agent_id: Str, now: Moment) -> Bool {
+  (some(was), some(chat)) = (before, after) else return false
+  was.is_in_line() and chat.status == :active(agent_id, now) and chat.differs_only_in_status(was)
+}
+
 // This is the only place where a chat is given to an agent.
 fn assign_if_room(edit state: State, id: Str, agent_id: Str, now: Moment) -> Bool {
   claim state.agents.row(agent_id) is some(taker)
@@ -165,7 +170,8 @@ fn assign_if_room(edit state: State, id: Str, agent_id: Str, now: Moment) -> Boo
     and result
       == (taker.is_on_shift and (old state).load(agent_id) + waiting.demand() <= taker.limit)
   claim if result {
-    state.chats.row(id)?.status == :active(agent_id, now)
+    is_assigned((old state).chats.row(id), state.chats.row(id), agent_id, now)
+      and state.chats.differs_only_at(old state.chats, id)
   } else {
     identical(state, old state)
   }

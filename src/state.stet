@@ -171,6 +171,28 @@ pub State is saved_state.Stored {
       tx.keeps_rule("a customer who has had an agent is never new again", place_is_kept)
     proved require kept_place_is_kept
 
+    agent_is_kept = chats.all_changes(before.chats, (_, old_chat, new_chat) => {
+      chat = new_chat else return true
+      chat.agent() == old_chat?.agent()
+        or (chat.stage() == :active and old_chat?.is_in_line() == true)
+    })
+
+    kept_agent_is_kept = tx.keeps_rule("only a chat in line goes to another agent", agent_is_kept)
+    proved require kept_agent_is_kept
+
+    stays_active = chats.all_changes(before.chats, (_, old_chat, new_chat) => {
+      (some(was), some(chat)) = (old_chat, new_chat) else return true
+      :active(id, _) = was.status else return true
+      chat.status == was.status
+        or agents.get(id)?.is_on_shift == false
+        or (chat.stage() == :parked
+          and max(was.heard_at, chat.heard_at) + was.timing.park_after() <= tx.now)
+    })
+
+    kept_stays_active =
+      tx.keeps_rule("a chat stays active until it has gone silent or the shift ends", stays_active)
+    proved require kept_stays_active
+
     serves_nobody_new = chats.all_changes(before.chats, (_, old_chat, chat) => {
       chat?.agent() is none or old_chat?.agent() is not none
     })

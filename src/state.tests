@@ -17,18 +17,25 @@ fn returning_chat(agent: Str) -> Chat {
   chat
 }
 
-// Ana is full, and one of her customers is waiting for her. Ben is idle.
-fn rule_broken_by(make_edit: fn(edit State)) -> Text? {
+fn answered_chat(agent: Str) -> Chat {
+  var chat = active_chat(agent)
+  _ = chat.hear_agent(now + 1s, now)
+  chat
+}
+
+// Ana is full, and one of her customers is waiting for her. Ben is idle, and Cy has a quiet chat.
+fn rule_broken_by(make_edit: fn(edit State), at: Moment = now) -> Text? {
   var before = State {}
-  for id in ["ana", "ben"] {
+  for id in ["ana", "ben", "cy"] {
     before.agents.insert(id, Agent { limit: 89, is_on_shift: true, key_hash: none })
   }
 
   for id in ["a", "b"] { before.chats.insert(id, active_chat("ana")) }
   before.chats.insert("back", returning_chat("ana"))
   before.chats.insert("fresh", new_chat())
+  before.chats.insert("quiet", answered_chat("cy"))
 
-  var after = copy before, tx = saved_state.fake_tx("", now)
+  var after = copy before, tx = saved_state.fake_tx("", at)
   make_edit(edit after)
   saved_state.run_rules(before, after, edit tx)
   "{(try tx.broken_rule).text()}"
@@ -48,9 +55,42 @@ expect rule_broken_by(state => state.chats.put("back", new_chat()))
 expect rule_broken_by(state => state.chats.put("fresh", active_chat("ben")))
   == "no new customer is served while a returning one waits"
 
+fn close(edit state: State, id: Str) {
+  state.chats.remove(id)
+  state.closed.insert(id, now)
+}
+
 test "room that's freed has to go to the agent's returning customer" {
   rule = "a returning customer doesn't wait while their agent has room"
-  expect rule_broken_by(state => state.chats.put("a", active_chat("ben"))) == rule
+  expect rule_broken_by(state => close(edit state, "a")) == rule
   expect rule_broken_by(state => { _ = state.agents.update("ana", agent => agent.limit = 90) })
     == rule
+}
+
+test "a chat can't be moved to another agent except by an assignment from the line" {
+  (id, moved) = each(
+    ("a", active_chat("ben")),
+    ("back", returning_chat("ben")),
+    ("fresh", returning_chat("ana")),
+  )
+  expect rule_broken_by(state => state.chats.put(id, moved))
+    == "only a chat in line goes to another agent"
+}
+
+fn park(edit state: State, id: Str) {
+  _ = state.chats.update(id, chat => chat.time_out(50, now + 1h))
+}
+
+fn release(edit state: State, id: Str) { _ = state.chats.update(id, chat => chat.release()) }
+
+test "an agent who is on shift can't lose a chat before its silence is up" {
+  rule = "a chat stays active until it has gone silent or the shift ends"
+  expect rule_broken_by(state => park(edit state, "quiet"), at: now + 180s - 1ms) == rule
+  expect rule_broken_by(state => park(edit state, "quiet"), at: now + 180s) is none
+  expect rule_broken_by(state => release(edit state, "quiet")) == rule
+  expect rule_broken_by(state => release(edit state, "a"), at: now + 1h) == rule
+  expect rule_broken_by(state => {
+    _ = state.agents.update("cy", agent => agent.is_on_shift = false)
+    release(edit state, "quiet")
+  }) is none
 }
