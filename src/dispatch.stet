@@ -7,7 +7,7 @@ import ./chat { Chat }
 import ./delays { Tally }
 import ./names { Name }
 import ./refusal { Front, LoggedRefusal, Refusal }
-import ./state { State }
+import ./state { State, total_weight }
 
 const default_topic = "general"
 
@@ -31,7 +31,7 @@ pub fn hear_customer(edit state: State, id: Str, message: Message, now: Moment) 
     learn(edit state, earlier.topic, has_returned: true)
 
     // The room was kept for this customer, so they're offered it before anyone else.
-    _ = assign_if_room(edit state, id, agent_id, now)
+    _ = assign_if_room(edit state, id, agent_id, state.load(agent_id), now)
   }
 
   hand_back(edit state, agent_id, now)
@@ -54,8 +54,9 @@ pub fn hear_agent(edit state: State, id: Str, message: Message, now: Moment) {
 }
 
 fn tally_delay(edit state: State, agent_id: Str, replied_at: Moment, delay: Duration) {
-  load = state.load(agent_id)
-  active_chats = state.desk(agent_id).count(((_, chat)) => chat.status is :active(_, _))
+  desk = state.desk(agent_id)
+  load = total_weight(desk)
+  active_chats = desk.count(((_, chat)) => chat.status is :active(_, _))
   for whose in [agent_id, delays.everyone] {
     key = delays.key(whose, replied_at, load, active_chats)
     var tally = state.delays.get(key) else Tally {}
@@ -118,11 +119,12 @@ pub fn ask_for_next(edit state: State, edit tx: Tx, agent_id: Str) -> Answer {
 
   agent = state.agent(agent_id)
   front = front_of_line(state)
-  if front is some(next) and assign_if_room(edit state, next.chat, agent_id, tx.now) {
+  load = state.load(agent_id)
+  if front is some(next) and assign_if_room(edit state, next.chat, agent_id, load, tx.now) {
     return :assigned(next.chat)
   }
 
-  refusal = Refusal(agent, state.load(agent_id), state.kept_room(agent_id), front)
+  refusal = Refusal(agent, load, state.kept_room(agent_id), front)
   log_refusal(edit state, edit tx, agent_id, refusal)
   :refused(refusal)
 }
@@ -153,8 +155,26 @@ fn front_of_line(state: State) -> Front? {
 // Gives an agent each of their returning customers who fits, without being asked. It follows every
 // change that can free some of their room.
 fn hand_back(edit state: State, agent_id: Str, now: Moment) {
-  for id in state.chats.all_by(it => it.returning_to).under(agent_id).keys() {
-    _ = assign_if_room(edit state, id, agent_id, now)
+  claim is_handed_back(old state, state, agent_id, now)
+
+  returning = state.returning_to(agent_id)
+  if returning.is_empty() { return }
+
+  var load = state.load(agent_id)
+  for id in returning {
+    invariant load == state.true_load(agent_id)
+    invariant is_handed_back(old state, state, agent_id, now)
+
+    if assign_if_room(edit state, id, agent_id, load, now) { load = state.load(agent_id) }
+  }
+}
+
+// Whether the only chats that have changed were returning to this agent, and are now with them.
+spec fn is_handed_back(before: State, after: State, agent_id: Str, now: Moment) -> Bool {
+  after.chats.has_same_origin(before.chats) and every id: Text {
+    identical(after.chats.row(id), before.chats.row(id))
+      or (before.chats.row(id)?.status == :returning(agent_id)
+        and is_assigned(before.chats.row(id), after.chats.row(id), agent_id, now))
   }
 }
 
@@ -164,11 +184,11 @@ spec fn is_assigned(before: Chat?, after: Chat?, agent_id: Str, now: Moment) -> 
 }
 
 // This is the only place where a chat is given to an agent.
-fn assign_if_room(edit state: State, id: Str, agent_id: Str, now: Moment) -> Bool {
+fn assign_if_room(edit state: State, id: Str, agent_id: Str, load: Size, now: Moment) -> Bool {
+  proved require load == state.true_load(agent_id)
   claim state.agents.row(agent_id) is some(taker)
     and (old state).chats.row(id) is some(waiting)
-    and result
-      == (taker.is_on_shift and (old state).load(agent_id) + waiting.demand() <= taker.limit)
+    and result == (taker.is_on_shift and load + waiting.demand() <= taker.limit)
   claim if result {
     is_assigned((old state).chats.row(id), state.chats.row(id), agent_id, now)
       and state.chats.differs_only_at(old state.chats, id)
@@ -178,7 +198,7 @@ fn assign_if_room(edit state: State, id: Str, agent_id: Str, now: Moment) -> Boo
 
   agent = state.agents.get(agent_id) else panic("an agent's record is never removed")
   var chat = state.chats.get(id) else panic("the chat was found in the line")
-  if not agent.has_room(state.load(agent_id), chat.demand()) { return false }
+  if not agent.has_room(load, chat.demand()) { return false }
 
   chat.assign(agent_id, now)
   state.chats.put(id, chat)

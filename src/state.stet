@@ -1,4 +1,6 @@
 // The stored data, and the rules that every change to it has to follow.
+part state_lemmas
+
 import error
 import server/saved_state { Tx }
 import server/store
@@ -20,13 +22,13 @@ pub data ChatIndexes {
   // The customers who need an agent, in the order that they get one.
   line: store.Index<(Int, Moment)>,
   returning_to: store.Index<(Text, Moment)>,  // The returning ones, by their earlier agent.
-  desk: store.Index<Text>,  // The chats that weigh on each agent, and their total weight.
+  desk: store.Index<Text>,                    // The chats that weigh on each agent.
   due: store.Due,
 }
 
 pub ChatIndexes is store.Indexes<Text, Chat> {
   fn add_keys(edit self, _id: Text, chat: Chat) {
-    if chat.agent() is some(agent) and chat.weight() > 0 { @desk.add_amount(agent, chat.weight()) }
+    if chat.agent() is some(agent) and chat.weight() > 0 { @desk.add(agent) }
     @due.add(chat.due_at())
 
     since = chat.rhythm.awaiting_since else return
@@ -78,8 +80,33 @@ pub fn State.agent(self, id: Str) -> Agent { error.found(@agents.get(id)) }
 
 pub fn State.topic(self, id: Str) -> Topic { @topics.get(id) else topic.unknown }
 
-// The demand of an agent's active chats, plus the room kept for their parked ones.
-pub fn State.load(self, agent_id: Str) -> Size { @chats.sum_by(it => it.desk, agent_id) }
+// What a chat adds to an agent's load: its demand while it's active with them, and the room that
+// they keep for it while it's parked.
+pub spec fn share(chat: Chat, agent_id: Str) -> Int {
+  match chat.status {
+    :active(agent, _) if agent == agent_id => chat.demand()
+    :parked(agent, some(hold)) if agent == agent_id => hold.points
+    else => 0
+  }
+}
+
+spec fn total_share(rows: [(Text, Chat)], agent_id: Str) -> Int {
+  rows.sum(((_, chat)) => share(chat, agent_id))
+}
+
+// The load as the rules mean it, over every open chat and with no index.
+pub spec fn State.true_load(self, agent_id: Str) -> Int { total_share(@chats.entries(), agent_id) }
+
+// This doesn't use `sum_by`, since a proof can't tell which rows that adds up.
+pub fn State.load(self, agent_id: Str) -> Size {
+  claim result == @true_load(agent_id)
+
+  desk = @desk(agent_id)
+  proof desk_has_whole_load(desk, @chats.entries(), agent_id)
+  total_weight(desk)
+}
+
+pub fn total_weight(desk: [(Text, Chat)]) -> Size { desk.sum(((_, chat)) => Int(chat.weight())) }
 
 pub fn State.desk(self, agent_id: Str) -> List<(Text, Chat)> {
   @chats.all_with_key(it => it.desk, agent_id).to_list()
@@ -89,14 +116,22 @@ pub fn State.kept_room(self, agent_id: Str) -> Int {
   @desk(agent_id).sum(((_, chat)) => if chat.has_hold() { chat.weight() } else { 0 })
 }
 
+// The agent's earlier customers who are in line, longest wait first.
+pub fn State.returning_to(self, agent_id: Str) -> List<Text> {
+  claim every id in result { @chats.row(id)?.status == :returning(agent_id) }
+  claim every id: Text {
+    if @chats.row(id)?.status == :returning(agent_id) { result.has(id) }
+  }
+
+  @chats.all_by(it => it.returning_to).under(agent_id).keys()
+}
+
 // Whether one of the agent's earlier customers is in line, though the agent has room for them.
 fn State.keeps_someone_waiting(self, agent_id: Str) -> Bool {
   agent = @agents.get(agent_id) else return false
-  load = @load(agent_id)
-  @chats
-    .all_by(it => it.returning_to)
-    .under(agent_id)
-    .any(row => agent.has_room(load, row.value().demand()))
+  returning = @chats.all_by(it => it.returning_to).under(agent_id).values()
+  lightest = returning.min_by(chat => chat.demand()) else return false
+  agent.has_room(@load(agent_id), lightest.demand())
 }
 
 // Each is listed once, since the end of a shift can move a hundred of one agent's chats.
