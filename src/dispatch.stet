@@ -156,6 +156,7 @@ fn front_of_line(state: State) -> Front? {
 // change that can free some of their room.
 fn hand_back(edit state: State, agent_id: Str, now: Moment) {
   claim is_handed_back(old state, state, agent_id, now)
+  claim identical(state.chats, old state.chats) or state.is_within_limit(agent_id)
 
   returning = state.returning_to(agent_id)
   if returning.is_empty() { return }
@@ -164,6 +165,7 @@ fn hand_back(edit state: State, agent_id: Str, now: Moment) {
   for id in returning {
     invariant load == state.true_load(agent_id)
     invariant is_handed_back(old state, state, agent_id, now)
+    invariant identical(state.chats, old state.chats) or state.is_within_limit(agent_id)
 
     if assign_if_room(edit state, id, agent_id, load, now) { load = state.load(agent_id) }
   }
@@ -192,6 +194,7 @@ fn assign_if_room(edit state: State, id: Str, agent_id: Str, load: Size, now: Mo
   claim if result {
     is_assigned((old state).chats.row(id), state.chats.row(id), agent_id, now)
       and state.chats.differs_only_at(old state.chats, id)
+      and state.is_within_limit(agent_id)
   } else {
     identical(state, old state)
   }

@@ -97,6 +97,10 @@ spec fn total_share(rows: [(Text, Chat)], agent_id: Str) -> Int {
 // The load as the rules mean it, over every open chat and with no index.
 pub spec fn State.true_load(self, agent_id: Str) -> Int { total_share(@chats.entries(), agent_id) }
 
+pub spec fn State.is_within_limit(self, agent_id: Str) -> Bool {
+  @agents.row(agent_id) is some(agent) and agent.is_on_shift and @true_load(agent_id) <= agent.limit
+}
+
 // This doesn't use `sum_by`, since a proof can't tell which rows that adds up.
 pub fn State.load(self, agent_id: Str) -> Size {
   claim result == @true_load(agent_id)
@@ -124,6 +128,12 @@ pub fn State.returning_to(self, agent_id: Str) -> List<Text> {
   }
 
   @chats.all_by(it => it.returning_to).under(agent_id).keys()
+}
+
+fn State.is_anyone_returning(self) -> Bool {
+  claim result == any id: Text { @chats.row(id)?.stage() == :returning }
+
+  not @chats.all_by(it => it.returning_to).limit(1).keys().is_empty()
 }
 
 // Whether one of the agent's earlier customers is in line, though the agent has room for them.
@@ -192,11 +202,13 @@ pub State is saved_state.Stored {
       chat => chat.status,
       status => {
         :active(id, _) = status else return true
-        agents.get(id) is some(agent) and after.load(id) <= agent.limit
+        agents.get(id) is some(agent) and agent.is_on_shift and after.load(id) <= agent.limit
       },
     )
 
-    tx.guard_rule("a chat is assigned only within its agent's limit", within_limit)
+    kept_within_limit =
+      tx.keeps_rule("a chat is assigned only within its agent's limit", within_limit)
+    proved require kept_within_limit
 
     place_is_kept = chats.all_changes(before.chats, (_, old_chat, chat) => {
       chat?.status != :new or old_chat is none or old_chat?.status == :new
@@ -232,8 +244,10 @@ pub State is saved_state.Stored {
       chat?.agent() is none or old_chat?.agent() is not none
     })
 
-    returning_first = serves_nobody_new or chats.all_by(it => it.returning_to).limit(1).count() == 0
-    tx.guard_rule("no new customer is served while a returning one waits", returning_first)
+    returning_first = serves_nobody_new or not after.is_anyone_returning()
+    kept_returning_first =
+      tx.keeps_rule("no new customer is served while a returning one waits", returning_first)
+    proved require kept_returning_first
 
     nobody_kept_waiting =
       not agents_affected(before, after).any(id => after.keeps_someone_waiting(id))

@@ -49,6 +49,11 @@ expect rule_broken_by(state => state.chats.remove("fresh")) == "a chat stays unt
 expect rule_broken_by(state => state.chats.put("back", active_chat("ana")))
   == "a chat is assigned only within its agent's limit"
 
+expect rule_broken_by(state => {
+  _ = state.agents.update("ben", agent => agent.is_on_shift = false)
+  state.chats.put("back", active_chat("ben"))
+}) == "a chat is assigned only within its agent's limit"
+
 expect rule_broken_by(state => state.chats.put("back", new_chat()))
   == "a customer who has had an agent is never new again"
 
