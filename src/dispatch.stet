@@ -7,7 +7,7 @@ import ./chat { Chat }
 import ./delays { Tally }
 import ./names { Name }
 import ./refusal { Front, LoggedRefusal, Refusal }
-import ./state { State, total_weight }
+import ./state { State, frees_only_its_agent, total_weight }
 
 const default_topic = "general"
 
@@ -15,6 +15,8 @@ pub data Message { at: Moment, topic: Name? = none }
 
 // A customer's first message opens their chat.
 pub fn hear_customer(edit state: State, id: Str, message: Message, now: Moment) {
+  claim if succeeds and (old state).is_settled() { state.is_settled() }
+
   earlier = if state.chats.has(id) or state.closed.has(id) {
     state.chat(id)
   } else {
@@ -25,6 +27,7 @@ pub fn hear_customer(edit state: State, id: Str, message: Message, now: Moment) 
   follow_topic(state, edit chat, message)
   chat.hear_customer(message.at, now)
   state.chats.put(id, chat)
+  proof frees_only_its_agent(old state, state, id)
 
   agent_id = chat.agent() else return
   if earlier.has_hold() and chat.is_in_line() {
@@ -38,6 +41,8 @@ pub fn hear_customer(edit state: State, id: Str, message: Message, now: Moment) 
 }
 
 pub fn hear_agent(edit state: State, id: Str, message: Message, now: Moment) {
+  claim if succeeds and (old state).is_settled() { state.is_settled() }
+
   var chat = state.chat(id)
   if chat.is_in_line() {
     fail error.conflict("the chat has no agent", code: "not_assigned")
@@ -50,6 +55,7 @@ pub fn hear_agent(edit state: State, id: Str, message: Message, now: Moment) {
   }
 
   state.chats.put(id, chat)
+  proof frees_only_its_agent(old state, state, id)
   hand_back(edit state, agent_id, now)
 }
 
@@ -73,20 +79,26 @@ fn follow_topic(state: State, edit chat: Chat, message: Message) {
 }
 
 pub fn close(edit state: State, id: Str, now: Moment) {
+  claim if succeeds and (old state).is_settled() { state.is_settled() }
+
   if state.closed.has(id) { return }
   chat = state.chat(id)
   if chat.has_hold() { learn(edit state, chat.topic, has_returned: false) }
   state.chats.remove(id)
   state.closed.insert(id, now)
+  proof frees_only_its_agent(old state, state, id)
   if chat.agent() is some(agent_id) { hand_back(edit state, agent_id, now) }
 }
 
 // Called for a chat whose `due_at` has come.
 pub fn time_out(edit state: State, id: Str, now: Moment) {
+  claim if (old state).is_settled() { state.is_settled() }
+
   var chat = state.chats.get(id) else panic("a chat that's due is open")
   if chat.has_hold() { learn(edit state, chat.topic, has_returned: false) }
   chat.time_out(state.topic(chat.topic).return_percent, now)
   state.chats.put(id, chat)
+  proof frees_only_its_agent(old state, state, id)
   if chat.agent() is some(agent_id) { hand_back(edit state, agent_id, now) }
 }
 
@@ -97,14 +109,40 @@ fn learn(edit state: State, topic_id: Str, has_returned: Bool) {
 }
 
 pub fn set_shift(edit state: State, agent_id: Str, is_on_shift: Bool, now: Moment) {
-  state.agents.put(agent_id, Agent { ..state.agent(agent_id), is_on_shift })
-  if is_on_shift { return hand_back(edit state, agent_id, now) }
+  claim if succeeds and (old state).is_settled() { state.is_settled() }
 
-  for (id, _) in state.desk(agent_id) { _ = state.chats.update(id, chat => chat.release()) }
+  state.agents.put(agent_id, Agent { ..state.agent(agent_id), is_on_shift })
+  if is_on_shift { hand_back(edit state, agent_id, now) } else { clear_desk(edit state, agent_id) }
+}
+
+fn clear_desk(edit state: State, agent_id: Str) {
+  proved require state.agents.row(agent_id)?.is_on_shift == false
+  claim is_released(old state, state, agent_id)
+  claim if (old state).is_settled() { state.is_settled() }
+
+  for (id, _) in state.desk(agent_id) {
+    invariant is_released(old state, state, agent_id)
+    invariant if (old state).is_settled() { state.is_settled() }
+
+    spec before = state
+    _ = state.chats.update(id, chat => chat.release())
+    proof frees_only_its_agent(before, state, id)
+  }
+}
+
+// Whether the only chats that have changed were this agent's, and still are, but aren't active.
+spec fn is_released(before: State, after: State, agent_id: Str) -> Bool {
+  after.chats.has_same_origin(before.chats) and every id: Text {
+    (was, chat) = (before.chats.row(id), after.chats.row(id))
+    identical(chat, was)
+      or (was?.agent() == agent_id and chat?.agent() == agent_id and chat?.stage() != :active)
+  }
 }
 
 // Lowering a limit takes no chat away.
 pub fn set_limit(edit state: State, agent_id: Str, limit: Limit, now: Moment) {
+  claim if succeeds and (old state).is_settled() { state.is_settled() }
+
   state.agents.put(agent_id, Agent { ..state.agent(agent_id), limit })
   hand_back(edit state, agent_id, now)
 }
@@ -113,6 +151,7 @@ pub type Answer = assigned(chat: Text) | refused(Refusal)
 
 // Only the front of the line is offered, so that nobody is passed over for being hard work.
 pub fn ask_for_next(edit state: State, edit tx: Tx, agent_id: Str) -> Answer {
+  claim if succeeds and (old state).is_settled() { state.is_settled() }
   claim if succeeds and result is :assigned(id) and (old state).chats.row(id)?.stage() == :new {
     every other: Text { (old state).chats.row(other)?.stage() != :returning }
   }
@@ -157,15 +196,21 @@ fn front_of_line(state: State) -> Front? {
 fn hand_back(edit state: State, agent_id: Str, now: Moment) {
   claim is_handed_back(old state, state, agent_id, now)
   claim identical(state.chats, old state.chats) or state.is_within_limit(agent_id)
+  claim if (old state).is_settled_but_for(agent_id) { state.is_settled() }
 
   returning = state.returning_to(agent_id)
   if returning.is_empty() { return }
 
   var load = state.load(agent_id)
-  for id in returning {
+  for done, id in returning {
     invariant load == state.true_load(agent_id)
     invariant is_handed_back(old state, state, agent_id, now)
     invariant identical(state.chats, old state.chats) or state.is_within_limit(agent_id)
+
+    invariant if (old state).is_settled_but_for(agent_id) { state.is_settled_but_for(agent_id) }
+
+    // The load only grows, so a customer who didn't fit still doesn't.
+    invariant every offered in returning[..done] { not state.waits_despite_room(offered) }
 
     if assign_if_room(edit state, id, agent_id, load, now) { load = state.load(agent_id) }
   }
@@ -195,6 +240,7 @@ fn assign_if_room(edit state: State, id: Str, agent_id: Str, load: Size, now: Mo
     is_assigned((old state).chats.row(id), state.chats.row(id), agent_id, now)
       and state.chats.differs_only_at(old state.chats, id)
       and state.is_within_limit(agent_id)
+      and every other: Text { state.true_load(other) >= (old state).true_load(other) }
   } else {
     identical(state, old state)
   }

@@ -136,12 +136,38 @@ fn State.is_anyone_returning(self) -> Bool {
   not @chats.all_by(it => it.returning_to).limit(1).keys().is_empty()
 }
 
+// Whether this is a returning customer who would fit their earlier agent.
+pub spec fn State.waits_despite_room(self, id: Str) -> Bool {
+  chat = @chats.row(id) else return false
+  :returning(agent_id) = chat.status else return false
+  agent = @agents.row(agent_id) else return false
+  agent.is_on_shift and @true_load(agent_id) + chat.demand() <= agent.limit
+}
+
+// Whether every chat's agent exists, and nobody waits despite room.
+pub spec fn State.is_settled(self) -> Bool { @is_settled_but_for(none) }
+
+// The same, partway through a change that may have freed some of one agent's room.
+pub spec fn State.is_settled_but_for(self, freed: Text?) -> Bool {
+  every id: Text {
+    if @chats.row(id)?.agent() is some(agent_id) {
+      @agents.row(agent_id) is not none and (freed == agent_id or not @waits_despite_room(id))
+    }
+  }
+}
+
+pub proof fn new_state_is_settled() { claim State {}.is_settled() }
+
 // Whether one of the agent's earlier customers is in line, though the agent has room for them.
 fn State.keeps_someone_waiting(self, agent_id: Str) -> Bool {
+  claim if result { not @is_settled() }
+
   agent = @agents.get(agent_id) else return false
-  returning = @chats.all_by(it => it.returning_to).under(agent_id).values()
-  lightest = returning.min_by(chat => chat.demand()) else return false
-  agent.has_room(@load(agent_id), lightest.demand())
+  returning = @returning_to(agent_id)
+  if returning.is_empty() { return false }
+
+  load = @load(agent_id)
+  returning.any(id => @chats.get(id) is some(chat) and agent.has_room(load, chat.demand()))
 }
 
 // Each is listed once, since the end of a shift can move a hundred of one agent's chats.
@@ -255,5 +281,12 @@ pub State is saved_state.Stored {
       "a returning customer doesn't wait while their agent has room",
       nobody_kept_waiting,
     )
+
+    // That rule depends on chats that a change doesn't touch, so it's proved of every state that
+    // can follow from a new one.
+    if not tx.skips_proof {
+      proved require if before.is_settled() { after.is_settled() }
+      proved require if before.is_settled() { nobody_kept_waiting }
+    }
   }
 }

@@ -1,4 +1,4 @@
-// Facts about lists of chats, for the proofs in state.stet.
+// Facts about loads, for the proofs in state.stet and dispatch.stet.
 part of state
 
 spec fn has_distinct_ids(rows: [(Text, Chat)]) -> Bool {
@@ -24,4 +24,15 @@ proof fn desk_has_whole_load(desk: [(Text, Chat)], all: [(Text, Chat)], agent_id
   last = desk.last() else return
   at = all.find_where(row => identical(row, last)) else return
   desk_has_whole_load(desk[..desk.size - 1], all.without(at), agent_id)
+}
+
+// Opening, editing or closing a chat can only free room at its own agent's desk.
+pub proof fn frees_only_its_agent(before: State, after: State, id: Str) {
+  require after.chats.differs_only_at(before.chats, id) and identical(after.agents, before.agents)
+  require if after.chats.row(id) is some(chat) { chat.agent() == before.chats.row(id)?.agent() }
+  claim if before.is_settled() { after.is_settled_but_for(before.chats.row(id)?.agent()) }
+
+  prove every other: Text {
+    before.chats.row(id)?.agent() == other or after.true_load(other) == before.true_load(other)
+  }
 }
