@@ -16,6 +16,7 @@ pub data Message { at: Moment, topic: Name? = none }
 // A customer's first message opens their chat.
 pub fn hear_customer(edit state: State, id: Str, message: Message, now: Moment) {
   claim if succeeds and (old state).is_settled() { state.is_settled() }
+  claim succeeds == ((old state).chats.row(id) is not none or (old state).closed.row(id) is none)
 
   earlier = if state.chats.has(id) or state.closed.has(id) {
     state.chat(id)
@@ -42,6 +43,7 @@ pub fn hear_customer(edit state: State, id: Str, message: Message, now: Moment) 
 
 pub fn hear_agent(edit state: State, id: Str, message: Message, now: Moment) {
   claim if succeeds and (old state).is_settled() { state.is_settled() }
+  claim succeeds == ((old state).chats.row(id)?.stage() is some(:active | :parked))
 
   var chat = state.chat(id)
   if chat.is_in_line() {

@@ -12,6 +12,7 @@ import server/saved_state_disk
 import ./access
 import ./chat
 import ./dispatch
+import ./rhythm
 import ./routes/agents
 import ./routes/chats
 import ./routes/moves
@@ -20,6 +21,9 @@ import ./routes/topics
 import ./state { database }
 
 claim never uses chat.Chat.assign except [dispatch.assign_if_room]
+
+// Only a posted message counts as a reply.
+claim never uses rhythm.Rhythm.hear_agent except [chats.post_message]
 
 fn add_routes(edit router: http.Router<Text>) {
   agents.add_routes(edit router)

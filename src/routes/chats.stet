@@ -4,6 +4,7 @@ import json { Json }
 import server/http { Request, Response }
 import server/verbs { Verbs }
 import ../access { ChatSystem, Overseer }
+import ../chat { Chat }
 import ../dispatch { Message }
 import ../names { Name }
 import ../state { database }
@@ -23,8 +24,22 @@ const max_clock_lead = 1m
 type Sender = customer | agent
 data PostedMessage is Json { from: Sender, at: Moment, topic: Name? }
 
+// Whether the message counts toward its sender's latest time, and leaves the other side's alone.
+spec fn is_recorded(from: Sender, at: Moment, before: Chat?, after: Chat?) -> Bool {
+  (customer_at, agent_at) = (before?.rhythm.customer_at, before?.rhythm.agent_at)
+  rhythm = after?.rhythm else return false
+  match from {
+    :customer => rhythm.customer_at == max(customer_at else at, at) and rhythm.agent_at == agent_at
+    :agent => rhythm.agent_at == max(agent_at else at, at) and rhythm.customer_at == customer_at
+  }
+}
+
 fn post_message(caller: ChatSystem, request: Request, id: Name, posted: PostedMessage) -> Response {
   database.write(request, caller.by, (state, tx) => {
+    claim if succeeds {
+      is_recorded(posted.from, posted.at, (old state).chats.row(id), state.chats.row(id))
+    }
+
     is_recent = tx.now - max_message_age <= posted.at <= tx.now + max_clock_lead
     error.check(is_recent, "`at` is over a week old, or over a minute ahead", code: "bad_time")
 
