@@ -158,6 +158,15 @@ pub fn ask_for_next(edit state: State, edit tx: Tx, agent_id: Str) -> Answer {
     every other: Text { (old state).chats.row(other)?.stage() != :returning }
   }
 
+  claim succeeds == ((old state).agents.row(agent_id) is not none)
+  claim if succeeds and result is :assigned(id) {
+    is_at_front(old state, id) and state.chats.row(id)?.status == :active(agent_id, tx.now)
+  }
+
+  claim if succeeds and result is :refused(refusal) {
+    is_justified(refusal, old state, agent_id) and is_logged(refusal, state, agent_id)
+  }
+
   agent = state.agent(agent_id)
   front = front_of_line(state)
   load = state.load(agent_id)
@@ -170,9 +179,51 @@ pub fn ask_for_next(edit state: State, edit tx: Tx, agent_id: Str) -> Answer {
   :refused(refusal)
 }
 
+// Whether the chat is in line, and nobody there has a better claim. It allows either side of a tie.
+spec fn is_at_front(state: State, id: Str) -> Bool {
+  first = state.chats.row(id) else return false
+  first.is_in_line() and every other: Text {
+    if state.chats.row(other) is some(chat) and chat.is_in_line() { not goes_before(chat, first) }
+  }
+}
+
+spec fn goes_before(chat: Chat, other: Chat) -> Bool {
+  if chat.stage() != other.stage() { return chat.stage() == :returning }
+  chat.rhythm.awaiting_since is some(since)
+    and other.rhythm.awaiting_since is some(later)
+    and since < later
+}
+
+// Whether the refusal has the agent's real load and limit, and a cause that's true.
+spec fn is_justified(refusal: Refusal, state: State, agent_id: Str) -> Bool {
+  agent = state.agents.row(agent_id) else return false
+  if refusal.load != state.true_load(agent_id) or refusal.limit != agent.limit { return false }
+
+  match refusal.reason {
+    :off_shift => not agent.is_on_shift
+    :nobody_waiting => every id: Text { state.chats.row(id)?.is_in_line() != true }
+    :over_limit | :room_kept => {
+      front = refusal.front else return false
+      chat = state.chats.row(front.chat) else return false
+      is_at_front(state, front.chat) and refusal.load + chat.demand() > agent.limit
+    }
+  }
+}
+
+spec fn is_logged(refusal: Refusal, state: State, agent_id: Str) -> Bool {
+  any id: Text {
+    state.refusals.row(id) is some(logged)
+      and logged.agent == agent_id
+      and logged.refusal == refusal
+  }
+}
+
 fn log_refusal(edit state: State, edit tx: Tx, agent: Str, refusal: Refusal) {
+  claim is_logged(refusal, state, agent)
+
   latest = state.refusals.all_with_key(it => it.agent, agent).reversed().limit(1).to_list()
   if latest is [(id, logged)] and logged.covers(refusal, tx.now) {
+    if logged.agent != agent { panic("the index lists only this agent's refusals") }
     state.refusals.put(id, LoggedRefusal { ..logged, requests: logged.requests + 1 })
   } else {
     state.refusals.insert(tx.new_id(), LoggedRefusal { agent, at: tx.now, requests: 1, refusal })
@@ -186,6 +237,12 @@ fn front_of_line(state: State) -> Front? {
 
   claim every other: Text {
     if state.chats.row(other)?.stage() == :returning { result?.is_returning == true }
+  }
+
+  claim if result is some(front) {
+    is_at_front(state, front.chat)
+  } else {
+    every id: Text { state.chats.row(id)?.is_in_line() != true }
   }
 
   first = state.chats.all_by(it => it.line).limit(1).to_list()
