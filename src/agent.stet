@@ -7,6 +7,8 @@ pub data Agent {
   key_hash: Text?,  // It's none once their key has been revoked.
 }
 
+pub fn Agent.works_without_key(self) -> Bool { @is_on_shift and @key_hash is none }
+
 pub fn Agent.has_room(self, load: Size, demand: Demand) -> Bool {
   @is_on_shift and load + demand <= @limit
 }

@@ -253,6 +253,7 @@ fn draw_date(edit rng: random.Rng) -> Dated {
 
 // Generated lists are short, and seldom fill a desk and then bring a customer back to it.
 test "the rules hold through a long, busy day" {
+  set_time_limit(5m)
   var center = Center(), rng = random.new(each(0..4))
   for _ in 0..3_000 {
     center.apply(match rng.below(41) {

@@ -212,7 +212,7 @@ pub State is saved_state.Stored {
   }
 
   fn rules(before: State, after: State, edit tx: Tx) {
-    State { agents, chats, topics: _, closed, moves: _, refusals: _, delays: _ } = after
+    State { agents, chats, topics: _, closed, moves, refusals, delays: tallies } = after
 
     agents_stay = agents.all_changes(before.agents, (_, _, agent) => agent is not none)
     kept_agents_stay = tx.keeps_rule("an agent's record is never removed", agents_stay)
@@ -222,6 +222,30 @@ pub State is saved_state.Stored {
       chats.all_changes(before.chats, (id, _, chat) => chat is not none or closed.has(id))
     kept_chats_stay = tx.keeps_rule("a chat stays until it's closed", chats_stay)
     proved require kept_chats_stay
+
+    stays_closed = chats.all_changes(before.chats, (id, old_chat, _) => {
+      old_chat is not none or not closed.has(id)
+    })
+
+    kept_stays_closed = tx.keeps_rule("a closed chat is never opened again", stays_closed)
+    proved require kept_stays_closed
+
+    history_stays = closed.all_old_rows(before.closed, _ => false)
+      and moves.all_old_rows(before.moves, _ => false)
+      and tallies.all_changes(before.delays, (_, _, tally) => tally is not none)
+      and refusals.all_changes(before.refusals, (_, was, logged) => {
+        was is none or (logged?.agent == was?.agent and logged?.refusal == was?.refusal)
+      })
+
+    kept_history_stays = tx.keeps_rule("history is kept for good", history_stays)
+    proved require kept_history_stays
+
+    needs_key = agents.all_changes(before.agents, (_, was, agent) => {
+      agent?.works_without_key() != true or was?.works_without_key() == true
+    })
+
+    kept_needs_key = tx.keeps_rule("an agent with no key is off shift", needs_key)
+    proved require kept_needs_key
 
     within_limit = chats.all_new_values(
       before.chats,

@@ -1,5 +1,6 @@
 // These break each rule in `State.rules` on purpose. The routes never do, so nothing else would
 // notice if a rule were weakened.
+import ./refusal { Refusal }
 
 const now = Moment.epoch()
 
@@ -23,17 +24,26 @@ fn answered_chat(agent: Str) -> Chat {
   chat
 }
 
+fn add_history(edit state: State) {
+  refusal = Refusal { reason: :nobody_waiting, load: 0, kept_room: 0, limit: 89, front: none }
+  state.refusals.insert("1", LoggedRefusal { agent: "ana", at: now, requests: 1, refusal })
+  state.closed.insert("done", now)
+  state.moves.insert("1", Move { at: now, chat: "done", stage: :closed, agent: none })
+  state.delays.insert(("ana", now, 30, 1), delays.Tally.of(1s))
+}
+
 // Ana is full, and one of her customers is waiting for her. Ben is idle, and Cy has a quiet chat.
 fn rule_broken_by(make_edit: fn(edit State), at: Moment = now) -> Text? {
   var before = State {}
   for id in ["ana", "ben", "cy"] {
-    before.agents.insert(id, Agent { limit: 89, is_on_shift: true, key_hash: none })
+    before.agents.insert(id, Agent { limit: 89, is_on_shift: true, key_hash: id })
   }
 
   for id in ["a", "b"] { before.chats.insert(id, active_chat("ana")) }
   before.chats.insert("back", returning_chat("ana"))
   before.chats.insert("fresh", new_chat())
   before.chats.insert("quiet", answered_chat("cy"))
+  add_history(edit before)
 
   var after = copy before, tx = saved_state.fake_tx("", at)
   make_edit(edit after)
@@ -98,4 +108,22 @@ test "an agent who is on shift can't lose a chat before its silence is up" {
     _ = state.agents.update("cy", agent => agent.is_on_shift = false)
     release(edit state, "quiet")
   }) is none
+}
+
+expect rule_broken_by(state => state.chats.put("done", new_chat()))
+  == "a closed chat is never opened again"
+
+expect rule_broken_by(state => {
+  _ = state.agents.update("ben", agent => agent.key_hash = none)
+}) == "an agent with no key is off shift"
+
+test "no history can be removed, and a refusal's reason can't be rewritten" {
+  rule = "history is kept for good"
+  expect rule_broken_by(state => state.closed.remove("done")) == rule
+  expect rule_broken_by(state => state.moves.remove("1")) == rule
+  expect rule_broken_by(state => state.delays.remove(("ana", now, 30, 1))) == rule
+  expect rule_broken_by(state => state.refusals.remove("1")) == rule
+  expect rule_broken_by(state => {
+    _ = state.refusals.update("1", logged => logged.refusal.reason = :off_shift)
+  }) == rule
 }
