@@ -2,7 +2,10 @@ import json
 import tasks
 import server/access_test { Customer }
 import server/request_search
-import server/scenarios { Reply, TestClient, anonymous, kill, start, wait }
+import server/scenarios {
+  Reply, TestClient, anonymous, checkpoint, count_writes_containing, kill, start, wait,
+}
+import server/two_worlds
 import ./scenes {
   asks, chat_system, closes, hire, message, place_of, serves, supervisor, token_settings, with_key,
   writes,
@@ -512,5 +515,78 @@ test "each route is open to just the roles that README.md gives" {
       expect (path, admitted.map(caller => caller.name).join(" ")) == (path, allowed)
       expect anonymous().call(method, path, "").status() == 401
     }
+  })
+}
+
+test "no reply to anyone else depends on an agent's key" {
+  set_time_limit(5m)
+  two_worlds.run(with_server, worlds => {
+    (ana, ben) = (hire("ana"), hire("ben"))
+    serves(ana, "a")
+    _ = worlds.secretly(
+      owner: ana,
+      outsiders: [ben, chat_system(), supervisor(), anonymous()],
+      () => supervisor().post("/agents/ana/key", ""),
+    )
+
+    _ = supervisor().post("/agents", `{"id":"ana"}`)
+  })
+}
+
+test "an agent learns nothing of another's limit, load or refusals" {
+  set_time_limit(5m)
+  two_worlds.run(with_server, worlds => {
+    (ana, ben) = (hire("ana"), hire("ben"))
+    serves(ana, "a")
+    _ = worlds.secretly(owner: ana, outsiders: [ben, anonymous()], () => {
+      _ = supervisor().put("/agents/ana/limit", `{"limit":70}`)
+      _ = writes("customer", "a")
+      asks(ana)
+    })
+
+    _ = asks(ben)
+  })
+}
+
+test "a key is never saved or logged, and a repeated request doesn't show it again" {
+  (path, body) = each(("/agents", `{"id":"ben"}`), ("/agents/ana/key", ""))
+  with_server(() => {
+    _ = hire("ana")
+    since = checkpoint()
+    sol = supervisor().with_header("idempotency-key", "once")
+    key = sol.post(path, body).text_at("key")
+    expect with_key("holder", key).get("/line").status() == 403
+    expect not sol.post(path, body).contains(key)
+    expect count_writes_containing(key) == 0 and since.places_reached(key).is_empty()
+  })
+}
+
+test "a request that's still arriving when its key is replaced changes nothing" {
+  // The library itself refuses the slower one. The quicker gets as far as `check_caller`.
+  (sending_time, status) = each((400ms, 401), (10s, 503))
+  with_server(() => {
+    ana = hire("ana")
+    replies = tasks.map_index(2, i => {
+      if i == 0 {
+        return ana.with_slow_body(sending_time).put("/agents/ana/shift", `{"on_shift":false}`)
+      }
+
+      wait(sending_time / 2)
+      supervisor().post("/agents/ana/key", "")
+    })
+
+    expect replies.map(reply => reply.status()) == [status, 201]
+    expect supervisor().get("/agents/ana").json_at("on_shift") == "true"
+  })
+}
+
+test "the server won't start if the chat system shares a supervisor's name or token" {
+  shared_pair = each("sol:chat-system-token-for-tests", "chat:supervisor-token-for-tests")
+  given: List<Text> = [token_settings[0], "CHAT_SYSTEM_TOKENS={shared_pair}"]
+  scenarios.run(main, autostart: false, settings: given, () => {
+    since = checkpoint()
+    start([])
+    wait(1s)
+    expect since.exit_codes() == [2]
   })
 }
