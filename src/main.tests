@@ -54,6 +54,14 @@ test "a message from the future or the distant past is refused" {
   })
 }
 
+test "a message may be up to a minute ahead, or up to a week old" {
+  (offset, status) = each((1m, 200), (61s, 400), (1s - 168h, 200), (-1s - 168h, 400))
+  with_server(() => {
+    posted = chat_system().post("/chats/a/messages", message("customer", Clock.now() + offset))
+    expect posted.status() == status
+  })
+}
+
 test "a closed chat leaves the line, and a late message doesn't open it again" {
   with_server(() => {
     expect chat_system().post("/chats/a/close", "").status() == 404
@@ -208,6 +216,21 @@ test "a topic's timing sets its chats' demand, and when they're parked" {
     wait(590s)
     expect place_of("a") == "active with ana"
     wait(15s)
+    expect place_of("a") == "parked with ana"
+  })
+}
+
+test "a topic's new timing applies from a chat's next message, and keeps what was learned" {
+  with_server(() => {
+    serves(hire("ana"), "a")
+    wait(4m)
+    demand = writes("customer", "a").int_at("demand")
+
+    timing = `{"work_seconds":3600,"park_after_seconds":10}`
+    expect supervisor().put("/topics/general", timing).int_at("return_percent") == 55
+    expect chat_system().get("/chats/a").int_at("demand") == demand
+    expect writes("agent", "a").int_at("demand") == 70
+    wait(11s)
     expect place_of("a") == "parked with ana"
   })
 }
@@ -380,6 +403,19 @@ test "reply delays are reported by load, by agent and by hour, without the time 
   })
 }
 
+test "a report's span is widened to whole hours, and can't be empty" {
+  with_server(() => {
+    serves(hire("ana"), "a")
+    for (from, to, rows) in [("09:30", "09:31", 1), ("08:00", "09:00", 0), ("10:00", "11:00", 0)] {
+      report = supervisor().get("/reply-delays?from=2027-03-01T{from}:00Z&to=2027-03-01T{to}:00Z")
+      expect report.int_at("by_load.size") == rows
+    }
+
+    empty = supervisor().get("/reply-delays?from=2027-03-01T09:00:00Z&to=2027-03-01T09:00:00Z")
+    expect empty.text_at("error") == "bad_time"
+  })
+}
+
 test "in the report of delays, a parked chat's kept room is load but not an active chat" {
   with_server(() => {
     ana = hire("ana")
@@ -461,6 +497,33 @@ test "a customer who writes just as their chat falls due isn't left parked" {
     })
 
     expect place_of("a") == "active with ana"
+  })
+}
+
+test "a chat is still parked, but not early, if the clock is set back as it falls due" {
+  step = each(30s, 10m)
+  with_server(() => {
+    serves(hire("ana"), "a")
+    wait(179s)
+    scenarios.move_clock(-step)
+    wait(step - 1s)
+    expect place_of("a") == "active with ana"
+    wait(5s)
+    expect place_of("a") == "parked with ana"
+  })
+}
+
+test "if room is freed just as another agent asks, the returning customer gets exactly one of them" {
+  with_server(() => {
+    return_to_a_full_desk(hire("ana", limit: 90))
+    ben = hire("ben")
+    replies = simulate(only: [], () => tasks.map_index(2, i => {
+      if i == 0 { asks(ben) } else { chat_system().post("/chats/a/close", "") }
+    }))
+
+    expect replies[1].status() == 204
+    expect (replies[0].text_at("id"), place_of("back")) is ("back", "active with ben")
+      | ("fresh", "active with ana")
   })
 }
 
