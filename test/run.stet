@@ -1,5 +1,6 @@
 // A rush at the built server, with real sockets and files: every agent fills the largest desk that
-// the limits allow, with the longest ids, and then the server is killed.
+// the limits allow, with the longest ids, and is handed it all back after a break. Then the server
+// is killed.
 //
 // It runs in an empty folder, with the program's path in PROGRAM and its address in URL.
 import exec
@@ -61,6 +62,13 @@ fn main() {
     refused = agent.post_json<Refused>("/agents/{id}/next", `{}`)
     if refused.reason != "over_limit" { panic("a full agent was refused for another reason") }
   })
+
+  for i in 0..agent_count {
+    for shift in [`{"on_shift":false}`, `{"on_shift":true}`] {
+      change = web.Request { method: "PUT", body: :json(shift) }
+      _ = supervisor.request("/agents/{i.zero_pad(100)}/shift", change)
+    }
+  }
 
   _ = exec.stop(server, :kill, 0s)
   server = start()
