@@ -13,6 +13,9 @@
 5. Nobody loses their place: a chat stays until the chat system closes it, and a customer who has had an agent never counts as new again.
 6. Leaving a customer waiting never makes their chat look lighter.
 7. A supervisor can see why each request for more work was refused.
+8. An active chat stays with its agent until it's closed, its silence is up, or their shift ends.
+9. Moves, refusals, delays and the ids of closed chats are kept for good, and a closed chat is never opened again.
+10. An agent's key is shown once, to the supervisor who asked for it, and is never saved or logged.
 
 ## Other rules
 - A load can pass its limit when chats speed up or the limit is lowered. No chat is taken away for that.
@@ -22,11 +25,10 @@
 - A reply that's posted late answers only what was written before it. To tell what that was, the service remembers a waiting customer's first message and their latest fifty.
 - A message dated over a week ago, or over a minute ahead, gets 400.
 - Each gap moves the pause a third of the way, and counts as five minutes at most. While the customer awaits a reply, a gap can only shorten it.
-- Silence is counted from when the latest message reached the service.
+- Silence is counted from when the latest message reached the service. One that's posted twice, or after a later one, doesn't restart it.
 - An agent's message gets 409 while the chat is in line, and leaves a parked chat parked.
 - A chat's topic is `general` until a message names one. A topic's new timing applies to a chat from its next message.
 - A new agent is on shift. When a shift ends, their customers who await a reply become returning ones, and the rest are parked with no room kept. Only a caller ends a shift: an agent who just walks away keeps their chats.
 - Revoking a key ends the agent's shift, and another can't begin until they have a new key.
 - A reply delay runs from the customer's first unanswered message, or from the assignment if that's later. It's filed under the load when the reply is posted, and `from` and `to` are widened to whole hours.
 - The same refusal repeated within a minute is one entry, with a count of `requests`.
-- Moves, refusals, delays and the ids of closed chats are kept for good.

@@ -50,14 +50,28 @@ Bodies are JSON, times are RFC 3339, and callers send a bearer token. A write th
 The line, agents, topics and refusals come in pages of `items`. Pass `limit` (up to 200), and the last page's `next` as `cursor`. An id is up to 100 letters, digits or any of `-_.@`, and doesn't begin with a dot.
 
 ## What's proved, and what isn't
-Proved, taking the store on trust:
-- A parked chat has an agent's message later than its customer's latest one, so it's never awaiting a reply. That the route records each posted message under the right sender is only tested.
-- One function gives chats to agents, and it does so exactly when the agent is on shift and their load plus the chat's demand is within their limit. That the load adds up the right chats is only tested.
-- An agent who asks for work never gets a new customer while a returning one waits.
-- No route or timer drops a chat without recording it as closed, or makes a customer new again.
+The proofs take the store and its indexes on trust, and cover calls that don't panic. They use a chat's demand and kept room as the code works them out, and those formulas are only tested.
+
+**Proved for every route and timer, including any that's added later:**
+- After an assignment, the agent is on shift and their stored load is within their limit. That load is the demand of all their active chats, plus the room kept for their parked ones.
+- A parked chat has an agent's message later than its customer's latest one, so it's never awaiting a reply.
+- No new customer gets an agent while a returning one waits.
+- No returning customer is left waiting while their earlier agent is on shift and has room. This holds of a new store, and every change keeps it true. Data from before the proof was held to the same rule by a check at each save, which still runs.
+- A chat only gets another agent by being assigned from the line. While its agent is on shift, an active chat stays active until it's closed, or is parked after its full silence. Noting when that silence began, and how long its topic allows, is only tested.
+- No chat is dropped without being recorded as closed, no closed chat is opened again, and no customer becomes new again.
+- No move, refusal or tally of delays is removed, and no agent without a key is put or left on shift.
+
+**Proved of single functions:**
+- A message that's accepted counts toward its own sender's latest time in that chat, and leaves the other side's alone. Past the checks of its caller and its time, the dispatcher refuses a customer's message only if the chat is closed, and an agent's only if the chat isn't active or parked. Reading the request is only tested.
+- An agent who asks for work gets the customer at the front if they're on shift and have room. The front is the returning customer who has waited longest, or else the new one who has. Working out when a wait began, and breaking a tie, are only tested.
+- Otherwise the refusal is in the log, with the agent's real load and limit, and a true cause: they're off shift, nobody waits, or the front doesn't fit. Telling `room_kept` from `over_limit`, and showing the log, are only tested.
 - Any chat fits an agent who is on shift and has no load.
 - An agent's reply, or a customer's message while they wait, never lengthens the estimated pause. The customer's next answer counts the same however late the reply was, and a shorter pause never means less demand.
 
-Checked before each change is saved, and tested over generated days, but not proved: no returning customer waits while their earlier agent has room. The limit and the returning customers' priority are checked again there too.
+**Checked at run time:** the timer's step panics, and saves nothing, if it's called before a chat is due. The proof that no chat is parked early rests on that check.
 
-Only tested: the demand formula, when chats are parked, how much room is kept, the order within the line, the reports, the feed, who may call each route, and what survives a crash. The default numbers are guesses, and haven't been fitted to a real center's chats.
+**Only tested:**
+- Over generated days, against a plain dispatcher that shares no code with the real one (src/model.tests): demand, kept room, return rates, due times, changes of topic, which of several returning customers is handed back, and the tallies of delays. Messages there are repeated, tied, up to a minute ahead and up to a week late.
+- On the server: that the timer does park a silent chat, the reports, the feed, who may call each route, races, and what survives a crash. Also that no reply to anyone else depends on an agent's key, and that an agent learns nothing of another's limit, load or refusals.
+
+The default numbers are guesses, and haven't been fitted to a real center's chats.
