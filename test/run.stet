@@ -1,6 +1,6 @@
 // A rush at the built server, with real sockets and files: every agent fills the largest desk that
 // the limits allow, with the longest ids, and is handed it all back after a break. Then the server
-// is killed.
+// is killed, and once it's back it takes a busy day's messages.
 //
 // It runs in an empty folder, with the program's path in PROGRAM and its address in URL.
 import exec
@@ -11,7 +11,8 @@ import unix
 import web
 
 const agent_count = 20
-const chats_each = 100  // The highest limit over the lowest demand.
+const chats_each = 100          // The highest limit over the lowest demand.
+const messages_a_day = 120_000  // More than the idempotency keys that the store allows one caller.
 const supervisor_token = "supervisor-token-for-tests"
 const chat_system_token = "chat-system-token-for-tests"
 
@@ -41,6 +42,16 @@ fn start() -> exec.Child {
 fn client(token: Str) -> web.Client {
   url = settings.url("URL") else panic("URL isn't set")
   web.Client { site: web.site(url), auth: web.bearer_from_secret(copy token, url) }
+}
+
+// Each has a key of its own, as it would from a client that sends one with every write.
+fn post_a_busy_day(chat_system: web.Client) {
+  _ = tasks.map_index(messages_a_day, max_tasks: 128, i => {
+    message = json.object().put("from", "customer").put("at", Clock.now()).finish()
+    key = "message-{i}"
+    post = web.Request { method: "POST", headers: [("idempotency-key", key)], body: :json(message) }
+    _ = chat_system.request("/chats/busy-{i / 20}/messages", post)
+  })
 }
 
 fn main() {
@@ -76,6 +87,8 @@ fn main() {
   chat_ids = Set.of(agents.flat_map(agent => agent.chats.map(chat => chat.id)))
   if agents.any(agent => agent.load != 500) { panic("an agent's load is wrong") }
   if chat_ids.size != agent_count * chats_each { panic("a chat is lost or shared") }
+
+  post_a_busy_day(chat_system)
 
   // On Windows, :term is a kill.
   stopped = exec.stop(server, :term, 10s)
