@@ -26,7 +26,7 @@ Attention is counted in points, and 100 is all of one person's.
 - **A returning customer** goes to their earlier agent at once if they fit. Otherwise they wait ahead of all new customers, until that agent has room or another asks for work.
 
 ## The API
-Bodies are JSON, times are RFC 3339, and callers send a bearer token. A write that repeats an `Idempotency-Key` header isn't done twice.
+Bodies are JSON, times are RFC 3339, and callers send a bearer token. A write that repeats an `Idempotency-Key` header isn't done twice, and each caller may use 100,000 keys a day. Messages and closes ignore that header, since they're safe to post again. The chat system should retry them after a 5xx or a lost reply.
 
 | Route | Who | What it does |
 |-|-|-|

@@ -482,6 +482,24 @@ test "whatever fails, an agent keeps the chat they were told of, and a retry get
   })
 }
 
+test "messages and closes count once if they're retried, and use up no idempotency key" {
+  with_server(() => {
+    sender = chat_system().with_header("idempotency-key", "the same")
+    _ = writes("customer", "a")
+    _ = asks(hire("ana"))
+    for from in ["agent", "customer"] {
+      wait(10s)
+      body = message(from, Clock.now())
+      first = sender.post("/chats/a/messages", body)
+      expect first.status() == 200 and sender.post("/chats/a/messages", body).body == first.body
+    }
+
+    for _ in 0..2 { expect sender.post("/chats/a/close", "").status() == 204 }
+    expect supervisor().get("/reply-delays").int_at("by_load.0.replies") == 1
+    expect chat_system().get("/moves").int_at("items.size") == 3
+  })
+}
+
 test "a customer who writes just as their chat falls due isn't left parked" {
   early = each(2ms, 0ms, -1ms)
   with_server(() => {

@@ -2,6 +2,7 @@
 import error
 import json { Json }
 import server/http { Request, Response }
+import server/rules
 import server/verbs { Verbs }
 import ../access { ChatSystem, Overseer }
 import ../chat { Chat }
@@ -15,6 +16,12 @@ pub fn add_routes(edit router: http.Router<Text>) {
   router.write("POST /chats/:id/close", close)
   router.read("GET /chats/:id", show)
   router.read("GET /line", show_line)
+}
+
+// The store limits how many idempotency keys one caller has in a day, and a busy center sends more
+// messages than that. They need none, since a message or a close is safe to post twice.
+fn without_key(caller: ChatSystem) -> rules.Actor<Text> {
+  rules.caller(caller.by).ignore_idempotency_key()
 }
 
 // A time outside these is a mistake, which would jump the line or hide later messages.
@@ -35,7 +42,7 @@ spec fn is_recorded(from: Sender, at: Moment, before: Chat?, after: Chat?) -> Bo
 }
 
 fn post_message(caller: ChatSystem, request: Request, id: Name, posted: PostedMessage) -> Response {
-  database.write(request, caller.by, (state, tx) => {
+  database.write(request, without_key(caller), (state, tx) => {
     claim if succeeds {
       is_recorded(posted.from, posted.at, (old state).chats.row(id), state.chats.row(id))
     }
@@ -54,7 +61,7 @@ fn post_message(caller: ChatSystem, request: Request, id: Name, posted: PostedMe
 }
 
 fn close(caller: ChatSystem, request: Request, id: Name) -> Response {
-  database.write(request, caller.by, (state, tx) => {
+  database.write(request, without_key(caller), (state, tx) => {
     dispatch.close(edit state, id, tx.now)
     http.empty(204)
   })
