@@ -220,6 +220,22 @@ test "a topic's timing sets its chats' demand, and when they're parked" {
   })
 }
 
+test "a topic still counts if its message is overtaken by one that names none" {
+  with_server(() => {
+    _ = supervisor().put("/topics/router", `{"work_seconds":300,"park_after_seconds":600}`)
+    ana = hire("ana", limit: 90)
+    serves(ana, "a")
+
+    second = json.object().put("from", "customer").put("at", Clock.now()).finish()
+    for body in [second, message("customer", Clock.now() - 2s, "router")] {
+      _ = chat_system().post("/chats/b/messages", body)
+    }
+
+    expect chat_system().get("/chats/b").text_at("topic") == "router"
+    expect asks(ana).text_at("reason") == "over_limit"
+  })
+}
+
 test "a topic's new timing applies from a chat's next message, and keeps what was learned" {
   with_server(() => {
     serves(hire("ana"), "a")
