@@ -198,7 +198,7 @@ fn Center.compare_with_model(self) {
   for id, plain in @model.chats {
     chat = @state.chat(id)
     expect (id, chat.stage().name, chat.agent()) == (id, plain.stage.name, plain.agent)
-    expect chat.topic == plain.topic and chat.demand() == plain.demand()
+    expect chat.topic == plain.topic() and chat.demand() == plain.demand()
     expect chat.rhythm.awaiting_since == plain.awaiting_since() and chat.due_at() == plain.due_at()
   }
 

@@ -8,7 +8,7 @@ pub data Reply { agent: Text, at: Moment, load: Int, active_chats: Int, delay: D
 pub type Stage = new | active | parked | returning
 
 pub data Chat {
-  topic: Text,
+  named: List<(Moment, Text)> = [],  // Each topic that a message has named, with its time.
   timing: Topic,
   heard_at: Moment,
   asked: List<Moment>,
@@ -19,6 +19,8 @@ pub data Chat {
   moved_at: Moment,
   kept_room: Int = 0,
 }
+
+pub fn Chat.topic(self) -> Text { @named.sorted_by(((at, _)) => at).last()?.1 else "general" }
 
 pub fn Chat.awaiting_since(self) -> Moment? {
   @asked.filter(ask => @answered.all(answer => answer <= ask)).min()
@@ -82,28 +84,20 @@ pub fn Model.hand_back(edit self, now: Moment) {
 fn Model.stop_keeping_room(edit self, id: Str, has_returned: Bool) {
   if @chats[id].kept_room == 0 { return }
   @chats[id].kept_room = 0
-  edit percent = @topics.get_or_insert(@chats[id].topic, Topic {}).return_percent
+  edit percent = @topics.get_or_insert(@chats[id].topic(), Topic {}).return_percent
   if has_returned { percent += (100 - percent) / 10 } else { percent -= percent / 10 }
 }
 
 fn Model.note_message(edit self, id: Str, at: Moment, topic: Text?, now: Moment) {
   times = @chats[id].asked + @chats[id].answered
   if times.all(time => time < at) { @chats[id].heard_at = now }
-  if times.all(time => time <= at) {
-    if topic is some(named) { @chats[id].topic = named }
-    @chats[id].timing = @topic(@chats[id].topic)
-  }
+  if topic is some(name) { @chats[id].named.push((at, name)) }
+  @chats[id].timing = @topic(@chats[id].topic())
 }
 
 pub fn Model.customer_writes(edit self, id: Str, at: Moment, topic: Text?, now: Moment) {
   if not @chats.has(id) {
-    @chats[id] = Chat {
-      topic: "general",
-      timing: Topic {},
-      heard_at: now,
-      asked: [at],
-      moved_at: now,
-    }
+    @chats[id] = Chat { timing: Topic {}, heard_at: now, asked: [at], moved_at: now }
   }
 
   earlier = copy @chats[id]
@@ -167,6 +161,6 @@ pub fn Model.time_out(edit self, id: Str, now: Moment) {
   chat = copy @chats[id]
   if chat.stage == :parked { return @stop_keeping_room(id, has_returned: false) }
 
-  kept_room = (chat.demand() * @topic(chat.topic).return_percent + 99) / 100
+  kept_room = (chat.demand() * @topic(chat.topic()).return_percent + 99) / 100
   @chats[id] = Chat { ..chat, stage: :parked, moved_at: now, kept_room }
 }
