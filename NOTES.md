@@ -27,7 +27,7 @@
 - Each gap moves the pause a third of the way, and counts as five minutes at most. While the customer awaits a reply, a gap can only shorten it.
 - Silence is counted from when the latest message reached the service. One that's posted twice, or after a later one, doesn't restart it.
 - An agent's message gets 409 while the chat is in line, and leaves a parked chat parked.
-- A chat's topic is `general` until a message names one. A topic's new timing applies to a chat from its next message.
+- A chat's topic is the one in the latest message that names any, or else `general`. Of two with the same time, the one that's posted last counts. A topic's new timing applies to a chat once another of its messages is posted.
 - A new agent is on shift. When a shift ends, their customers who await a reply become returning ones, and the rest are parked with no room kept. Only a caller ends a shift: an agent who just walks away keeps their chats.
 - Revoking a key ends the agent's shift, and another can't begin until they have a new key.
 - A reply delay runs from the customer's first unanswered message, or from the assignment if that's later. It's filed under the load when the reply is posted, and `from` and `to` are widened to whole hours.

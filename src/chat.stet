@@ -24,7 +24,8 @@ pub data Move { at: Moment, chat: Text, stage: Stage, agent: Text? }
 
 pub type Chat {
   pub readonly topic: Name,
-  pub readonly timing: Timing,  // The topic's, as it was at the latest message.
+  pub readonly topic_at: Moment? = none,  // The time of the latest message that named it.
+  pub readonly timing: Timing,            // The topic's, as it was when a message was last posted.
   pub readonly rhythm: Rhythm,
   pub readonly status: Status,
 
@@ -88,15 +89,20 @@ pub fn Chat.due_at(self) -> Moment? {
 
 pub spec fn Chat.differs_only_in_status(self, other: Chat) -> Bool {
   @topic == other.topic
+    and @topic_at == other.topic_at
     and @timing == other.timing
     and identical(@rhythm, other.rhythm)
     and @heard_at == other.heard_at
 }
 
-pub fn Chat.set_topic(edit self, topic: Name, timing: Timing) {
+// A message that's posted late doesn't undo a later change of topic.
+pub fn Chat.name_topic(edit self, topic: Name, at: Moment) {
+  if @topic_at is some(latest) and at < latest { return }
   @topic = topic
-  @timing = timing
+  @topic_at = at
 }
+
+pub fn Chat.set_timing(edit self, timing: Timing) { @timing = timing }
 
 pub fn Chat.hear_customer(edit self, at: Moment, now: Moment) {
   // Whatever a customer writes, they aren't left parked unless an agent has written since.

@@ -73,11 +73,9 @@ fn tally_delay(edit state: State, agent_id: Str, replied_at: Moment, delay: Dura
   }
 }
 
-// A message that's posted late doesn't undo a later change of topic.
 fn follow_topic(state: State, edit chat: Chat, message: Message) {
-  if message.at < chat.rhythm.latest_at() { return }
-  topic = message.topic else chat.topic
-  chat.set_topic(topic, state.topic(topic).timing)
+  if message.topic is some(topic) { chat.name_topic(topic, message.at) }
+  chat.set_timing(state.topic(chat.topic).timing)
 }
 
 pub fn close(edit state: State, id: Str, now: Moment) {
