@@ -43,6 +43,17 @@ test "customers line up by their first messages, and the line outlasts a crash" 
   })
 }
 
+test "a customer whose first message is posted after their second doesn't lose their place" {
+  with_server(() => {
+    now = Clock.now()
+    for (chat, ago) in [("later", 20s), ("earlier", 10s), ("earlier", 30s)] {
+      _ = chat_system().post("/chats/{chat}/messages", message("customer", now - ago))
+    }
+
+    expect asks(hire("ana")).text_at("id") == "earlier"
+  })
+}
+
 test "a message from the future or the distant past is refused" {
   with_server(() => {
     for offset in [2m, -169h] {
