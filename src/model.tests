@@ -104,9 +104,8 @@ pub fn Model.customer_writes(edit self, id: Str, at: Moment, topic: Text?, now: 
   needs_reply = earlier.answered.all(answer => answer <= at)
   if needs_reply { @stop_keeping_room(id, has_returned: true) }
   @note_message(id, at, topic, now)
-  if earlier.asked.any(ask => ask >= at) { return }
   @chats[id].asked.push(at)
-  if not needs_reply { return }
+  if not needs_reply or earlier.asked.any(ask => ask >= at) { return }
 
   was_waiting = earlier.awaiting_since() is not none
   gap = at - ((if was_waiting { earlier.asked } else { earlier.answered }).max() else never)

@@ -39,11 +39,22 @@ pub fn Rhythm.is_awaiting_reply(self) -> Bool { @awaiting_since is not none }
 
 pub fn Rhythm.latest_at(self) -> Moment { max(@customer_at, @agent_at else @customer_at) }
 
+spec fn Rhythm.has_answered(self, asked_at: Moment) -> Bool {
+  @agent_at is some(at) and at > asked_at
+}
+
 pub fn Rhythm.hear_customer(edit self, at: Moment) {
   claim @customer_at == max(old @customer_at, at) and @agent_at == old @agent_at
 
   // Leaving a customer waiting never makes them look slower.
   claim if (old self).is_awaiting_reply() { @pause <= old @pause }
+
+  // A wait runs from the first unanswered message, whichever is posted first.
+  claim if @has_answered(at) {
+    @awaiting_since == old @awaiting_since
+  } else {
+    @awaiting_since == min((old @awaiting_since) else at, at)
+  }
 
   if at <= @customer_at { return }
   if @is_awaiting_reply() {

@@ -54,10 +54,11 @@ test "a late reply leaves the customer waiting in a row that was saved without f
 
 type Second = Int where 0 <= it <= 6
 
-test "whose turn it is depends only on the times, and a tie leaves the customer waiting" (
+test "a wait depends only on the times, and a tie leaves the customer waiting" (
+  first: Second,
   messages: List<(Bool, Second)>,
 ) {
-  var rhythm = Rhythm(second(0)), asked: List<Int> = [0], answered = List<Int>()
+  var rhythm = Rhythm(second(first)), asked: List<Int> = [first], answered = List<Int>()
   for (is_customer, at) in messages {
     if is_customer {
       rhythm.hear_customer(second(at))
@@ -67,6 +68,8 @@ test "whose turn it is depends only on the times, and a tie leaves the customer 
       answered.push(at)
     }
 
-    expect rhythm.is_awaiting_reply() == asked.any(ask => answered.all(answer => answer <= ask))
+    unanswered = asked.filter(ask => answered.all(answer => answer <= ask))
+    expect rhythm.is_awaiting_reply() == not unanswered.is_empty()
+    expect rhythm.awaiting_since == unanswered.min().map(it => second(it))
   }
 }
