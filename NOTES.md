@@ -21,7 +21,7 @@
 - A load can pass its limit when chats speed up or the limit is lowered. No chat is taken away for that.
 - Among returning customers, and among new ones, whoever has awaited a reply longest is first, and a tie goes by id. But one who fits their earlier agent is handed back wherever they stand, and kept room is offered first to the customer it was kept for.
 - A customer's message and an agent's with the same time leave the customer awaiting a reply.
-- Messages may be posted twice or out of order, and whose turn it is goes by their times. A customer's message that's posted after a later one adds nothing to the pause, the delays or how long they've waited.
+- Messages may be posted twice or out of order, and whose turn it is, and since when, goes by their times. A customer's message that's posted after a later one adds nothing to the pause, and has no delay counted if its reply was posted first.
 - A reply that's posted late answers only what was written before it. To tell what that was, the service remembers a waiting customer's first message and their latest fifty.
 - A message dated over a week ago, or over a minute ahead, gets 400.
 - Each gap moves the pause a third of the way, and counts as five minutes at most. While the customer awaits a reply, a gap can only shorten it.

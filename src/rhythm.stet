@@ -56,17 +56,30 @@ pub fn Rhythm.hear_customer(edit self, at: Moment) {
     @awaiting_since == min((old @awaiting_since) else at, at)
   }
 
-  if at <= @customer_at { return }
-  if @is_awaiting_reply() {
-    @pause = min(@pause, blend(@pause, at - @customer_at))
-    if @follow_ups.size >= max_follow_ups { _ = @follow_ups.remove(0) }
-    @follow_ups.push(at)
-  } else if @agent_at is some(replied_at) and replied_at <= at {
+  if @agent_at is some(replied_at) and replied_at > at {
+    @customer_at = max(@customer_at, at)
+  } else if @awaiting_since is some(since) {
+    if at > @customer_at {
+      @pause = min(@pause, blend(@pause, at - @customer_at))
+      @customer_at = at
+    }
+
+    @awaiting_since = min(since, at)
+    if at != since { @add_follow_up(max(since, at)) }
+  } else {
+    replied_at = @agent_at else panic("a customer who awaits no reply has had one")
     @pause = blend(@pause, at - replied_at)
     @awaiting_since = at
+    @customer_at = at
   }
+}
 
-  @customer_at = at
+fn Rhythm.add_follow_up(edit self, at: Moment) {
+  require at <= @customer_at
+
+  if @follow_ups.has(at) { return }
+  @follow_ups.insert(@follow_ups.partition_point(earlier => earlier < at), at)
+  if @follow_ups.size > max_follow_ups { _ = @follow_ups.remove(0) }
 }
 
 // Returns how long the customer waited, if this message answers them.

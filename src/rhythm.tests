@@ -40,8 +40,14 @@ test "after a reply that's posted late, the wait runs from the first message tha
 
 test "only a waiting customer's first message and their latest fifty are remembered" {
   (last, since) = each((50, 1), (51, 2))
-  var rhythm = Rhythm(second(0))
-  for at in 1..=last { rhythm.hear_customer(second(at)) }
+  is_backward = each(false, true)
+  var rhythm = Rhythm(second(if is_backward { last } else { 0 }))
+  for i in 0..=last {
+    for _ in 0..2 {
+      rhythm.hear_customer(second(if is_backward { last - i } else { i }))
+    }
+  }
+
   expect rhythm.hear_agent(second(1)) == 1s
   expect rhythm.awaiting_since == second(since)
 }
