@@ -430,6 +430,23 @@ test "reply delays are reported by load, by agent and by hour, without the time 
   })
 }
 
+test "a reply that's posted after its chat has moved on isn't counted as the next agent's" {
+  with_server(() => {
+    (ana, ben) = (hire("ana"), hire("ben"))
+    _ = writes("customer", "a")
+    _ = asks(ana)
+    wait(5m)
+    slow_reply = message("agent", Clock.now())
+
+    wait(1s)
+    _ = ana.put("/agents/ana/shift", `{"on_shift":false}`)
+    expect asks(ben).text_at("id") == "a"
+    expect chat_system().post("/chats/a/messages", slow_reply).status() == 200
+    expect supervisor().get("/reply-delays?agent=ben").int_at("by_load.size") == 0
+    expect supervisor().get("/reply-delays").int_at("by_load.size") == 0
+  })
+}
+
 test "a report's span is widened to whole hours, and can't be empty" {
   with_server(() => {
     serves(hire("ana"), "a")
