@@ -119,6 +119,13 @@ pub fn Chat.hear_customer(edit self, at: Moment, now: Moment) {
 pub fn Chat.hear_agent(edit self, at: Moment, now: Moment) -> Duration? {
   require not @is_in_line()
 
+  // A reply counts if it was written while this agent had the chat and the customer was waiting.
+  claim match (@status, (old self).rhythm.wait_ended_by(at)) {
+    (:active(_, assigned_at), some(since)) if assigned_at <= at =>
+      result == at - max(assigned_at, since)
+    else => result is none
+  }
+
   if at > @rhythm.latest_at() { @heard_at = now }
   delay = try @rhythm.hear_agent(at)
   :active(_, assigned_at) = @status else panic("a parked customer awaits no reply")

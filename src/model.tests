@@ -121,8 +121,9 @@ pub fn Model.agent_writes(edit self, id: Str, at: Moment, topic: Text?, now: Mom
   chat = copy @chats.get(id) else return false
   if chat.stage is :new | :returning { return false }
 
-  if chat.awaiting_since() is some(since) and since < at and chat.agent is some(agent) {
-    delay = max(at - max(since, chat.moved_at), 0s)
+  writer = if at >= chat.moved_at { chat.agent } else { none }
+  if chat.awaiting_since() is some(since) and since < at and writer is some(agent) {
+    delay = at - max(since, chat.moved_at)
     active_chats = @active_chats(agent).size
     @replies.push(Reply { agent, at, load: @load(agent), active_chats, delay })
   }

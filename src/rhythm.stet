@@ -82,11 +82,22 @@ fn Rhythm.add_follow_up(edit self, at: Moment) {
   if @follow_ups.size > max_follow_ups { _ = @follow_ups.remove(0) }
 }
 
+// When the wait began, if a reply at this time is the first to answer it.
+pub spec fn Rhythm.wait_ended_by(self, replied_at: Moment) -> Moment? {
+  since = try @awaiting_since
+  if replied_at > max(since, @agent_at else since) { since } else { none }
+}
+
 // Returns how long the customer waited, if this message answers them.
 pub fn Rhythm.hear_agent(edit self, at: Moment) -> Duration? {
   claim @agent_at == max((old @agent_at) else at, at) and @customer_at == old @customer_at
   claim @pause == old @pause
   claim if result is some(delay) { delay > 0s }
+  claim if (old self).wait_ended_by(at) is some(since) {
+    result == at - since
+  } else {
+    result is none
+  }
 
   if @agent_at is some(latest) and at <= latest { return none }
   @agent_at = at
