@@ -130,8 +130,9 @@ pub fn Chat.hear_agent(edit self, at: Moment, now: Moment) -> Duration? {
   delay = try @rhythm.hear_agent(at)
   :active(_, assigned_at) = @status else panic("a parked customer awaits no reply")
 
-  // The two times are from different clocks, so a reply can seem to come before the assignment.
-  min(delay, max(at - assigned_at, 0s))
+  // An earlier agent's reply may be posted after the chat has moved on.
+  if at < assigned_at { return none }
+  min(delay, at - assigned_at)
 }
 
 pub fn Chat.assign(edit self, agent: Str, now: Moment) {
