@@ -359,6 +359,19 @@ test "an agent whose key is revoked loses their chats, until they have a new key
   })
 }
 
+test "a key can be revoked or replaced even when the disk is full" {
+  (method, status) = each(("DELETE", 204), ("POST", 201))
+  with_server(() => {
+    ana = hire("ana")
+    serves(ana, "a")
+    scenarios.main_host().edit_disk(disk => { disk.free_bytes = 0 })
+    expect writes("customer", "b").status() == 507
+
+    expect supervisor().call(method, "/agents/ana/key", "").status() == status
+    expect ana.get("/agents/ana").status() == 401
+  })
+}
+
 test "a supervisor sees each refusal with the numbers behind it, newest first" {
   with_server(() => {
     (ana, ben) = (hire("ana", limit: 90), hire("ben"))
