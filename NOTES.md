@@ -29,6 +29,6 @@
 - An agent's message gets 409 while the chat is in line, and leaves a parked chat parked.
 - A chat's topic is the one in the latest message that names any, or else `general`. Of two with the same time, the one that's posted last counts. A topic's new timing applies to a chat once another of its messages is posted.
 - A new agent is on shift. When a shift ends, their customers who await a reply become returning ones, and the rest are parked with no room kept. Only a caller ends a shift: an agent who just walks away keeps their chats.
-- Revoking a key ends the agent's shift, and another can't begin until they have a new key.
+- Revoking a key ends the agent's shift, and another can't begin until they have a new key. A key can be revoked or replaced even when the disk is full.
 - A reply delay runs from the customer's first unanswered message, or from the assignment if that's later. A reply that's dated before the assignment may be an earlier agent's, so it has none. A delay is filed under the load when the reply is posted, and `from` and `to` are widened to whole hours.
 - The same refusal repeated within a minute is one entry, with a count of `requests`.

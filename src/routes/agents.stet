@@ -114,7 +114,8 @@ fn set_limit(caller: Supervisor, request: Request, id: Name, new: NewLimit) -> R
 
 fn replace_key(caller: Supervisor, request: Request, id: Name) -> Response {
   key = auth.new_token()
-  database.write(request, caller.by, (state, _) => {
+  database.write(request, caller.by, (state, tx) => {
+    tx.allow_when_full()
     state.agents.put(id, Agent { ..state.agent(id), key_hash: codec.hex(key.hash) })
     http.json(201, json.object().put("id", id).finish()).with_token("key", key)
   })
@@ -123,6 +124,7 @@ fn replace_key(caller: Supervisor, request: Request, id: Name) -> Response {
 // Someone who has left mustn't keep their chats or be handed more, so this ends their shift too.
 fn revoke_key(caller: Supervisor, request: Request, id: Name) -> Response {
   database.write(request, caller.by, (state, tx) => {
+    tx.allow_when_full()
     state.agents.put(id, Agent { ..state.agent(id), key_hash: none })
     dispatch.set_shift(edit state, id, is_on_shift: false, now: tx.now)
     http.empty(204)
