@@ -517,6 +517,31 @@ test "the feed has each of a chat's moves once, including those that nobody aske
   })
 }
 
+fn set_own_shift(agent: TestClient, is_on_shift: Bool) -> Reply {
+  agent.put("/agents/{agent.name}/shift", json.object().put("on_shift", is_on_shift).finish())
+}
+
+test "an agent may begin thirty shifts at once and then one every two minutes, and always end one" {
+  with_server(() => {
+    (ana, ben) = (hire("ana"), hire("ben"))
+    for i in 0..=30 {
+      expect set_own_shift(ana, false).status() == 200
+      expect set_own_shift(ana, true).status() == if i < 30 { 200 } else { 429 }
+    }
+
+    expect set_own_shift(ben, true).status() == 200
+    for _ in 0..31 {
+      expect chat_system().put("/agents/ana/shift", `{"on_shift":true}`).status() == 200
+    }
+
+    for _ in 0..60 {
+      expect set_own_shift(ana, false).status() == 200
+      wait(2m)
+      expect set_own_shift(ana, true).status() == 200
+    }
+  })
+}
+
 fn asks_with_key(agent: TestClient, key: Int) -> Reply {
   asks(agent.with_header("idempotency-key", "ask-{key}"))
 }
