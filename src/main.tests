@@ -542,6 +542,38 @@ test "an agent may begin thirty shifts at once and then one every two minutes, a
   })
 }
 
+// The writes that an agent's key allows.
+type AgentWrite = ask | begin_shift | end_shift
+
+fn repeat_writes(agent: TestClient, pattern: [AgentWrite], times: Size) {
+  for _ in 0..times {
+    for write in pattern {
+      _ = match write {
+        :ask => asks(agent)
+        :begin_shift => set_own_shift(agent, true)
+        :end_shift => set_own_shift(agent, false)
+      }
+    }
+  }
+}
+
+test "whatever an agent repeats in a rush, it soon adds no more moves or refusals" {
+  set_time_limit(5m)
+  pattern = [each(AgentWrite.all), each(AgentWrite.all), each(AgentWrite.all)]
+  with_server(() => {
+    ana = hire("ana")
+    _ = writes("customer", "a")
+    _ = asks(ana)
+    repeat_writes(ana, pattern, times: 35)
+
+    lists = ["/moves", "/refusals?limit=200"]
+    sizes = lists.map(path => supervisor().get(path).int_at("items.size"))
+    expect sizes.all(size => size < 200)
+    repeat_writes(ana, pattern, times: 3)
+    expect lists.map(path => supervisor().get(path).int_at("items.size")) == sizes
+  })
+}
+
 fn asks_with_key(agent: TestClient, key: Int) -> Reply {
   asks(agent.with_header("idempotency-key", "ask-{key}"))
 }
