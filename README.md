@@ -37,7 +37,7 @@ Bodies are JSON, times are RFC 3339, and callers send a bearer token. A write th
 | `GET /line` | chat system, supervisor | The waiting customers, in order |
 | `GET /agents` | chat system, supervisor | Each agent's `load`, `kept_room`, `limit` and the chats that weigh on them |
 | `GET /agents/:id` | those, and that agent | The same for one agent |
-| `PUT /agents/:id/shift` | those, and that agent | Takes `on_shift` |
+| `PUT /agents/:id/shift` | those, and that agent | Takes `on_shift`. An agent may send `true` 30 times at once and then every two minutes, and past that gets 429 |
 | `POST /agents/:id/next` | that agent | Asks for a customer. The `outcome` is `assigned` or `refused`, both with status 200 |
 | `POST /agents` | supervisor | Takes `id` and optionally `limit` (100), and shows the agent's `key` once |
 | `PUT /agents/:id/limit` | supervisor | Takes `limit`, from 70 to 500 |

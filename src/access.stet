@@ -104,6 +104,8 @@ pub ThatAgentOrOverseer is verbs.Caller<Text> {
   }
 }
 
+pub fn ThatAgentOrOverseer.is_that_agent(self) -> Bool { not is_overseer(@by) }
+
 fn is_agent(by: SignedIn<Text>, agent_id: Str) -> Bool {
   by.role == agent_role and by.id == caller_id_of(agent_id)
 }

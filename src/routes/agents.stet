@@ -4,6 +4,7 @@ import error
 import json { Json }
 import server/auth
 import server/http { Request, Response }
+import server/rate
 import server/verbs { Verbs }
 import ../access { Overseer, Supervisor, ThatAgent, ThatAgentOrOverseer }
 import ../agent { Agent }
@@ -92,7 +93,12 @@ fn ask_for_next(caller: ThatAgent, request: Request, id: Name) -> Response {
 
 data NewShift is Json { on_shift: Bool }
 
+// A break can move a whole desk twice, and moves are kept for good, so an agent could fill the
+// disk. Ending a shift has no limit, or customers could be left with someone who has gone.
+const shift_starts = rate.Rate { name: "shift starts", n: 30, per: 1h, burst: 30 }
+
 fn set_shift(caller: ThatAgentOrOverseer, request: Request, id: Name, new: NewShift) -> Response {
+  if new.on_shift and caller.is_that_agent() { rate.enforce(shift_starts, id) }
   database.write(request, caller.by, (state, tx) => {
     if new.on_shift and state.agent(id).key_hash is none {
       fail error.conflict("the agent's key was revoked", code: "no_key")
