@@ -135,7 +135,10 @@ spec fn is_released(before: State, after: State, agent_id: Str) -> Bool {
   after.chats.has_same_origin(before.chats) and every id: Text {
     (was, chat) = (before.chats.row(id), after.chats.row(id))
     identical(chat, was)
-      or (was?.agent() == agent_id and chat?.agent() == agent_id and chat?.stage() != :active)
+      or (was?.agent() == agent_id
+        and chat?.agent() == agent_id
+        and chat?.stage() != :active
+        and identical(chat?.rhythm, was?.rhythm))
   }
 }
 

@@ -39,6 +39,14 @@ pub fn Rhythm.is_awaiting_reply(self) -> Bool { @awaiting_since is not none }
 
 pub fn Rhythm.latest_at(self) -> Moment { max(@customer_at, @agent_at else @customer_at) }
 
+// Whether this has all that `earlier` knew of the customer: their latest message, and their wait
+// unless an agent has written since.
+pub fn Rhythm.remembers_customer(self, earlier: Rhythm) -> Bool {
+  if @customer_at < earlier.customer_at { return false }
+  began = earlier.awaiting_since else return true
+  @agent_at != earlier.agent_at or (@awaiting_since is some(since) and since <= began)
+}
+
 spec fn Rhythm.has_answered(self, asked_at: Moment) -> Bool {
   @agent_at is some(at) and at > asked_at
 }

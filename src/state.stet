@@ -268,6 +268,15 @@ pub State is saved_state.Stored {
       tx.keeps_rule("a customer who has had an agent is never new again", place_is_kept)
     proved require kept_place_is_kept
 
+    // Forgetting a message could leave a waiting customer parked, or further back in the line.
+    messages_stay = chats.all_changes(before.chats, (_, old_chat, new_chat) => {
+      (some(was), some(chat)) = (old_chat, new_chat) else return true
+      chat.rhythm.remembers_customer(was.rhythm)
+    })
+
+    kept_messages_stay = tx.keeps_rule("a customer's message is never forgotten", messages_stay)
+    proved require kept_messages_stay
+
     agent_is_kept = chats.all_changes(before.chats, (_, old_chat, new_chat) => {
       chat = new_chat else return true
       chat.agent() == old_chat?.agent()

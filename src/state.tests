@@ -70,6 +70,13 @@ expect rule_broken_by(state => state.chats.put("back", new_chat()))
 expect rule_broken_by(state => state.chats.put("fresh", active_chat("ben")))
   == "no new customer is served while a returning one waits"
 
+test "a chat can't be replaced by one that has lost a customer's latest message or their wait" {
+  at = each(now - 1s, now + 1s)
+  expect rule_broken_by(
+    state => state.chats.put("fresh", Chat("general", topic.unknown.timing, at, now))
+  ) == "a customer's message is never forgotten"
+}
+
 fn close(edit state: State, id: Str) {
   state.chats.remove(id)
   state.closed.insert(id, now)
