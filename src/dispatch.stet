@@ -165,7 +165,7 @@ pub fn ask_for_next(edit state: State, edit tx: Tx, agent_id: Str) -> Answer {
   }
 
   claim if succeeds and result is :refused(refusal) {
-    is_justified(refusal, old state, agent_id) and is_logged(refusal, state, agent_id)
+    is_justified(refusal, old state, agent_id) and is_logged(refusal, state, agent_id, tx.now)
   }
 
   agent = state.agent(agent_id)
@@ -211,16 +211,18 @@ spec fn is_justified(refusal: Refusal, state: State, agent_id: Str) -> Bool {
   }
 }
 
-spec fn is_logged(refusal: Refusal, state: State, agent_id: Str) -> Bool {
+// The entry has to be a recent one, or last week's would do for today's refusal.
+spec fn is_logged(refusal: Refusal, state: State, agent_id: Str, now: Moment) -> Bool {
   any id: Text {
     state.refusals.row(id) is some(logged)
       and logged.agent == agent_id
       and logged.refusal == refusal
+      and 0s <= now - logged.at < 1m
   }
 }
 
 fn log_refusal(edit state: State, edit tx: Tx, agent: Str, refusal: Refusal) {
-  claim is_logged(refusal, state, agent)
+  claim is_logged(refusal, state, agent, tx.now)
 
   latest = state.refusals.all_with_key(it => it.agent, agent).reversed().limit(1).to_list()
   if latest is [(id, logged)] and logged.covers(refusal, tx.now) {

@@ -25,6 +25,10 @@ claim never uses chat.Chat.assign except [dispatch.assign_if_room]
 // Only a posted message counts as a reply.
 claim never uses rhythm.Rhythm.hear_agent except [chats.post_message]
 
+// No timer or other route closes a chat, or asks for work on an agent's behalf.
+claim never uses dispatch.close except [chats.close]
+claim never uses dispatch.ask_for_next except [agents.ask_for_next]
+
 fn add_routes(edit router: http.Router<Text>) {
   agents.add_routes(edit router)
   chats.add_routes(edit router)

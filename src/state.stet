@@ -232,7 +232,9 @@ pub State is saved_state.Stored {
 
     history_stays = closed.all_old_rows(before.closed, _ => false)
       and moves.all_old_rows(before.moves, _ => false)
-      and tallies.all_changes(before.delays, (_, _, tally) => tally is not none)
+      and tallies.all_changes(before.delays, (_, was, tally) => {
+        tally is some(kept) and kept.replies >= (was?.replies else kept.replies)
+      })
       and refusals.all_changes(before.refusals, (_, was, logged) => {
         was is none or (logged?.agent == was?.agent and logged?.refusal == was?.refusal)
       })

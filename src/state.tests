@@ -129,6 +129,7 @@ test "no history can be removed, and a refusal's reason can't be rewritten" {
   expect rule_broken_by(state => state.closed.remove("done")) == rule
   expect rule_broken_by(state => state.moves.remove("1")) == rule
   expect rule_broken_by(state => state.delays.remove(("ana", now, 30, 1))) == rule
+  expect rule_broken_by(state => state.delays.put(("ana", now, 30, 1), delays.Tally {})) == rule
   expect rule_broken_by(state => state.refusals.remove("1")) == rule
   expect rule_broken_by(state => {
     _ = state.refusals.update("1", logged => logged.refusal.reason = :off_shift)
