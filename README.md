@@ -54,24 +54,27 @@ The proofs take the store and its indexes on trust, and cover calls that don't p
 
 **Proved for every route and timer, including any that's added later:**
 - After an assignment, the agent is on shift and their stored load is within their limit. That load is the demand of all their active chats, plus the room kept for their parked ones.
-- A parked chat has an agent's message later than its customer's latest one, so it's never awaiting a reply.
+- A parked chat has an agent's message later than its customer's latest one, so it's never awaiting a reply. That goes by the messages that have been posted, and the times that they carry.
+- No change forgets a customer's latest message, or shortens their wait unless an agent has written.
 - No new customer gets an agent while a returning one waits.
-- No returning customer is left waiting while their earlier agent is on shift and has room. This holds of a new store, and every change keeps it true. Data from before the proof was held to the same rule by a check at each save, which still runs.
+- No returning customer is left waiting while their earlier agent is on shift and has room, besides what's kept for others. This holds of a new store, and every change keeps it true. Data from before the proof was held to the same rule by a check at each save, which still runs.
 - A chat only gets another agent by being assigned from the line. While its agent is on shift, an active chat stays active until it's closed, or is parked after its full silence. Noting when that silence began, and how long its topic allows, is only tested.
 - No chat is dropped without being recorded as closed, no closed chat is opened again, and no customer becomes new again.
-- No move, refusal or tally of delays is removed, and no agent without a key is put or left on shift.
+- No move or refusal is removed, no count of replies goes down, and no agent without a key is put or left on shift.
 
 **Proved of single functions:**
 - A message that's accepted counts toward its own sender's latest time in that chat, and leaves the other side's alone. Past the checks of its caller and its time, the dispatcher refuses a customer's message only if the chat is closed, and an agent's only if the chat isn't active or parked. Reading the request is only tested.
-- An agent who asks for work gets the customer at the front if they're on shift and have room. The front is the returning customer who has waited longest, or else the new one who has. Working out when a wait began, and breaking a tie, are only tested.
-- Otherwise the refusal is in the log, with the agent's real load and limit, and a true cause: they're off shift, nobody waits, or the front doesn't fit. Telling `room_kept` from `over_limit`, and showing the log, are only tested.
+- An agent who asks for work gets the customer at the front if they're on shift and have room. The front is the returning customer who has waited longest, or else the new one who has. Breaking a tie is only tested.
+- A customer's message that no agent has answered counts toward their wait, whatever order it's posted in. Where the wait starts after a reply that answers only part of it is only tested.
+- A reply has a delay just when it's the first to answer a wait and isn't dated before the assignment. The delay runs from the later of the two. Adding it to the right tally is only tested.
+- Otherwise the refusal is in the log, in an entry under a minute old, with the agent's real load and limit, and a true cause: they're off shift, nobody waits, or the front doesn't fit. Telling `room_kept` from `over_limit`, and showing the log, are only tested.
 - Any chat fits an agent who is on shift and has no load.
 - An agent's reply, or a customer's message while they wait, never lengthens the estimated pause. The customer's next answer counts the same however late the reply was, and a shorter pause never means less demand.
 
 **Checked at run time:** the timer's step panics, and saves nothing, if it's called before a chat is due. The proof that no chat is parked early rests on that check.
 
 **Only tested:**
-- Over generated days, against a plain dispatcher that shares no code with the real one (src/model.tests): demand, kept room, return rates, due times, changes of topic, which of several returning customers is handed back, and the tallies of delays. Messages there are repeated, tied, up to a minute ahead and up to a week late.
-- On the server: that the timer does park a silent chat, the reports, the feed, who may call each route, races, and what survives a crash. Also that no reply to anyone else depends on an agent's key, and that an agent learns nothing of another's limit, load or refusals.
+- Over generated days, against a plain dispatcher that shares no code with the real one (src/model.tests): demand, kept room, return rates, due times, changes of topic, emptying a desk when its shift ends, which of several returning customers is handed back, and the tallies of delays. Messages there are repeated, tied, up to a minute ahead and up to a week late.
+- On the server: that the timer does park a silent chat, the reports, the feed, who may call each route, the limit on beginning shifts, races, and what survives a crash. Also that no reply to anyone else depends on an agent's key, and that an agent isn't shown another's limit, load or refusals. A refusal does show who is at the front of the line.
 
 The default numbers are guesses, and haven't been fitted to a real center's chats.
