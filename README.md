@@ -65,7 +65,7 @@ The proofs take the store and its indexes on trust, and cover calls that don't p
 **Proved of single functions:**
 - A message that's accepted counts toward its own sender's latest time in that chat, and leaves the other side's alone. Past the checks of its caller and its time, the dispatcher refuses a customer's message only if the chat is closed, and an agent's only if the chat isn't active or parked. Reading the request is only tested.
 - An agent who asks for work gets the customer at the front if they're on shift and have room. The front is the returning customer who has waited longest, or else the new one who has. Breaking a tie is only tested.
-- A customer's message that no agent has answered counts toward their wait, whatever order it's posted in. Where the wait starts after a reply that answers only part of it is only tested.
+- A customer's message that no agent has answered counts toward their wait, whatever order it's posted in. That the route passes each late message on, and where the wait starts after a reply that answers only part of it, are only tested.
 - A reply has a delay just when it's the first to answer a wait and isn't dated before the assignment. The delay runs from the later of the two. Adding it to the right tally is only tested.
 - Otherwise the refusal is in the log, in an entry under a minute old, with the agent's real load and limit, and a true cause: they're off shift, nobody waits, or the front doesn't fit. Telling `room_kept` from `over_limit`, and showing the log, are only tested.
 - Any chat fits an agent who is on shift and has no load.
