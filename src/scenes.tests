@@ -29,6 +29,12 @@ pub fn writes(sender: Str, chat: Str, topic: Str = "general") -> Reply {
   chat_system().post("/chats/{chat}/messages", message(sender, Clock.now(), topic))
 }
 
+// Waits until that time, unless it has passed, and posts a message that's dated then.
+pub fn writes_at(sender: Str, chat: Str, at: Moment, topic: Str = "general") -> Reply {
+  if at > Clock.now() { wait(at - Clock.now()) }
+  chat_system().post("/chats/{chat}/messages", message(sender, at, topic))
+}
+
 pub fn asks(agent: TestClient) -> Reply { agent.post("/agents/{agent.name}/next", "") }
 
 // A new customer writes, and the agent takes the chat and answers.
