@@ -107,6 +107,8 @@ pub fn Model.customer_writes(edit self, id: Str, at: Moment, topic: Text?, now: 
   @chats[id].asked.push(at)
   if not needs_reply or earlier.asked.any(ask => ask >= at) { return }
 
+  if earlier.awaiting_since() is some(began) and at <= began + 30s { return }
+
   was_waiting = earlier.awaiting_since() is not none
   gap = at - ((if was_waiting { earlier.asked } else { earlier.answered }).max() else never)
   pause = (earlier.pause * 2 + min(gap, 5m)) / 3

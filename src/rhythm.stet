@@ -57,6 +57,9 @@ pub fn Rhythm.hear_customer(edit self, at: Moment) {
   // Leaving a customer waiting never makes them look slower.
   claim if (old self).is_awaiting_reply() { @pause <= old @pause }
 
+  // A turn weighs the same, however many lines it's typed in.
+  claim if (old @awaiting_since) is some(began) and at - began <= 30s { @pause == old @pause }
+
   // A wait runs from the first unanswered message, whichever is posted first.
   claim if @has_answered(at) {
     @awaiting_since == old @awaiting_since
