@@ -17,7 +17,7 @@
 3. No new customer is given an agent while a returning one waits.
 4. A returning customer goes to their earlier agent if there is room.
 5. Nobody loses their place: a chat stays until the chat system closes it, and a customer who has had an agent never counts as new again.
-6. Leaving a customer waiting never makes their chat look lighter.
+6. Leaving a customer waiting never lowers their chat's demand.
 7. A supervisor can see why each request for more work was refused.
 8. An active chat stays with its agent until it's closed, its silence is up, or their shift ends.
 9. Moves, refusals, delays and the ids of closed chats are kept for good, and a closed chat is never opened again.
@@ -30,7 +30,7 @@
 - Messages may be posted twice or out of order, and whose turn it is, and since when, goes by their times. A customer's message that's posted after a later one adds nothing to the pause, and has no delay counted if its reply was posted first.
 - A reply that's posted late answers only what was written before it. To tell what that was, the service remembers a waiting customer's first message and their latest fifty.
 - A message dated over a week ago, or over a minute ahead, gets 400.
-- Each gap moves the pause a third of the way, and counts as five minutes at most. While the customer awaits a reply, a gap can only shorten it.
+- Each gap moves the pause a third of the way, and counts as five minutes at most. A message that's dated over 30 s into a wait can only shorten it, by the gap from the customer's previous message.
 - Silence is counted from when the latest message reached the service. One that's posted twice, or after a later one, doesn't restart it.
 - An agent's message gets 409 while the chat is in line, and leaves a parked chat parked.
 - A chat's topic is the one in the latest message that names any, or else `general`. Of two with the same time, the one that's posted last counts. A topic's new timing applies to a chat once another of its messages is posted.

@@ -19,7 +19,7 @@ Each setting is a list of `name:token` pairs, separated by commas. The server li
 ## How it decides
 Attention is counted in points, and 100 is all of one person's.
 
-- **A chat's demand** is `100 × work / (work + pause)`, rounded up and kept between 5 and 70. *Work* is the time that one reply takes, which supervisors set for each topic (30 s by default). *Pause* is a running average of how long the customer takes to write again, and starts at 70 s. So a new chat is 30 points, one with a 150 s pause is 17, and a frantic one is 70.
+- **A chat's demand** is `100 × work / (work + pause)`, rounded up and kept between 5 and 70. *Work* is the time that one reply takes, which supervisors set for each topic (30 s by default). *Pause* is a running average of how long the customer takes to write again, and starts at 70 s. So a new chat is 30 points, one with a 150 s pause is 17, and a frantic one is 70. Lines that a customer writes in the first 30 s of a wait are one turn, and leave the pause alone.
 - **A chat is parked** when the agent wrote last and it has been silent for its topic's time (180 s by default).
 - **Room is kept** for ten minutes after that: the chat's demand, times the share of its topic's parked customers who lately came back that soon (50% at first). The customer's place is kept until the chat is closed.
 - **An agent's load** is the demand of their active chats, plus that kept room.
@@ -69,7 +69,7 @@ The proofs take the store and its indexes on trust, and cover calls that don't p
 - A reply has a delay just when it's the first to answer a wait and isn't dated before the assignment. The delay runs from the later of the two. Adding it to the right tally is only tested.
 - Otherwise the refusal is in the log, in an entry under a minute old, with the agent's real load and limit, and a true cause: they're off shift, nobody waits, or the front doesn't fit. Telling `room_kept` from `over_limit`, and showing the log, are only tested.
 - Any chat fits an agent who is on shift and has no load.
-- An agent's reply, or a customer's message while they wait, never lengthens the estimated pause. The customer's next answer counts the same however late the reply was, and a shorter pause never means less demand.
+- An agent's reply, or a customer's message while they wait, never lengthens the estimated pause, and a further line in the first 30 s of a wait doesn't change it. The customer's next answer counts the same however late the reply was, and a shorter pause never means less demand.
 
 **Checked at run time:** the timer's step panics, and saves nothing, if it's called before a chat is due. The proof that no chat is parked early rests on that check.
 

@@ -5,6 +5,9 @@ import ./attention { Pause, max_pause }
 
 const assumed_pause = 70s
 
+// What a customer writes this soon after their wait began is all one turn, and needs one reply.
+const turn_length = 30s
+
 // This keeps a row small, however often a waiting customer writes.
 const max_follow_ups = 50
 
@@ -71,7 +74,7 @@ pub fn Rhythm.hear_customer(edit self, at: Moment) {
     @customer_at = max(@customer_at, at)
   } else if @awaiting_since is some(since) {
     if at > @customer_at {
-      @pause = min(@pause, blend(@pause, at - @customer_at))
+      if at - since > turn_length { @pause = min(@pause, blend(@pause, at - @customer_at)) }
       @customer_at = at
     }
 

@@ -7,12 +7,25 @@ test "the pause follows how soon the customer answers" {
   expect pause_after_turn(rhythm, second(20), 9h) == pause_after_turn(rhythm, second(20), 5m)
 }
 
-test "a burst shortens the pause, and a long wait leaves it alone" {
+test "a burst after the turn shortens the pause, and a long wait leaves it alone" {
   var rhythm = Rhythm(second(0))
-  rhythm.hear_customer(second(4))
+  rhythm.hear_customer(second(30))
+  expect rhythm.pause == 70s
+  rhythm.hear_customer(second(34))
   expect rhythm.pause == 48s
   rhythm.hear_customer(second(600))
   expect rhythm.pause == 48s
+}
+
+test "a turn runs from the first unanswered message, even if another was posted late" {
+  var rhythm = Rhythm(second(10))
+  rhythm.hear_customer(second(0))
+  rhythm.hear_customer(second(35))
+  expect rhythm.pause == 55s
+
+  _ = rhythm.hear_agent(second(20))
+  rhythm.hear_customer(second(36))
+  expect rhythm.pause == 55s
 }
 
 test "a delay runs from the first unanswered message, and counts once" {
