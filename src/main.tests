@@ -176,6 +176,53 @@ test "a silent chat is parked, even across a crash, but not one that awaits a re
   })
 }
 
+// Returns when the server came back.
+fn stop_for(outage: Duration) -> Moment {
+  kill()
+  wait(outage)
+  start([])
+  Clock.now()
+}
+
+fn wait_until(time: Moment) { wait(time - Clock.now()) }
+
+fn expect_parking(chat: Str, at: Moment) {
+  wait_until(at - 500ms)
+  expect place_of(chat) == "active with ana"
+  wait_until(at + 500ms)
+  expect place_of(chat) == "parked with ana"
+}
+
+test "customers who wrote during an outage stay with their agent" {
+  with_server(() => {
+    _ = supervisor().put("/topics/quick", `{"work_seconds":30,"park_after_seconds":10}`)
+    ana = hire("ana")
+    for chat in ["a", "b", "quiet"] { serves(ana, chat, topic: "quick") }
+    _ = writes("customer", "fresh")
+
+    started = stop_for(13s)
+    wait(2s)
+    for chat in ["a", "b", "quiet"] { expect place_of(chat) == "active with ana" }
+    expect asks(ana).text_at("reason") == "over_limit"
+    for chat in ["a", "b"] {
+      expect writes_at("customer", chat, started - 8s, "quick").text_at("status") == "active"
+    }
+
+    expect_parking("quiet", at: started + 10s)
+    for chat in ["a", "b"] { expect place_of(chat) == "active with ana" }
+  })
+}
+
+test "a chat is parked a minute after a long outage, and on time after a short one" {
+  is_long = each(true, false)
+  with_server(() => {
+    serves(hire("ana"), "a")
+    replied_at = Clock.now()
+    started = stop_for(if is_long { 10m } else { 1s })
+    expect_parking("a", at: if is_long { started + 60s } else { replied_at + 180s })
+  })
+}
+
 // Leaves the customer "back" in line, since Ana filled up while they were away. The customer
 // "fresh" has waited longer.
 fn return_to_a_full_desk(ana: TestClient) {
