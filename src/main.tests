@@ -223,6 +223,27 @@ test "a chat is parked a minute after a long outage, and on time after a short o
   })
 }
 
+test "a chat keeps its full demand until both its silence and the time to retry are up" {
+  set_time_limit(5m)
+  silence = each(10s, 45s, 61s, 180s)
+  outages = List.filled(each(1, 2), each(1s, 30s, 150s, 2h))
+  with_server(() => {
+    timing = json.object().put("work_seconds", 30).put("park_after_seconds", silence.seconds())
+    _ = supervisor().put("/topics/general", timing.finish())
+    ana = hire("ana")
+    serves(ana, "a")
+
+    var due = Clock.now() + silence
+    for outage in outages {
+      due = max(due, stop_for(outage) + min(silence, 60s))
+      wait(5s)
+      expect ana.get("/agents/ana").int_at("load") == 30
+    }
+
+    expect_parking("a", at: due)
+  })
+}
+
 // Leaves the customer "back" in line, since Ana filled up while they were away. The customer
 // "fresh" has waited longer.
 fn return_to_a_full_desk(ana: TestClient) {
