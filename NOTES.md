@@ -6,14 +6,13 @@
 - **Who is a returning customer?** Taken as one who writes again in a parked chat, or whose agent's shift ended while they awaited a reply. The service knows chats and not people, so someone who opens a second chat is new.
 - **May a returning customer use the room that's kept for others?** Taken as no. An agent with a limit of 100, one 35-point chat and 34 points kept for two parked customers can't take back a third of 35. Pooling that room would send more customers to their earlier agent, but the load could then pass the limit.
 - **Should the report have waits that end without a reply?** Taken as no. A customer who gives up, or whose agent's shift ends, adds no delay. So an agent who takes a break and comes back restarts the clock. Counting those waits would show overload more fully.
-- **Should parking pause after an outage?** Taken as no. The service only knows of messages that were posted, so a customer who wrote while it was down can be parked until the chat system retries. They then count as returning. A grace period would need to know how soon it retries.
 - **Do all of a chat's times come from one clock?** Taken as yes. If an agent's message is dated 50 s ahead, what the customer writes in those 50 s counts as answered, and they can be parked.
 - **Does the chat system usually post a chat's events in order?** Taken as yes, and three things rest on it. A close that overtakes the first message gets 404, and the chat then opens and stays open. A reply that's posted just after its agent's shift ends gets 409, so the next agent is given an answered customer. And a frantic chat whose replies always overtake their questions counts as 30 points and not 70. Mending these would mean closing unknown ids, and keeping each chat's recent history.
 - **Should a shift end by itself?** Taken as no. An agent who walks away keeps their chats, and is still handed their returning customers, until a caller ends the shift.
 
 ## Rules that must always hold
 1. An agent is given a chat only if their estimated load, with the room kept for parked customers, stays within their limit.
-2. A chat is never parked while the customer is awaiting a reply.
+2. A chat is never parked while the customer is awaiting a reply, and a restart never brings its parking forward.
 3. No new customer is given an agent while a returning one waits.
 4. A returning customer goes to their earlier agent if there is room.
 5. Nobody loses their place: a chat stays until the chat system closes it, and a customer who has had an agent never counts as new again.
@@ -32,6 +31,7 @@
 - A message dated over a week ago, or over a minute ahead, gets 400.
 - Each gap moves the pause a third of the way, and counts as five minutes at most. A message that's dated over 30 s into a wait can only shorten it, by the gap from the customer's previous message.
 - Silence is counted from when the latest message reached the service. One that's posted twice, or after a later one, doesn't restart it.
+- A chat whose parking is put off after a start stays active, at its full demand. The end of a shift, and the end of kept room, aren't put off.
 - An agent's message gets 409 while the chat is in line, and leaves a parked chat parked.
 - A chat's topic is the one in the latest message that names any, or else `general`. Of two with the same time, the one that's posted last counts. A topic's new timing applies to a chat once another of its messages is posted.
 - A new agent is on shift. When a shift ends, their customers who await a reply become returning ones, and the rest are parked with no room kept.

@@ -20,13 +20,13 @@ Each setting is a list of `name:token` pairs, separated by commas. The server li
 Attention is counted in points, and 100 is all of one person's.
 
 - **A chat's demand** is `100 × work / (work + pause)`, rounded up and kept between 5 and 70. *Work* is the time that one reply takes, which supervisors set for each topic (30 s by default). *Pause* is a running average of how long the customer takes to write again, and starts at 70 s. So a new chat is 30 points, one with a 150 s pause is 17, and a frantic one is 70. Lines that a customer writes in the first 30 s of a wait are one turn, and leave the pause alone.
-- **A chat is parked** when the agent wrote last and it has been silent for its topic's time (180 s by default).
+- **A chat is parked** when the agent wrote last and it has been silent for its topic's time (180 s by default). After each start, none is parked for silence until the service has been up for a minute, or for the chat's silence time if that's shorter.
 - **Room is kept** for ten minutes after that: the chat's demand, times the share of its topic's parked customers who lately came back that soon (50% at first). The customer's place is kept until the chat is closed.
 - **An agent's load** is the demand of their active chats, plus that kept room.
 - **A returning customer** goes to their earlier agent at once if they fit. Otherwise they wait ahead of all new customers, until that agent has room or another asks for work.
 
 ## The API
-Bodies are JSON, times are RFC 3339, and callers send a bearer token. A write that repeats an `Idempotency-Key` header isn't done twice, and each caller may use 100,000 keys a day. Messages and closes ignore that header, since they're safe to post again. The chat system should retry them after a 5xx or a lost reply.
+Bodies are JSON, times are RFC 3339, and callers send a bearer token. A write that repeats an `Idempotency-Key` header isn't done twice, and each caller may use 100,000 keys a day. Messages and closes ignore that header, since they're safe to post again. The chat system should retry them after a 5xx or a lost reply. After a start it has a minute to retry, or the chat's silence time if that's shorter. Past that, a customer who wrote during the outage can be parked, and then counts as returning.
 
 | Route | Who | What it does |
 |-|-|-|
@@ -68,13 +68,14 @@ The proofs take the store and its indexes on trust, and cover calls that don't p
 - A customer's message that no agent has answered counts toward their wait, whatever order it's posted in. That the route passes each late message on, and where the wait starts after a reply that answers only part of it, are only tested.
 - A reply has a delay just when it's the first to answer a wait and isn't dated before the assignment. The delay runs from the later of the two. Adding it to the right tally is only tested.
 - Otherwise the refusal is in the log, in an entry under a minute old, with the agent's real load and limit, and a true cause: they're off shift, nobody waits, or the front doesn't fit. Telling `room_kept` from `over_limit`, and showing the log, are only tested.
+- The timer's step leaves a silent chat active if the service has been up for under a minute and under the chat's silence time, and otherwise parks it. Measuring how long it's been up, and calling the step again on time, are only tested.
 - Any chat fits an agent who is on shift and has no load.
 - An agent's reply, or a customer's message while they wait, never lengthens the estimated pause, and a further line in the first 30 s of a wait doesn't change it. The customer's next answer counts the same however late the reply was, and a shorter pause never means less demand.
 
 **Checked at run time:** the timer's step panics, and saves nothing, if it's called before a chat is due. The proof that no chat is parked early rests on that check.
 
 **Only tested:**
-- Over generated days, against a plain dispatcher that shares no code with the real one (src/model.tests): demand, kept room, return rates, due times, changes of topic, emptying a desk when its shift ends, which of several returning customers is handed back, and the tallies of delays. Messages there are repeated, tied, up to a minute ahead and up to a week late.
+- Over generated days, against a plain dispatcher that shares no code with the real one (src/model.tests): demand, kept room, return rates, due times, restarts, changes of topic, emptying a desk when its shift ends, which of several returning customers is handed back, and the tallies of delays. Messages there are repeated, tied, up to a minute ahead and up to a week late.
 - On the server: that the timer does park a silent chat, the reports, the feed, who may call each route, the limit on beginning shifts, races, and what survives a crash. Also that no reply to anyone else depends on an agent's key, and that an agent isn't shown another's limit, load or refusals. A refusal does show who is at the front of the line.
 
 The default numbers are guesses, and haven't been fitted to a real center's chats.

@@ -7,6 +7,9 @@ import ./topic { Percent, Timing }
 
 const hold_time = 10m
 
+// How long the chat system has, after a start, to post what was written while the service was down.
+const max_retry_time = 1m
+
 // Room that an agent keeps for a parked customer's return.
 pub data Hold { points: Size, until: Moment }
 
@@ -32,6 +35,9 @@ pub type Chat {
   // When the latest message reached this service. Silence is counted from here and not from the
   // message's own time, so that a chat isn't parked between the messages of a backlog.
   pub readonly heard_at: Moment,
+
+  // When the timer looks again, if the silence was up too soon after a start.
+  put_off_until: Moment? = none,
 }
   claim if @status is :parked(_, _) { not @rhythm.is_awaiting_reply() }
   claim if @status is :new | :returning(_) { @rhythm.is_awaiting_reply() }
@@ -81,7 +87,8 @@ pub fn Chat.due_at(self) -> Moment? {
     :active(_, _) => if @rhythm.is_awaiting_reply() {
       none
     } else {
-      @heard_at + @timing.park_after()
+      silent_at = @heard_at + @timing.park_after()
+      max(silent_at, @put_off_until else silent_at)
     }
     :parked(_, hold) => hold?.until
   }
@@ -102,7 +109,10 @@ pub fn Chat.name_topic(edit self, topic: Name, at: Moment) {
   @topic_at = at
 }
 
-pub fn Chat.set_timing(edit self, timing: Timing) { @timing = timing }
+pub fn Chat.set_timing(edit self, timing: Timing) {
+  @timing = timing
+  @put_off_until = none  // It was worked out from the earlier timing.
+}
 
 pub fn Chat.hear_customer(edit self, at: Moment, now: Moment) {
   // Whatever a customer writes, they aren't left parked unless an agent has written since.
@@ -142,8 +152,15 @@ pub fn Chat.assign(edit self, agent: Str, now: Moment) {
 }
 
 // Takes the step that `due_at` gives the time of: a silent chat is parked, and later its hold ends.
-pub fn Chat.time_out(edit self, return_percent: Percent, now: Moment) {
+// `uptime` is how long ago the service started.
+pub fn Chat.time_out(edit self, return_percent: Percent, uptime: Duration, now: Moment) {
   require @due_at() is some(due) and due <= now
+
+  retry_time = min(max_retry_time, @timing.park_after())
+  if @status is :active(_, _) and uptime < retry_time {
+    @put_off_until = now + (retry_time - uptime)
+    return
+  }
 
   hold = Hold { points: (@demand() * return_percent).ceil_div(100), until: now + hold_time }
   @status = match @status {

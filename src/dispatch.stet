@@ -91,12 +91,18 @@ pub fn close(edit state: State, id: Str, now: Moment) {
 }
 
 // Called for a chat whose `due_at` has come.
-pub fn time_out(edit state: State, id: Str, now: Moment) {
+pub fn time_out(edit state: State, id: Str, uptime: Duration, now: Moment) {
   claim if (old state).is_settled() { state.is_settled() }
+
+  // A silent chat is parked just when the chat system has had its time to retry.
+  claim if (old state).chats.row(id) is some(was) and was.stage() == :active {
+    has_had_time = uptime >= 60s or uptime >= was.timing.park_after()
+    state.chats.row(id)?.stage() == if has_had_time { :parked } else { :active }
+  }
 
   var chat = state.chats.get(id) else panic("a chat that's due is open")
   if chat.has_hold() { learn(edit state, chat.topic, has_returned: false) }
-  chat.time_out(state.topic(chat.topic).return_percent, now)
+  chat.time_out(state.topic(chat.topic).return_percent, uptime, now)
   state.chats.put(id, chat)
   proof frees_only_its_agent(old state, state, id)
   if chat.agent() is some(agent_id) { hand_back(edit state, agent_id, now) }

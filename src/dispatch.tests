@@ -27,6 +27,7 @@ type Step =
   | limit(Who, Limit)
   | retime(About, Timing)
   | seconds_pass(u8)
+  | seconds_down(u8)
 
 type Center {
   state: State = State {},
@@ -97,6 +98,10 @@ fn Center.apply(edit self, step: Step) {
       (topic.work, topic.silence) = (1s * timing.work_seconds, 1s * timing.park_after_seconds)
     }
     :seconds_pass(seconds) => return @pass(1s * seconds)
+    :seconds_down(seconds) => {
+      @model.started_at = @now + 1s * seconds
+      return @pass(1s * seconds)
+    }
   }
 
   @check_change(before)
@@ -123,9 +128,9 @@ fn Center.agent_writes(edit self, id: Str, message: Message) {
 fn Center.pass(edit self, time: Duration) {
   @now += time
   for id in @model.chats.keys() {
-    if @model.chats[id].due_at() is some(due) and due <= @now {
+    if @state.chat(id).due_at() is some(due) and due <= @now {
       before = copy @state
-      time_out(edit @state, id, @now)
+      time_out(edit @state, id, @now - @model.started_at, @now)
       @model.time_out(id, @now)
       @check_change(before)
     }
@@ -199,7 +204,14 @@ fn Center.compare_with_model(self) {
     chat = @state.chat(id)
     expect (id, chat.stage().name, chat.agent()) == (id, plain.stage.name, plain.agent)
     expect chat.topic == plain.topic() and chat.demand() == plain.demand()
-    expect chat.rhythm.awaiting_since == plain.awaiting_since() and chat.due_at() == plain.due_at()
+    expect chat.rhythm.awaiting_since == plain.awaiting_since()
+    if plain.stage == :active and plain.due_at() is some(silent_at) and silent_at <= @now {
+      // The timer may have put it off, but never past the time to retry.
+      expect chat.due_at() is some(due)
+        and silent_at <= due <= max(silent_at, @model.retries_end(id))
+    } else {
+      expect chat.due_at() == plain.due_at()
+    }
   }
 
   expect @state.chats.all_by(it => it.line).keys() == @model.line()
@@ -256,7 +268,7 @@ test "the rules hold through a long, busy day" {
   set_time_limit(5m)
   var center = Center(), rng = random.new(each(0..4))
   for _ in 0..3_000 {
-    center.apply(match rng.below(41) {
+    center.apply(match rng.below(42) {
       0..=7 => :customer_writes(rng.below(12), draw_topic(edit rng), draw_date(edit rng))
       8..=22 => :agent_writes(rng.below(12), draw_topic(edit rng), draw_date(edit rng))
       23..=31 => :asks(rng.below(2))
@@ -271,6 +283,7 @@ test "the rules hold through a long, busy day" {
 
         :retime(rng.below(4), timing)
       }
+      37 => :seconds_down(u8(rng.below(200)))
       else => :seconds_pass(u8(rng.below(200)))
     })
   }

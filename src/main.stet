@@ -21,6 +21,7 @@ import ./routes/topics
 import ./state { database }
 
 claim never uses chat.Chat.assign except [dispatch.assign_if_room]
+claim never uses chat.Chat.time_out except [dispatch.time_out]
 
 // Only a posted message counts as a reply.
 claim never uses rhythm.Rhythm.hear_agent except [chats.post_message]
@@ -37,10 +38,12 @@ fn add_routes(edit router: http.Router<Text>) {
   topics.add_routes(edit router)
   router.health("/healthz", () => true)
   router.background(() => {
+    // A machine's date is often put right just after it starts, which doesn't move this clock.
+    started = Clock.monotonic()
     jobs.when_due(
       database,
       state => state.chats.times(it => it.due),
-      (state, tx, id) => dispatch.time_out(edit state, id, tx.now),
+      (state, tx, id) => dispatch.time_out(edit state, id, Clock.monotonic() - started, tx.now),
     )
   })
 }

@@ -165,7 +165,7 @@ test "a silent chat is parked, even across a crash, but not one that awaits a re
 
     kill()
     start([])
-    wait(15s)
+    wait(61s)
     expect place_of("quiet") == "parked with ana"
     expect writes("agent", "quiet").text_at("status") == "parked"
 
@@ -241,6 +241,56 @@ test "a chat keeps its full demand until both its silence and the time to retry 
     }
 
     expect_parking("a", at: due)
+  })
+}
+
+test "the end of a shift, and the end of kept room, don't wait after a start" {
+  with_server(() => {
+    ana = hire("ana")
+    serves(ana, "gone")
+    wait(4m)
+    serves(ana, "quiet")
+    expect ana.get("/agents/ana").int_at("load") == 45
+
+    _ = stop_for(10m)
+    wait(1s)
+    expect ana.get("/agents/ana").int_at("load") == 30
+    expect set_own_shift(ana, false).int_at("load") == 0
+    expect place_of("quiet") == "parked with ana"
+  })
+}
+
+test "the time to retry follows a topic that's named during it" {
+  (first, second, retry_time) = each(("general", "quick", 10s), ("quick", "general", 60s))
+  with_server(() => {
+    _ = supervisor().put("/topics/quick", `{"work_seconds":30,"park_after_seconds":10}`)
+    _ = writes("customer", "a")
+    _ = asks(hire("ana"))
+    replied_at = Clock.now() + 1s
+    _ = writes_at("agent", "a", replied_at, first)
+
+    started = stop_for(10m)
+    wait(2s)
+    _ = writes_at("agent", "a", replied_at, second)
+    expect_parking("a", at: started + retry_time)
+  })
+}
+
+test "putting the date right after a start neither cuts the time to retry nor holds up parking" {
+  with_server(() => {
+    ana = hire("ana")
+    serves(ana, "a")
+    started = stop_for(1s)
+    scenarios.move_clock(1h)
+    wait(58s)
+    expect place_of("a") == "active with ana"
+    wait_until(started + 1h + 61s)
+    expect place_of("a") == "parked with ana"
+
+    _ = stop_for(1s)
+    scenarios.move_clock(-1h)
+    serves(ana, "b")
+    expect_parking("b", at: Clock.now() + 180s)
   })
 }
 

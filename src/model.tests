@@ -45,6 +45,12 @@ pub data Model {
   topics: Map<Text, Topic> = Map(),
   chats: Map<Text, Chat> = Map(),
   replies: List<Reply> = [],
+  started_at: Moment = Moment.epoch(),
+}
+
+// Until then, it isn't parked for silence.
+pub fn Model.retries_end(self, id: Str) -> Moment {
+  @started_at + min(60s, @chats[id].timing.silence)
 }
 
 pub fn Model.topic(self, id: Str) -> Topic { @topics.get(id) else Topic {} }
@@ -162,6 +168,7 @@ pub fn Model.set_shift(edit self, agent: Str, is_on_shift: Bool) {
 pub fn Model.time_out(edit self, id: Str, now: Moment) {
   chat = copy @chats[id]
   if chat.stage == :parked { return @stop_keeping_room(id, has_returned: false) }
+  if now < @retries_end(id) { return }
 
   kept_room = (chat.demand() * @topic(chat.topic()).return_percent + 99) / 100
   @chats[id] = Chat { ..chat, stage: :parked, moved_at: now, kept_room }

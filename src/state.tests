@@ -100,7 +100,7 @@ test "a chat can't be moved to another agent except by an assignment from the li
 }
 
 fn park(edit state: State, id: Str) {
-  _ = state.chats.update(id, chat => chat.time_out(50, now + 1h))
+  _ = state.chats.update(id, chat => chat.time_out(50, uptime: 1h, now: now + 1h))
 }
 
 fn release(edit state: State, id: Str) { _ = state.chats.update(id, chat => chat.release()) }
