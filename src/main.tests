@@ -488,6 +488,48 @@ test "when a shift ends, waiting customers go to the front of the line and the r
   })
 }
 
+// Ana is given the chat "a", and her shift ends 30 s after it began. Returns when it began.
+fn leave_unanswered(later_lines: [Duration], is_revoked: Bool = false) -> Moment {
+  ana = hire("ana")
+  began = Clock.now()
+  _ = writes_at("customer", "a", began)
+  _ = asks(ana)
+  for after in later_lines { _ = writes_at("customer", "a", began + after) }
+
+  wait_until(began + 30s)
+  _ = if is_revoked { supervisor().delete("/agents/ana/key") } else { set_own_shift(ana, false) }
+  wait(2s)
+  began
+}
+
+test "a reply that's posted just after its agent's shift ends takes the customer out of the line" {
+  (is_revoked, is_restarted) = (each(false, true), each(false, true))
+  with_server(() => {
+    began = leave_unanswered([], is_revoked)
+    if is_restarted { _ = stop_for(1s) }
+
+    for _ in 0..2 {
+      expect writes_at("agent", "a", began + 20s).status() == 200
+      expect place_of("a") == "parked with ana"
+      expect supervisor().get("/line").int_at("items.size") == 0
+      expect supervisor().get("/agents/ana").int_at("load") == 0
+      expect supervisor().get("/reply-delays").int_at("by_load.size") == 0
+      expect chat_system().get("/moves").int_at("items.size") == 4
+    }
+  })
+}
+
+test "such a reply leaves the customer in line if they wrote again after it" {
+  with_server(() => {
+    began = leave_unanswered([25s])
+    replied = writes_at("agent", "a", began + 20s)
+    expect replied.status() == 200 and replied.text_at("status") == "returning"
+    expect replied.json_at("awaiting_since") == json.encode(began + 25s)
+    expect supervisor().get("/reply-delays").int_at("by_load.size") == 0
+    expect writes_at("agent", "a", began + 31s).status() == 409
+  })
+}
+
 test "a lower limit takes no chat away, and a higher one lets a returning customer in" {
   with_server(() => {
     return_to_a_full_desk(hire("ana", limit: 90))
