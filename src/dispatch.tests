@@ -86,7 +86,7 @@ fn Center.apply(edit self, step: Step) {
     }
     :shift(who, is_on_shift) => {
       set_shift(edit @state, team[who], is_on_shift, @now)
-      @model.set_shift(team[who], is_on_shift)
+      @model.set_shift(team[who], is_on_shift, @now)
     }
     :limit(who, limit) => {
       set_limit(edit @state, team[who], limit, @now)
@@ -291,6 +291,32 @@ test "the rules hold through a long, busy day" {
   center.compare_delays()
   expect center.seen.keys().sorted()
     == ["nobody_waiting", "off_shift", "other agent", "over_limit", "room_kept", "same agent"]
+}
+
+// With few chats and many breaks, replies often cross the end of a shift, or of an earlier one.
+test "the rules hold through a day of short shifts" {
+  set_time_limit(5m)
+  var center = Center(), rng = random.new(each(0..4)), outcomes = Set<Text>()
+  for _ in 0..2_000 {
+    which: Which = rng.below(3)
+    id = center.chat_id(which)
+    was_in_line = center.state.chats.get(id)?.stage() == :returning
+    replied_at = center.answered_at.get(id)
+    center.apply(match rng.below(20) {
+      0..=4 => :customer_writes(which, draw_topic(edit rng), :late(rng.below(8)))
+      5..=11 => :agent_writes(which, draw_topic(edit rng), :late(rng.below(8)))
+      12..=14 => :asks(rng.below(2))
+      15..=18 => :shift(rng.below(2), rng.below(2) > 0)
+      else => :seconds_pass(u8(rng.below(200)))
+    })
+
+    if was_in_line and center.answered_at.get(id) != replied_at {
+      outcomes.add(center.state.chat(id).stage().name)
+    }
+  }
+
+  center.compare_delays()
+  expect outcomes.has("parked") and outcomes.has("returning")
 }
 
 test "kept room goes to the customer it was kept for, and not to one who came back earlier" {

@@ -18,6 +18,7 @@ pub data Chat {
   agent: Text? = none,
   moved_at: Moment,
   kept_room: Int = 0,
+  is_left_by_shift: Bool = false,  // Whether its latest move was into the line, at a shift's end.
 }
 
 pub fn Chat.topic(self) -> Text { @named.sorted_by(((at, _)) => at).last()?.1 else "general" }
@@ -76,7 +77,7 @@ pub fn Model.line(self) -> List<Text> {
 fn Model.offer(edit self, id: Str, agent: Str, now: Moment) -> Bool {
   if not @agents[agent].is_on_shift { return false }
   if @load(agent) + @chats[id].demand() > @agents[agent].limit { return false }
-  @chats[id] = Chat { ..@chats[id], stage: :active, agent, moved_at: now }
+  @chats[id] = Chat { ..@chats[id], stage: :active, agent, moved_at: now, is_left_by_shift: false }
   true
 }
 
@@ -127,9 +128,10 @@ pub fn Model.customer_writes(edit self, id: Str, at: Moment, topic: Text?, now: 
 // Returns false if the message is refused.
 pub fn Model.agent_writes(edit self, id: Str, at: Moment, topic: Text?, now: Moment) -> Bool {
   chat = copy @chats.get(id) else return false
-  if chat.stage is :new | :returning { return false }
+  is_last_reply = chat.is_left_by_shift and at <= chat.moved_at
+  if chat.stage is :new | :returning and not is_last_reply { return false }
 
-  writer = if at >= chat.moved_at { chat.agent } else { none }
+  writer = if chat.stage == :active and at >= chat.moved_at { chat.agent } else { none }
   if chat.awaiting_since() is some(since) and since < at and writer is some(agent) {
     delay = at - max(since, chat.moved_at)
     active_chats = @active_chats(agent).size
@@ -138,6 +140,10 @@ pub fn Model.agent_writes(edit self, id: Str, at: Moment, topic: Text?, now: Mom
 
   @note_message(id, at, topic, now)
   @chats[id].answered.push(at)
+  if is_last_reply and @chats[id].awaiting_since() is none {
+    @chats[id] = Chat { ..@chats[id], stage: :parked, is_left_by_shift: false }
+  }
+
   true
 }
 
@@ -156,12 +162,15 @@ pub fn Model.close(edit self, id: Str) {
   _ = @chats.swap_remove(id)
 }
 
-pub fn Model.set_shift(edit self, agent: Str, is_on_shift: Bool) {
+pub fn Model.set_shift(edit self, agent: Str, is_on_shift: Bool, now: Moment) {
   @agents[agent].is_on_shift = is_on_shift
   for _, edit chat in @chats {
     if is_on_shift or chat.agent != agent { continue }
     chat.kept_room = 0
-    chat.stage = if chat.awaiting_since() is none { :parked } else { :returning }
+    if chat.stage != :active { continue }
+    chat.is_left_by_shift = chat.awaiting_since() is not none
+    chat.stage = if chat.is_left_by_shift { :returning } else { :parked }
+    chat.moved_at = now
   }
 }
 
