@@ -7,7 +7,7 @@
 - **May a returning customer use the room that's kept for others?** Taken as no. An agent with a limit of 100, one 35-point chat and 34 points kept for two parked customers can't take back a third of 35. Pooling that room would send more customers to their earlier agent, but the load could then pass the limit.
 - **Should the report have waits that end without a reply?** Taken as no. A customer who gives up, or whose agent's shift ends, adds no delay. So an agent who takes a break and comes back restarts the clock. Counting those waits would show overload more fully.
 - **Do all of a chat's times come from one clock?** Taken as yes. If an agent's message is dated 50 s ahead, what the customer writes in those 50 s counts as answered, and they can be parked.
-- **Does the chat system usually post a chat's events in order?** Taken as yes, and three things rest on it. A close that overtakes the first message gets 404, and the chat then opens and stays open. A reply that's posted just after its agent's shift ends gets 409, so the next agent is given an answered customer. And a frantic chat whose replies always overtake their questions counts as 30 points and not 70. Mending these would mean closing unknown ids, and keeping each chat's recent history.
+- **Does the chat system usually post a chat's events in order?** Taken as yes, and two things rest on it. A close that overtakes the first message gets 404, and the chat then opens and stays open. And a frantic chat whose replies always overtake their questions counts as 30 points and not 70. Mending these would mean closing unknown ids, and keeping each chat's recent history.
 - **Should a shift end by itself?** Taken as no. An agent who walks away keeps their chats, and is still handed their returning customers, until a caller ends the shift.
 
 ## Rules that must always hold
@@ -32,9 +32,10 @@
 - Each gap moves the pause a third of the way, and counts as five minutes at most. A message that's dated over 30 s into a wait can only shorten it, by the gap from the customer's previous message.
 - Silence is counted from when the latest message reached the service. One that's posted twice, or after a later one, doesn't restart it.
 - A chat whose parking is put off after a start stays active, at its full demand. The end of a shift, and the end of kept room, aren't put off.
-- An agent's message gets 409 while the chat is in line, and leaves a parked chat parked.
+- An agent's message leaves a parked chat parked.
 - A chat's topic is the one in the latest message that names any, or else `general`. Of two with the same time, the one that's posted last counts. A topic's new timing applies to a chat once another of its messages is posted.
 - A new agent is on shift. When a shift ends, their customers who await a reply become returning ones, and the rest are parked with no room kept.
+- A last reply that leaves something unanswered leaves the chat in line, and its wait runs from the first unanswered message. The shift's end is the one that put the chat there, even if the agent has begun or ended another since. Revoking a key counts as such an end.
 - Revoking a key ends the agent's shift, and another can't begin until they have a new key. A key can be revoked or replaced even when the disk is full.
 - A reply delay runs from the customer's first unanswered message, or from the assignment if that's later. A reply that's dated before the assignment may be an earlier agent's, so it has none. A delay is filed under the load when the reply is posted, and `from` and `to` are widened to whole hours.
 - The same refusal repeated within a minute is one entry, with a count of `requests`.

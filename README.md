@@ -24,6 +24,7 @@ Attention is counted in points, and 100 is all of one person's.
 - **Room is kept** for ten minutes after that: the chat's demand, times the share of its topic's parked customers who lately came back that soon (50% at first). The customer's place is kept until the chat is closed.
 - **An agent's load** is the demand of their active chats, plus that kept room.
 - **A returning customer** goes to their earlier agent at once if they fit. Otherwise they wait ahead of all new customers, until that agent has room or another asks for work.
+- **A last reply** may be posted after its agent's shift has ended and put the chat in line. While the chat is still there, an agent's message that's dated no later than that end is accepted, and adds no delay to the report. If it leaves nothing unanswered, the chat is parked under that agent, with no room kept. Every other agent's message to a chat in line gets 409.
 
 ## The API
 Bodies are JSON, times are RFC 3339, and callers send a bearer token. A write that repeats an `Idempotency-Key` header isn't done twice, and each caller may use 100,000 keys a day. Messages and closes ignore that header, since they're safe to post again. The chat system should retry them after a 5xx or a lost reply. After a start it has a minute to retry, or the chat's silence time if that's shorter. Past that, a customer who wrote during the outage can be parked, and then counts as returning.
@@ -63,7 +64,8 @@ The proofs take the store and its indexes on trust, and cover calls that don't p
 - No move or refusal is removed, no count of replies goes down, and no agent without a key is put or left on shift.
 
 **Proved of single functions:**
-- A message that's accepted counts toward its own sender's latest time in that chat, and leaves the other side's alone. Past the checks of its caller and its time, the dispatcher refuses a customer's message only if the chat is closed, and an agent's only if the chat isn't active or parked. Reading the request is only tested.
+- A message that's accepted counts toward its own sender's latest time in that chat, and leaves the other side's alone. Past the checks of its caller and its time, the dispatcher refuses a customer's message only if the chat is closed, and an agent's only if the chat isn't active or parked and the message isn't a last reply. Reading the request is only tested.
+- A last reply adds no delay, and parks the chat under its earlier agent, with no room kept, just if it's later than the customer's latest message. Noting which chats a shift's end put in line, and when, is only tested.
 - An agent who asks for work gets the customer at the front if they're on shift and have room. The front is the returning customer who has waited longest, or else the new one who has. Breaking a tie is only tested.
 - A customer's message that no agent has answered counts toward their wait, whatever order it's posted in. That the route passes each late message on, and where the wait starts after a reply that answers only part of it, are only tested.
 - A reply has a delay just when it's the first to answer a wait and isn't dated before the assignment. The delay runs from the later of the two. Adding it to the right tally is only tested.

@@ -38,9 +38,13 @@ pub type Chat {
 
   // When the timer looks again, if the silence was up too soon after a start.
   put_off_until: Moment? = none,
+
+  // If the chat is in line because its agent's shift ended, this is when.
+  pub readonly shift_ended_at: Moment? = none,
 }
   claim if @status is :parked(_, _) { not @rhythm.is_awaiting_reply() }
   claim if @status is :new | :returning(_) { @rhythm.is_awaiting_reply() }
+  claim if @shift_ended_at is not none { @status is :returning(_) }
 
 pub Chat is store.Row
 pub Chat is Equal
@@ -124,10 +128,15 @@ pub fn Chat.hear_customer(edit self, at: Moment, now: Moment) {
   if @status is :parked(agent, _) and @rhythm.is_awaiting_reply() { @status = :returning(agent) }
 }
 
+// An agent's last reply may be posted after their shift has ended and put the chat in line.
+pub fn Chat.accepts_reply(self, at: Moment) -> Bool {
+  not @is_in_line() or (@shift_ended_at is some(ended_at) and at <= ended_at)
+}
+
 // Returns how long the customer waited for their agent, if this message answers them. That leaves
 // out their time in line, which says nothing about this agent's load.
 pub fn Chat.hear_agent(edit self, at: Moment, now: Moment) -> Duration? {
-  require not @is_in_line()
+  require @accepts_reply(at)
 
   // A reply counts if it was written while this agent had the chat and the customer was waiting.
   claim match (@status, (old self).rhythm.wait_ended_by(at)) {
@@ -137,18 +146,23 @@ pub fn Chat.hear_agent(edit self, at: Moment, now: Moment) -> Duration? {
   }
 
   if at > @rhythm.latest_at() { @heard_at = now }
-  delay = try @rhythm.hear_agent(at)
-  :active(_, assigned_at) = @status else panic("a parked customer awaits no reply")
+  delay = @rhythm.hear_agent(at)
+  if @status is :returning(agent) and not @rhythm.is_awaiting_reply() {
+    @status = :parked(agent, none)
+    @shift_ended_at = none
+  }
 
   // An earlier agent's reply may be posted after the chat has moved on.
+  :active(_, assigned_at) = @status else return none
   if at < assigned_at { return none }
-  min(delay, at - assigned_at)
+  min(try delay, at - assigned_at)
 }
 
 pub fn Chat.assign(edit self, agent: Str, now: Moment) {
   require @is_in_line()
 
   @status = :active(agent, now)
+  @shift_ended_at = none
 }
 
 // Takes the step that `due_at` gives the time of: a silent chat is parked, and later its hold ends.
@@ -171,7 +185,12 @@ pub fn Chat.time_out(edit self, return_percent: Percent, uptime: Duration, now: 
 }
 
 // For when the agent's shift ends. The customer keeps their place, and the agent keeps no room.
-pub fn Chat.release(edit self) {
+pub fn Chat.release(edit self, now: Moment) {
   agent = @agent() else return
-  @status = if @rhythm.is_awaiting_reply() { :returning(agent) } else { :parked(agent, none) }
+  if @rhythm.is_awaiting_reply() {
+    @status = :returning(agent)
+    @shift_ended_at = now
+  } else {
+    @status = :parked(agent, none)
+  }
 }

@@ -43,15 +43,26 @@ pub fn hear_customer(edit state: State, id: Str, message: Message, now: Moment) 
 
 pub fn hear_agent(edit state: State, id: Str, message: Message, now: Moment) {
   claim if succeeds and (old state).is_settled() { state.is_settled() }
-  claim succeeds == ((old state).chats.row(id)?.stage() is some(:active | :parked))
+  claim succeeds == match (old state).chats.row(id) {
+    none => false
+    some(was) =>
+      was.stage() is :active | :parked or (was.shift_ended_at is some(end) and message.at <= end)
+  }
+
+  // A reply to a chat in line adds no delay, and parks the chat just if it answers everything.
+  claim if succeeds and (old state).chats.row(id) is some(was) and was.status is :returning(agent) {
+    is_answered = message.at > was.rhythm.customer_at
+    identical(state.delays, old state.delays)
+      and is_answered == (state.chats.row(id)?.status == :parked(agent, none))
+  }
 
   var chat = state.chat(id)
-  if chat.is_in_line() {
+  if not chat.accepts_reply(message.at) {
     fail error.conflict("the chat has no agent", code: "not_assigned")
   }
 
   follow_topic(state, edit chat, message)
-  agent_id = chat.agent() else panic("a chat that's out of the line has an agent")
+  agent_id = chat.agent() else panic("a chat that accepts a reply has had an agent")
   if chat.hear_agent(message.at, now) is some(delay) {
     tally_delay(edit state, agent_id, message.at, delay)
   }
@@ -118,10 +129,14 @@ pub fn set_shift(edit state: State, agent_id: Str, is_on_shift: Bool, now: Momen
   claim if succeeds and (old state).is_settled() { state.is_settled() }
 
   state.agents.put(agent_id, Agent { ..state.agent(agent_id), is_on_shift })
-  if is_on_shift { hand_back(edit state, agent_id, now) } else { clear_desk(edit state, agent_id) }
+  if is_on_shift {
+    hand_back(edit state, agent_id, now)
+  } else {
+    clear_desk(edit state, agent_id, now)
+  }
 }
 
-fn clear_desk(edit state: State, agent_id: Str) {
+fn clear_desk(edit state: State, agent_id: Str, now: Moment) {
   proved require state.agents.row(agent_id)?.is_on_shift == false
   claim is_released(old state, state, agent_id)
   claim if (old state).is_settled() { state.is_settled() }
@@ -131,7 +146,7 @@ fn clear_desk(edit state: State, agent_id: Str) {
     invariant if (old state).is_settled() { state.is_settled() }
 
     spec before = state
-    _ = state.chats.update(id, chat => chat.release())
+    _ = state.chats.update(id, chat => chat.release(now))
     proof frees_only_its_agent(before, state, id)
   }
 }

@@ -1,5 +1,6 @@
 import json
 import tasks
+import time
 import server/access_test { Customer }
 import server/request_search
 import server/scenarios {
@@ -527,6 +528,42 @@ test "such a reply leaves the customer in line if they wrote again after it" {
     expect replied.json_at("awaiting_since") == json.encode(began + 25s)
     expect supervisor().get("/reply-delays").int_at("by_load.size") == 0
     expect writes_at("agent", "a", began + 31s).status() == 409
+  })
+}
+
+test "a reply that's dated at the very end of a shift is accepted, and none after it" {
+  with_server(() => {
+    _ = leave_unanswered([])
+    ended_at = time.parse(chat_system().get("/moves").text_at("items.2.at")) else never
+
+    // Ending it again doesn't move the end.
+    _ = chat_system().put("/agents/ana/shift", `{"on_shift":false}`)
+    expect writes_at("agent", "a", ended_at + 1ms).status() == 409
+    expect writes_at("agent", "a", ended_at).status() == 200
+  })
+}
+
+test "once a customer has come back, a reply from before the shift's end is refused again" {
+  with_server(() => {
+    began = leave_unanswered([])
+    _ = writes_at("agent", "a", began + 20s)
+    expect writes("customer", "a").text_at("status") == "returning"
+    expect writes_at("agent", "a", began + 21s).status() == 409
+  })
+}
+
+test "if a last reply is posted just as another agent asks, they're told what became of the chat" {
+  with_server(() => {
+    began = leave_unanswered([])
+    ben = hire("ben")
+    replies = simulate(only: [], () => tasks.map_index(2, i => {
+      if i == 0 { asks(ben) } else { writes_at("agent", "a", began + 20s) }
+    }))
+
+    expect replies[1].status() == 200
+    expect (replies[0].text_at("outcome"), place_of("a")) is ("assigned", "active with ben")
+      | ("refused", "parked with ana")
+    expect supervisor().get("/reply-delays").int_at("by_load.size") == 0
   })
 }
 

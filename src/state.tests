@@ -14,7 +14,7 @@ fn active_chat(agent: Str) -> Chat {
 
 fn returning_chat(agent: Str) -> Chat {
   var chat = active_chat(agent)
-  chat.release()
+  chat.release(now)
   chat
 }
 
@@ -103,7 +103,7 @@ fn park(edit state: State, id: Str) {
   _ = state.chats.update(id, chat => chat.time_out(50, uptime: 1h, now: now + 1h))
 }
 
-fn release(edit state: State, id: Str) { _ = state.chats.update(id, chat => chat.release()) }
+fn release(edit state: State, id: Str) { _ = state.chats.update(id, chat => chat.release(now)) }
 
 test "an agent who is on shift can't lose a chat before its silence is up" {
   rule = "a chat stays active until it has gone silent or the shift ends"
