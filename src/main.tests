@@ -87,6 +87,19 @@ test "a closed chat leaves the line, and a late message doesn't open it again" {
   })
 }
 
+test "a close that overtakes the first message closes the chat for good, and adds no move" {
+  with_server(() => {
+    closes("x9")
+    _ = stop_for(1s)
+    for sender in ["customer", "agent"] { expect writes(sender, "x9").status() == 410 }
+    expect chat_system().get("/chats/x9").status() == 410
+    closes("x9")
+    expect supervisor().get("/line").int_at("items.size") == 0
+    expect chat_system().get("/moves").int_at("items.size") == 0
+    expect chat_system().post("/chats/.x9/close", "").status() == 404
+  })
+}
+
 test "an agent is given customers in turn until the next wouldn't fit" {
   with_server(() => {
     ana = hire("ana", limit: 90)
