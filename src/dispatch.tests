@@ -79,9 +79,15 @@ fn Center.apply(edit self, step: Step) {
       @agent_writes(id, @message(id, about, dated))
     }
     :asks(who) => @ask(team[who])
-    :closes(which) => if @asked_at.swap_remove(@chat_id(which)) is not none {
-      close(edit @state, @chat_id(which), @now)
-      @model.close(@chat_id(which))
+    :closes(which) => {
+      id = @chat_id(which)
+      close(edit @state, id, @now)
+      expect hear_customer(edit @state, id, Message { at: @now }, @now) fails error.Error {
+        status: 410,
+        ..,
+      }
+
+      if @asked_at.swap_remove(id) is not none { @model.close(id) }
       @closings[which] += 1
     }
     :shift(who, is_on_shift) => {

@@ -230,6 +230,10 @@ pub State is saved_state.Stored {
     kept_stays_closed = tx.keeps_rule("a closed chat is never opened again", stays_closed)
     proved require kept_stays_closed
 
+    closing_ends = closed.all_changes(before.closed, (id, _, _) => not chats.has(id))
+    kept_closing_ends = tx.keeps_rule("a chat that's closed doesn't stay open", closing_ends)
+    proved require kept_closing_ends
+
     history_stays = closed.all_old_rows(before.closed, _ => false)
       and moves.all_old_rows(before.moves, _ => false)
       and tallies.all_changes(before.delays, (_, was, tally) => {

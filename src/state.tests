@@ -120,6 +120,9 @@ test "an agent who is on shift can't lose a chat before its silence is up" {
 expect rule_broken_by(state => state.chats.put("done", new_chat()))
   == "a closed chat is never opened again"
 
+expect rule_broken_by(state => state.closed.insert("fresh", now))
+  == "a chat that's closed doesn't stay open"
+
 expect rule_broken_by(state => {
   _ = state.agents.update("ben", agent => agent.key_hash = none)
 }) == "an agent with no key is off shift"

@@ -62,6 +62,8 @@ fn post_message(caller: ChatSystem, request: Request, id: Name, posted: PostedMe
 
 fn close(caller: ChatSystem, request: Request, id: Name) -> Response {
   database.write(request, without_key(caller), (state, tx) => {
+    claim succeeds and state.closed.row(id) is not none
+
     dispatch.close(edit state, id, tx.now)
     http.empty(204)
   })
