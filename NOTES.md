@@ -7,7 +7,7 @@
 - **May a returning customer use the room that's kept for others?** Taken as no. An agent with a limit of 100, one 35-point chat and 34 points kept for two parked customers can't take back a third of 35. Pooling that room would send more customers to their earlier agent, but the load could then pass the limit.
 - **Should the report have waits that end without a reply?** Taken as no. A customer who gives up, or whose agent's shift ends, adds no delay. So an agent who takes a break and comes back restarts the clock. Counting those waits would show overload more fully.
 - **Do all of a chat's times come from one clock?** Taken as yes. If an agent's message is dated 50 s ahead, what the customer writes in those 50 s counts as answered, and they can be parked.
-- **Does the chat system usually post a chat's events in order?** Taken as yes, and two things rest on it. A close that overtakes the first message gets 404, and the chat then opens and stays open. And a frantic chat whose replies always overtake their questions counts as 30 points and not 70. Mending these would mean closing unknown ids, and keeping each chat's recent history.
+- **Does the chat system usually post a chat's events in order?** Taken as yes, but a frantic chat whose replies always overtake their questions counts as 30 points and not 70. Mending that would mean keeping each chat's recent history.
 - **Should a shift end by itself?** Taken as no. An agent who walks away keeps their chats, and is still handed their returning customers, until a caller ends the shift.
 
 ## Rules that must always hold
@@ -19,7 +19,7 @@
 6. Leaving a customer waiting never lowers their chat's demand.
 7. A supervisor can see why each request for more work was refused.
 8. An active chat stays with its agent until it's closed, its silence is up, or their shift ends.
-9. Moves, refusals, delays and the ids of closed chats are kept for good, and a closed chat is never opened again.
+9. Moves, refusals, delays and the ids of closed chats are kept for good, and once a close has been accepted, that chat is never in line or with an agent.
 10. An agent's key is shown once, to the supervisor who asked for it, and is never saved or logged.
 
 ## Other rules
@@ -34,6 +34,7 @@
 - A chat whose parking is put off after a start stays active, at its full demand. The end of a shift, and the end of kept room, aren't put off.
 - An agent's message leaves a parked chat parked.
 - A chat's topic is the one in the latest message that names any, or else `general`. Of two with the same time, the one that's posted last counts. A topic's new timing applies to a chat once another of its messages is posted.
+- Closing an id that's never been seen adds no move.
 - A new agent is on shift. When a shift ends, their customers who await a reply become returning ones, and the rest are parked with no room kept.
 - A last reply that leaves something unanswered leaves the chat in line, and its wait runs from the first unanswered message. The shift's end is the one that put the chat there, even if the agent has begun or ended another since. Revoking a key counts as such an end.
 - Revoking a key ends the agent's shift, and another can't begin until they have a new key. A key can be revoked or replaced even when the disk is full.

@@ -32,7 +32,7 @@ Bodies are JSON, times are RFC 3339, and callers send a bearer token. A write th
 | Route | Who | What it does |
 |-|-|-|
 | `POST /chats/:id/messages` | chat system | Takes `from` (`customer` or `agent`), `at` and optionally `topic`. A customer's first message opens the chat |
-| `POST /chats/:id/close` | chat system | Ends the chat. Its id then gets 410 |
+| `POST /chats/:id/close` | chat system | Ends the chat for good, even if its id has never been seen. The id then gets 410 |
 | `GET /moves?after=ID` | chat system, supervisor | Each change of a chat's status or agent, oldest first. Poll it with the last `id` seen |
 | `GET /chats/:id` | chat system, supervisor | Its `status` (`new`, `active`, `parked` or `returning`), `agent` and `demand` |
 | `GET /line` | chat system, supervisor | The waiting customers, in order |
@@ -60,12 +60,13 @@ The proofs take the store and its indexes on trust, and cover calls that don't p
 - No new customer gets an agent while a returning one waits.
 - No returning customer is left waiting while their earlier agent is on shift and has room, besides what's kept for others. This holds of a new store, and every change keeps it true. Data from before the proof was held to the same rule by a check at each save, which still runs.
 - A chat only gets another agent by being assigned from the line. While its agent is on shift, an active chat stays active until it's closed, or is parked after its full silence. Noting when that silence began, and how long its topic allows, is only tested.
-- No chat is dropped without being recorded as closed, no closed chat is opened again, and no customer becomes new again.
+- No chat is dropped without being recorded as closed, none that's recorded as closed stays open or is opened later, and no customer becomes new again.
 - No move or refusal is removed, no count of replies goes down, and no agent without a key is put or left on shift.
 
 **Proved of single functions:**
 - A message that's accepted counts toward its own sender's latest time in that chat, and leaves the other side's alone. Past the checks of its caller and its time, the dispatcher refuses a customer's message only if the chat is closed, and an agent's only if the chat isn't active or parked and the message isn't a last reply. Reading the request is only tested.
 - A last reply adds no delay, and parks the chat under its earlier agent, with no room kept, just if it's later than the customer's latest message. Noting which chats a shift's end put in line, and when, is only tested.
+- Past the checks of its caller and its id, every close is accepted and recorded, unless the store can't save it.
 - An agent who asks for work gets the customer at the front if they're on shift and have room. The front is the returning customer who has waited longest, or else the new one who has. Breaking a tie is only tested.
 - A customer's message that no agent has answered counts toward their wait, whatever order it's posted in. That the route passes each late message on, and where the wait starts after a reply that answers only part of it, are only tested.
 - A reply has a delay just when it's the first to answer a wait and isn't dated before the assignment. The delay runs from the later of the two. Adding it to the right tally is only tested.

@@ -89,14 +89,16 @@ fn follow_topic(state: State, edit chat: Chat, message: Message) {
   chat.set_timing(state.topic(chat.topic).timing)
 }
 
+// A close may overtake the chat's first message, so an id that's never been seen is closed too.
 pub fn close(edit state: State, id: Str, now: Moment) {
-  claim if succeeds and (old state).is_settled() { state.is_settled() }
+  claim if (old state).is_settled() { state.is_settled() }
 
   if state.closed.has(id) { return }
-  chat = state.chat(id)
+  state.closed.insert(id, now)
+
+  chat = state.chats.get(id) else return
   if chat.has_hold() { learn(edit state, chat.topic, has_returned: false) }
   state.chats.remove(id)
-  state.closed.insert(id, now)
   proof frees_only_its_agent(old state, state, id)
   if chat.agent() is some(agent_id) { hand_back(edit state, agent_id, now) }
 }

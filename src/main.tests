@@ -76,7 +76,6 @@ test "a message may be up to a minute ahead, or up to a week old" {
 
 test "a closed chat leaves the line, and a late message doesn't open it again" {
   with_server(() => {
-    expect chat_system().post("/chats/a/close", "").status() == 404
     _ = writes("customer", "a")
     for _ in 0..2 {
       expect chat_system().post("/chats/a/close", "").status() == 204
@@ -97,6 +96,24 @@ test "a close that overtakes the first message closes the chat for good, and add
     expect supervisor().get("/line").int_at("items.size") == 0
     expect chat_system().get("/moves").int_at("items.size") == 0
     expect chat_system().post("/chats/.x9/close", "").status() == 404
+  })
+}
+
+test "a close that races the first message leaves nobody in line" {
+  with_server(() => {
+    first = message("customer", Clock.now())
+    replies = simulate(only: [], () => tasks.map_index(2, i => {
+      if i == 0 {
+        chat_system().post("/chats/a/close", "")
+      } else {
+        chat_system().post("/chats/a/messages", first)
+      }
+    }))
+
+    expect replies[0].status() == 204 and chat_system().get("/chats/a").status() == 410
+    expect (replies[1].status(), chat_system().get("/moves").int_at("items.size")) is (200, 2)
+      | (410, 0)
+    expect asks(hire("ana")).text_at("reason") == "nobody_waiting"
   })
 }
 

@@ -54,7 +54,7 @@ pub type State {
   pub chats: store.Table<Text, Chat, store.InMemory, ChatIndexes> = store.Table(),
   pub topics: store.Table<Text, Topic> = store.Table(),
 
-  // When each past chat was closed. It keeps a message that's posted late from opening it again.
+  // When each past chat was closed. It keeps a message that's posted late from opening it.
   pub closed: store.Table<Text, Moment, store.OnDisk> = store.Table(),
   pub moves: store.Table<Text, Move, store.OnDisk> = store.Table(),
   pub refusals: store.Table<Text, LoggedRefusal, store.OnDisk, RefusalIndexes> = store.Table(),
