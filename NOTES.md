@@ -1,14 +1,8 @@
 # Notes
 
 ## Open questions
-- **May a new customer be served while a returning one waits for someone with enough room?** Taken as no. An agent who can't fit the customer at the front is refused, even if a lighter chat further back would fit. That can leave attention idle for a while, but nobody is passed over for being hard work.
-- **Is "one moment, please" a reply?** The service sees no text, so every agent message that it's told of counts as one. The chat system should leave out holding and automatic messages, or that customer may be parked.
-- **Who is a returning customer?** Taken as one who writes again in a parked chat, or whose agent's shift ended while they awaited a reply. The service knows chats and not people, so someone who opens a second chat is new.
-- **May a returning customer use the room that's kept for others?** Taken as no. An agent with a limit of 100, one 35-point chat and 34 points kept for two parked customers can't take back a third of 35. Pooling that room would send more customers to their earlier agent, but the load could then pass the limit.
-- **Should the report have waits that end without a reply?** Taken as no. A customer who gives up, or whose agent's shift ends, adds no delay. So an agent who takes a break and comes back restarts the clock. Counting those waits would show overload more fully.
-- **Do all of a chat's times come from one clock?** Taken as yes. If an agent's message is dated 50 s ahead, what the customer writes in those 50 s counts as answered, and they can be parked.
-- **Does the chat system usually post a chat's events in order?** Taken as yes, but a frantic chat whose replies always overtake their questions counts as 30 points and not 70. Mending that would mean keeping each chat's recent history.
-- **Should a shift end by itself?** Taken as no. An agent who walks away keeps their chats, and is still handed their returning customers, until a caller ends the shift.
+- **Should parking also pause after an outage that ends without a start?** Taken as no. If the disk was full, or the network was cut, while the service kept running, a customer whose message couldn't be posted can be parked before it's retried.
+- **Does the chat system's clock agree with the service's?** Taken as yes. A shift's end is dated by the service, and a last reply by the chat system. If that runs 5 s ahead, a reply from the shift's last 5 s gets 409 once the chat is in line.
 
 ## Rules that must always hold
 1. An agent is given a chat only if their estimated load, with the room kept for parked customers, stays within their limit.
@@ -23,6 +17,9 @@
 10. An agent's key is shown once, to the supervisor who asked for it, and is never saved or logged.
 
 ## Other rules
+- The line is strict. An agent who can't fit the customer at the front is refused, even if a lighter chat further back would fit.
+- A returning customer is one who writes again in a parked chat, or whose agent's shift ended while they awaited a reply. Someone who opens a second chat is new.
+- A returning customer can't use room that's kept for others.
 - A load can pass its limit when chats speed up or the limit is lowered. No chat is taken away for that.
 - Among returning customers, and among new ones, whoever has awaited a reply longest is first, and a tie goes by id. But one who fits their earlier agent is handed back wherever they stand, and kept room is offered first to the customer it was kept for.
 - A customer's message and an agent's with the same time leave the customer awaiting a reply.
@@ -35,8 +32,10 @@
 - An agent's message leaves a parked chat parked.
 - A chat's topic is the one in the latest message that names any, or else `general`. Of two with the same time, the one that's posted last counts. A topic's new timing applies to a chat once another of its messages is posted.
 - Closing an id that's never been seen adds no move.
-- A new agent is on shift. When a shift ends, their customers who await a reply become returning ones, and the rest are parked with no room kept.
+- A new agent is on shift, and no shift ends by itself. One who walks away keeps their chats, and is still handed their returning customers.
+- When a shift ends, their customers who await a reply become returning ones, and the rest are parked with no room kept.
 - A last reply that leaves something unanswered leaves the chat in line, and its wait runs from the first unanswered message. The shift's end is the one that put the chat there, even if the agent has begun or ended another since. Revoking a key counts as such an end.
 - Revoking a key ends the agent's shift, and another can't begin until they have a new key. A key can be revoked or replaced even when the disk is full.
 - A reply delay runs from the customer's first unanswered message, or from the assignment if that's later. A reply that's dated before the assignment may be an earlier agent's, so it has none. A delay is filed under the load when the reply is posted, and `from` and `to` are widened to whole hours.
+- The report counts only replies. A wait that ends without one, as when the customer gives up or the shift ends, adds no delay.
 - The same refusal repeated within a minute is one entry, with a count of `requests`.

@@ -27,7 +27,7 @@ Attention is counted in points, and 100 is all of one person's.
 - **A last reply** may be posted after its agent's shift has ended and put the chat in line. While the chat is still there, an agent's message that's dated no later than that end is accepted, and adds no delay to the report. If it leaves nothing unanswered, the chat is parked under that agent, with no room kept. Every other agent's message to a chat in line gets 409.
 
 ## The API
-Bodies are JSON, times are RFC 3339, and callers send a bearer token. A write that repeats an `Idempotency-Key` header isn't done twice, and each caller may use 100,000 keys a day. Messages and closes ignore that header, since they're safe to post again. The chat system should retry them after a 5xx or a lost reply. After a start it has a minute to retry, or the chat's silence time if that's shorter. Past that, a customer who wrote during the outage can be parked, and then counts as returning.
+Bodies are JSON, times are RFC 3339, and callers send a bearer token. A write that repeats an `Idempotency-Key` header isn't done twice, and each caller may use 100,000 keys a day. Messages and closes ignore that header, since they're safe to post again.
 
 | Route | Who | What it does |
 |-|-|-|
@@ -49,6 +49,12 @@ Bodies are JSON, times are RFC 3339, and callers send a bearer token. A write th
 | `GET /reply-delays?agent=&from=&to=` | supervisor | The number of replies, how many took over a minute, and the mean and longest delay, for each ten points of load and for each number of active chats |
 
 The line, agents, topics and refusals come in pages of `items`. Pass `limit` (up to 200), and the last page's `next` as `cursor`. An id is up to 100 letters, digits or any of `-_.@`, and doesn't begin with a dot.
+
+## What the chat system has to do
+- **Retry messages and closes** after a 5xx or a lost reply. After a start it has a minute for that, or the chat's silence time if that's shorter. Past that, a customer who wrote during the outage can be parked, and then counts as returning.
+- **Leave out holding and automatic messages.** The service sees no text, so "one moment, please" would count as a reply. That customer could be parked while they still wait for an answer, and their delay would be reported short.
+- **Date both sides' messages by one clock.** If an agent's message is dated 50 s ahead, what the customer writes in those 50 s counts as answered, and they can be parked.
+- **Usually post a question before its reply.** A question that's posted after its reply adds nothing to the pause, and has no delay in the report. So a frantic chat whose replies always overtake their questions counts as 30 points and not 70, and its agent is given too much.
 
 ## What's proved, and what isn't
 The proofs take the store and its indexes on trust, and cover calls that don't panic. They use a chat's demand and kept room as the code works them out, and those formulas are only tested.
