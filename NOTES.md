@@ -3,6 +3,7 @@
 ## Open questions
 - **Should parking also pause after an outage that ends without a start?** Taken as no. If the disk was full, or the network was cut, while the service kept running, a customer whose message couldn't be posted can be parked before it's retried.
 - **Does the chat system's clock agree with the service's?** Taken as yes. A shift's end is dated by the service, and a last reply by the chat system. If that runs 5 s ahead, a reply from the shift's last 5 s gets 409 once the chat is in line.
+- **Is a last reply accepted if its question was also posted after the shift ended?** Taken as no, since the customer's message put that chat in line, and not the shift's end. The reply gets 409, and the next agent is given an answered customer.
 
 ## Rules that must always hold
 1. An agent is given a chat only if their estimated load, with the room kept for parked customers, stays within their limit.
@@ -33,8 +34,8 @@
 - A chat's topic is the one in the latest message that names any, or else `general`. Of two with the same time, the one that's posted last counts. A topic's new timing applies to a chat once another of its messages is posted.
 - Closing an id that's never been seen adds no move.
 - A new agent is on shift, and no shift ends by itself. One who walks away keeps their chats, and is still handed their returning customers.
-- When a shift ends, their customers who await a reply become returning ones, and the rest are parked with no room kept.
-- A last reply that leaves something unanswered leaves the chat in line, and its wait runs from the first unanswered message. The shift's end is the one that put the chat there, even if the agent has begun or ended another since. Revoking a key counts as such an end.
+- When an agent's shift ends, their customers who await a reply become returning ones, and the rest are parked with no room kept.
+- A last reply that leaves something unanswered leaves the chat in line, and its wait runs from the first unanswered message. The shift's end is the one that put the chat there, even if the agent has begun or ended another since. Revoking a key counts as such an end. A chat that was put in line before the service began saving those ends accepts no last reply.
 - Revoking a key ends the agent's shift, and another can't begin until they have a new key. A key can be revoked or replaced even when the disk is full.
 - A reply delay runs from the customer's first unanswered message, or from the assignment if that's later. A reply that's dated before the assignment may be an earlier agent's, so it has none. A delay is filed under the load when the reply is posted, and `from` and `to` are widened to whole hours.
 - The report counts only replies. A wait that ends without one, as when the customer gives up or the shift ends, adds no delay.

@@ -98,12 +98,14 @@ pub fn Chat.due_at(self) -> Moment? {
   }
 }
 
+// `shift_ended_at` counts as part of the status.
 pub spec fn Chat.differs_only_in_status(self, other: Chat) -> Bool {
   @topic == other.topic
     and @topic_at == other.topic_at
     and @timing == other.timing
     and identical(@rhythm, other.rhythm)
     and @heard_at == other.heard_at
+    and @put_off_until == other.put_off_until
 }
 
 // A message that's posted late doesn't undo a later change of topic.
