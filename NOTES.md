@@ -1,25 +1,26 @@
 # Notes
 
 ## Open questions
-- **Should parking also pause after an outage that ends without a start?** Taken as no. If the disk was full, or the network was cut, while the service kept running, a customer whose message couldn't be posted can be parked before it's retried.
-- **Does the chat system's clock agree with the service's?** Taken as yes. A shift's end is dated by the service, and a last reply by the chat system. If that runs 5 s ahead, a reply from the shift's last 5 s gets 409 once the chat is in line.
-- **Is a last reply accepted if its question was also posted after the shift ended?** Taken as no, since the customer's message put that chat in line, and not the shift's end. The reply gets 409, and the next agent is given an answered customer.
+- **Does an agent get 403 or 409 for transferring someone else's chat that isn't active?** Taken as 409 `not_active`, since the ticket gives that for a new chat, which is nobody's. So any agent can tell whether an id is unknown, closed, active or none of those.
+- **Should transfers be limited, as beginning a shift is?** Taken as no, since the ticket gives no limit. Two agents who send a chat back and forth add a move and a record each time, and both are kept for good.
 
 ## Rules that must always hold
 1. An agent is given a chat only if their estimated load, with the room kept for parked customers, stays within their limit.
 2. A chat is never parked while the customer is awaiting a reply, and a restart never brings its parking forward.
 3. No new customer is given an agent while a returning one waits.
-4. A returning customer goes to their earlier agent if there is room.
+4. A returning customer goes to their earlier agent if there is room. One who was passed on has no earlier agent.
 5. Nobody loses their place: a chat stays until the chat system closes it, and a customer who has had an agent never counts as new again.
 6. Leaving a customer waiting never lowers their chat's demand.
 7. A supervisor can see why each request for more work was refused.
-8. An active chat stays with its agent until it's closed, its silence is up, or their shift ends.
-9. Moves, refusals, delays and the ids of closed chats are kept for good, and once a close has been accepted, that chat is never in line or with an agent.
+8. An active chat only leaves its agent by a close, its full silence, their shift's end, a transfer to a named agent, being passed on, or going unanswered for its topic's time. Each of the last three is in the record of transfers.
+9. Moves, refusals, transfers, delays and the ids of closed chats are kept for good, and once a close has been accepted, that chat is never in line or with an agent.
 10. An agent's key is shown once, to the supervisor who asked for it, and is never saved or logged.
+11. Changing hands never takes an agent over their limit, restarts a customer's wait, or parks a customer who awaits a reply.
+12. For 120 s, or until it's had another agent, a chat that's passed on isn't given to the agent whom it left. That agent gets no new customer while it's in line.
 
 ## Other rules
-- The line is strict. An agent who can't fit the customer at the front is refused, even if a lighter chat further back would fit.
-- A returning customer is one who writes again in a parked chat, or whose agent's shift ended while they awaited a reply. Someone who opens a second chat is new.
+- The line is strict. An agent who can't fit the customer at the front is refused, even if a lighter chat further back would fit. Only a chat that they may not be given back yet is skipped.
+- A returning customer is one who writes again in a parked chat, or who awaited a reply when their agent's shift ended or their chat was passed on. Someone who opens a second chat is new.
 - A returning customer can't use room that's kept for others.
 - A load can pass its limit when chats speed up or the limit is lowered. No chat is taken away for that.
 - Among returning customers, and among new ones, whoever has awaited a reply longest is first, and a tie goes by id. But one who fits their earlier agent is handed back wherever they stand, and kept room is offered first to the customer it was kept for.
@@ -29,14 +30,22 @@
 - A message dated over a week ago, or over a minute ahead, gets 400.
 - Each gap moves the pause a third of the way, and counts as five minutes at most. A message that's dated over 30 s into a wait can only shorten it, by the gap from the customer's previous message.
 - Silence is counted from when the latest message reached the service. One that's posted twice, or after a later one, doesn't restart it.
-- A chat whose parking is put off after a start stays active, at its full demand. The end of a shift, and the end of kept room, aren't put off.
-- An agent's message leaves a parked chat parked.
+- A chat whose parking or passing on is put off after a start stays active, at its full demand. The end of a shift, and the end of kept room, aren't put off.
+- Only a start puts those off. If the disk was full, or the network was cut, while the service kept running, a chat can be parked or passed on before a message is retried.
+- An agent's message leaves a parked chat parked, even one that was passed on.
 - A chat's topic is the one in the latest message that names any, or else `general`. Of two with the same time, the one that's posted last counts. A topic's new timing applies to a chat once another of its messages is posted.
 - Closing an id that's never been seen adds no move.
-- A new agent is on shift, and no shift ends by itself. One who walks away keeps their chats, and is still handed their returning customers.
+- A new agent is on shift, and no shift ends by itself. One who walks away keeps their chats, but for those that are passed on, and is still handed their returning customers.
 - When an agent's shift ends, their customers who await a reply become returning ones, and the rest are parked with no room kept.
 - A last reply that leaves something unanswered leaves the chat in line, and its wait runs from the first unanswered message. The shift's end is the one that put the chat there, even if the agent has begun or ended another since. Revoking a key counts as such an end. A chat that was put in line before the service began saving those ends accepts no last reply.
+- The chat system's clock is taken to agree with the service's. A shift's end and a passing on are dated by the service, so if the chat system runs 5 s ahead, a last reply from the final 5 s gets 409.
+- A last reply gets 409 if its question was also posted after the shift ended or the chat was passed on, since the customer's message put that chat in line.
+- A transfer is checked in this order: the caller's role, the body, the chat's id, that it's active, that the caller may move it, and then `to`.
+- At exactly 120 s, an agent may be given a chat that left them. They still have to ask for it.
+- A refusal's front is the customer who would be offered to that agent, or else the first who was skipped. That holds off shift too.
+- The time to answer restarts when a reply that answers part of the wait is posted, even an earlier agent's. A customer's line that's posted during the wait doesn't restart it, even if it's dated before the rest. For a wait that began before the service saved when it was posted, the message's own time is used.
+- `waited_seconds` has fractions of a second, as the report of delays does.
 - Revoking a key ends the agent's shift, and another can't begin until they have a new key. A key can be revoked or replaced even when the disk is full.
 - A reply delay runs from the customer's first unanswered message, or from the assignment if that's later. A reply that's dated before the assignment may be an earlier agent's, so it has none. A delay is filed under the load when the reply is posted, and `from` and `to` are widened to whole hours.
-- The report counts only replies. A wait that ends without one, as when the customer gives up or the shift ends, adds no delay.
+- The report counts only replies. A wait that ends without one, as when the customer gives up, the shift ends or the chat changes hands, adds no delay.
 - The same refusal repeated within a minute is one entry, with a count of `requests`.
