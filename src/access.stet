@@ -7,6 +7,7 @@ import server/config
 import server/http { SignedIn }
 import server/verbs { NoDatabase }
 import ./state { database }
+import ./transfer { Cause }
 
 // These aren't ranks: a supervisor may not do what the chat system does.
 const agent_role = 0
@@ -105,6 +106,24 @@ pub ThatAgentOrOverseer is verbs.Caller<Text> {
 }
 
 pub fn ThatAgentOrOverseer.is_that_agent(self) -> Bool { not is_overseer(@by) }
+
+// The path doesn't say whose chat it is, so the route calls `permit_transfer` inside its change.
+pub check AgentOrSupervisor { pub readonly by: SignedIn<Text> }
+
+pub AgentOrSupervisor is verbs.Caller<Text> {
+  checks = ["not the chat system"]
+  fn admit(take by: SignedIn<Text>, _given: (), edit _tx: NoDatabase) -> AgentOrSupervisor {
+    permit(by.role == agent_role or by.role == supervisor_role)
+    AgentOrSupervisor { by }
+  }
+}
+
+// Fails unless the caller may take a chat from that agent, and returns the cause to record.
+pub fn AgentOrSupervisor.permit_transfer(self, from: Str) -> Cause {
+  if @by.role == supervisor_role { return :supervisor }
+  permit(is_agent(@by, from))
+  :agent
+}
 
 fn is_agent(by: SignedIn<Text>, agent_id: Str) -> Bool {
   by.role == agent_role and by.id == caller_id_of(agent_id)

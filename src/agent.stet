@@ -13,6 +13,10 @@ pub fn Agent.has_room(self, load: Size, demand: Demand) -> Bool {
   @is_on_shift and load + demand <= @limit
 }
 
+pub fn Agent.fits_but_for_kept_room(self, load: Int, kept_room: Int, demand: Int) -> Bool {
+  load - kept_room + demand <= @limit
+}
+
 // Otherwise one frantic customer at the front of the line could hold up everyone for good.
 pub proof fn any_chat_fits_an_idle_agent(agent: Agent, demand: Demand) {
   claim if agent.is_on_shift { agent.has_room(0, demand) }

@@ -1,4 +1,5 @@
 // One open chat, and the steps that it can take.
+import error
 import server/store
 import ./attention { Demand }
 import ./names { Name }
@@ -60,6 +61,11 @@ pub fn Chat.agent(self) -> Text? {
     :new => none
     :active(agent, _) | :parked(agent, _) | :returning(agent) => agent
   }
+}
+
+pub fn Chat.active_agent(self) -> Text {
+  :active(agent, _) = @status else fail error.conflict("the chat isn't active", code: "not_active")
+  agent
 }
 
 pub fn Chat.stage(self) -> Stage {
@@ -165,6 +171,12 @@ pub fn Chat.assign(edit self, agent: Str, now: Moment) {
 
   @status = :active(agent, now)
   @shift_ended_at = none
+}
+
+pub fn Chat.transfer(edit self, agent: Str, now: Moment) {
+  require @status is :active(_, _)
+
+  @status = :active(agent, now)
 }
 
 // Takes the step that `due_at` gives the time of: a silent chat is parked, and later its hold ends.

@@ -2,12 +2,13 @@
 import error
 import server/saved_state { Tx }
 import ./agent { Agent }
-import ./attention { Limit }
+import ./attention { Demand, Limit }
 import ./chat { Chat }
 import ./delays { Tally }
 import ./names { Name }
 import ./refusal { Front, LoggedRefusal, Refusal }
 import ./state { State, frees_only_its_agent, total_weight }
+import ./transfer { Cause, Transfer }
 
 const default_topic = "general"
 
@@ -119,6 +120,38 @@ pub fn time_out(edit state: State, id: Str, uptime: Duration, now: Moment) {
   state.chats.put(id, chat)
   proof frees_only_its_agent(old state, state, id)
   if chat.agent() is some(agent_id) { hand_back(edit state, agent_id, now) }
+}
+
+pub fn change_hands(edit state: State, edit tx: Tx, id: Str, to: Str, cause: Cause) {
+  claim if succeeds and (old state).is_settled() { state.is_settled() }
+
+  var chat = state.chat(id)
+  from = chat.active_agent()
+  if to == from {
+    fail error.conflict("that agent already has the chat", code: "same_agent")
+  }
+
+  check_room(state, to, chat.demand())
+
+  state.transfers.insert(tx.new_id(), Transfer(id, chat, to, cause, state.load(from), tx.now))
+  chat.transfer(to, tx.now)
+  state.chats.put(id, chat)
+  hand_back(edit state, from, tx.now)
+}
+
+// The caller may be another agent, so the failure has no load or limit in it.
+fn check_room(state: State, agent_id: Str, demand: Demand) {
+  (agent, load) = (state.agent(agent_id), state.load(agent_id))
+  if agent.has_room(load, demand) { return }
+  if not agent.is_on_shift {
+    fail error.conflict("that agent is off shift", code: "off_shift")
+  }
+
+  if agent.fits_but_for_kept_room(load, state.kept_room(agent_id), demand) {
+    fail error.conflict("the chat would only fit in room that's kept", code: "room_kept")
+  }
+
+  fail error.conflict("the chat would take that agent over their limit", code: "over_limit")
 }
 
 fn learn(edit state: State, topic_id: Str, has_returned: Bool) {
@@ -315,7 +348,7 @@ spec fn is_assigned(before: Chat?, after: Chat?, agent_id: Str, now: Moment) -> 
   was.is_in_line() and chat.status == :active(agent_id, now) and chat.differs_only_in_status(was)
 }
 
-// This is the only place where a chat is given to an agent.
+// This is the only place where a chat in line is given to an agent.
 fn assign_if_room(edit state: State, id: Str, agent_id: Str, load: Size, now: Moment) -> Bool {
   proved require load == state.true_load(agent_id)
   claim state.agents.row(agent_id) is some(taker)

@@ -22,6 +22,7 @@ type Step =
   | customer_writes(Which, About?, Dated)
   | agent_writes(Which, About?, Dated)
   | asks(Who)
+  | transfers(Which, Who)
   | closes(Which)
   | shift(Who, Bool)
   | limit(Who, Limit)
@@ -79,6 +80,7 @@ fn Center.apply(edit self, step: Step) {
       @agent_writes(id, @message(id, about, dated))
     }
     :asks(who) => @ask(team[who])
+    :transfers(which, who) => @transfer(@chat_id(which), team[who])
     :closes(which) => {
       id = @chat_id(which)
       close(edit @state, id, @now)
@@ -129,6 +131,20 @@ fn Center.agent_writes(edit self, id: Str, message: Message) {
 
   expect is_accepted
   @answered_at[id] = max(message.at, @answered_at.get(id) else message.at)
+}
+
+fn Center.transfer(edit self, id: Str, to: Str) {
+  before = copy @state
+  outcome = @model.transfer(id, to, "agent", @now)
+  var tx = saved_state.fake_tx("", @now)
+  change_hands(edit @state, edit tx, id, to, :agent) catch e {
+    expect (if e.status == 404 { "not_found" } else { e.client_code() }) == outcome
+    expect @state.chats.all().to_list() == before.chats.all().to_list()
+    return
+  }
+
+  expect outcome == "moved"
+  @seen.add(outcome)
 }
 
 fn Center.pass(edit self, time: Duration) {
@@ -220,6 +236,7 @@ fn Center.compare_with_model(self) {
     }
   }
 
+  expect @state.transfers.size() == @model.transfers.size
   expect @state.chats.all_by(it => it.line).keys() == @model.line()
   for agent in team { expect @state.load(agent) == @model.load(agent) }
   for id in topics {
@@ -248,10 +265,22 @@ fn Center.compare_delays(self) {
   }
 }
 
+fn Center.compare_transfers(self) {
+  saved = @state.transfers.all().values().map(row => {
+    Transfer { at, chat, from, to, cause, load, waited } = row
+    model.Transfer { at, chat, from, to, cause: cause.name, load, waited }
+  })
+
+  // Ids are only in order within a real store.
+  expect saved.sorted_by(row => (row.at, row.chat))
+    == @model.transfers.sorted_by(row => (row.at, row.chat))
+}
+
 test "the rules hold after any steps" (steps: List<Step>) {
   var center = Center()
   for step in steps { center.apply(step) }
   center.compare_delays()
+  center.compare_transfers()
 }
 
 fn draw_topic(edit rng: random.Rng) -> About? {
@@ -323,6 +352,28 @@ test "the rules hold through a day of short shifts" {
 
   center.compare_delays()
   expect outcomes.has("parked") and outcomes.has("returning")
+}
+
+test "the rules hold through a day of chats that change hands" {
+  set_time_limit(5m)
+  var center = Center(), rng = random.new(each(0..4))
+  for _ in 0..2_000 {
+    which: Which = rng.below(5)
+    center.apply(match rng.below(30) {
+      0..=5 => :customer_writes(which, draw_topic(edit rng), draw_date(edit rng))
+      6..=12 => :agent_writes(which, draw_topic(edit rng), draw_date(edit rng))
+      13..=18 => :asks(rng.below(2))
+      19..=24 => :transfers(which, rng.below(2))
+      25 => :shift(rng.below(2), rng.below(4) > 0)
+      26 => :closes(which)
+      27 => :seconds_down(u8(rng.below(100)))
+      else => :seconds_pass(u8(rng.below(100)))
+    })
+  }
+
+  center.compare_delays()
+  center.compare_transfers()
+  expect center.seen.has("moved")
 }
 
 test "kept room goes to the customer it was kept for, and not to one who came back earlier" {

@@ -21,13 +21,15 @@ import ./routes/topics
 import ./state { database }
 
 claim never uses chat.Chat.assign except [dispatch.assign_if_room]
+claim never uses chat.Chat.transfer except [dispatch.change_hands]
 claim never uses chat.Chat.time_out except [dispatch.time_out]
 
 // Only a posted message counts as a reply.
 claim never uses rhythm.Rhythm.hear_agent except [chats.post_message]
 
-// No timer or other route closes a chat, or asks for work on an agent's behalf.
+// No timer or other route closes or transfers a chat, or asks for work on an agent's behalf.
 claim never uses dispatch.close except [chats.close]
+claim never uses dispatch.change_hands except [chats.transfer]
 claim never uses dispatch.ask_for_next except [agents.ask_for_next]
 
 fn add_routes(edit router: http.Router<Text>) {

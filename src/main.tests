@@ -8,8 +8,8 @@ import server/scenarios {
 }
 import server/two_worlds
 import ./scenes {
-  asks, chat_system, closes, hire, message, place_of, serves, supervisor, token_settings, with_key,
-  writes, writes_at,
+  asks, chat_system, closes, hire, message, place_of, serves, supervisor, takes, token_settings,
+  transfers, with_key, writes, writes_at,
 }
 
 with scenarios
@@ -923,19 +923,128 @@ test "if room is freed just as another agent asks, the returning customer gets e
   })
 }
 
+fn count_of(list: Str) -> Int { supervisor().get(list).int_at("items.size") }
+fn load_of(agent: Str) -> Int { supervisor().get("/agents/{agent}").int_at("load") }
+
+fn time_of_last_move() -> Moment {
+  time.parse(supervisor().get("/moves").text_at("items.{count_of("/moves") - 1}.at")) else never
+}
+
+test "a chat goes to a named agent in one move, and keeps its wait" {
+  with_server(() => {
+    (ana, ben) = (hire("ana"), hire("ben"))
+    for chat in ["b1", "b2"] { takes(ben, chat) }
+    began = Clock.now()
+    _ = writes_at("customer", "c1", began)
+    _ = asks(ana)
+    _ = writes("customer", "in-line")
+    moves = count_of("/moves")
+
+    wait_until(began + 40s)
+    moved = transfers(ana, "c1", to: "ben")
+    expect moved.status() == 200 and moved.json_at("awaiting_since") == json.encode(began)
+    expect moved.text_at("status") == "active" and moved.text_at("agent") == "ben"
+    expect (load_of("ana"), load_of("ben"), count_of("/moves")) == (0, 90, moves + 1)
+    expect supervisor().get("/reply-delays").int_at("by_load.size") == 0
+
+    _ = writes_at("agent", "c1", time_of_last_move() + 10s)
+    report = supervisor().get("/reply-delays?agent=ben")
+    expect report.int_at("by_load.0.replies") == 1 and report.int_at("by_load.0.mean_seconds") == 10
+  })
+}
+
+test "a transfer that's refused changes nothing, and shows no load or limit" {
+  with_server(() => {
+    (ana, ben, cy, di) = (hire("ana"), hire("ben"), hire("cy"), hire("di"))
+    serves(cy, "parked")
+    wait(4m)
+    for chat in ["b1", "b2", "b3"] { takes(ben, chat) }
+    for chat in ["y1", "y2"] { takes(cy, chat) }
+    _ = set_own_shift(di, false)
+    takes(ana, "c1")
+    _ = writes("customer", "fresh")
+    closes("closed")
+    moves = count_of("/moves")
+
+    for (caller, chat, to, status, code) in [
+      (ana, "c1", "ben", 409, "over_limit"),
+      (ana, "c1", "cy", 409, "room_kept"),
+      (ana, "c1", "di", 409, "off_shift"),
+      (ana, "c1", "ana", 409, "same_agent"),
+      (ana, "c1", "nobody", 404, "not_found"),
+      (ben, "c1", "ben", 403, "not_allowed"),
+      (chat_system(), "c1", "ben", 403, "not_allowed"),
+      (ana, "fresh", "ana", 409, "not_active"),
+      (cy, "parked", "ana", 409, "not_active"),
+      (supervisor(), "parked", "ana", 409, "not_active"),
+      (ana, "unknown", "ben", 404, "not_found"),
+      (ana, "closed", "ben", 410, "closed"),
+    ] {
+      refused = transfers(caller, chat, to)
+      expect (refused.status(), refused.text_at("error")) == (status, code)
+      expect not refused.body.bytes.any(byte => byte.is_digit())
+    }
+
+    expect place_of("c1") == "active with ana"
+    expect count_of("/moves") == moves and count_of("/refusals") == 0
+  })
+}
+
+test "a transfer keeps the chat's silence, and its room goes to a returning customer" {
+  with_server(() => {
+    (ana, _) = (hire("ana", limit: 90), hire("ben"))
+    return_to_a_full_desk(ana)
+    _ = writes("agent", "a")
+    wait(170s)
+    expect transfers(supervisor(), "a", to: "ben").status() == 200
+    expect place_of("back") == "active with ana"
+    wait(11s)
+    expect place_of("a") == "parked with ben"
+    expect load_of("ben") == 14  // 45% of its demand, since "back" stayed away too long.
+  })
+}
+
+test "of two transfers at once to an agent with room for one, just one goes through" {
+  with_server(() => {
+    team = [hire("ana"), hire("ben"), hire("cy", limit: 70)]
+    for agent in team { takes(agent, agent.name) }
+    replies =
+      simulate(only: [], () => tasks.map_index(2, i => transfers(team[i], team[i].name, to: "cy")))
+
+    expect replies.map(reply => reply.status()).sorted() == [200, 409] and load_of("cy") == 60
+  })
+}
+
+test "an agent can't move a chat that a supervisor has just taken from them" {
+  with_server(() => {
+    (ana, _, _) = (hire("ana"), hire("ben"), hire("cy"))
+    takes(ana, "a")
+    replies = simulate(only: [], () => tasks.map_index(2, i => {
+      if i == 0 { transfers(ana, "a", to: "ben") } else { transfers(supervisor(), "a", to: "cy") }
+    }))
+
+    expect place_of("a") == "active with cy"
+    expect (replies[0].status(), count_of("/moves")) is (200, 4) | (403, 3)
+  })
+}
+
 // The access test calls whoever is kept apart a customer. Here that's an agent.
 fn set_up_agent(name: Str) -> Customer {
   agent = hire(name, limit: 70)
   _ = asks(agent)
   _ = supervisor().put("/topics/quick", `{"work_seconds":30,"park_after_seconds":10}`)
   for chat in ["{name}-done", "{name}-open"] { serves(agent, chat, topic: "quick") }
+  _ = hire("{name}-mate")
+  expect transfers(agent, "{name}-done", to: "{name}-mate").status() == 200
   closes("{name}-done")
   _ = agent.put("/agents/{name}/shift", `{"on_shift":true}`)
 
   Customer {
     people: [agent],
     staff: [supervisor(), chat_system()],
-    staff_only: ["/* except /healthz /agents/:id /agents/:id/next /agents/:id/shift"],
+    staff_only: [
+      "/* except /healthz /agents/:id /agents/:id/next /agents/:id/shift /chats/:id/transfer",
+    ],
   }
 }
 
@@ -954,6 +1063,7 @@ test "each route is open to just the roles that README.md gives" {
     for (method, path, allowed) in [
       ("POST", "/chats/a/messages", "chat"),
       ("POST", "/chats/a/close", "chat"),
+      ("POST", "/chats/a/transfer", "ana ben sol"),  // Whose chat it is comes later.
       ("GET", "/chats/a", "chat sol"),
       ("GET", "/line", "chat sol"),
       ("GET", "/moves", "chat sol"),
@@ -989,6 +1099,8 @@ test "no reply to anyone else depends on an agent's key" {
     )
 
     _ = supervisor().post("/agents", `{"id":"ana"}`)
+    takes(ben, "b")
+    expect transfers(ben, "b", to: "ana").status() == 200
   })
 }
 
@@ -1004,6 +1116,22 @@ test "an agent learns nothing of another's limit, load or refusals" {
     })
 
     _ = asks(ben)
+  })
+}
+
+test "a refused transfer says nothing more of that agent's limit or load" {
+  set_time_limit(5m)
+  two_worlds.run(with_server, worlds => {
+    (ana, ben) = (hire("ana"), hire("ben"))
+    for chat in ["a1", "a2", "a3"] { takes(ana, chat) }
+    takes(ben, "b")
+    _ = worlds.secretly(owner: ana, outsiders: [ben, anonymous()], () => {
+      _ = supervisor().put("/topics/router", `{"work_seconds":70,"park_after_seconds":600}`)
+      _ = writes("customer", "a3", topic: "router")
+      supervisor().put("/agents/ana/limit", `{"limit":70}`)
+    })
+
+    expect transfers(ben, "b", to: "ana").text_at("error") == "over_limit"
   })
 }
 

@@ -5,6 +5,16 @@ pub data Agent { limit: Int, is_on_shift: Bool = true }
 pub data Topic { work: Duration = 30s, silence: Duration = 180s, return_percent: Int = 50 }
 pub data Reply { agent: Text, at: Moment, load: Int, active_chats: Int, delay: Duration }
 
+pub data Transfer {
+  at: Moment,
+  chat: Text,
+  from: Text,
+  to: Text?,
+  cause: Text,
+  load: Int,
+  waited: Duration?,
+}
+
 pub type Stage = new | active | parked | returning
 
 pub data Chat {
@@ -46,6 +56,7 @@ pub data Model {
   topics: Map<Text, Topic> = Map(),
   chats: Map<Text, Chat> = Map(),
   replies: List<Reply> = [],
+  transfers: List<Transfer> = [],
   started_at: Moment = Moment.epoch(),
 }
 
@@ -151,10 +162,32 @@ pub fn Model.agent_writes(edit self, id: Str, at: Moment, topic: Text?, now: Mom
 pub fn Model.asks(edit self, agent: Str, now: Moment) -> Text {
   if not @agents[agent].is_on_shift { return "off_shift" }
   [id, ..] = @line() else return "nobody_waiting"
-  if @offer(id, agent, now) { return "assigned" }
+  if @offer(id, agent, now) { "assigned" } else { @why_no_room(id, agent) }
+}
 
+fn Model.why_no_room(self, id: Str, agent: Str) -> Text {
   demand = (@active_chats(agent) + [@chats[id]]).sum(chat => chat.demand())
   if demand > @agents[agent].limit { "over_limit" } else { "room_kept" }
+}
+
+fn Model.record_of(self, id: Str, to: Text?, cause: Str, now: Moment) -> Transfer {
+  chat = @chats[id]
+  from = chat.agent else never
+  waited = chat.awaiting_since().map(since => max(0s, min(now - since, now - chat.moved_at)))
+  Transfer { at: now, chat: id, from, to, cause, load: @load(from), waited }
+}
+
+// Returns "moved", or the reason for a refusal.
+pub fn Model.transfer(edit self, id: Str, to: Str, cause: Str, now: Moment) -> Text {
+  if not @chats.has(id) { return "not_found" }
+  if @chats[id].stage != :active { return "not_active" }
+  if @chats[id].agent == to { return "same_agent" }
+  if not @agents[to].is_on_shift { return "off_shift" }
+
+  record = @record_of(id, to, cause, now)
+  if not @offer(id, to, now) { return @why_no_room(id, to) }
+  @transfers.push(record)
+  "moved"
 }
 
 pub fn Model.close(edit self, id: Str) {

@@ -17,7 +17,7 @@ pub fn Refusal.new(agent: Agent, load: Int, kept_room: Int, take front: Front?) 
   reason: Reason = match front {
     _ if not agent.is_on_shift => :off_shift
     none => :nobody_waiting
-    some(next) if load - kept_room + next.demand <= agent.limit => :room_kept
+    some(next) if agent.fits_but_for_kept_room(load, kept_room, next.demand) => :room_kept
     some(_) => :over_limit
   }
 

@@ -37,10 +37,19 @@ pub fn writes_at(sender: Str, chat: Str, at: Moment, topic: Str = "general") -> 
 
 pub fn asks(agent: TestClient) -> Reply { agent.post("/agents/{agent.name}/next", "") }
 
-// A new customer writes, and the agent takes the chat and answers.
-pub fn serves(agent: TestClient, chat: Str, topic: Str = "general") {
+pub fn transfers(caller: TestClient, chat: Str, to: Str) -> Reply {
+  caller.post("/chats/{chat}/transfer", json.object().put("to", to).finish())
+}
+
+// A new customer writes, and the agent takes the chat.
+pub fn takes(agent: TestClient, chat: Str, topic: Str = "general") {
   _ = writes("customer", chat, topic)
   expect asks(agent).text_at("id") == chat
+}
+
+// The same, and the agent answers.
+pub fn serves(agent: TestClient, chat: Str, topic: Str = "general") {
+  takes(agent, chat, topic)
   expect writes("agent", chat, topic).status() == 200
 }
 

@@ -9,6 +9,7 @@ import ./chat { Chat, Move, Stage }
 import ./delays
 import ./refusal { LoggedRefusal }
 import ./topic { Topic }
+import ./transfer { Transfer }
 
 pub data AgentIndexes { key_hash: store.Index<Text> }
 
@@ -58,6 +59,7 @@ pub type State {
   pub closed: store.Table<Text, Moment, store.OnDisk> = store.Table(),
   pub moves: store.Table<Text, Move, store.OnDisk> = store.Table(),
   pub refusals: store.Table<Text, LoggedRefusal, store.OnDisk, RefusalIndexes> = store.Table(),
+  pub transfers: store.Table<Text, Transfer, store.OnDisk> = store.Table(),
   pub delays: store.Table<delays.Key, delays.Tally, store.OnDisk> = store.Table(),
 }
 
@@ -200,6 +202,14 @@ fn moves_between(before: State, after: State, now: Moment) -> List<Move> {
   moves
 }
 
+// Whether the change adds a record that this chat has just left one agent, for `to` or for nobody.
+fn adds_transfer(before: State, after: State, id: Str, from: Str, to: Text?, now: Moment) -> Bool {
+  not after.transfers.all_changes(before.transfers, (_, _, row) => {
+    added = row else return true
+    not (added.chat == id and added.from == from and added.to == to and added.at == now)
+  })
+}
+
 pub State is saved_state.Stored {
   fn check_caller(self, user: saved_state.AppUser, _now: Moment) {
     hash = user.key_hash else return
@@ -212,7 +222,7 @@ pub State is saved_state.Stored {
   }
 
   fn rules(before: State, after: State, edit tx: Tx) {
-    State { agents, chats, topics: _, closed, moves, refusals, delays: tallies } = after
+    State { agents, chats, topics: _, closed, moves, refusals, transfers, delays: tallies } = after
 
     agents_stay = agents.all_changes(before.agents, (_, _, agent) => agent is not none)
     kept_agents_stay = tx.keeps_rule("an agent's record is never removed", agents_stay)
@@ -236,6 +246,7 @@ pub State is saved_state.Stored {
 
     history_stays = closed.all_old_rows(before.closed, _ => false)
       and moves.all_old_rows(before.moves, _ => false)
+      and transfers.all_old_rows(before.transfers, _ => false)
       and tallies.all_changes(before.delays, (_, was, tally) => {
         tally is some(kept) and kept.replies >= (was?.replies else kept.replies)
       })
@@ -283,26 +294,44 @@ pub State is saved_state.Stored {
     kept_messages_stay = tx.keeps_rule("a customer's message is never forgotten", messages_stay)
     proved require kept_messages_stay
 
-    agent_is_kept = chats.all_changes(before.chats, (_, old_chat, new_chat) => {
+    agent_is_kept = chats.all_changes(before.chats, (id, old_chat, new_chat) => {
       chat = new_chat else return true
       chat.agent() == old_chat?.agent()
         or (chat.stage() == :active and old_chat?.is_in_line() == true)
+        or (old_chat?.status is some(:active(from, _))
+          and adds_transfer(before, after, id, from, chat.agent(), tx.now))
     })
 
-    kept_agent_is_kept = tx.keeps_rule("only a chat in line goes to another agent", agent_is_kept)
+    kept_agent_is_kept =
+      tx.keeps_rule("a chat only changes agents from the line, or on the record", agent_is_kept)
     proved require kept_agent_is_kept
+
+    rest_is_kept = chats.all_changes(before.chats, (_, old_chat, new_chat) => {
+      (some(was), some(chat)) = (old_chat, new_chat) else return true
+      if was.stage() != :active or chat.agent() == was.agent() { return true }
+      chat.demand() == was.demand()
+        and chat.rhythm.awaiting_since == was.rhythm.awaiting_since
+        and chat.heard_at == was.heard_at
+    })
+
+    kept_rest_is_kept =
+      tx.keeps_rule("a chat that changes hands keeps its demand, wait and silence", rest_is_kept)
+    proved require kept_rest_is_kept
 
     stays_active = chats.all_changes(before.chats, (_, old_chat, new_chat) => {
       (some(was), some(chat)) = (old_chat, new_chat) else return true
       :active(id, _) = was.status else return true
       chat.status == was.status
+        or chat.agent() != id  // The two rules above cover this.
         or agents.get(id)?.is_on_shift == false
         or (chat.stage() == :parked
           and max(was.heard_at, chat.heard_at) + was.timing.park_after() <= tx.now)
     })
 
-    kept_stays_active =
-      tx.keeps_rule("a chat stays active until it has gone silent or the shift ends", stays_active)
+    kept_stays_active = tx.keeps_rule(
+      "an agent's chat stays active until it's silent or the shift ends",
+      stays_active,
+    )
     proved require kept_stays_active
 
     serves_nobody_new = chats.all_changes(before.chats, (_, old_chat, chat) => {

@@ -24,9 +24,14 @@ fn answered_chat(agent: Str) -> Chat {
   chat
 }
 
+fn transfer_of_quiet(to: Text?) -> Transfer {
+  Transfer("quiet", answered_chat("cy"), to, :agent, 30, now)
+}
+
 fn add_history(edit state: State) {
   refusal = Refusal { reason: :nobody_waiting, load: 0, kept_room: 0, limit: 89, front: none }
   state.refusals.insert("1", LoggedRefusal { agent: "ana", at: now, requests: 1, refusal })
+  state.transfers.insert("1", transfer_of_quiet(to: "ben"))
   state.closed.insert("done", now)
   state.moves.insert("1", Move { at: now, chat: "done", stage: :closed, agent: none })
   state.delays.insert(("ana", now, 30, 1), delays.Tally.of(1s))
@@ -89,14 +94,50 @@ test "room that's freed has to go to the agent's returning customer" {
     == rule
 }
 
-test "a chat can't be moved to another agent except by an assignment from the line" {
+test "a chat can't be moved to another agent without an assignment or a record" {
   (id, moved) = each(
     ("a", active_chat("ben")),
     ("back", returning_chat("ben")),
     ("fresh", returning_chat("ana")),
   )
   expect rule_broken_by(state => state.chats.put(id, moved))
-    == "only a chat in line goes to another agent"
+    == "a chat only changes agents from the line, or on the record"
+}
+
+fn transfer_quiet(edit state: State, record: Transfer) {
+  _ = state.chats.update("quiet", chat => chat.transfer(record.to else never, now))
+  state.transfers.insert("2", record)
+}
+
+expect rule_broken_by(state => transfer_quiet(edit state, transfer_of_quiet(to: "ben"))) is none
+
+expect rule_broken_by(state => transfer_quiet(edit state, transfer_of_quiet(to: "ana")))
+  == "a chat is assigned only within its agent's limit"
+
+test "a transfer needs a new record, of that chat, those agents and that time" {
+  right = transfer_of_quiet(to: "ben")
+  wrong = each(
+    Transfer { ..right, chat: "a" },
+    Transfer { ..right, from: "ana" },
+    Transfer { ..right, to: none },
+    Transfer { ..right, at: now + 1s },
+  )
+  expect rule_broken_by(state => {
+    transfer_quiet(edit state, right)
+    state.transfers.put("2", wrong)
+  }) == "a chat only changes agents from the line, or on the record"
+}
+
+test "a transfer can't change a chat's demand, its wait or its silence" {
+  part = each("demand", "wait", "silence")
+  expect rule_broken_by(state => {
+    transfer_quiet(edit state, transfer_of_quiet(to: "ben"))
+    _ = state.chats.update("quiet", chat => match part {
+      "demand" => chat.set_timing(topic.Timing { ..chat.timing, work_seconds: 5 })
+      "wait" => chat.hear_customer(now + 71s, now)
+      else => { _ = chat.hear_agent(now + 2s, now + 2s) }
+    })
+  }) == "a chat that changes hands keeps its demand, wait and silence"
 }
 
 fn park(edit state: State, id: Str) {
@@ -106,7 +147,7 @@ fn park(edit state: State, id: Str) {
 fn release(edit state: State, id: Str) { _ = state.chats.update(id, chat => chat.release(now)) }
 
 test "an agent who is on shift can't lose a chat before its silence is up" {
-  rule = "a chat stays active until it has gone silent or the shift ends"
+  rule = "an agent's chat stays active until it's silent or the shift ends"
   expect rule_broken_by(state => park(edit state, "quiet"), at: now + 180s - 1ms) == rule
   expect rule_broken_by(state => park(edit state, "quiet"), at: now + 180s) is none
   expect rule_broken_by(state => release(edit state, "quiet")) == rule
@@ -131,6 +172,7 @@ test "no history can be removed, and a refusal's reason can't be rewritten" {
   rule = "history is kept for good"
   expect rule_broken_by(state => state.closed.remove("done")) == rule
   expect rule_broken_by(state => state.moves.remove("1")) == rule
+  expect rule_broken_by(state => state.transfers.remove("1")) == rule
   expect rule_broken_by(state => state.delays.remove(("ana", now, 30, 1))) == rule
   expect rule_broken_by(state => state.delays.put(("ana", now, 30, 1), delays.Tally {})) == rule
   expect rule_broken_by(state => state.refusals.remove("1")) == rule

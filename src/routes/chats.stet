@@ -1,10 +1,11 @@
-// The routes by which the chat system reports on chats, and sees where they are.
+// The routes by which the chat system reports on chats and sees where they are, and by which a chat
+// changes hands.
 import error
 import json { Json }
 import server/http { Request, Response }
 import server/rules
 import server/verbs { Verbs }
-import ../access { ChatSystem, Overseer }
+import ../access { AgentOrSupervisor, ChatSystem, Overseer }
 import ../chat { Chat }
 import ../dispatch { Message }
 import ../names { Name }
@@ -14,6 +15,7 @@ import ./views { ChatView, Page, Paging, view_chat }
 pub fn add_routes(edit router: http.Router<Text>) {
   router.write("POST /chats/:id/messages", post_message)
   router.write("POST /chats/:id/close", close)
+  router.write("POST /chats/:id/transfer", transfer)
   router.read("GET /chats/:id", show)
   router.read("GET /line", show_line)
 }
@@ -66,6 +68,16 @@ fn close(caller: ChatSystem, request: Request, id: Name) -> Response {
 
     dispatch.close(edit state, id, tx.now)
     http.empty(204)
+  })
+}
+
+data Handover is Json { to: Name }
+
+fn transfer(caller: AgentOrSupervisor, request: Request, id: Name, handover: Handover) -> Response {
+  database.write(request, caller.by, (state, tx) => {
+    cause = caller.permit_transfer(from: state.chat(id).active_agent())
+    dispatch.change_hands(edit state, edit tx, id, handover.to, cause)
+    http.json_of(200, view_chat(id, state.chat(id)))
   })
 }
 
