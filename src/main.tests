@@ -930,6 +930,23 @@ fn time_of_last_move() -> Moment {
   time.parse(supervisor().get("/moves").text_at("items.{count_of("/moves") - 1}.at")) else never
 }
 
+// The newest record, without its time. A scene's calls take some milliseconds, so the wait is
+// rounded to a second.
+fn last_transfer() -> Text {
+  record = json.parse(supervisor().get("/transfers").json_at("items.0"))
+  var parts = List<Text>()
+  for name in ["chat", "from", "to", "cause"] {
+    if record.at(name).opt_text() is some(value) { parts.push("{name} {value}") }
+  }
+
+  parts.push("load {record.at("load").int()}")
+  if record.at("waited_seconds").opt_float() is some(waited) {
+    parts.push("waited {waited.round()}")
+  }
+
+  parts.join(", ")
+}
+
 test "a chat goes to a named agent in one move, and keeps its wait" {
   with_server(() => {
     (ana, ben) = (hire("ana"), hire("ben"))
@@ -945,6 +962,8 @@ test "a chat goes to a named agent in one move, and keeps its wait" {
     expect moved.status() == 200 and moved.json_at("awaiting_since") == json.encode(began)
     expect moved.text_at("status") == "active" and moved.text_at("agent") == "ben"
     expect (load_of("ana"), load_of("ben"), count_of("/moves")) == (0, 90, moves + 1)
+    expect last_transfer() == "chat c1, from ana, to ben, cause agent, load 30, waited 40"
+    expect supervisor().get("/transfers").json_at("items.0.at") == json.encode(time_of_last_move())
     expect supervisor().get("/reply-delays").int_at("by_load.size") == 0
 
     _ = writes_at("agent", "c1", time_of_last_move() + 10s)
@@ -986,7 +1005,9 @@ test "a transfer that's refused changes nothing, and shows no load or limit" {
     }
 
     expect place_of("c1") == "active with ana"
-    expect count_of("/moves") == moves and count_of("/refusals") == 0
+    expect count_of("/moves") == moves
+      and count_of("/refusals") == 0
+      and count_of("/transfers") == 0
   })
 }
 
@@ -1001,6 +1022,55 @@ test "a transfer keeps the chat's silence, and its room goes to a returning cust
     wait(11s)
     expect place_of("a") == "parked with ben"
     expect load_of("ben") == 14  // 45% of its demand, since "back" stayed away too long.
+  })
+}
+
+test "a supervisor sees transfers newest first, in pages, by the agent they left, after a crash" {
+  with_server(() => {
+    (ana, ben) = (hire("ana"), hire("ben"))
+    for chat in ["a", "b"] { serves(ana, chat) }
+    for (agent, chat, to) in [(ana, "a", "ben"), (ana, "b", "ben"), (ben, "a", "ana")] {
+      _ = transfers(agent, chat, to)
+    }
+
+    for chat in ["a", "b"] { closes(chat) }
+    _ = stop_for(24h * 400)
+    expect count_of("/transfers") == 3 and count_of("/transfers?agent=ben") == 1
+    expect last_transfer() == "chat a, from ben, to ana, cause agent, load 60"
+
+    first = supervisor().get("/transfers?agent=ana&limit=1")
+    second = supervisor().get("/transfers?agent=ana&cursor={first.text_at("next")}")
+    expect first.text_at("items.0.chat") == "b" and second.text_at("items.0.chat") == "a"
+    expect first.int_at("items.size") == 1 and second.int_at("items.size") == 1
+    expect supervisor().get("/transfers?agent=nobody").status() == 404
+  })
+}
+
+test "a record's wait leaves out the time in line, and is never below zero" {
+  (offset, waited) = each((-10m, 5), (3s, 2), (50s, 0))
+  with_server(() => {
+    (ana, _) = (hire("ana"), hire("ben"))
+    _ = chat_system().post("/chats/a/messages", message("customer", Clock.now() + offset))
+    _ = asks(ana)
+    wait(5s)
+    _ = transfers(supervisor(), "a", to: "ben")
+    expect last_transfer() == "chat a, from ana, to ben, cause supervisor, load 30, waited {waited}"
+  })
+}
+
+test "whatever fails, a chat that has moved is in the record once, and a retry doesn't move it on" {
+  set_time_limit(5m)
+  with_server(() => {
+    (ana, _) = (hire("ana"), hire("ben"))
+    takes(ana, "a")
+    sender = ana.with_header("idempotency-key", "once")
+    reply = simulate(() => transfers(sender, "a", to: "ben"))
+
+    expect (place_of("a"), count_of("/transfers")) is ("active with ben", 1)
+      | ("active with ana", 0)
+    if reply.end is :status(200) { expect place_of("a") == "active with ben" }
+    expect transfers(sender, "a", to: "ben").status() == 200
+    expect place_of("a") == "active with ben" and count_of("/transfers") == 1
   })
 }
 
@@ -1078,6 +1148,7 @@ test "each route is open to just the roles that README.md gives" {
       ("PUT", "/topics/a", "sol"),
       ("GET", "/topics", "sol"),
       ("GET", "/refusals", "sol"),
+      ("GET", "/transfers", "sol"),
       ("GET", "/reply-delays", "sol"),
     ] {
       admitted = callers.filter(caller => caller.call(method, path, "").status() != 403)

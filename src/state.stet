@@ -50,6 +50,12 @@ pub RefusalIndexes is store.Indexes<Text, LoggedRefusal> {
   fn add_keys(edit self, _id: Text, logged: LoggedRefusal) { @agent.add(logged.agent) }
 }
 
+pub data TransferIndexes { from: store.Index<Text> }
+
+pub TransferIndexes is store.Indexes<Text, Transfer> {
+  fn add_keys(edit self, _id: Text, transfer: Transfer) { @from.add(transfer.from) }
+}
+
 pub type State {
   pub agents: store.Table<Text, Agent, store.InMemory, AgentIndexes> = store.Table(),
   pub chats: store.Table<Text, Chat, store.InMemory, ChatIndexes> = store.Table(),
@@ -59,7 +65,7 @@ pub type State {
   pub closed: store.Table<Text, Moment, store.OnDisk> = store.Table(),
   pub moves: store.Table<Text, Move, store.OnDisk> = store.Table(),
   pub refusals: store.Table<Text, LoggedRefusal, store.OnDisk, RefusalIndexes> = store.Table(),
-  pub transfers: store.Table<Text, Transfer, store.OnDisk> = store.Table(),
+  pub transfers: store.Table<Text, Transfer, store.OnDisk, TransferIndexes> = store.Table(),
   pub delays: store.Table<delays.Key, delays.Tally, store.OnDisk> = store.Table(),
 }
 

@@ -10,10 +10,12 @@ import ../delays { Tally }
 import ../names { Name }
 import ../refusal { LoggedRefusal }
 import ../state { database }
+import ../transfer { Cause, Transfer }
 import ./views { Page, Paging, RefusalView, view_refusal }
 
 pub fn add_routes(edit router: http.Router<Text>) {
   router.read("GET /refusals", list_refusals)
+  router.read("GET /transfers", list_transfers)
   router.read("GET /reply-delays", report_delays)
 }
 
@@ -45,6 +47,38 @@ fn list_refusals(
     _ = state.agent(agent)
     theirs = state.refusals.all_with_key(it => it.agent, agent)
     Page.of(theirs.reversed().page(cursor, limit, view_logged))
+  })
+}
+
+data TransferView is Json {
+  at: Moment,
+  chat: Text,
+  from: Text,
+  to: Text?,
+  cause: Cause,
+  load: Int,
+  waited_seconds: Seconds?,
+}
+
+fn view_transfer(_id: Text, transfer: Transfer) -> TransferView? {
+  Transfer { at, chat, from, to, cause, load, waited } = transfer
+  TransferView { at, chat, from, to, cause, load, waited_seconds: waited }
+}
+
+fn list_transfers(
+  _: Supervisor,
+  request: Request,
+  whose: Whose,
+  paging: Paging,
+) -> Page<TransferView> {
+  Paging { cursor, limit } = paging
+  database.read(request, state => {
+    agent = whose.agent
+      else return Page.of(state.transfers.all().reversed().page(cursor, limit, view_transfer))
+
+    _ = state.agent(agent)
+    theirs = state.transfers.all_with_key(it => it.from, agent)
+    Page.of(theirs.reversed().page(cursor, limit, view_transfer))
   })
 }
 
