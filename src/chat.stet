@@ -15,11 +15,13 @@ const max_retry_time = 1m
 pub data Hold { points: Size, until: Moment }
 
 // New and returning customers are in line. A parked or returning one has their earlier agent here.
+// One who was passed on has none, and is returning while they await a reply, or else parked.
 pub type Status =
   | new
   | active(agent: Text, since: Moment)
   | parked(agent: Text, hold: Hold?)
   | returning(agent: Text)
+  | passed_on(from: Text, at: Moment)
 
 // A status as callers see it.
 pub type Stage = new | active | parked | returning | closed
@@ -40,14 +42,16 @@ pub type Chat {
   // When the timer looks again, if the silence was up too soon after a start.
   put_off_until: Moment? = none,
 
-  // If the chat is in line because its agent's shift ended, this is when.
-  pub readonly shift_ended_at: Moment? = none,
+  // If the chat is in line because its agent's shift ended or it was passed on, this is when.
+  pub readonly left_at: Moment? = none,
 }
   claim if @status is :parked(_, _) { not @rhythm.is_awaiting_reply() }
   claim if @status is :new | :returning(_) { @rhythm.is_awaiting_reply() }
-  claim if @shift_ended_at is not none { @status is :returning(_) }
+  claim if @left_at is not none {
+    @status is :returning(_) | :passed_on(_, _) and @rhythm.is_awaiting_reply()
+  }
 
-pub Chat is store.Row
+pub Chat is store.Row { left_at as "shift_ended_at" }
 pub Chat is Equal
 
 pub fn Chat.new(topic: Name, timing: Timing, first_message_at: Moment, now: Moment) -> Chat {
@@ -58,7 +62,7 @@ pub fn Chat.demand(self) -> Demand { attention.demand(@timing.work_seconds, @rhy
 
 pub fn Chat.agent(self) -> Text? {
   match @status {
-    :new => none
+    :new | :passed_on(_, _) => none
     :active(agent, _) | :parked(agent, _) | :returning(agent) => agent
   }
 }
@@ -74,13 +78,14 @@ pub fn Chat.stage(self) -> Stage {
     :active(_, _) => :active
     :parked(_, _) => :parked
     :returning(_) => :returning
+    :passed_on(_, _) => if @rhythm.is_awaiting_reply() { :returning } else { :parked }
   }
 }
 
 // What the chat adds to its agent's load.
 pub fn Chat.weight(self) -> Size {
   match @status {
-    :new | :returning(_) => 0
+    :new | :returning(_) | :passed_on(_, _) => 0
     :active(_, _) => @demand()
     :parked(_, hold) => hold?.points else 0
   }
@@ -88,12 +93,12 @@ pub fn Chat.weight(self) -> Size {
 
 pub fn Chat.has_hold(self) -> Bool { @status is :parked(_, some(_)) }
 
-pub fn Chat.is_in_line(self) -> Bool { @status is :new | :returning(_) }
+pub fn Chat.is_in_line(self) -> Bool { @stage() is :new | :returning }
 
 // When the chat takes its next step, if nobody writes before then.
 pub fn Chat.due_at(self) -> Moment? {
   match @status {
-    :new | :returning(_) => none
+    :new | :returning(_) | :passed_on(_, _) => none
     :active(_, _) => if @rhythm.is_awaiting_reply() {
       none
     } else {
@@ -104,7 +109,7 @@ pub fn Chat.due_at(self) -> Moment? {
   }
 }
 
-// `shift_ended_at` counts as part of the status.
+// `left_at` counts as part of the status.
 pub spec fn Chat.differs_only_in_status(self, other: Chat) -> Bool {
   @topic == other.topic
     and @topic_at == other.topic_at
@@ -136,9 +141,9 @@ pub fn Chat.hear_customer(edit self, at: Moment, now: Moment) {
   if @status is :parked(agent, _) and @rhythm.is_awaiting_reply() { @status = :returning(agent) }
 }
 
-// An agent's last reply may be posted after their shift has ended and put the chat in line.
+// An agent's last reply may be posted after the chat has left them for the line.
 pub fn Chat.accepts_reply(self, at: Moment) -> Bool {
-  not @is_in_line() or (@shift_ended_at is some(ended_at) and at <= ended_at)
+  not @is_in_line() or (@left_at is some(left_at) and at <= left_at)
 }
 
 // Returns how long the customer waited for their agent, if this message answers them. That leaves
@@ -155,9 +160,9 @@ pub fn Chat.hear_agent(edit self, at: Moment, now: Moment) -> Duration? {
 
   if at > @rhythm.latest_at() { @heard_at = now }
   delay = @rhythm.hear_agent(at)
-  if @status is :returning(agent) and not @rhythm.is_awaiting_reply() {
-    @status = :parked(agent, none)
-    @shift_ended_at = none
+  if not @rhythm.is_awaiting_reply() {
+    if @status is :returning(agent) { @status = :parked(agent, none) }
+    @left_at = none
   }
 
   // An earlier agent's reply may be posted after the chat has moved on.
@@ -170,13 +175,18 @@ pub fn Chat.assign(edit self, agent: Str, now: Moment) {
   require @is_in_line()
 
   @status = :active(agent, now)
-  @shift_ended_at = none
+  @left_at = none
 }
 
-pub fn Chat.transfer(edit self, agent: Str, now: Moment) {
-  require @status is :active(_, _)
-
-  @status = :active(agent, now)
+// With nobody to go to, the chat is passed on.
+pub fn Chat.transfer(edit self, to: Text?, now: Moment) {
+  :active(from, _) = @status else panic("only an active chat changes hands")
+  if to is some(agent) {
+    @status = :active(agent, now)
+  } else {
+    @status = :passed_on(from, now)
+    if @rhythm.is_awaiting_reply() { @left_at = now }
+  }
 }
 
 // Takes the step that `due_at` gives the time of: a silent chat is parked, and later its hold ends.
@@ -194,7 +204,7 @@ pub fn Chat.time_out(edit self, return_percent: Percent, uptime: Duration, now: 
   @status = match @status {
     :active(agent, _) => :parked(agent, hold)
     :parked(agent, _) => :parked(agent, none)
-    :new | :returning(_) => panic("a chat in line is never due")
+    :new | :returning(_) | :passed_on(_, _) => panic("a chat that weighs on nobody is never due")
   }
 }
 
@@ -203,7 +213,7 @@ pub fn Chat.release(edit self, now: Moment) {
   agent = @agent() else return
   if @rhythm.is_awaiting_reply() {
     @status = :returning(agent)
-    @shift_ended_at = now
+    @left_at = now
   } else {
     @status = :parked(agent, none)
   }

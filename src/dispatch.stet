@@ -47,14 +47,16 @@ pub fn hear_agent(edit state: State, id: Str, message: Message, now: Moment) {
   claim succeeds == match (old state).chats.row(id) {
     none => false
     some(was) =>
-      was.stage() is :active | :parked or (was.shift_ended_at is some(end) and message.at <= end)
+      was.stage() is :active | :parked or (was.left_at is some(end) and message.at <= end)
   }
 
   // A reply to a chat in line adds no delay, and parks the chat just if it answers everything.
-  claim if succeeds and (old state).chats.row(id) is some(was) and was.status is :returning(agent) {
+  claim if succeeds and (old state).chats.row(id) is some(was) and was.stage() == :returning {
     is_answered = message.at > was.rhythm.customer_at
     identical(state.delays, old state.delays)
-      and is_answered == (state.chats.row(id)?.status == :parked(agent, none))
+      and state.chats.row(id) is some(chat)
+      and chat.agent() == was.agent()
+      and is_answered == (chat.stage() == :parked and not chat.has_hold())
   }
 
   var chat = state.chat(id)
@@ -63,14 +65,14 @@ pub fn hear_agent(edit state: State, id: Str, message: Message, now: Moment) {
   }
 
   follow_topic(state, edit chat, message)
-  agent_id = chat.agent() else panic("a chat that accepts a reply has had an agent")
   if chat.hear_agent(message.at, now) is some(delay) {
+    agent_id = chat.agent() else panic("only an active chat's reply has a delay")
     tally_delay(edit state, agent_id, message.at, delay)
   }
 
   state.chats.put(id, chat)
   proof frees_only_its_agent(old state, state, id)
-  hand_back(edit state, agent_id, now)
+  if chat.agent() is some(agent_id) { hand_back(edit state, agent_id, now) }
 }
 
 fn tally_delay(edit state: State, agent_id: Str, replied_at: Moment, delay: Duration) {
@@ -122,7 +124,8 @@ pub fn time_out(edit state: State, id: Str, uptime: Duration, now: Moment) {
   if chat.agent() is some(agent_id) { hand_back(edit state, agent_id, now) }
 }
 
-pub fn change_hands(edit state: State, edit tx: Tx, id: Str, to: Str, cause: Cause) {
+// With nobody to go to, the chat is passed on.
+pub fn change_hands(edit state: State, edit tx: Tx, id: Str, to: Text?, cause: Cause) {
   claim if succeeds and (old state).is_settled() { state.is_settled() }
 
   var chat = state.chat(id)
@@ -131,7 +134,7 @@ pub fn change_hands(edit state: State, edit tx: Tx, id: Str, to: Str, cause: Cau
     fail error.conflict("that agent already has the chat", code: "same_agent")
   }
 
-  check_room(state, to, chat.demand())
+  if to is some(agent_id) { check_room(state, agent_id, chat.demand()) }
 
   state.transfers.insert(tx.new_id(), Transfer(id, chat, to, cause, state.load(from), tx.now))
   chat.transfer(to, tx.now)
@@ -306,7 +309,7 @@ fn front_of_line(state: State) -> Front? {
 
   first = state.chats.all_by(it => it.line).limit(1).to_list()
   (id, chat) = try first.first()
-  Front { chat: id, demand: chat.demand(), is_returning: chat.status is :returning(_) }
+  Front { chat: id, demand: chat.demand(), is_returning: chat.stage() == :returning }
 }
 
 // Gives an agent each of their returning customers who fits, without being asked. It follows every

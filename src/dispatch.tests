@@ -22,7 +22,7 @@ type Step =
   | customer_writes(Which, About?, Dated)
   | agent_writes(Which, About?, Dated)
   | asks(Who)
-  | transfers(Which, Who)
+  | transfers(Which, Who?)
   | closes(Which)
   | shift(Who, Bool)
   | limit(Who, Limit)
@@ -80,7 +80,7 @@ fn Center.apply(edit self, step: Step) {
       @agent_writes(id, @message(id, about, dated))
     }
     :asks(who) => @ask(team[who])
-    :transfers(which, who) => @transfer(@chat_id(which), team[who])
+    :transfers(which, who) => @transfer(@chat_id(which), who.map(it => team[it]))
     :closes(which) => {
       id = @chat_id(which)
       close(edit @state, id, @now)
@@ -133,7 +133,7 @@ fn Center.agent_writes(edit self, id: Str, message: Message) {
   @answered_at[id] = max(message.at, @answered_at.get(id) else message.at)
 }
 
-fn Center.transfer(edit self, id: Str, to: Str) {
+fn Center.transfer(edit self, id: Str, to: Text?) {
   before = copy @state
   outcome = @model.transfer(id, to, "agent", @now)
   var tx = saved_state.fake_tx("", @now)
@@ -143,7 +143,7 @@ fn Center.transfer(edit self, id: Str, to: Str) {
     return
   }
 
-  expect outcome == "moved"
+  expect outcome == if to is none { "passed on" } else { "moved" }
   @seen.add(outcome)
 }
 
@@ -205,6 +205,14 @@ fn Center.check_change(edit self, before: State) {
       :new => expect earlier?.agent() is none
       :parked(_, _) => expect @answered_at.get(id) is some(at) and at > asked_at
       :returning(agent) => expect not @fits(agent, chat.demand())
+      :passed_on(_, _) => {
+        is_answered = @answered_at.get(id) is some(at) and at > asked_at
+        expect chat.stage() == if is_answered { :parked } else { :returning }
+        if earlier?.status is some(:active(_, _)) {
+          expect @state.transfers.size() == before.transfers.size() + 1
+          continue
+        }
+      }
       :active(agent, _) => if earlier?.status != chat.status {
         expect @fits(agent, 0)
         expect earlier?.stage() != :new or not is_anyone_returning
@@ -363,7 +371,8 @@ test "the rules hold through a day of chats that change hands" {
       0..=5 => :customer_writes(which, draw_topic(edit rng), draw_date(edit rng))
       6..=12 => :agent_writes(which, draw_topic(edit rng), draw_date(edit rng))
       13..=18 => :asks(rng.below(2))
-      19..=24 => :transfers(which, rng.below(2))
+      19..=22 => :transfers(which, rng.below(2))
+      23..=24 => :transfers(which, none)
       25 => :shift(rng.below(2), rng.below(4) > 0)
       26 => :closes(which)
       27 => :seconds_down(u8(rng.below(100)))
@@ -373,7 +382,7 @@ test "the rules hold through a day of chats that change hands" {
 
   center.compare_delays()
   center.compare_transfers()
-  expect center.seen.has("moved")
+  expect center.seen.has("moved") and center.seen.has("passed on")
 }
 
 test "kept room goes to the customer it was kept for, and not to one who came back earlier" {

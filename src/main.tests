@@ -8,8 +8,8 @@ import server/scenarios {
 }
 import server/two_worlds
 import ./scenes {
-  asks, chat_system, closes, hire, message, place_of, serves, supervisor, takes, token_settings,
-  transfers, with_key, writes, writes_at,
+  asks, chat_system, closes, hire, message, passes_on, place_of, serves, supervisor, takes,
+  token_settings, transfers, with_key, writes, writes_at,
 }
 
 with scenarios
@@ -1095,6 +1095,83 @@ test "an agent can't move a chat that a supervisor has just taken from them" {
 
     expect place_of("a") == "active with cy"
     expect (replies[0].status(), count_of("/moves")) is (200, 4) | (403, 3)
+  })
+}
+
+test "a chat that's passed on goes to the next agent who asks, and its room is handed back" {
+  with_server(() => {
+    (ana, ben) = (hire("ana"), hire("ben"))
+    serves(ana, "r1")
+    wait(1h)
+    for chat in ["c1", "c2", "c3"] { takes(ana, chat) }
+    for chat in ["c2", "c3"] { _ = writes("agent", chat) }
+    _ = writes("customer", "n1")
+    _ = supervisor().put("/topics/slow", `{"work_seconds":62,"park_after_seconds":180}`)
+    expect writes("customer", "r1", topic: "slow").int_at("demand") == 30
+    expect place_of("r1") == "returning with ana"
+
+    expect passes_on(ana, "c1").status() == 200
+    expect place_of("c1") == "returning with nobody" and place_of("r1") == "active with ana"
+    expect load_of("ana") == 90
+    expect passes_on(ana, "c1").text_at("error") == "not_active"
+
+    closes("c2")
+    expect place_of("c1") == "returning with nobody"
+    expect asks(ben).text_at("id") == "c1"
+    expect asks(ana).text_at("id") == "n1"
+  })
+}
+
+test "an answered chat that's passed on is parked with nobody, and comes back ahead of new ones" {
+  with_server(() => {
+    ana = hire("ana")
+    _ = supervisor().put("/topics/general", `{"work_seconds":30,"park_after_seconds":180}`)
+    serves(ana, "a")
+    expect passes_on(supervisor(), "a").status() == 200
+    expect place_of("a") == "parked with nobody" and load_of("ana") == 0
+    expect last_transfer() == "chat a, from ana, cause supervisor, load 30"
+    expect supervisor().get("/moves").text_at("items.2.status") == "parked"
+
+    _ = writes("customer", "fresh")
+    wait(10m)
+    _ = writes("customer", "a")
+    expect place_of("a") == "returning with nobody"
+    expect supervisor().get("/line").text_at("items.0.id") == "a"
+    expect supervisor().get("/topics").int_at("items.0.return_percent") == 50
+    expect asks(ana).text_at("id") == "a"
+  })
+}
+
+test "a chat is passed on if `to` is left out or null, and not if it's mistyped" {
+  (body, status) = each(("", 200), (`{"to":null}`, 200), (`{"to":""}`, 400), (`{"too":"ben"}`, 400))
+  with_server(() => {
+    ana = hire("ana")
+    takes(ana, "a")
+    expect ana.post("/chats/a/transfer", body).status() == status
+    expect place_of("a") == if status == 200 { "returning with nobody" } else { "active with ana" }
+  })
+}
+
+test "a last reply is accepted up to the passing on, and the chat still has no agent" {
+  with_server(() => {
+    ana = hire("ana")
+    takes(ana, "a")
+    asked_again_at = Clock.now() + 5s
+    _ = writes_at("customer", "a", asked_again_at)
+    wait(5s)
+    _ = passes_on(ana, "a")
+    passed_at = time_of_last_move()
+    _ = stop_for(1s)
+
+    expect writes_at("agent", "a", passed_at + 1ms).status() == 409
+    expect writes_at("agent", "a", asked_again_at - 1s).status() == 200
+    expect place_of("a") == "returning with nobody"
+    expect writes_at("agent", "a", passed_at).status() == 200
+    expect place_of("a") == "parked with nobody" and count_of("/line") == 0
+    expect supervisor().get("/reply-delays").int_at("by_load.size") == 0
+
+    _ = writes("customer", "a")
+    expect writes_at("agent", "a", passed_at).status() == 409
   })
 }
 

@@ -28,7 +28,7 @@ pub data Chat {
   agent: Text? = none,
   moved_at: Moment,
   kept_room: Int = 0,
-  is_left_by_shift: Bool = false,  // Whether its latest move was into the line, at a shift's end.
+  is_left_waiting: Bool = false,  // Whether its latest move was from an agent into the line.
 }
 
 pub fn Chat.topic(self) -> Text { @named.sorted_by(((at, _)) => at).last()?.1 else "general" }
@@ -49,6 +49,12 @@ pub fn Chat.demand(self) -> Int {
 pub fn Chat.due_at(self) -> Moment? {
   if @stage == :active and @awaiting_since() is none { return @heard_at + @timing.silence }
   if @kept_room > 0 { @moved_at + 10m } else { none }
+}
+
+fn Chat.leave(edit self, now: Moment) {
+  @is_left_waiting = @awaiting_since() is not none
+  @stage = if @is_left_waiting { :returning } else { :parked }
+  @moved_at = now
 }
 
 pub data Model {
@@ -88,7 +94,7 @@ pub fn Model.line(self) -> List<Text> {
 fn Model.offer(edit self, id: Str, agent: Str, now: Moment) -> Bool {
   if not @agents[agent].is_on_shift { return false }
   if @load(agent) + @chats[id].demand() > @agents[agent].limit { return false }
-  @chats[id] = Chat { ..@chats[id], stage: :active, agent, moved_at: now, is_left_by_shift: false }
+  @chats[id] = Chat { ..@chats[id], stage: :active, agent, moved_at: now, is_left_waiting: false }
   true
 }
 
@@ -139,7 +145,7 @@ pub fn Model.customer_writes(edit self, id: Str, at: Moment, topic: Text?, now: 
 // Returns false if the message is refused.
 pub fn Model.agent_writes(edit self, id: Str, at: Moment, topic: Text?, now: Moment) -> Bool {
   chat = copy @chats.get(id) else return false
-  is_last_reply = chat.is_left_by_shift and at <= chat.moved_at
+  is_last_reply = chat.is_left_waiting and at <= chat.moved_at
   if chat.stage is :new | :returning and not is_last_reply { return false }
 
   writer = if chat.stage == :active and at >= chat.moved_at { chat.agent } else { none }
@@ -152,7 +158,7 @@ pub fn Model.agent_writes(edit self, id: Str, at: Moment, topic: Text?, now: Mom
   @note_message(id, at, topic, now)
   @chats[id].answered.push(at)
   if is_last_reply and @chats[id].awaiting_since() is none {
-    @chats[id] = Chat { ..@chats[id], stage: :parked, is_left_by_shift: false }
+    @chats[id] = Chat { ..@chats[id], stage: :parked, is_left_waiting: false }
   }
 
   true
@@ -177,10 +183,22 @@ fn Model.record_of(self, id: Str, to: Text?, cause: Str, now: Moment) -> Transfe
   Transfer { at: now, chat: id, from, to, cause, load: @load(from), waited }
 }
 
-// Returns "moved", or the reason for a refusal.
-pub fn Model.transfer(edit self, id: Str, to: Str, cause: Str, now: Moment) -> Text {
+fn Model.pass_on(edit self, id: Str, cause: Str, now: Moment) {
+  @transfers.push(@record_of(id, none, cause, now))
+  edit chat = @chats[id]
+  chat.agent = none
+  chat.leave(now)
+}
+
+// Returns "moved", "passed on", or the reason for a refusal.
+pub fn Model.transfer(edit self, id: Str, named: Text?, cause: Str, now: Moment) -> Text {
   if not @chats.has(id) { return "not_found" }
   if @chats[id].stage != :active { return "not_active" }
+  to = named else {
+    @pass_on(id, cause, now)
+    return "passed on"
+  }
+
   if @chats[id].agent == to { return "same_agent" }
   if not @agents[to].is_on_shift { return "off_shift" }
 
@@ -200,10 +218,7 @@ pub fn Model.set_shift(edit self, agent: Str, is_on_shift: Bool, now: Moment) {
   for _, edit chat in @chats {
     if is_on_shift or chat.agent != agent { continue }
     chat.kept_room = 0
-    if chat.stage != :active { continue }
-    chat.is_left_by_shift = chat.awaiting_since() is not none
-    chat.stage = if chat.is_left_by_shift { :returning } else { :parked }
-    chat.moved_at = now
+    if chat.stage == :active { chat.leave(now) }
   }
 }
 

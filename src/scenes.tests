@@ -41,6 +41,10 @@ pub fn transfers(caller: TestClient, chat: Str, to: Str) -> Reply {
   caller.post("/chats/{chat}/transfer", json.object().put("to", to).finish())
 }
 
+pub fn passes_on(caller: TestClient, chat: Str) -> Reply {
+  caller.post("/chats/{chat}/transfer", `{}`)
+}
+
 // A new customer writes, and the agent takes the chat.
 pub fn takes(agent: TestClient, chat: Str, topic: Str = "general") {
   _ = writes("customer", chat, topic)
@@ -57,8 +61,9 @@ pub fn closes(chat: Str) {
   expect chat_system().post("/chats/{chat}/close", "").status() == 204
 }
 
-// As in "parked with ana".
+// As in "parked with ana", or "parked with nobody".
 pub fn place_of(chat: Str) -> Text {
   shown = chat_system().get("/chats/{chat}")
-  "{shown.text_at("status")} with {shown.text_at("agent")}"
+  agent = json.parse(shown.body).at("agent").opt_text() else "nobody"
+  "{shown.text_at("status")} with {agent}"
 }

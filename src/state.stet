@@ -38,6 +38,7 @@ pub ChatIndexes is store.Indexes<Text, Chat> {
         @line.add((0, since))
         @returning_to.add((agent, since))
       }
+      :passed_on(_, _) => @line.add((0, since))
       :new => @line.add((1, since))
       :active(_, _) | :parked(_, _) => {}
     }
@@ -141,7 +142,7 @@ pub fn State.returning_to(self, agent_id: Str) -> List<Text> {
 fn State.is_anyone_returning(self) -> Bool {
   claim result == any id: Text { @chats.row(id)?.stage() == :returning }
 
-  not @chats.all_by(it => it.returning_to).limit(1).keys().is_empty()
+  not @chats.all_by(it => it.line).under(0).limit(1).keys().is_empty()
 }
 
 // Whether this is a returning customer who would fit their earlier agent.
@@ -341,7 +342,8 @@ pub State is saved_state.Stored {
     proved require kept_stays_active
 
     serves_nobody_new = chats.all_changes(before.chats, (_, old_chat, chat) => {
-      chat?.agent() is none or old_chat?.agent() is not none
+      chat?.stage() is none | some(:new)
+        or old_chat?.stage() is some(:active | :parked | :returning)
     })
 
     returning_first = serves_nobody_new or not after.is_anyone_returning()

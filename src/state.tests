@@ -105,7 +105,7 @@ test "a chat can't be moved to another agent without an assignment or a record" 
 }
 
 fn transfer_quiet(edit state: State, record: Transfer) {
-  _ = state.chats.update("quiet", chat => chat.transfer(record.to else never, now))
+  _ = state.chats.update("quiet", chat => chat.transfer(record.to, now))
   state.transfers.insert("2", record)
 }
 
@@ -113,6 +113,12 @@ expect rule_broken_by(state => transfer_quiet(edit state, transfer_of_quiet(to: 
 
 expect rule_broken_by(state => transfer_quiet(edit state, transfer_of_quiet(to: "ana")))
   == "a chat is assigned only within its agent's limit"
+
+expect rule_broken_by(state => transfer_quiet(edit state, transfer_of_quiet(to: none))) is none
+
+expect rule_broken_by(state => {
+  _ = state.chats.update("quiet", chat => chat.transfer(none, now))
+}) == "a chat only changes agents from the line, or on the record"
 
 test "a transfer needs a new record, of that chat, those agents and that time" {
   right = transfer_of_quiet(to: "ben")

@@ -71,12 +71,19 @@ fn close(caller: ChatSystem, request: Request, id: Name) -> Response {
   })
 }
 
-data Handover is Json { to: Name }
+data Handover is Json { to: Name? }
 
-fn transfer(caller: AgentOrSupervisor, request: Request, id: Name, handover: Handover) -> Response {
+fn transfer(
+  caller: AgentOrSupervisor,
+  request: Request,
+  id: Name,
+  body: http.Body,
+  handover: http.Later<Handover>,
+) -> Response {
+  to = if body.bytes.is_empty() { none } else { handover.read().to }
   database.write(request, caller.by, (state, tx) => {
     cause = caller.permit_transfer(from: state.chat(id).active_agent())
-    dispatch.change_hands(edit state, edit tx, id, handover.to, cause)
+    dispatch.change_hands(edit state, edit tx, id, to, cause)
     http.json_of(200, view_chat(id, state.chat(id)))
   })
 }
