@@ -8,6 +8,9 @@ import ./topic { Percent, Timing }
 
 const hold_time = 10m
 
+// How long a chat that's passed on is kept from the agent whom it left.
+const withholding_time = 2m
+
 // How long the chat system has, after a start, to post what was written while the service was down.
 const max_retry_time = 1m
 
@@ -94,6 +97,10 @@ pub fn Chat.weight(self) -> Size {
 pub fn Chat.has_hold(self) -> Bool { @status is :parked(_, some(_)) }
 
 pub fn Chat.is_in_line(self) -> Bool { @stage() is :new | :returning }
+
+pub fn Chat.is_withheld_from(self, agent: Str, now: Moment) -> Bool {
+  @status is :passed_on(from, at) and from == agent and now < at + withholding_time
+}
 
 // When the chat takes its next step, if nobody writes before then.
 pub fn Chat.due_at(self) -> Moment? {

@@ -161,9 +161,13 @@ fn Center.pass(edit self, time: Duration) {
 
 fn Center.ask(edit self, agent: Str) {
   waiting = @state.chats.all().to_list().filter(((_, chat)) => chat.stage() is :new | :returning)
-  front =
-    waiting.min_by(((id, chat)) => (chat.stage() == :new, chat.rhythm.awaiting_since else @now, id))
-  fits = front is some((_, chat)) and @fits(agent, chat.demand())
+  front = waiting.min_by(((id, chat)) => {
+    (chat.stage() == :new, @has_just_left(id, agent), chat.rhythm.awaiting_since else @now, id)
+  })
+
+  fits = front is some((id, chat)) and @fits(agent, chat.demand()) and not @has_just_left(id, agent)
+  expect front?.0 == @model.front(agent, @now)
+  if front?.0 != @model.line().first() { @seen.add("skipped") }
   outcome = @model.asks(agent, @now)
 
   var tx = saved_state.fake_tx(agent, @now)
@@ -177,6 +181,12 @@ fn Center.ask(edit self, agent: Str) {
       @seen.add(refusal.reason.name)
     }
   }
+}
+
+// This goes by the record, and by the model for whether the chat has had an agent since.
+fn Center.has_just_left(self, id: Str, agent: Str) -> Bool {
+  last = @model.transfers.last_where(row => row.chat == id) else return false
+  @model.chats[id].agent is none and last.from == agent and @now < last.at + 120s
 }
 
 fn Center.load(self, agent: Str) -> Int {
@@ -382,7 +392,7 @@ test "the rules hold through a day of chats that change hands" {
 
   center.compare_delays()
   center.compare_transfers()
-  expect center.seen.has("moved") and center.seen.has("passed on")
+  expect ["moved", "passed on", "passed_on", "skipped"].all(event => center.seen.has(event))
 }
 
 test "kept room goes to the customer it was kept for, and not to one who came back earlier" {

@@ -807,13 +807,14 @@ test "an agent may begin thirty shifts at once and then one every two minutes, a
 }
 
 // The writes that an agent's key allows.
-type AgentWrite = ask | begin_shift | end_shift
+type AgentWrite = ask | pass_on | begin_shift | end_shift
 
 fn repeat_writes(agent: TestClient, pattern: [AgentWrite], times: Size) {
   for _ in 0..times {
     for write in pattern {
       _ = match write {
         :ask => asks(agent)
+        :pass_on => passes_on(agent, "a")
         :begin_shift => set_own_shift(agent, true)
         :end_shift => set_own_shift(agent, false)
       }
@@ -821,7 +822,7 @@ fn repeat_writes(agent: TestClient, pattern: [AgentWrite], times: Size) {
   }
 }
 
-test "whatever an agent repeats in a rush, it soon adds no more moves or refusals" {
+test "whatever an agent repeats in a rush, it soon adds no more moves, refusals or transfers" {
   set_time_limit(5m)
   pattern = [each(AgentWrite.all), each(AgentWrite.all), each(AgentWrite.all)]
   with_server(() => {
@@ -830,7 +831,7 @@ test "whatever an agent repeats in a rush, it soon adds no more moves or refusal
     _ = asks(ana)
     repeat_writes(ana, pattern, times: 35)
 
-    lists = ["/moves", "/refusals?limit=200"]
+    lists = ["/moves", "/refusals?limit=200", "/transfers"]
     sizes = lists.map(path => supervisor().get(path).int_at("items.size"))
     expect sizes.all(size => size < 200)
     repeat_writes(ana, pattern, times: 3)
@@ -1116,9 +1117,64 @@ test "a chat that's passed on goes to the next agent who asks, and its room is h
     expect passes_on(ana, "c1").text_at("error") == "not_active"
 
     closes("c2")
-    expect place_of("c1") == "returning with nobody"
+    expect asks(ana).text_at("reason") == "passed_on"
+    logged = supervisor().get("/refusals?agent=ana")
+    expect logged.text_at("items.0.reason") == "passed_on"
+    expect logged.json_at("items.0.front") == `{"chat":"c1","demand":30,"is_returning":true}`
     expect asks(ben).text_at("id") == "c1"
     expect asks(ana).text_at("id") == "n1"
+  })
+}
+
+test "an agent skips a chat that they passed on, for two minutes and across a restart" {
+  with_server(() => {
+    (ana, ben) = (hire("ana"), hire("ben"))
+    takes(ana, "c1")
+    takes(ben, "r2")
+    _ = set_own_shift(ben, false)
+    _ = passes_on(ana, "c1")
+    passed_at = Clock.now()
+
+    expect asks(ana).text_at("id") == "r2"
+    expect asks(ana).text_at("reason") == "passed_on"
+    _ = stop_for(1s)
+    wait_until(passed_at + 119s)
+    expect asks(ana).text_at("reason") == "passed_on"
+    wait_until(passed_at + 121s)
+    expect place_of("c1") == "returning with nobody"
+    expect asks(ana).text_at("id") == "c1"
+  })
+}
+
+test "however many chats an agent has passed on, they're offered the returning customer behind" {
+  count = each(1..=5)
+  with_server(() => {
+    (ana, ben) = (hire("ana", limit: 500), hire("ben"))
+    for i in 0..count { takes(ana, "c{i}") }
+    takes(ben, "behind")
+    _ = writes("customer", "fresh")
+    for i in 0..count { _ = passes_on(ana, "c{i}") }
+    expect asks(ana).text_at("front.chat") == "c0"
+
+    _ = passes_on(ben, "behind")
+    expect asks(ana).text_at("id") == "behind"
+    _ = set_own_shift(ana, false)
+    expect asks(ana).text_at("reason") == "off_shift"
+  })
+}
+
+test "a chat that's parked when it's passed on is withheld too, until it's had another agent" {
+  with_server(() => {
+    (ana, ben) = (hire("ana"), hire("ben"))
+    serves(ana, "a")
+    _ = passes_on(ana, "a")
+    takes(ana, "fresh")
+    _ = writes("customer", "a")
+    expect asks(ana).text_at("reason") == "passed_on"
+
+    _ = asks(ben)
+    _ = passes_on(ben, "a")
+    expect asks(ana).text_at("id") == "a"
   })
 }
 

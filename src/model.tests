@@ -28,7 +28,8 @@ pub data Chat {
   agent: Text? = none,
   moved_at: Moment,
   kept_room: Int = 0,
-  is_left_waiting: Bool = false,  // Whether its latest move was from an agent into the line.
+  passed_on: (Text, Moment)? = none,  // From whom, and when, until it has an agent again.
+  is_left_waiting: Bool = false,      // Whether its latest move was from an agent into the line.
 }
 
 pub fn Chat.topic(self) -> Text { @named.sorted_by(((at, _)) => at).last()?.1 else "general" }
@@ -94,7 +95,15 @@ pub fn Model.line(self) -> List<Text> {
 fn Model.offer(edit self, id: Str, agent: Str, now: Moment) -> Bool {
   if not @agents[agent].is_on_shift { return false }
   if @load(agent) + @chats[id].demand() > @agents[agent].limit { return false }
-  @chats[id] = Chat { ..@chats[id], stage: :active, agent, moved_at: now, is_left_waiting: false }
+  @chats[id] = Chat {
+    ..@chats[id],
+    stage: :active,
+    agent,
+    moved_at: now,
+    is_left_waiting: false,
+    passed_on: none,
+  }
+
   true
 }
 
@@ -164,10 +173,29 @@ pub fn Model.agent_writes(edit self, id: Str, at: Moment, topic: Text?, now: Mom
   true
 }
 
+fn Model.skips(self, id: Str, agent: Str, now: Moment) -> Bool {
+  @chats[id].passed_on is some((from, at)) and from == agent and now - at < 120s
+}
+
+// Who is offered to the agent, or else the first who was skipped.
+pub fn Model.front(self, agent: Str, now: Moment) -> Text? {
+  var skipped = List<Text>()
+  for id in @line() {
+    if @skips(id, agent, now) {
+      skipped.push(id)
+    } else if skipped.is_empty() or @chats[id].stage == :returning {
+      return id
+    }
+  }
+
+  skipped.first()
+}
+
 // Returns "assigned", or the reason for a refusal.
 pub fn Model.asks(edit self, agent: Str, now: Moment) -> Text {
   if not @agents[agent].is_on_shift { return "off_shift" }
-  [id, ..] = @line() else return "nobody_waiting"
+  id = @front(agent, now) else return "nobody_waiting"
+  if @skips(id, agent, now) { return "passed_on" }
   if @offer(id, agent, now) { "assigned" } else { @why_no_room(id, agent) }
 }
 
@@ -186,6 +214,7 @@ fn Model.record_of(self, id: Str, to: Text?, cause: Str, now: Moment) -> Transfe
 fn Model.pass_on(edit self, id: Str, cause: Str, now: Moment) {
   @transfers.push(@record_of(id, none, cause, now))
   edit chat = @chats[id]
+  chat.passed_on = (chat.agent else never, now)
   chat.agent = none
   chat.leave(now)
 }

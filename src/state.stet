@@ -325,6 +325,21 @@ pub State is saved_state.Stored {
       tx.keeps_rule("a chat that changes hands keeps its demand, wait and silence", rest_is_kept)
     proved require kept_rest_is_kept
 
+    // Until the chat has another agent, it remembers whom it left, and when.
+    not_given_back = chats.all_changes(before.chats, (_, old_chat, new_chat) => {
+      (some(was), some(chat)) = (old_chat, new_chat) else return true
+      match (was.status, chat.status) {
+        (:active(agent, _), :passed_on(from, at)) => from == agent and at == tx.now
+        (:passed_on(from, at), :active(agent, _)) => agent != from or at + 120s <= tx.now
+        (:passed_on(_, _), _) | (_, :passed_on(_, _)) => chat.status == was.status
+        else => true
+      }
+    })
+
+    kept_not_given_back =
+      tx.keeps_rule("a chat that's passed on isn't given straight back", not_given_back)
+    proved require kept_not_given_back
+
     stays_active = chats.all_changes(before.chats, (_, old_chat, new_chat) => {
       (some(was), some(chat)) = (old_chat, new_chat) else return true
       :active(id, _) = was.status else return true

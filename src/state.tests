@@ -18,6 +18,12 @@ fn returning_chat(agent: Str) -> Chat {
   chat
 }
 
+fn passed_on_chat(from: Str, at: Moment = now) -> Chat {
+  var chat = active_chat(from)
+  chat.transfer(none, at)
+  chat
+}
+
 fn answered_chat(agent: Str) -> Chat {
   var chat = active_chat(agent)
   _ = chat.hear_agent(now + 1s, now)
@@ -37,7 +43,8 @@ fn add_history(edit state: State) {
   state.delays.insert(("ana", now, 30, 1), delays.Tally.of(1s))
 }
 
-// Ana is full, and one of her customers is waiting for her. Ben is idle, and Cy has a quiet chat.
+// Ana is full, and one of her customers is waiting for her. Ben is idle, and Cy has a quiet chat
+// and has just passed on another.
 fn rule_broken_by(make_edit: fn(edit State), at: Moment = now) -> Text? {
   var before = State {}
   for id in ["ana", "ben", "cy"] {
@@ -48,6 +55,7 @@ fn rule_broken_by(make_edit: fn(edit State), at: Moment = now) -> Text? {
   before.chats.insert("back", returning_chat("ana"))
   before.chats.insert("fresh", new_chat())
   before.chats.insert("quiet", answered_chat("cy"))
+  before.chats.insert("passed", passed_on_chat("cy"))
   add_history(edit before)
 
   var after = copy before, tx = saved_state.fake_tx("", at)
@@ -144,6 +152,30 @@ test "a transfer can't change a chat's demand, its wait or its silence" {
       else => { _ = chat.hear_agent(now + 2s, now + 2s) }
     })
   }) == "a chat that changes hands keeps its demand, wait and silence"
+}
+
+test "a chat that's passed on can't go straight back, or forget whom it left and when" {
+  rule = "a chat that's passed on isn't given straight back"
+  expect rule_broken_by(state => state.chats.put("passed", active_chat("ben"))) is none
+  back = active_chat("cy")
+  expect rule_broken_by(state => state.chats.put("passed", back), at: now + 120s - 1ms) == rule
+  expect rule_broken_by(state => state.chats.put("passed", back), at: now + 120s) is none
+
+  for forgetful in [passed_on_chat("ben"), passed_on_chat("cy", now - 1s)] {
+    expect rule_broken_by(state => state.chats.put("passed", forgetful)) == rule
+  }
+
+  expect rule_broken_by(state => {
+    _ = state.chats.update("quiet", chat => chat.transfer(none, now - 1s))
+    state.transfers.insert("2", transfer_of_quiet(to: none))
+  }) == rule
+}
+
+test "a customer who was passed on goes ahead of a new one, as any returning one does" {
+  expect rule_broken_by(state => {
+    close(edit state, "back")
+    state.chats.put("fresh", active_chat("cy"))
+  }) == "no new customer is served while a returning one waits"
 }
 
 fn park(edit state: State, id: Str) {
