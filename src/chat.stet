@@ -42,7 +42,11 @@ pub type Chat {
   // message's own time, so that a chat isn't parked between the messages of a backlog.
   pub readonly heard_at: Moment,
 
-  // When the timer looks again, if the silence was up too soon after a start.
+  // When the message that began the customer's latest wait reached this service, or else the latest
+  // reply that answered part of it. An older build didn't save this.
+  pub readonly wait_heard_at: Moment? = none,
+
+  // When the timer looks again, if the chat fell due too soon after a start.
   put_off_until: Moment? = none,
 
   // If the chat is in line because its agent's shift ended or it was passed on, this is when.
@@ -58,7 +62,14 @@ pub Chat is store.Row { left_at as "shift_ended_at" }
 pub Chat is Equal
 
 pub fn Chat.new(topic: Name, timing: Timing, first_message_at: Moment, now: Moment) -> Chat {
-  Chat { topic, timing, rhythm: Rhythm(first_message_at), status: :new, heard_at: now }
+  Chat {
+    topic,
+    timing,
+    rhythm: Rhythm(first_message_at),
+    status: :new,
+    heard_at: now,
+    wait_heard_at: now,
+  }
 }
 
 pub fn Chat.demand(self) -> Demand { attention.demand(@timing.work_seconds, @rhythm.pause) }
@@ -106,11 +117,15 @@ pub fn Chat.is_withheld_from(self, agent: Str, now: Moment) -> Bool {
 pub fn Chat.due_at(self) -> Moment? {
   match @status {
     :new | :returning(_) | :passed_on(_, _) => none
-    :active(_, _) => if @rhythm.is_awaiting_reply() {
-      none
-    } else {
-      silent_at = @heard_at + @timing.park_after()
-      max(silent_at, @put_off_until else silent_at)
+    :active(_, assigned_at) => {
+      due = if @rhythm.awaiting_since is some(since) {
+        answer_within = Duration.from_seconds(try @timing.answer_within_seconds)
+        max(assigned_at, @wait_heard_at else since) + answer_within
+      } else {
+        @heard_at + @timing.park_after()
+      }
+
+      max(due, @put_off_until else due)
     }
     :parked(_, hold) => hold?.until
   }
@@ -123,6 +138,7 @@ pub spec fn Chat.differs_only_in_status(self, other: Chat) -> Bool {
     and @timing == other.timing
     and identical(@rhythm, other.rhythm)
     and @heard_at == other.heard_at
+    and @wait_heard_at == other.wait_heard_at
     and @put_off_until == other.put_off_until
 }
 
@@ -144,7 +160,9 @@ pub fn Chat.hear_customer(edit self, at: Moment, now: Moment) {
   claim @agent() == (old self).agent()
 
   if at > @rhythm.latest_at() { @heard_at = now }
+  was_waiting = @rhythm.is_awaiting_reply()
   @rhythm.hear_customer(at)
+  if @rhythm.is_awaiting_reply() and not was_waiting { @wait_heard_at = now }
   if @status is :parked(agent, _) and @rhythm.is_awaiting_reply() { @status = :returning(agent) }
 }
 
@@ -170,6 +188,8 @@ pub fn Chat.hear_agent(edit self, at: Moment, now: Moment) -> Duration? {
   if not @rhythm.is_awaiting_reply() {
     if @status is :returning(agent) { @status = :parked(agent, none) }
     @left_at = none
+  } else if delay is not none {
+    @wait_heard_at = now
   }
 
   // An earlier agent's reply may be posted after the chat has moved on.
@@ -196,8 +216,8 @@ pub fn Chat.transfer(edit self, to: Text?, now: Moment) {
   }
 }
 
-// Takes the step that `due_at` gives the time of: a silent chat is parked, and later its hold ends.
-// `uptime` is how long ago the service started.
+// Takes the step that `due_at` gives the time of: an unanswered chat is passed on, and a silent one
+// is parked, and later its hold ends. `uptime` is how long ago the service started.
 pub fn Chat.time_out(edit self, return_percent: Percent, uptime: Duration, now: Moment) {
   require @due_at() is some(due) and due <= now
 
@@ -206,6 +226,8 @@ pub fn Chat.time_out(edit self, return_percent: Percent, uptime: Duration, now: 
     @put_off_until = now + (retry_time - uptime)
     return
   }
+
+  if @rhythm.is_awaiting_reply() { return @transfer(none, now) }
 
   hold = Hold { points: (@demand() * return_percent).ceil_div(100), until: now + hold_time }
   @status = match @status {
@@ -224,4 +246,12 @@ pub fn Chat.release(edit self, now: Moment) {
   } else {
     @status = :parked(agent, none)
   }
+}
+
+test "a wait that an older build saved is timed from its first message, whatever lines follow" {
+  (start, timing) = (Moment.epoch(), Timing { ..topic.unknown.timing, answer_within_seconds: 60 })
+  var chat = Chat { ..Chat("general", timing, start + 5s, start + 5s), wait_heard_at: none }
+  chat.assign("ana", start)
+  chat.hear_customer(start + 20s, start + 20s)
+  expect chat.due_at() == start + 65s
 }

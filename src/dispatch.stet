@@ -107,21 +107,35 @@ pub fn close(edit state: State, id: Str, now: Moment) {
 }
 
 // Called for a chat whose `due_at` has come.
-pub fn time_out(edit state: State, id: Str, uptime: Duration, now: Moment) {
+pub fn time_out(edit state: State, edit tx: Tx, id: Str, uptime: Duration) {
   claim if (old state).is_settled() { state.is_settled() }
 
-  // A silent chat is parked just when the chat system has had its time to retry.
-  claim if (old state).chats.row(id) is some(was) and was.stage() == :active {
+  // A silent chat is parked, and an unanswered one passed on, just when the chat system has had its
+  // time to retry.
+  claim if (old state).chats.row(id) is some(was) and was.status is :active(agent, _) {
     has_had_time = uptime >= 60s or uptime >= was.timing.park_after()
-    state.chats.row(id)?.stage() == if has_had_time { :parked } else { :active }
+    state.chats.row(id) is some(chat)
+      and if not has_had_time {
+        chat.status == was.status
+      } else if was.rhythm.is_awaiting_reply() {
+        chat.stage() == :returning and chat.status == :passed_on(agent, tx.now)
+      } else {
+        chat.stage() == :parked and chat.agent() == agent
+      }
   }
 
-  var chat = state.chats.get(id) else panic("a chat that's due is open")
+  earlier = state.chats.get(id) else panic("a chat that's due is open")
+  agent_id = earlier.agent() else panic("a chat that's due has an agent")
+  var chat = earlier
   if chat.has_hold() { learn(edit state, chat.topic, has_returned: false) }
-  chat.time_out(state.topic(chat.topic).return_percent, uptime, now)
+  chat.time_out(state.topic(chat.topic).return_percent, uptime, tx.now)
+  if chat.agent() is none {
+    record_transfer(edit state, edit tx, id, to: none, cause: :unanswered)
+  }
+
   state.chats.put(id, chat)
   proof frees_only_its_agent(old state, state, id)
-  if chat.agent() is some(agent_id) { hand_back(edit state, agent_id, now) }
+  hand_back(edit state, agent_id, tx.now)
 }
 
 // With nobody to go to, the chat is passed on.
@@ -136,10 +150,21 @@ pub fn change_hands(edit state: State, edit tx: Tx, id: Str, to: Text?, cause: C
 
   if to is some(agent_id) { check_room(state, agent_id, chat.demand()) }
 
-  state.transfers.insert(tx.new_id(), Transfer(id, chat, to, cause, state.load(from), tx.now))
+  record_transfer(edit state, edit tx, id, to, cause)
   chat.transfer(to, tx.now)
   state.chats.put(id, chat)
   hand_back(edit state, from, tx.now)
+}
+
+// This comes just before the chat's row is changed.
+fn record_transfer(edit state: State, edit tx: Tx, id: Str, to: Text?, cause: Cause) {
+  chat = state.chats.get(id) else panic("a chat that changes hands is open")
+  :active(from, assigned_at) = chat.status else panic("only an active chat changes hands")
+
+  // A message may be dated up to a minute ahead.
+  waited = chat.rhythm.awaiting_since.map(since => max(tx.now - max(since, assigned_at), 0s))
+  transfer = Transfer { at: tx.now, chat: id, from, to, cause, load: state.load(from), waited }
+  state.transfers.insert(tx.new_id(), transfer)
 }
 
 // The caller may be another agent, so the failure has no load or limit in it.

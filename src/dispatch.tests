@@ -104,6 +104,7 @@ fn Center.apply(edit self, step: Step) {
       @state.topics.put(topics[about], Topic { ..@state.topic(topics[about]), timing })
       edit topic = @model.topics.get_or_insert(topics[about], model.Topic {})
       (topic.work, topic.silence) = (1s * timing.work_seconds, 1s * timing.park_after_seconds)
+      topic.answer_within = timing.answer_within_seconds.map(seconds => 1s * seconds)
     }
     :seconds_pass(seconds) => return @pass(1s * seconds)
     :seconds_down(seconds) => {
@@ -149,10 +150,11 @@ fn Center.transfer(edit self, id: Str, to: Text?) {
 
 fn Center.pass(edit self, time: Duration) {
   @now += time
+  var tx = saved_state.fake_tx("", @now)  // Two of these with the same time make the same ids.
   for id in @model.chats.keys() {
     if @state.chat(id).due_at() is some(due) and due <= @now {
       before = copy @state
-      time_out(edit @state, id, @now - @model.started_at, @now)
+      time_out(edit @state, edit tx, id, @now - @model.started_at)
       @model.time_out(id, @now)
       @check_change(before)
     }
@@ -245,10 +247,9 @@ fn Center.compare_with_model(self) {
     expect (id, chat.stage().name, chat.agent()) == (id, plain.stage.name, plain.agent)
     expect chat.topic == plain.topic() and chat.demand() == plain.demand()
     expect chat.rhythm.awaiting_since == plain.awaiting_since()
-    if plain.stage == :active and plain.due_at() is some(silent_at) and silent_at <= @now {
-      // The timer may have put it off, but never past the time to retry.
-      expect chat.due_at() is some(due)
-        and silent_at <= due <= max(silent_at, @model.retries_end(id))
+    if plain.stage == :active and plain.due_at() is some(up_at) and plain.is_put_off {
+      // It stays put off if it changes hands, but never past the time to retry.
+      expect chat.due_at() is some(due) and up_at <= due <= max(up_at, @model.retries_end(id))
     } else {
       expect chat.due_at() == plain.due_at()
     }
@@ -289,9 +290,7 @@ fn Center.compare_transfers(self) {
     model.Transfer { at, chat, from, to, cause: cause.name, load, waited }
   })
 
-  // Ids are only in order within a real store.
-  expect saved.sorted_by(row => (row.at, row.chat))
-    == @model.transfers.sorted_by(row => (row.at, row.chat))
+  expect saved == @model.transfers
 }
 
 test "the rules hold after any steps" (steps: List<Step>) {
@@ -377,7 +376,7 @@ test "the rules hold through a day of chats that change hands" {
   var center = Center(), rng = random.new(each(0..4))
   for _ in 0..2_000 {
     which: Which = rng.below(5)
-    center.apply(match rng.below(30) {
+    center.apply(match rng.below(31) {
       0..=5 => :customer_writes(which, draw_topic(edit rng), draw_date(edit rng))
       6..=12 => :agent_writes(which, draw_topic(edit rng), draw_date(edit rng))
       13..=18 => :asks(rng.below(2))
@@ -386,6 +385,15 @@ test "the rules hold through a day of chats that change hands" {
       25 => :shift(rng.below(2), rng.below(4) > 0)
       26 => :closes(which)
       27 => :seconds_down(u8(rng.below(100)))
+      28 => {
+        timing = Timing {
+          work_seconds: 1 + rng.below(60),
+          park_after_seconds: 10 + rng.below(110),
+          answer_within_seconds: if rng.below(4) > 0 { 10 + rng.below(60) } else { none },
+        }
+
+        :retime(rng.below(4), timing)
+      }
       else => :seconds_pass(u8(rng.below(100)))
     })
   }
@@ -393,6 +401,7 @@ test "the rules hold through a day of chats that change hands" {
   center.compare_delays()
   center.compare_transfers()
   expect ["moved", "passed on", "passed_on", "skipped"].all(event => center.seen.has(event))
+  expect center.model.transfers.any(row => row.cause == "unanswered")
 }
 
 test "kept room goes to the customer it was kept for, and not to one who came back earlier" {

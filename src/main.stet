@@ -21,7 +21,7 @@ import ./routes/topics
 import ./state { database }
 
 claim never uses chat.Chat.assign except [dispatch.assign_if_room]
-claim never uses chat.Chat.transfer except [dispatch.change_hands]
+claim never uses chat.Chat.transfer except [dispatch.change_hands, dispatch.time_out]
 claim never uses chat.Chat.time_out except [dispatch.time_out]
 
 // Only a posted message counts as a reply.
@@ -45,7 +45,7 @@ fn add_routes(edit router: http.Router<Text>) {
     jobs.when_due(
       database,
       state => state.chats.times(it => it.due),
-      (state, tx, id) => dispatch.time_out(edit state, id, Clock.monotonic() - started, tx.now),
+      (state, tx, id) => dispatch.time_out(edit state, edit tx, id, Clock.monotonic() - started),
     )
   })
 }

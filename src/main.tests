@@ -1231,11 +1231,161 @@ test "a last reply is accepted up to the passing on, and the chat still has no a
   })
 }
 
+// Sets the topic "general", and waits out the time that the chat system has after a start.
+fn require_answers_in_ten_seconds(park_after: Int = 180) {
+  timing = json.object()
+    .put("work_seconds", 30)
+    .put("park_after_seconds", park_after)
+    .put("answer_within_seconds", 10)
+  expect supervisor().put("/topics/general", timing.finish()).int_at("answer_within_seconds") == 10
+  wait(1m)
+}
+
+// The timer takes up to a second to notice a chat that a change has made due at once.
+const timer_lag = 1.1s
+
+fn expect_passing_on(chat: Str, at: Moment) {
+  wait_until(at - 500ms)
+  expect place_of(chat) == "active with ana"
+  wait_until(at + 500ms)
+  expect place_of(chat) == "returning with nobody"
+}
+
+test "a chat that goes unanswered is passed on by itself, and takes a last reply" {
+  with_server(() => {
+    require_answers_in_ten_seconds()
+    ana = hire("ana")
+    began = Clock.now()
+    _ = writes_at("customer", "a", began)
+    wait_until(began + 15s)
+    _ = asks(ana)
+    _ = writes_at("customer", "a", began + 20s)
+
+    expect_passing_on("a", at: began + 25s)
+    expect chat_system().get("/chats/a").json_at("awaiting_since") == json.encode(began)
+    expect last_transfer() == "chat a, from ana, cause unanswered, load 30, waited 10"
+    expect ana.get("/agents/ana").json_at("on_shift") == "true"
+    expect asks(ana).text_at("reason") == "passed_on"
+
+    wait_until(began + 27s)
+    expect writes_at("agent", "a", began + 26s).status() == 409
+    expect writes_at("agent", "a", began + 24s).status() == 200
+    expect place_of("a") == "parked with nobody"
+    expect supervisor().get("/reply-delays").int_at("by_load.size") == 0
+  })
+}
+
+test "the time to answer runs from when a message is posted, and only if the topic has one" {
+  with_server(() => {
+    require_answers_in_ten_seconds()
+    ana = hire("ana")
+    serves(ana, "a")
+    serves(ana, "b", topic: "patient")
+    wait(2m)
+
+    now = Clock.now()
+    _ = writes_at("customer", "a", now - 1m)
+    _ = writes_at("customer", "b", now - 1m, "patient")
+    expect_passing_on("a", at: now + 10s)
+    wait(1h)
+    expect place_of("b") == "active with ana"
+  })
+}
+
+test "a topic's time to answer is from 10 s to a day, and leaving it out ends it" {
+  with_server(() => {
+    for (seconds, status) in [(9, 400), (86_401, 400), (10, 200), (86_400, 200)] {
+      timing = json.object()
+        .put("work_seconds", 30)
+        .put("park_after_seconds", 180)
+        .put("answer_within_seconds", seconds)
+      expect supervisor().put("/topics/a", timing.finish()).status() == status
+    }
+
+    expect supervisor().get("/topics").int_at("items.0.answer_within_seconds") == 86_400
+    _ = supervisor().put("/topics/a", `{"work_seconds":30,"park_after_seconds":180}`)
+    expect not supervisor().get("/topics").contains("answer_within_seconds")
+  })
+}
+
+test "a topic's new time to answer applies from a chat's next message, to the wait so far" {
+  with_server(() => {
+    takes(hire("ana"), "a")
+    require_answers_in_ten_seconds()
+    expect place_of("a") == "active with ana"
+    _ = writes("customer", "a")
+    wait(timer_lag)
+    expect place_of("a") == "returning with nobody"
+  })
+}
+
+test "a transfer or a reply to part of the wait restarts the time to answer, and a repeat doesn't" {
+  with_server(() => {
+    require_answers_in_ten_seconds()
+    (_, ben) = (hire("ana"), hire("ben"))
+    takes(ben, "a")
+    began = Clock.now()
+    _ = writes_at("customer", "a", began + 8s)
+    _ = transfers(ben, "a", to: "ana")
+
+    for after in [16s, 20s] {
+      wait_until(began + after)
+      expect writes_at("agent", "a", began + 5s).text_at("status") == "active"
+    }
+
+    _ = writes_at("customer", "a", began + 6s)
+    expect_passing_on("a", at: began + 26s)
+  })
+}
+
+test "after a start, passing on is put off for as long as parking is" {
+  with_server(() => {
+    require_answers_in_ten_seconds(park_after: 20)
+    ana = hire("ana")
+    for chat in ["first", "second"] { takes(ana, chat) }
+    started = stop_for(15s)
+    wait(5s)
+    expect writes_at("agent", "first", started - 10s).status() == 200
+
+    expect_passing_on("second", at: started + 20s)
+    expect place_of("first") == "active with ana" and count_of("/transfers") == 1
+  })
+}
+
+test "the room that an unanswered chat frees goes to a returning customer" {
+  with_server(() => {
+    return_to_a_full_desk(hire("ana", limit: 90))
+    require_answers_in_ten_seconds()
+    _ = writes("customer", "a")
+    wait(timer_lag)
+    expect place_of("a") == "returning with nobody" and place_of("back") == "active with ana"
+  })
+}
+
+test "a reply that's posted just as its time is up is accepted, and counted or recorded once" {
+  early = each(2ms, 0ms, -1ms)
+  with_server(() => {
+    require_answers_in_ten_seconds()
+    takes(hire("ana"), "a")
+    due = time_of_last_move() + 10s
+    simulate(only: [], () => {
+      wait_until(due - early)
+      expect writes_at("agent", "a", due - 1s).status() == 200
+      wait(1m)
+    })
+
+    replies = supervisor().get("/reply-delays").int_at("by_load.size")
+    expect (place_of("a"), replies, count_of("/transfers")) is ("active with ana", 1, 0)
+      | ("parked with nobody", 0, 1)
+  })
+}
+
 // The access test calls whoever is kept apart a customer. Here that's an agent.
 fn set_up_agent(name: Str) -> Customer {
   agent = hire(name, limit: 70)
   _ = asks(agent)
-  _ = supervisor().put("/topics/quick", `{"work_seconds":30,"park_after_seconds":10}`)
+  timing = `{"work_seconds":30,"park_after_seconds":10,"answer_within_seconds":10}`
+  _ = supervisor().put("/topics/quick", timing)
   for chat in ["{name}-done", "{name}-open"] { serves(agent, chat, topic: "quick") }
   _ = hire("{name}-mate")
   expect transfers(agent, "{name}-done", to: "{name}-mate").status() == 200

@@ -2,7 +2,14 @@
 // so that one slip can't change both. dispatch.tests runs the two side by side.
 
 pub data Agent { limit: Int, is_on_shift: Bool = true }
-pub data Topic { work: Duration = 30s, silence: Duration = 180s, return_percent: Int = 50 }
+
+pub data Topic {
+  work: Duration = 30s,
+  silence: Duration = 180s,
+  answer_within: Duration? = none,
+  return_percent: Int = 50,
+}
+
 pub data Reply { agent: Text, at: Moment, load: Int, active_chats: Int, delay: Duration }
 
 pub data Transfer {
@@ -21,6 +28,7 @@ pub data Chat {
   named: List<(Moment, Text)> = [],  // Each topic that a message has named, with its time.
   timing: Topic,
   heard_at: Moment,
+  wait_posted_at: Moment,  // When the wait was begun or partly answered, by the service's clock.
   asked: List<Moment>,
   answered: List<Moment> = [],
   pause: Duration = 70s,
@@ -28,6 +36,8 @@ pub data Chat {
   agent: Text? = none,
   moved_at: Moment,
   kept_room: Int = 0,
+  // Whether it has fallen due too soon after a start, since its last message.
+  is_put_off: Bool = false,
   passed_on: (Text, Moment)? = none,  // From whom, and when, until it has an agent again.
   is_left_waiting: Bool = false,      // Whether its latest move was from an agent into the line.
 }
@@ -49,6 +59,10 @@ pub fn Chat.demand(self) -> Int {
 
 pub fn Chat.due_at(self) -> Moment? {
   if @stage == :active and @awaiting_since() is none { return @heard_at + @timing.silence }
+  if @stage == :active {
+    return max(@moved_at, @wait_posted_at) + (try @timing.answer_within)
+  }
+
   if @kept_room > 0 { @moved_at + 10m } else { none }
 }
 
@@ -67,7 +81,7 @@ pub data Model {
   started_at: Moment = Moment.epoch(),
 }
 
-// Until then, it isn't parked for silence.
+// Until then, it isn't parked for silence, or passed on for want of a reply.
 pub fn Model.retries_end(self, id: Str) -> Moment {
   @started_at + min(60s, @chats[id].timing.silence)
 }
@@ -126,11 +140,18 @@ fn Model.note_message(edit self, id: Str, at: Moment, topic: Text?, now: Moment)
   if times.all(time => time < at) { @chats[id].heard_at = now }
   if topic is some(name) { @chats[id].named.push((at, name)) }
   @chats[id].timing = @topic(@chats[id].topic())
+  @chats[id].is_put_off = false
 }
 
 pub fn Model.customer_writes(edit self, id: Str, at: Moment, topic: Text?, now: Moment) {
   if not @chats.has(id) {
-    @chats[id] = Chat { timing: Topic {}, heard_at: now, asked: [at], moved_at: now }
+    @chats[id] = Chat {
+      timing: Topic {},
+      heard_at: now,
+      wait_posted_at: now,
+      asked: [at],
+      moved_at: now,
+    }
   }
 
   earlier = copy @chats[id]
@@ -138,6 +159,7 @@ pub fn Model.customer_writes(edit self, id: Str, at: Moment, topic: Text?, now: 
   if needs_reply { @stop_keeping_room(id, has_returned: true) }
   @note_message(id, at, topic, now)
   @chats[id].asked.push(at)
+  if needs_reply and earlier.awaiting_since() is none { @chats[id].wait_posted_at = now }
   if not needs_reply or earlier.asked.any(ask => ask >= at) { return }
 
   if earlier.awaiting_since() is some(began) and at <= began + 30s { return }
@@ -166,6 +188,7 @@ pub fn Model.agent_writes(edit self, id: Str, at: Moment, topic: Text?, now: Mom
 
   @note_message(id, at, topic, now)
   @chats[id].answered.push(at)
+  if @chats[id].awaiting_since() != chat.awaiting_since() { @chats[id].wait_posted_at = now }
   if is_last_reply and @chats[id].awaiting_since() is none {
     @chats[id] = Chat { ..@chats[id], stage: :parked, is_left_waiting: false }
   }
@@ -254,7 +277,12 @@ pub fn Model.set_shift(edit self, agent: Str, is_on_shift: Bool, now: Moment) {
 pub fn Model.time_out(edit self, id: Str, now: Moment) {
   chat = copy @chats[id]
   if chat.stage == :parked { return @stop_keeping_room(id, has_returned: false) }
-  if now < @retries_end(id) { return }
+  if now < @retries_end(id) {
+    @chats[id].is_put_off = true
+    return
+  }
+
+  if chat.awaiting_since() is not none { return @pass_on(id, "unanswered", now) }
 
   kept_room = (chat.demand() * @topic(chat.topic()).return_percent + 99) / 100
   @chats[id] = Chat { ..chat, stage: :parked, moved_at: now, kept_room }

@@ -217,6 +217,14 @@ fn adds_transfer(before: State, after: State, id: Str, from: Str, to: Text?, now
   })
 }
 
+// Whether the customer has awaited a reply from this agent for as long as their topic allows.
+fn is_overdue(chat: Chat, now: Moment) -> Bool {
+  :active(_, assigned_at) = chat.status else return false
+  since = chat.rhythm.awaiting_since else return false
+  allowed = Duration.from_seconds(chat.timing.answer_within_seconds else return false)
+  assigned_at + allowed <= now and (chat.wait_heard_at else since) + allowed <= now
+}
+
 pub State is saved_state.Stored {
   fn check_caller(self, user: saved_state.AppUser, _now: Moment) {
     hash = user.key_hash else return
@@ -324,6 +332,16 @@ pub State is saved_state.Stored {
     kept_rest_is_kept =
       tx.keeps_rule("a chat that changes hands keeps its demand, wait and silence", rest_is_kept)
     proved require kept_rest_is_kept
+
+    was_overdue = transfers.all_changes(before.transfers, (_, _, row) => {
+      added = row else return true
+      added.cause != :unanswered
+        or (before.chats.get(added.chat) is some(chat) and is_overdue(chat, tx.now))
+    })
+
+    kept_was_overdue =
+      tx.keeps_rule("a chat only counts as unanswered once its time is up", was_overdue)
+    proved require kept_was_overdue
 
     // Until the chat has another agent, it remembers whom it left, and when.
     not_given_back = chats.all_changes(before.chats, (_, old_chat, new_chat) => {

@@ -4,7 +4,9 @@ import ./refusal { Refusal }
 
 const now = Moment.epoch()
 
-fn new_chat() -> Chat { Chat("general", topic.unknown.timing, now, now) }
+fn new_chat() -> Chat {
+  Chat("general", topic.Timing { ..topic.unknown.timing, answer_within_seconds: 60 }, now, now)
+}
 
 fn active_chat(agent: Str) -> Chat {
   var chat = new_chat()
@@ -31,7 +33,7 @@ fn answered_chat(agent: Str) -> Chat {
 }
 
 fn transfer_of_quiet(to: Text?) -> Transfer {
-  Transfer("quiet", answered_chat("cy"), to, :agent, 30, now)
+  Transfer { at: now, chat: "quiet", from: "cy", to, cause: :agent, load: 30, waited: none }
 }
 
 fn add_history(edit state: State) {
@@ -176,6 +178,17 @@ test "a customer who was passed on goes ahead of a new one, as any returning one
     close(edit state, "back")
     state.chats.put("fresh", active_chat("cy"))
   }) == "no new customer is served while a returning one waits"
+}
+
+test "a chat can't be recorded as unanswered before its time is up, or if it's been answered" {
+  (id, after, is_allowed) = each(("a", 60s - 1ms, false), ("a", 60s, true), ("quiet", 1h, false))
+  record = Transfer { ..transfer_of_quiet(to: none), chat: id, cause: :unanswered }
+  broken = rule_broken_by(state => state.transfers.insert("2", record), at: now + after)
+  if is_allowed {
+    expect broken is none
+  } else {
+    expect broken == "a chat only counts as unanswered once its time is up"
+  }
 }
 
 fn park(edit state: State, id: Str) {

@@ -3,9 +3,14 @@ import json { Json }
 import ./attention { WorkSeconds }
 
 pub type SilenceSeconds = Int where 10 <= it <= 86_400
+pub type AnswerSeconds = Int where 10 <= it <= 86_400
 
 // Supervisors set these.
-pub data Timing is Json { work_seconds: WorkSeconds, park_after_seconds: SilenceSeconds }
+pub data Timing is Json {
+  work_seconds: WorkSeconds,
+  park_after_seconds: SilenceSeconds,
+  answer_within_seconds: AnswerSeconds? = none,  // Without it, no chat is passed on by itself.
+}
 
 pub fn Timing.park_after(self) -> Duration { Duration.from_seconds(@park_after_seconds) }
 

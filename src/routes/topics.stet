@@ -13,11 +13,23 @@ pub fn add_routes(edit router: http.Router<Text>) {
   router.read("GET /topics", list)
 }
 
-data TopicView is Json { id: Text, work_seconds: Int, park_after_seconds: Int, return_percent: Int }
+data TopicView is Json {
+  id: Text,
+  work_seconds: Int,
+  park_after_seconds: Int,
+  answer_within_seconds: Int?,
+  return_percent: Int,
+}
 
 fn view_topic(id: Str, topic: Topic) -> TopicView {
-  Timing { work_seconds, park_after_seconds } = topic.timing
-  TopicView { id, work_seconds, park_after_seconds, return_percent: topic.return_percent }
+  Timing { work_seconds, park_after_seconds, answer_within_seconds } = topic.timing
+  TopicView {
+    id,
+    work_seconds,
+    park_after_seconds,
+    answer_within_seconds,
+    return_percent: topic.return_percent,
+  }
 }
 
 fn set_timing(caller: Supervisor, request: Request, id: Name, timing: Timing) -> Response {
