@@ -159,6 +159,13 @@ pub fn Chat.hear_customer(edit self, at: Moment, now: Moment) {
   claim if @stage() == :parked { @rhythm.agent_at is some(replied_at) and replied_at > at }
   claim @agent() == (old self).agent()
 
+  // The time to answer starts when a wait's first message is posted, and not again at each line.
+  claim if (old self).rhythm.is_awaiting_reply() {
+    @wait_heard_at == old @wait_heard_at
+  } else {
+    not @rhythm.is_awaiting_reply() or @wait_heard_at == now
+  }
+
   if at > @rhythm.latest_at() { @heard_at = now }
   was_waiting = @rhythm.is_awaiting_reply()
   @rhythm.hear_customer(at)
@@ -181,6 +188,12 @@ pub fn Chat.hear_agent(edit self, at: Moment, now: Moment) -> Duration? {
     (:active(_, assigned_at), some(since)) if assigned_at <= at =>
       result == at - max(assigned_at, since)
     else => result is none
+  }
+
+  // Only a reply that answers part of the wait restarts the time to answer the rest.
+  claim if @rhythm.is_awaiting_reply() {
+    is_partly_answered = (old self).rhythm.wait_ended_by(at) is not none
+    @wait_heard_at == if is_partly_answered { some(now) } else { old @wait_heard_at }
   }
 
   if at > @rhythm.latest_at() { @heard_at = now }

@@ -3,7 +3,7 @@ import error
 import server/saved_state { Tx }
 import ./agent { Agent }
 import ./attention { Demand, Limit }
-import ./chat { Chat }
+import ./chat { Chat, Status }
 import ./delays { Tally }
 import ./names { Name }
 import ./refusal { Front, LoggedRefusal, Refusal }
@@ -118,7 +118,8 @@ pub fn time_out(edit state: State, edit tx: Tx, id: Str, uptime: Duration) {
       and if not has_had_time {
         chat.status == was.status
       } else if was.rhythm.is_awaiting_reply() {
-        chat.stage() == :returning and chat.status == :passed_on(agent, tx.now)
+        chat.stage() == :returning
+          and has_changed_hands(old state, state, id, none, :unanswered, tx.now)
       } else {
         chat.stage() == :parked and chat.agent() == agent
       }
@@ -141,6 +142,10 @@ pub fn time_out(edit state: State, edit tx: Tx, id: Str, uptime: Duration) {
 // With nobody to go to, the chat is passed on.
 pub fn change_hands(edit state: State, edit tx: Tx, id: Str, to: Text?, cause: Cause) {
   claim if succeeds and (old state).is_settled() { state.is_settled() }
+  claim succeeds == can_change_hands(old state, id, to)
+  claim if fails { identical(state, old state) }
+  claim if succeeds and to is some(taker) { state.is_within_limit(taker) }
+  claim if succeeds { has_changed_hands(old state, state, id, to, cause, tx.now) }
 
   var chat = state.chat(id)
   from = chat.active_agent()
@@ -153,7 +158,43 @@ pub fn change_hands(edit state: State, edit tx: Tx, id: Str, to: Text?, cause: C
   record_transfer(edit state, edit tx, id, to, cause)
   chat.transfer(to, tx.now)
   state.chats.put(id, chat)
+  proof frees_only_its_agent(old state, state, id)
   hand_back(edit state, from, tx.now)
+}
+
+spec fn can_change_hands(state: State, id: Str, to: Text?) -> Bool {
+  chat = state.chats.row(id) else return false
+  :active(from, _) = chat.status else return false
+  taker_id = to else return true
+  taker = state.agents.row(taker_id) else return false
+  taker_id != from
+    and taker.is_on_shift
+    and state.true_load(taker_id) + chat.demand() <= taker.limit
+}
+
+// Whether the chat has gone where it was sent and is otherwise as it was, no delay was added, and
+// the record has the cause and the true load.
+spec fn has_changed_hands(
+  before: State,
+  after: State,
+  id: Str,
+  to: Text?,
+  cause: Cause,
+  now: Moment,
+) -> Bool {
+  (some(was), some(chat)) = (before.chats.row(id), after.chats.row(id)) else return false
+  :active(from, _) = was.status else return false
+  status: Status = if to is some(taker) { :active(taker, now) } else { :passed_on(from, now) }
+  chat.status == status
+    and chat.differs_only_in_status(was)
+    and chat.left_at == (if chat.is_in_line() { some(now) } else { none })
+    and identical(after.delays, before.delays)
+    and any key: Text {
+      before.transfers.row(key) is none
+        and after.transfers.row(key) is some(added)
+        and (added.at, added.chat, added.from, added.to, added.cause) == (now, id, from, to, cause)
+        and added.load == before.true_load(from)
+    }
 }
 
 // This comes just before the chat's row is changed.
@@ -362,18 +403,47 @@ fn front_for(state: State, agent_id: Str, now: Moment) -> (Text, Chat)? {
   first = state.chats.all_by(it => it.line).limit(1).to_list()
   (id, chat) = try first.first()
   if not chat.is_withheld_from(agent_id, now) { return (id, chat) }
+  first_returning_for(state, agent_id, now) else (id, chat)
+}
+
+fn first_returning_for(state: State, agent_id: Str, now: Moment) -> (Text, Chat)? {
+  claim if result is some((id, chat)) {
+    identical(state.chats.row(id), some(chat)) and is_offered(state, id, agent_id, now)
+  } else {
+    every id: Text {
+      if state.chats.row(id) is some(chat) and chat.stage() == :returning {
+        has_just_left(chat, agent_id, now)
+      }
+    }
+  }
 
   // A proof knows the order of a list and not of a walk, so this reads ever longer lists.
-  var count = 2
+  var count: Size = 2
   loop {
-    returning = state.chats.all_by(it => it.line).under(0).limit(count).to_list()
-    if returning.find_where(((_, other)) => not other.is_withheld_from(agent_id, now)) is some(at) {
-      return returning[at]
-    }
-
-    if returning.size < count { return (id, chat) }
+    returning = first_returning(state, count)
+    found = returning.find_where(((_, chat)) => not chat.is_withheld_from(agent_id, now))
+    if found is some(at) { return returning[at] }
+    if returning.size < count { return none }
     count *= 2
   }
+}
+
+fn first_returning(state: State, count: Size) -> List<(Text, Chat)> {
+  claim every row in result {
+    identical(state.chats.row(row.0), some(row.1)) and row.1.stage() == :returning
+  }
+
+  claim every id: Text {
+    if state.chats.row(id) is some(chat) and chat.stage() == :returning {
+      (result.size >= count or any row in result { row.0 == id }) and every at in 0..result.size {
+        if goes_before(chat, result[at].1) {
+          any earlier in 0..at { result[earlier].0 == id }
+        }
+      }
+    }
+  }
+
+  state.chats.all_by(it => it.line).under(0).limit(count).to_list()
 }
 
 // Gives an agent each of their returning customers who fits, without being asked. It follows every
@@ -382,6 +452,7 @@ fn hand_back(edit state: State, agent_id: Str, now: Moment) {
   claim is_handed_back(old state, state, agent_id, now)
   claim identical(state.chats, old state.chats) or state.is_within_limit(agent_id)
   claim if (old state).is_settled_but_for(agent_id) { state.is_settled() }
+  claim keeps_other_loads(old state, state, agent_id)
 
   returning = state.returning_to(agent_id)
   if returning.is_empty() { return }
@@ -389,6 +460,7 @@ fn hand_back(edit state: State, agent_id: Str, now: Moment) {
   var load = state.load(agent_id)
   for done, id in returning {
     invariant load == state.true_load(agent_id)
+    invariant keeps_other_loads(old state, state, agent_id)
     invariant is_handed_back(old state, state, agent_id, now)
     invariant identical(state.chats, old state.chats) or state.is_within_limit(agent_id)
 
@@ -398,6 +470,12 @@ fn hand_back(edit state: State, agent_id: Str, now: Moment) {
     invariant every offered in returning[..done] { not state.waits_despite_room(offered) }
 
     if assign_if_room(edit state, id, agent_id, load, now) { load = state.load(agent_id) }
+  }
+}
+
+spec fn keeps_other_loads(before: State, after: State, agent_id: Str) -> Bool {
+  every other: Text {
+    other == agent_id or after.true_load(other) == before.true_load(other)
   }
 }
 
@@ -425,7 +503,8 @@ fn assign_if_room(edit state: State, id: Str, agent_id: Str, load: Size, now: Mo
     is_assigned((old state).chats.row(id), state.chats.row(id), agent_id, now)
       and state.chats.differs_only_at(old state.chats, id)
       and state.is_within_limit(agent_id)
-      and every other: Text { state.true_load(other) >= (old state).true_load(other) }
+      and state.true_load(agent_id) >= (old state).true_load(agent_id)
+      and keeps_other_loads(old state, state, agent_id)
   } else {
     identical(state, old state)
   }

@@ -26,13 +26,18 @@ proof fn desk_has_whole_load(desk: [(Text, Chat)], all: [(Text, Chat)], agent_id
   desk_has_whole_load(desk[..desk.size - 1], all.without(at), agent_id)
 }
 
-// Opening, editing or closing a chat can only free room at its own agent's desk.
+// Opening, editing, transferring or closing a chat can only free room at its own agent's desk.
 pub proof fn frees_only_its_agent(before: State, after: State, id: Str) {
   require after.chats.differs_only_at(before.chats, id) and identical(after.agents, before.agents)
-  require if after.chats.row(id) is some(chat) { chat.agent() == before.chats.row(id)?.agent() }
+  require if after.chats.row(id) is some(chat) {
+    chat.agent() is none
+      or chat.agent() == before.chats.row(id)?.agent()
+      or (chat.status is :active(to, _) and after.agents.row(to) is not none)
+  }
+
   claim if before.is_settled() { after.is_settled_but_for(before.chats.row(id)?.agent()) }
 
   prove every other: Text {
-    before.chats.row(id)?.agent() == other or after.true_load(other) == before.true_load(other)
+    before.chats.row(id)?.agent() == other or after.true_load(other) >= before.true_load(other)
   }
 }
