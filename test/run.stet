@@ -1,6 +1,6 @@
 // A rush at the built server, with real sockets and files: every agent fills the largest desk that
 // the limits allow, with the longest ids, and is handed it all back after a break. Then the server
-// is killed, and once it's back it takes a busy day's messages.
+// is killed. Once it's back, every chat is passed on, and it takes a busy day's messages.
 //
 // It runs in an empty folder, with the program's path in PROGRAM and its address in URL.
 import exec
@@ -21,6 +21,8 @@ data Chat is Json { id: Text }
 data Refused is Json { reason: Text }
 data Agent is Json { load: Int, chats: List<Chat> }
 data Agents is Json { items: List<Agent> }
+data Transfer is Json { chat: Text }
+data Transfers is Json { items: List<Transfer>, next: Text? }
 
 // Starts the server, and waits until it says that it's ready.
 fn start() -> exec.Child {
@@ -54,6 +56,40 @@ fn post_a_busy_day(chat_system: web.Client) {
   })
 }
 
+fn pass_on_desks(supervisor: web.Client, agents: [Agent]) {
+  chats = agents.flat_map(agent => agent.chats)
+  _ = tasks.map_index(chats.size, max_tasks: 32, i => {
+    supervisor.post_json<Chat>("/chats/{chats[i].id}/transfer", `{}`)
+  })
+}
+
+// The first agent takes each of the others' chats and passes it on again, so each request skips
+// more. It has to be done before any of those two minutes are up, so give it just a few desks.
+fn pass_on_again(supervisor: web.Client, first: web.Client, agents: [Agent]) {
+  chats = agents.flat_map(agent => agent.chats)
+  first_id = 0.zero_pad(100)
+  _ = tasks.map_index(chats.size - chats_each, max_tasks: 32, _ => {
+    chat = first.post_json<Chat>("/agents/{first_id}/next", `{}`)
+    first.post_json<Chat>("/chats/{chat.id}/transfer", `{}`)
+  })
+
+  refused = first.post_json<Refused>("/agents/{first_id}/next", `{}`)
+  if refused.reason != "passed_on" {
+    panic("an agent with only their own chats in line got another reason")
+  }
+
+  var recorded = List<Text>(), cursor = ""
+  loop {
+    page = supervisor.get_json<Transfers>("/transfers?agent={first_id}&limit=200&cursor={cursor}")
+    recorded.append(page.items.map(transfer => transfer.chat))
+    cursor = page.next else break
+  }
+
+  if recorded.sorted() != chats.map(chat => chat.id).sorted() {
+    panic("the record doesn't have each chat once")
+  }
+}
+
 fn main() {
   var server = start()
   (supervisor, chat_system) = (client(supervisor_token), client(chat_system_token))
@@ -65,13 +101,15 @@ fn main() {
     chat_system.post_json<Chat>("/chats/{i.zero_pad(100)}/messages", message)
   })
 
-  _ = tasks.map_index(agent_count, i => {
+  keys = tasks.map_index(agent_count, i => {
     id = i.zero_pad(100)
     new_agent = json.object().put("id", id).put("limit", 500).finish()
-    agent = client(supervisor.post_json<Hired>("/agents", new_agent).key)
+    key = supervisor.post_json<Hired>("/agents", new_agent).key
+    agent = client(key)
     for _ in 0..chats_each { _ = agent.post_json<Chat>("/agents/{id}/next", `{}`) }
     refused = agent.post_json<Refused>("/agents/{id}/next", `{}`)
     if refused.reason != "over_limit" { panic("a full agent was refused for another reason") }
+    key
   })
 
   for i in 0..agent_count {
@@ -88,6 +126,9 @@ fn main() {
   if agents.any(agent => agent.load != 500) { panic("an agent's load is wrong") }
   if chat_ids.size != agent_count * chats_each { panic("a chat is lost or shared") }
 
+  pass_on_desks(supervisor, agents[..4])
+  pass_on_again(supervisor, client(keys[0]), agents[..4])
+  pass_on_desks(supervisor, agents[4..])
   post_a_busy_day(chat_system)
 
   // On Windows, :term is a kill.
