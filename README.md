@@ -24,7 +24,14 @@ Attention is counted in points, and 100 is all of one person's.
 - **Room is kept** for ten minutes after that: the chat's demand, times the share of its topic's parked customers who lately came back that soon (50% at first). The customer's place is kept until the chat is closed.
 - **An agent's load** is the demand of their active chats, plus that kept room.
 - **A returning customer** goes to their earlier agent at once if they fit. Otherwise they wait ahead of all new customers, until that agent has room or another asks for work.
-- **A last reply** may be posted after its agent's shift has ended and put the chat in line. While the chat is still there, an agent's message that's dated no later than that end is accepted, and adds no delay to the report. If it leaves nothing unanswered, the chat is parked under that agent, with no room kept. Every other agent's message to a chat in line gets 409.
+- **A last reply** may be posted after its chat has been put in line by a shift's end, or by being passed on. While the chat is still there, an agent's message that's dated no later than that is accepted, and adds no delay to the report. If it leaves nothing unanswered, the chat is parked with no room kept, under that agent after a shift's end, and otherwise under nobody. Every other agent's message to a chat in line gets 409.
+
+## When a chat changes hands
+An active chat can leave its agent in three more ways. In each it keeps its demand, its wait and its silence, and the room that's freed goes to that agent's returning customers. No reply delay is added, and the next agent's delays run from when they got the chat.
+
+- **A transfer to a named agent** makes it active with them at once, whoever is in line. They have to be on shift and have room, as for any assignment.
+- **A chat that's passed on** has no agent, and no earlier one to go back to. It's `returning` if its customer awaits a reply, and otherwise `parked`, with no room kept, until they write. For 120 s, or until it's had another agent, the agent whom it left skips it and is offered the next returning customer. If there's none, they're refused as `passed_on`, and get no new customer.
+- **An unanswered chat** is passed on by itself once its customer has awaited a reply for its topic's `answer_within_seconds`, if the topic has one. That runs from the assignment or transfer, or from the posting of the message that began the wait if that's later. Further lines don't restart it, and a reply that answers part of the wait does. After a start, it's put off for as long as parking is.
 
 ## The API
 Bodies are JSON, times are RFC 3339, and callers send a bearer token. A write that repeats an `Idempotency-Key` header isn't done twice, and each caller may use 100,000 keys a day. Messages and closes ignore that header, since they're safe to post again.
@@ -33,6 +40,7 @@ Bodies are JSON, times are RFC 3339, and callers send a bearer token. A write th
 |-|-|-|
 | `POST /chats/:id/messages` | chat system | Takes `from` (`customer` or `agent`), `at` and optionally `topic`. A customer's first message opens the chat |
 | `POST /chats/:id/close` | chat system | Ends the chat for good, even if its id has never been seen. The id then gets 410 |
+| `POST /chats/:id/transfer` | supervisor, the chat's agent | Gives the chat to the agent `to`, or without that passes it on, and shows the chat. It's refused with 409 `not_active`, `same_agent`, `off_shift`, `over_limit` or `room_kept` |
 | `GET /moves?after=ID` | chat system, supervisor | Each change of a chat's status or agent, oldest first. Poll it with the last `id` seen |
 | `GET /chats/:id` | chat system, supervisor | Its `status` (`new`, `active`, `parked` or `returning`), `agent` and `demand` |
 | `GET /line` | chat system, supervisor | The waiting customers, in order |
@@ -43,15 +51,16 @@ Bodies are JSON, times are RFC 3339, and callers send a bearer token. A write th
 | `POST /agents` | supervisor | Takes `id` and optionally `limit` (100), and shows the agent's `key` once |
 | `PUT /agents/:id/limit` | supervisor | Takes `limit`, from 70 to 500 |
 | `POST`, `DELETE /agents/:id/key` | supervisor | Replaces or revokes the agent's key |
-| `PUT /topics/:id` | supervisor | Takes `work_seconds` (1 to 3,600) and `park_after_seconds` (10 to 86,400) |
+| `PUT /topics/:id` | supervisor | Takes `work_seconds` (1 to 3,600), `park_after_seconds` (10 to 86,400) and optionally `answer_within_seconds` (10 to 86,400, or never if it's left out) |
 | `GET /topics` | supervisor | Those settings, and each topic's learned `return_percent` |
-| `GET /refusals?agent=` | supervisor | Refusals, newest first, with the load, the limit, the customer at the front and the `reason`: `off_shift`, `nobody_waiting`, `over_limit` or `room_kept` |
+| `GET /refusals?agent=` | supervisor | Refusals, newest first, with the load, the limit, the customer at the front and the `reason`: `off_shift`, `nobody_waiting`, `over_limit`, `room_kept` or `passed_on` |
+| `GET /transfers?agent=` | supervisor | Each chat that has changed hands, or each that left that agent, newest first: `at`, `chat`, `from`, any `to`, the `cause` (`agent`, `supervisor` or `unanswered`), the `load` of `from` just before, and `waited_seconds` if the customer awaited a reply |
 | `GET /reply-delays?agent=&from=&to=` | supervisor | The number of replies, how many took over a minute, and the mean and longest delay, for each ten points of load and for each number of active chats |
 
-The line, agents, topics and refusals come in pages of `items`. Pass `limit` (up to 200), and the last page's `next` as `cursor`. An id is up to 100 letters, digits or any of `-_.@`, and doesn't begin with a dot.
+The line, agents, topics, refusals and transfers come in pages of `items`. Pass `limit` (up to 200), and the last page's `next` as `cursor`. An id is up to 100 letters, digits or any of `-_.@`, and doesn't begin with a dot.
 
 ## What the chat system has to do
-- **Retry messages and closes** after a 5xx or a lost reply. After a start it has a minute for that, or the chat's silence time if that's shorter. Past that, a customer who wrote during the outage can be parked, and then counts as returning.
+- **Retry messages and closes** after a 5xx or a lost reply. After a start it has a minute for that, or the chat's silence time if that's shorter. Past that, a customer who wrote during the outage can be parked, and then counts as returning, and a chat that was answered can be passed on.
 - **Leave out holding and automatic messages.** The service sees no text, so "one moment, please" would count as a reply. That customer could be parked while they still wait for an answer, and their delay would be reported short.
 - **Date both sides' messages by one clock.** If an agent's message is dated 50 s ahead, what the customer writes in those 50 s counts as answered, and they can be parked.
 - **Usually post a question before its reply.** A question that's posted after its reply adds nothing to the pause, and has no delay in the report. So a frantic chat whose replies always overtake their questions counts as 30 points and not 70, and its agent is given too much.
@@ -60,31 +69,35 @@ The line, agents, topics and refusals come in pages of `items`. Pass `limit` (up
 The proofs take the store and its indexes on trust, and cover calls that don't panic. They use a chat's demand and kept room as the code works them out, and those formulas are only tested.
 
 **Proved for every route and timer, including any that's added later:**
-- After an assignment, the agent is on shift and their stored load is within their limit. That load is the demand of all their active chats, plus the room kept for their parked ones.
+- After an assignment or a transfer, the agent is on shift and their stored load is within their limit. That load is the demand of all their active chats, plus the room kept for their parked ones.
 - A parked chat has an agent's message later than its customer's latest one, so it's never awaiting a reply. That goes by the messages that have been posted, and the times that they carry.
 - No change forgets a customer's latest message, or shortens their wait unless an agent has written.
-- No new customer gets an agent while a returning one waits.
+- No new customer gets an agent while a returning one waits, including one who was passed on.
 - No returning customer is left waiting while their earlier agent is on shift and has room, besides what's kept for others. This holds of a new store, and every change keeps it true. Data from before the proof was held to the same rule by a check at each save, which still runs.
-- A chat only gets another agent by being assigned from the line. While its agent is on shift, an active chat stays active until it's closed, or is parked after its full silence. Noting when that silence began, and how long its topic allows, is only tested.
+- A chat only gets another agent, or loses its own, by being assigned from the line, or by a change that adds it to the record of transfers, with the right agents and time. Such a transfer keeps its demand, its wait and its silence. Otherwise, while its agent is on shift, an active chat stays active until it's closed, or is parked after its full silence. Noting when that silence began, and how long its topic allows, is only tested.
+- A chat that's passed on isn't given to the agent whom it left for 120 s, unless it's had another since.
+- No chat is recorded as unanswered unless its customer awaits a reply, and its time to answer has passed since both the assignment and the noted start of the wait. Taking that time from the topic is only tested.
 - No chat is dropped without being recorded as closed, none that's recorded as closed stays open or is opened later, and no customer becomes new again.
-- No move or refusal is removed, no count of replies goes down, and no agent without a key is put or left on shift.
+- No move, refusal or transfer is removed, no count of replies goes down, and no agent without a key is put or left on shift.
 
 **Proved of single functions:**
 - A message that's accepted counts toward its own sender's latest time in that chat, and leaves the other side's alone. Past the checks of its caller and its time, the dispatcher refuses a customer's message only if the chat is closed, and an agent's only if the chat isn't active or parked and the message isn't a last reply. Reading the request is only tested.
-- A last reply adds no delay, and parks the chat under its earlier agent, with no room kept, just if it's later than the customer's latest message. Noting which chats a shift's end put in line, and when, is only tested.
+- A last reply adds no delay, and parks the chat, with no room kept, just if it's later than the customer's latest message. The chat keeps its earlier agent, or still has none. Noting which chats a shift's end put in line, and when, is only tested.
+- Past the check of its caller, a transfer goes through just if the chat is active, and any `to` is another agent who is on shift and has room. One that's refused changes nothing. Otherwise the chat goes where it was sent, no delay is added, and the record has the cause that it was given and the agent's real load. Who may transfer a chat, which cause and which refusal they get, `waited_seconds`, and showing the record are only tested.
+- The start of a wait is noted when its first message is posted, and again at a reply that answers part of it, and at no other line or reply. Noting it for a chat's very first message is only tested.
 - Past the checks of its caller and its id, every close is accepted and recorded, unless the store can't save it.
-- An agent who asks for work gets the customer at the front if they're on shift and have room. The front is the returning customer who has waited longest, or else the new one who has. Breaking a tie is only tested.
+- An agent who asks for work gets the customer at the front if they're on shift and have room. The front is the returning customer who has waited longest, or else the new one who has. It leaves out a chat that's withheld from this agent, which still keeps new customers from them. Breaking a tie is only tested.
 - A customer's message that no agent has answered counts toward their wait, whatever order it's posted in. That the route passes each late message on, and where the wait starts after a reply that answers only part of it, are only tested.
 - A reply has a delay just when it's the first to answer a wait and isn't dated before the assignment. The delay runs from the later of the two. Adding it to the right tally is only tested.
-- Otherwise the refusal is in the log, in an entry under a minute old, with the agent's real load and limit, and a true cause: they're off shift, nobody waits, or the front doesn't fit. Telling `room_kept` from `over_limit`, and showing the log, are only tested.
-- The timer's step leaves a silent chat active if the service has been up for under a minute and under the chat's silence time, and otherwise parks it. Measuring how long it's been up, and calling the step again on time, are only tested.
+- Otherwise the refusal is in the log, in an entry under a minute old, with the agent's real load and limit, and a true cause: they're off shift, nobody waits, the front doesn't fit, or every returning customer is withheld from them. Telling `room_kept` from `over_limit`, and showing the log, are only tested.
+- The timer's step leaves a silent or unanswered chat active if the service has been up for under a minute and under the chat's silence time. Otherwise it parks a silent one, and passes on and records an unanswered one. Measuring how long it's been up, and calling the step again on time, are only tested.
 - Any chat fits an agent who is on shift and has no load.
 - An agent's reply, or a customer's message while they wait, never lengthens the estimated pause, and a further line in the first 30 s of a wait doesn't change it. The customer's next answer counts the same however late the reply was, and a shorter pause never means less demand.
 
-**Checked at run time:** the timer's step panics, and saves nothing, if it's called before a chat is due. The proof that no chat is parked early rests on that check.
+**Checked at run time:** the timer's step panics, and saves nothing, if it's called before a chat is due. The proofs that no chat is parked or counted as unanswered early rest on that check.
 
 **Only tested:**
-- Over generated days, against a plain dispatcher that shares no code with the real one (src/model.tests): demand, kept room, return rates, due times, restarts, changes of topic, emptying a desk when its shift ends, which of several returning customers is handed back, and the tallies of delays. Messages there are repeated, tied, up to a minute ahead and up to a week late.
-- On the server: that the timer does park a silent chat, the reports, the feed, who may call each route, the limit on beginning shifts, races, and what survives a crash. Also that no reply to anyone else depends on an agent's key, and that an agent isn't shown another's limit, load or refusals. A refusal does show who is at the front of the line.
+- Over generated days, against a plain dispatcher that shares no code with the real one (src/model.tests): demand, kept room, return rates, due times, restarts, changes of topic, emptying a desk when its shift ends, which of several returning customers is handed back, the tallies of delays, and the record of transfers. Messages there are repeated, tied, up to a minute ahead and up to a week late.
+- On the server: that the timer does park a silent chat and pass on an unanswered one, the reports, the feed, who may call each route, the limit on beginning shifts, races, and what survives a crash. Also that no reply to anyone else depends on an agent's key, and that an agent isn't shown another's limit, load or refusals. A refusal does show who is at the front of the line, and a refused transfer shows whether the other agent is on shift and has room.
 
 The default numbers are guesses, and haven't been fitted to a real center's chats.

@@ -428,6 +428,7 @@ fn first_returning_for(state: State, agent_id: Str, now: Moment) -> (Text, Chat)
   }
 }
 
+// The first `count` returning customers, in the order of the line.
 fn first_returning(state: State, count: Size) -> List<(Text, Chat)> {
   claim every row in result {
     identical(state.chats.row(row.0), some(row.1)) and row.1.stage() == :returning
