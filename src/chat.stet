@@ -87,6 +87,9 @@ pub fn Chat.active_agent(self) -> Text {
 }
 
 pub fn Chat.stage(self) -> Stage {
+  // A customer who awaits a reply is never shown as parked, even if they were passed on.
+  claim if @rhythm.is_awaiting_reply() { result is :new | :returning | :active }
+
   match @status {
     :new => :new
     :active(_, _) => :active
