@@ -291,6 +291,10 @@ pub fn ask_for_next(edit state: State, edit tx: Tx, agent_id: Str) -> Answer {
       and state.chats.row(id)?.status == :active(agent_id, tx.now)
   }
 
+  claim if succeeds and result is :refused(refusal) and refusal.front is some(front) {
+    front.is_returning == ((old state).chats.row(front.chat)?.stage() == :returning)
+  }
+
   claim if succeeds and result is :refused(refusal) {
     is_justified(refusal, old state, agent_id, tx.now)
       and is_logged(refusal, state, agent_id, tx.now)
