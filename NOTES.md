@@ -1,13 +1,13 @@
 # Notes
 
 ## Open questions
-- **Does an agent get 403 or 409 for transferring someone else's chat that isn't active?** Taken as 409 `not_active`, since the ticket gives that for a new chat, which is nobody's. So any agent can tell whether an id is unknown, closed, active or none of those.
-- **Should transfers be limited, as beginning a shift is?** Taken as no, since the ticket gives no limit. Two agents who send a chat back and forth add a move and a record each time, and both are kept for good.
+- **Should a new urgent customer go ahead of an ordinary returning one?** Taken as no. The ticket puts an urgent chat ahead of the ordinary ones in line, but SPEC.md and rule 3 put returning customers ahead of new ones, and the ticket doesn't lift that. So the line is urgent returning, ordinary returning, urgent new, ordinary new, and a new customer whose card was stolen still waits for every returning one. A yes would change SPEC.md and rules 3 and 12, and rule 4 too if it's to stop ordinary customers from being handed back.
+- **Should an urgent returning customer get the room that was kept for an ordinary one who has just written?** Taken as no, since urgency only changes the order of the line, and kept room is offered to its own customer before anyone in line.
 
 ## Rules that must always hold
 1. An agent is given a chat only if their estimated load, with the room kept for parked customers, stays within their limit.
 2. A chat is never parked while the customer is awaiting a reply, and a restart never brings its parking forward.
-3. No new customer is given an agent while a returning one waits.
+3. No new customer is given an agent while a returning one waits, even if the new one is urgent.
 4. A returning customer goes to their earlier agent if there is room. One who was passed on has no earlier agent.
 5. Nobody loses their place: a chat stays until the chat system closes it, and a customer who has had an agent never counts as new again.
 6. Leaving a customer waiting never lowers their chat's demand.
@@ -17,13 +17,15 @@
 10. An agent's key is shown once, to the supervisor who asked for it, and is never saved or logged.
 11. Changing hands never takes an agent over their limit, restarts a customer's wait, or parks a customer who awaits a reply.
 12. For 120 s, or until it's had another agent, a chat that's passed on isn't given to the agent whom it left. That agent gets no new customer while it's in line.
+13. Urgency only changes the order of the line. It never changes a chat's demand or its wait, and never takes a chat from an agent.
+14. While no chat is urgent, every answer is as it would be without urgency, but for the field `urgent`.
 
 ## Other rules
 - The line is strict. An agent who can't fit the customer at the front is refused, even if a lighter chat further back would fit. Only a chat that they may not be given back yet is skipped.
 - A returning customer is one who writes again in a parked chat, or who awaited a reply when their agent's shift ended or their chat was passed on. Someone who opens a second chat is new.
 - A returning customer can't use room that's kept for others.
 - A load can pass its limit when chats speed up or the limit is lowered. No chat is taken away for that.
-- Among returning customers, and among new ones, whoever has awaited a reply longest is first, and a tie goes by id. But one who fits their earlier agent is handed back wherever they stand, and kept room is offered first to the customer it was kept for.
+- Among returning customers, and among new ones, the urgent are first, then whoever has awaited a reply longest, and a tie goes by id. An agent's returning customers are handed back in that order. But one who fits their earlier agent is handed back wherever they stand, even behind an urgent one who doesn't fit, and kept room is offered first to the customer it was kept for.
 - A customer's message and an agent's with the same time leave the customer awaiting a reply.
 - Messages may be posted twice or out of order, and whose turn it is, and since when, goes by their times. A customer's message that's posted after a later one adds nothing to the pause, and has no delay counted if its reply was posted first.
 - A reply that's posted late answers only what was written before it. To tell what that was, the service remembers a waiting customer's first message and their latest fifty.
@@ -33,14 +35,17 @@
 - A chat whose parking or passing on is put off after a start stays active, at its full demand. The end of a shift, and the end of kept room, aren't put off.
 - Only a start puts those off. If the disk was full, or the network was cut, while the service kept running, a chat can be parked or passed on before a message is retried.
 - An agent's message leaves a parked chat parked, even one that was passed on.
-- A chat's topic is the one in the latest message that names any, or else `general`. Of two with the same time, the one that's posted last counts. A topic's new timing applies to a chat once another of its messages is posted.
+- A chat's topic is the one in the latest message that names any, or else `general`. Of two with the same time, the one that's posted last counts. A topic's new timing or urgency applies to a chat once another of its messages is posted, even a repeat.
+- A topic or a chat that was saved before there was urgency isn't urgent. A null `urgent` gets 400.
+- A change of urgency adds no move.
 - Closing an id that's never been seen adds no move.
 - A new agent is on shift, and no shift ends by itself. One who walks away keeps their chats, but for those that are passed on, and is still handed their returning customers.
 - When an agent's shift ends, their customers who await a reply become returning ones, and the rest are parked with no room kept.
 - A last reply that leaves something unanswered leaves the chat in line, and its wait runs from the first unanswered message. The shift's end is the one that put the chat there, even if the agent has begun or ended another since. Revoking a key counts as such an end. A chat that was put in line before the service began saving those ends accepts no last reply.
 - The chat system's clock is taken to agree with the service's. A shift's end and a passing on are dated by the service, so if the chat system runs 5 s ahead, a last reply from the final 5 s gets 409.
 - A last reply gets 409 if its question was also posted after the shift ended or the chat was passed on, since the customer's message put that chat in line.
-- A transfer is checked in this order: the caller's role, the body, the chat's id, that it's active, that the caller may move it, and then `to`.
+- A transfer is checked in this order: the caller's role, the body, the chat's id, that it's active, that the caller may move it, and then `to`. So any agent gets 409 `not_active`, and not 403, for a chat that isn't active.
+- Transfers have no rate limit.
 - At exactly 120 s, an agent may be given a chat that left them. They still have to ask for it.
 - A refusal's front is the customer who would be offered to that agent, or else the first who was skipped. That holds off shift too.
 - The time to answer restarts when a reply that answers part of the wait is posted, even an earlier agent's. A customer's line that's posted during the wait doesn't restart it, even if it's dated before the rest. For a wait that began before the service saved when it was posted, the message's own time is used.
