@@ -1380,6 +1380,56 @@ test "a reply that's posted just as its time is up is accepted, and counted or r
   })
 }
 
+fn set_topic(id: Str, urgent: Bool, work_seconds: Int = 30) {
+  settings = json.object()
+    .put("work_seconds", work_seconds)
+    .put("park_after_seconds", 180)
+    .put("urgent", urgent)
+  expect supervisor().put("/topics/{id}", settings.finish()).json_at("urgent") == "{urgent}"
+}
+
+test "a topic's `urgent` is true or false, outlasts a crash, and is false if it's left out" {
+  with_server(() => {
+    set_topic("fraud", urgent: true)
+    for wrong in [`"yes"`, "1", "null"] {
+      body = `{"work_seconds":5,"park_after_seconds":10,"urgent":` + wrong + "}"
+      expect supervisor().put("/topics/fraud", body).status() == 400
+    }
+
+    _ = stop_for(1s)
+    topics = supervisor().get("/topics")
+    expect topics.json_at("items.0.urgent") == "true"
+      and topics.int_at("items.0.work_seconds") == 30
+
+    _ = supervisor().put("/topics/fraud", `{"work_seconds":30,"park_after_seconds":180}`)
+    expect supervisor().get("/topics").json_at("items.0.urgent") == "false"
+  })
+}
+
+test "a chat has `urgent` wherever it's shown in full, and a move, refusal or transfer doesn't" {
+  urgent = each(true, false)
+  with_server(() => {
+    set_topic("fraud", urgent)
+    (ana, ben) = (hire("ana"), hire("ben"))
+    _ = set_own_shift(ben, false)
+    shown = [
+      writes("customer", "a", "fraud").json_at("urgent"),
+      supervisor().get("/chats/a").json_at("urgent"),
+      supervisor().get("/line").json_at("items.0.urgent"),
+      asks(ana).json_at("urgent"),
+      ana.get("/agents/ana").json_at("chats.0.urgent"),
+      supervisor().get("/agents").json_at("items.0.chats.0.urgent"),
+      passes_on(ana, "a").json_at("urgent"),
+    ]
+
+    expect shown.all(value => value == "{urgent}")
+    expect asks(ben).json_at("front") == `{"chat":"a","demand":30,"is_returning":true}`
+    for list in ["/moves", "/refusals", "/transfers"] {
+      expect count_of(list) > 0 and not supervisor().get(list).contains("urgent")
+    }
+  })
+}
+
 // The access test calls whoever is kept apart a customer. Here that's an agent.
 fn set_up_agent(name: Str) -> Customer {
   agent = hire(name, limit: 70)

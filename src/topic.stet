@@ -10,6 +10,7 @@ pub data Timing is Json {
   work_seconds: WorkSeconds,
   park_after_seconds: SilenceSeconds,
   answer_within_seconds: AnswerSeconds? = none,  // Without it, no chat is passed on by itself.
+  urgent: Bool = false,
 }
 
 pub fn Timing.park_after(self) -> Duration { Duration.from_seconds(@park_after_seconds) }

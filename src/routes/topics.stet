@@ -18,16 +18,18 @@ data TopicView is Json {
   work_seconds: Int,
   park_after_seconds: Int,
   answer_within_seconds: Int?,
+  urgent: Bool,
   return_percent: Int,
 }
 
 fn view_topic(id: Str, topic: Topic) -> TopicView {
-  Timing { work_seconds, park_after_seconds, answer_within_seconds } = topic.timing
+  Timing { work_seconds, park_after_seconds, answer_within_seconds, urgent } = topic.timing
   TopicView {
     id,
     work_seconds,
     park_after_seconds,
     answer_within_seconds,
+    urgent,
     return_percent: topic.return_percent,
   }
 }

@@ -17,6 +17,7 @@ pub fn Page.of(take page: store.Page<T>) -> Page<T> { Page { items: page.items, 
 pub data ChatView is Json {
   id: Text,
   topic: Text,
+  urgent: Bool,
   status: Stage,
   agent: Text?,
   demand: Int,
@@ -27,6 +28,7 @@ pub fn view_chat(id: Str, chat: Chat) -> ChatView {
   ChatView {
     id,
     topic: chat.topic,
+    urgent: chat.timing.urgent,
     status: chat.stage(),
     agent: chat.agent(),
     demand: chat.demand(),
