@@ -349,6 +349,7 @@ spec fn holds_up_line(state: State, id: Str, agent_id: Str, now: Moment) -> Bool
 
 spec fn goes_before(chat: Chat, other: Chat) -> Bool {
   if chat.stage() != other.stage() { return chat.stage() == :returning }
+  if chat.timing.urgent != other.timing.urgent { return chat.timing.urgent }
   chat.rhythm.awaiting_since is some(since)
     and other.rhythm.awaiting_since is some(later)
     and since < later

@@ -105,6 +105,7 @@ fn Center.apply(edit self, step: Step) {
       edit topic = @model.topics.get_or_insert(topics[about], model.Topic {})
       (topic.work, topic.silence) = (1s * timing.work_seconds, 1s * timing.park_after_seconds)
       topic.answer_within = timing.answer_within_seconds.map(seconds => 1s * seconds)
+      topic.is_urgent = timing.urgent
     }
     :seconds_pass(seconds) => return @pass(1s * seconds)
     :seconds_down(seconds) => {
@@ -164,7 +165,8 @@ fn Center.pass(edit self, time: Duration) {
 fn Center.ask(edit self, agent: Str) {
   waiting = @state.chats.all().to_list().filter(((_, chat)) => chat.stage() is :new | :returning)
   front = waiting.min_by(((id, chat)) => {
-    (chat.stage() == :new, @has_just_left(id, agent), chat.rhythm.awaiting_since else @now, id)
+    since = chat.rhythm.awaiting_since else @now
+    (chat.stage() == :new, @has_just_left(id, agent), not chat.timing.urgent, since, id)
   })
 
   fits = front is some((id, chat)) and @fits(agent, chat.demand()) and not @has_just_left(id, agent)
@@ -246,6 +248,7 @@ fn Center.compare_with_model(self) {
     chat = @state.chat(id)
     expect (id, chat.stage().name, chat.agent()) == (id, plain.stage.name, plain.agent)
     expect chat.topic == plain.topic() and chat.demand() == plain.demand()
+    expect chat.timing.urgent == plain.timing.is_urgent
     expect chat.rhythm.awaiting_since == plain.awaiting_since()
     if plain.stage == :active and plain.due_at() is some(up_at) and plain.is_put_off {
       // It stays put off if it changes hands, but never past the time to retry.
@@ -402,6 +405,50 @@ test "the rules hold through a day of chats that change hands" {
   center.compare_transfers()
   expect ["moved", "passed on", "passed_on", "skipped"].all(event => center.seen.has(event))
   expect center.model.transfers.any(row => row.cause == "unanswered")
+}
+
+test "the rules hold through a day of urgent topics" {
+  set_time_limit(5m)
+  var center = Center(), rng = random.new(each(0..4)), pairs = Set<Text>()
+  for _ in 0..2_000 {
+    which: Which = rng.below(8)
+    center.apply(match rng.below(32) {
+      0..=7 => :customer_writes(which, draw_topic(edit rng), draw_date(edit rng))
+      8..=13 => :agent_writes(which, draw_topic(edit rng), draw_date(edit rng))
+      14..=19 => :asks(rng.below(2))
+      20 => :transfers(which, rng.below(2))
+      21..=22 => :transfers(which, none)
+      23..=25 => :shift(rng.below(2), rng.below(3) > 0)
+      26 => :limit(rng.below(2), 70 + rng.below(90))
+      27 => :closes(which)
+      28..=29 => {
+        timing = Timing {
+          work_seconds: 1 + rng.below(60),
+          park_after_seconds: 10 + rng.below(110),
+          answer_within_seconds: if rng.below(4) == 0 { 10 + rng.below(60) } else { none },
+          urgent: rng.below(2) == 0,
+        }
+
+        :retime(rng.below(4), timing)
+      }
+      else => :seconds_pass(u8(rng.below(100)))
+    })
+
+    // These are the kinds of chat that have stood just ahead of each other.
+    kinds = center.model.line().map(id => {
+      chat = center.model.chats[id]
+      "{if chat.timing.is_urgent { "urgent" } else { "ordinary" }} {chat.stage.name}"
+    })
+
+    for at in 1..kinds.size { pairs.add("{kinds[at - 1]}, {kinds[at]}") }
+  }
+
+  center.compare_delays()
+  center.compare_transfers()
+  expect pairs.has("urgent returning, ordinary returning")
+  expect pairs.has("ordinary returning, urgent new")
+  expect pairs.has("urgent new, ordinary new")
+  expect center.seen.has("skipped")
 }
 
 test "kept room goes to the customer it was kept for, and not to one who came back earlier" {

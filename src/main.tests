@@ -1430,6 +1430,110 @@ test "a chat has `urgent` wherever it's shown in full, and a move, refusal or tr
   })
 }
 
+// Reads every page, and marks an urgent chat as in "u1!".
+fn whole_line(page_size: Int = 50) -> Text {
+  var ids = List<Text>(), cursor = ""
+  loop {
+    page = json.parse(supervisor().get("/line?limit={page_size}&cursor={cursor}").body)
+    for chat in page.at("items").items() {
+      ids.push("{chat.at("id").text()}{if chat.at("urgent").bool() { "!" } else { "" }}")
+    }
+
+    cursor = page.at("next").opt_text() else return ids.join(" ")
+  }
+}
+
+test "urgent customers go first, by their wait and then by id, in pages and after a restart" {
+  with_server(() => {
+    set_topic("fraud", urgent: true)
+    began = Clock.now()
+    for (chat, after) in [("n1", 0s), ("n2", 10s)] {
+      _ = writes_at("customer", chat, began + after, "billing")
+    }
+
+    for (chat, after) in [("u2", 60s), ("u3", 90s), ("u1", 90s)] {
+      _ = writes_at("customer", chat, began + after, "fraud")
+    }
+
+    for page_size in [50, 2] { expect whole_line(page_size) == "u2! u1! u3! n1 n2" }
+    _ = stop_for(1s)
+    for page_size in [50, 2] { expect whole_line(page_size) == "u2! u1! u3! n1 n2" }
+
+    ana = hire("ana")
+    for chat in ["u2", "u1", "u3"] { expect asks(ana).text_at("id") == chat }
+    expect asks(hire("ben")).text_at("id") == "n1"
+  })
+}
+
+test "an agent who can't fit the urgent chat at the front isn't offered a lighter one" {
+  with_server(() => {
+    set_topic("outage", urgent: true, work_seconds: 70)
+    ana = hire("ana")
+    for chat in ["a", "b"] { takes(ana, chat) }
+    _ = writes("customer", "n1", "billing")
+    expect writes("customer", "o1", "outage").int_at("demand") == 50
+
+    refused = asks(ana)
+    expect refused.text_at("reason") == "over_limit" and refused.text_at("front.chat") == "o1"
+    for chat in ["a", "b"] { expect place_of(chat) == "active with ana" }
+    expect asks(hire("ben")).text_at("id") == "o1"
+    expect asks(ana).text_at("id") == "n1"
+  })
+}
+
+test "a chat takes its new topic's urgency, keeps its demand and its wait, and adds no move" {
+  with_server(() => {
+    set_topic("fraud", urgent: true)
+    began = Clock.now()
+    _ = writes_at("customer", "n1", began, "billing")
+    _ = writes_at("customer", "n2", began + 10s, "billing")
+    moves = supervisor().get("/moves").body
+
+    for (after, topic, line) in [(20s, "fraud", "n2! n1"), (25s, "billing", "n1 n2")] {
+      shown = writes_at("customer", "n2", began + after, topic)
+      expect whole_line() == line and shown.int_at("demand") == 30
+      expect time.parse(shown.text_at("awaiting_since")) == began + 10s
+    }
+
+    expect supervisor().get("/moves").body == moves
+  })
+}
+
+test "a topic's new urgency applies from a chat's next message, even across a restart" {
+  restarts = each(false, true)
+  with_server(() => {
+    for chat in ["n1", "n2"] { _ = writes("customer", chat, "billing") }
+    set_topic("billing", urgent: true)
+    if restarts { _ = stop_for(1s) }
+    expect supervisor().get("/topics").json_at("items.0.urgent") == "true"
+    expect whole_line() == "n1 n2"
+    _ = writes("customer", "n2", "billing")
+    expect whole_line() == "n2! n1"
+
+    ordinary = supervisor().put("/topics/billing", `{"work_seconds":30,"park_after_seconds":180}`)
+    if restarts { _ = stop_for(1s) }
+    expect ordinary.json_at("urgent") == "false" and whole_line() == "n2! n1"
+    _ = writes("customer", "n2", "billing")
+    expect whole_line() == "n1 n2"
+  })
+}
+
+test "room for just one of two returning customers goes to the urgent one" {
+  with_server(() => {
+    set_topic("billing", urgent: false, work_seconds: 70)
+    set_topic("fraud", urgent: true, work_seconds: 70)
+    ana = hire("ana")
+    takes(ana, "r1", "billing")
+    takes(ana, "r2", "fraud")
+    _ = set_own_shift(ana, false)
+    expect whole_line() == "r2! r1"
+
+    _ = supervisor().put("/agents/ana/limit", `{"limit":70}`)
+    expect set_own_shift(ana, true).int_at("load") == 50
+    expect place_of("r2") == "active with ana" and whole_line() == "r1"
+  })
+}
+
 // The access test calls whoever is kept apart a customer. Here that's an agent.
 fn set_up_agent(name: Str) -> Customer {
   agent = hire(name, limit: 70)

@@ -7,6 +7,7 @@ pub data Topic {
   work: Duration = 30s,
   silence: Duration = 180s,
   answer_within: Duration? = none,
+  is_urgent: Bool = false,
   return_percent: Int = 50,
 }
 
@@ -101,9 +102,16 @@ pub fn Model.load(self, agent: Str) -> Int {
 }
 
 pub fn Model.line(self) -> List<Text> {
-  @chats.keys()
-    .filter(id => @chats[id].stage is :new | :returning)
-    .sorted_by(id => (@chats[id].stage == :new, @chats[id].awaiting_since() else never, id))
+  var line = List<Text>()
+  for stage in [Stage.returning, :new] {
+    for is_urgent in [true, false] {
+      line += @chats.keys()
+        .filter(id => @chats[id].stage == stage and @chats[id].timing.is_urgent == is_urgent)
+        .sorted_by(id => (@chats[id].awaiting_since() else never, id))
+    }
+  }
+
+  line
 }
 
 fn Model.offer(edit self, id: Str, agent: Str, now: Moment) -> Bool {

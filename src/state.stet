@@ -20,10 +20,11 @@ pub AgentIndexes is store.Indexes<Text, Agent> {
 }
 
 pub data ChatIndexes {
-  // The customers who need an agent, in the order that they get one.
-  line: store.Index<(Int, Moment)>,
-  returning_to: store.Index<(Text, Moment)>,  // The returning ones, by their earlier agent.
-  desk: store.Index<Text>,                    // The chats that weigh on each agent.
+  // The customers who need an agent, in the order that they get one: returning before new, then
+  // urgent before ordinary, and then by their wait.
+  line: store.Index<(Int, Int, Moment)>,
+  returning_to: store.Index<(Text, Int, Moment)>,  // The returning ones, by their earlier agent.
+  desk: store.Index<Text>,                         // The chats that weigh on each agent.
   due: store.Due,
 }
 
@@ -33,13 +34,14 @@ pub ChatIndexes is store.Indexes<Text, Chat> {
     @due.add(chat.due_at())
 
     since = chat.rhythm.awaiting_since else return
+    rank = if chat.timing.urgent { 0 } else { 1 }
     match chat.status {
       :returning(agent) => {
-        @line.add((0, since))
-        @returning_to.add((agent, since))
+        @line.add((0, rank, since))
+        @returning_to.add((agent, rank, since))
       }
-      :passed_on(_, _) => @line.add((0, since))
-      :new => @line.add((1, since))
+      :passed_on(_, _) => @line.add((0, rank, since))
+      :new => @line.add((1, rank, since))
       :active(_, _) | :parked(_, _) => {}
     }
   }
@@ -129,7 +131,7 @@ pub fn State.kept_room(self, agent_id: Str) -> Int {
   @desk(agent_id).sum(((_, chat)) => if chat.has_hold() { chat.weight() } else { 0 })
 }
 
-// The agent's earlier customers who are in line, longest wait first.
+// The agent's earlier customers who are in line, in its order.
 pub fn State.returning_to(self, agent_id: Str) -> List<Text> {
   claim every id in result { @chats.row(id)?.status == :returning(agent_id) }
   claim every id: Text {
