@@ -1534,6 +1534,85 @@ test "room for just one of two returning customers goes to the urgent one" {
   })
 }
 
+test "a new urgent customer waits for an ordinary returning one, even one who is withheld" {
+  with_server(() => {
+    set_topic("fraud", urgent: true)
+    (ana, ben) = (hire("ana"), hire("ben"))
+    takes(ana, "back")
+    for (chat, topic) in [("fresh", "billing"), ("stolen", "fraud")] {
+      _ = writes("customer", chat, topic)
+    }
+
+    _ = passes_on(ana, "back")
+    expect whole_line() == "back stolen! fresh"
+    expect asks(ana).text_at("reason") == "passed_on"
+    for chat in ["back", "stolen", "fresh"] { expect asks(ben).text_at("id") == chat }
+  })
+}
+
+test "an urgent chat is withheld from the agent who passed it on, like any other" {
+  with_server(() => {
+    set_topic("fraud", urgent: true)
+    (ana, ben) = (hire("ana"), hire("ben"))
+    takes(ben, "ordinary")
+    takes(ana, "skipped", "fraud")
+    takes(ben, "later", "fraud")
+    _ = set_own_shift(ben, false)
+    _ = passes_on(ana, "skipped")
+
+    expect whole_line() == "skipped! later! ordinary"
+    for chat in ["later", "ordinary"] { expect asks(ana).text_at("id") == chat }
+    expect asks(ana).text_at("reason") == "passed_on"
+  })
+}
+
+test "a returning customer who fits their agent is handed back, though an urgent one doesn't fit" {
+  with_server(() => {
+    set_topic("outage", urgent: true, work_seconds: 70)
+    ana = hire("ana", limit: 130)
+    for chat in ["heavy1", "heavy2"] { takes(ana, chat, "outage") }
+    takes(ana, "light")
+    _ = set_own_shift(ana, false)
+    _ = supervisor().put("/agents/ana/limit", `{"limit":80}`)
+
+    expect set_own_shift(ana, true).int_at("load") == 80
+    expect place_of("light") == "active with ana" and whole_line() == "heavy2!"
+  })
+}
+
+test "an urgent customer takes neither an agent's chat nor the room that's kept for another" {
+  with_server(() => {
+    set_topic("fraud", urgent: true)
+    ana = hire("ana", limit: 90)
+    serves(ana, "stolen", "fraud")
+    wait(1h)
+    serves(ana, "quiet")
+    wait(4m)
+    for chat in ["a", "b"] { takes(ana, chat) }
+
+    expect writes("customer", "stolen", "fraud").text_at("status") == "returning"
+    expect asks(ana).text_at("reason") == "room_kept"
+    _ = writes("customer", "quiet")
+    for chat in ["a", "b", "quiet"] { expect place_of(chat) == "active with ana" }
+    expect whole_line() == "stolen!"
+  })
+}
+
+test "a chat that turns urgent just as an agent asks is either theirs or at the front" {
+  with_server(() => {
+    set_topic("fraud", urgent: true)
+    ana = hire("ana")
+    for chat in ["n1", "n2", "n3"] { _ = writes("customer", chat) }
+    body = message("customer", Clock.now(), "fraud")
+    replies = simulate(only: [], () => tasks.map_index(2, i => {
+      if i == 0 { asks(ana) } else { chat_system().post("/chats/n3/messages", body) }
+    }))
+
+    expect replies[1].status() == 200
+    expect (replies[0].text_at("id"), whole_line()) is ("n3", "n1 n2") | ("n1", "n3! n2")
+  })
+}
+
 // The access test calls whoever is kept apart a customer. Here that's an agent.
 fn set_up_agent(name: Str) -> Customer {
   agent = hire(name, limit: 70)
