@@ -134,6 +134,12 @@ pub fn Chat.due_at(self) -> Moment? {
   }
 }
 
+pub proof fn urgency_leaves_the_rest_alone(chat: Chat, urgent: Bool) {
+  marked = Chat { ..chat, timing: Timing { ..chat.timing, urgent } }
+  claim marked.demand() == chat.demand() and marked.weight() == chat.weight()
+  claim marked.stage() == chat.stage() and marked.due_at() == chat.due_at()
+}
+
 // `left_at` counts as part of the status.
 pub spec fn Chat.differs_only_in_status(self, other: Chat) -> Bool {
   @topic == other.topic

@@ -7,7 +7,7 @@ import ./chat { Chat, Status }
 import ./delays { Tally }
 import ./names { Name }
 import ./refusal { Front, LoggedRefusal, Refusal }
-import ./state { State, frees_only_its_agent, total_weight }
+import ./state { State, frees_only_its_agent, goes_before, total_weight }
 import ./transfer { Cause, Transfer }
 
 const default_topic = "general"
@@ -88,6 +88,9 @@ fn tally_delay(edit state: State, agent_id: Str, replied_at: Moment, delay: Dura
 }
 
 fn follow_topic(state: State, edit chat: Chat, message: Message) {
+  claim chat.timing.urgent == (state.topics.row(chat.topic)?.timing.urgent else false)
+  claim chat.status == (old chat).status and identical(chat.rhythm, (old chat).rhythm)
+
   if message.topic is some(topic) { chat.name_topic(topic, message.at) }
   chat.set_timing(state.topic(chat.topic).timing)
 }
@@ -347,14 +350,6 @@ spec fn holds_up_line(state: State, id: Str, agent_id: Str, now: Moment) -> Bool
   }
 }
 
-spec fn goes_before(chat: Chat, other: Chat) -> Bool {
-  if chat.stage() != other.stage() { return chat.stage() == :returning }
-  if chat.timing.urgent != other.timing.urgent { return chat.timing.urgent }
-  chat.rhythm.awaiting_since is some(since)
-    and other.rhythm.awaiting_since is some(later)
-    and since < later
-}
-
 // Whether the refusal has the agent's real load and limit, and a cause that's true.
 spec fn is_justified(refusal: Refusal, state: State, agent_id: Str, now: Moment) -> Bool {
   agent = state.agents.row(agent_id) else return false
@@ -459,6 +454,7 @@ fn hand_back(edit state: State, agent_id: Str, now: Moment) {
   claim identical(state.chats, old state.chats) or state.is_within_limit(agent_id)
   claim if (old state).is_settled_but_for(agent_id) { state.is_settled() }
   claim keeps_other_loads(old state, state, agent_id)
+  claim overtakes_only_heavier(old state, state, agent_id)
 
   returning = state.returning_to(agent_id)
   if returning.is_empty() { return }
@@ -468,6 +464,7 @@ fn hand_back(edit state: State, agent_id: Str, now: Moment) {
     invariant load == state.true_load(agent_id)
     invariant keeps_other_loads(old state, state, agent_id)
     invariant is_handed_back(old state, state, agent_id, now)
+    invariant overtakes_only_heavier(old state, state, agent_id)
     invariant identical(state.chats, old state.chats) or state.is_within_limit(agent_id)
 
     invariant if (old state).is_settled_but_for(agent_id) { state.is_settled_but_for(agent_id) }
@@ -476,6 +473,21 @@ fn hand_back(edit state: State, agent_id: Str, now: Moment) {
     invariant every offered in returning[..done] { not state.waits_despite_room(offered) }
 
     if assign_if_room(edit state, id, agent_id, load, now) { load = state.load(agent_id) }
+  }
+}
+
+// Whether each of the agent's customers who was handed back is lighter than any of theirs who was
+// ahead in line and is still there.
+spec fn overtakes_only_heavier(before: State, after: State, agent_id: Str) -> Bool {
+  every served_id: Text, left_id: Text {
+    if before.chats.row(served_id) is some(served)
+        and before.chats.row(left_id) is some(left)
+        and served.status == :returning(agent_id)
+        and after.chats.row(served_id)?.stage() == :active
+        and after.chats.row(left_id)?.status == :returning(agent_id)
+        and goes_before(left, served) {
+      served.demand() < left.demand()
+    }
   }
 }
 

@@ -131,11 +131,28 @@ pub fn State.kept_room(self, agent_id: Str) -> Int {
   @desk(agent_id).sum(((_, chat)) => if chat.has_hold() { chat.weight() } else { 0 })
 }
 
+// The order of the line as the rules mean it, with no index. It leaves a tie open.
+pub spec fn goes_before(chat: Chat, other: Chat) -> Bool {
+  if chat.stage() != other.stage() { return chat.stage() == :returning }
+  if chat.timing.urgent != other.timing.urgent { return chat.timing.urgent }
+  chat.rhythm.awaiting_since is some(since)
+    and other.rhythm.awaiting_since is some(later)
+    and since < later
+}
+
 // The agent's earlier customers who are in line, in its order.
 pub fn State.returning_to(self, agent_id: Str) -> List<Text> {
   claim every id in result { @chats.row(id)?.status == :returning(agent_id) }
   claim every id: Text {
     if @chats.row(id)?.status == :returning(agent_id) { result.has(id) }
+  }
+
+  claim every later in 0..result.size {
+    every earlier in 0..later {
+      @chats.row(result[earlier]) is some(ahead)
+        and @chats.row(result[later]) is some(behind)
+        and not goes_before(behind, ahead)
+    }
   }
 
   @chats.all_by(it => it.returning_to).under(agent_id).keys()

@@ -36,6 +36,8 @@ fn view_topic(id: Str, topic: Topic) -> TopicView {
 
 fn set_timing(caller: Supervisor, request: Request, id: Name, timing: Timing) -> Response {
   database.write(request, caller.by, (state, _) => {
+    claim identical(state.chats, old state.chats)
+
     var topic = state.topic(id)
     topic.timing = timing
     state.topics.put(id, topic)
