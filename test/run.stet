@@ -1,6 +1,7 @@
 // A rush at the built server, with real sockets and files: every agent fills the largest desk that
 // the limits allow, with the longest ids, and is handed it all back after a break. Then the server
 // is killed. Once it's back, every chat is passed on, and it takes a busy day's messages.
+// Every other chat is urgent, and the whole line is read at the end.
 //
 // It runs in an empty folder, with the program's path in PROGRAM and its address in URL.
 import exec
@@ -18,6 +19,8 @@ const chat_system_token = "chat-system-token-for-tests"
 
 data Hired is Json { key: Text }
 data Chat is Json { id: Text }
+data Waiting is Json { id: Text, status: Text, urgent: Bool, awaiting_since: Moment }
+data Line is Json { items: List<Waiting>, next: Text? }
 data Refused is Json { reason: Text }
 data Agent is Json { load: Int, chats: List<Chat> }
 data Agents is Json { items: List<Agent> }
@@ -46,10 +49,15 @@ fn client(token: Str) -> web.Client {
   web.Client { site: web.site(url), auth: web.bearer_from_secret(copy token, url) }
 }
 
+fn message_in(chat: Int) -> Text {
+  topic = if chat % 2 == 0 { "general" } else { "fraud" }
+  json.object().put("from", "customer").put("at", Clock.now()).put("topic", topic).finish()
+}
+
 // Each has a key of its own, as it would from a client that sends one with every write.
 fn post_a_busy_day(chat_system: web.Client) {
   _ = tasks.map_index(messages_a_day, max_tasks: 128, i => {
-    message = json.object().put("from", "customer").put("at", Clock.now()).finish()
+    message = message_in(chat: i / 20)
     key = "message-{i}"
     post = web.Request { method: "POST", headers: [("idempotency-key", key)], body: :json(message) }
     _ = chat_system.request("/chats/busy-{i / 20}/messages", post)
@@ -90,15 +98,35 @@ fn pass_on_again(supervisor: web.Client, first: web.Client, agents: [Agent]) {
   }
 }
 
+fn check_line(supervisor: web.Client) {
+  var line = List<Waiting>(), cursor = ""
+  loop {
+    page = supervisor.get_json<Line>("/line?limit=200&cursor={cursor}")
+    line.extend(page.items)
+    cursor = page.next else break
+  }
+
+  chat_count = agent_count * chats_each + 1 + messages_a_day / 20
+  if line.size != chat_count or line.count(chat => chat.urgent) != chat_count / 2 {
+    panic("the line doesn't have each chat, with its urgency")
+  }
+
+  places = line.map(chat => (chat.status == "new", not chat.urgent, chat.awaiting_since, chat.id))
+  if not places.is_sorted() { panic("the line is out of order") }
+}
+
 fn main() {
   var server = start()
   (supervisor, chat_system) = (client(supervisor_token), client(chat_system_token))
-  timing = `{"work_seconds":1,"park_after_seconds":86400}`
-  _ = supervisor.request("/topics/general", web.Request { method: "PUT", body: :json(timing) })
+  for (topic, urgent) in [("general", false), ("fraud", true)] {
+    timing =
+      json.object().put("work_seconds", 1).put("park_after_seconds", 86_400).put("urgent", urgent)
+    put = web.Request { method: "PUT", body: :json(timing.finish()) }
+    _ = supervisor.request("/topics/{topic}", put)
+  }
 
   _ = tasks.map_index(agent_count * chats_each + 1, max_tasks: 32, i => {
-    message = json.object().put("from", "customer").put("at", Clock.now()).finish()
-    chat_system.post_json<Chat>("/chats/{i.zero_pad(100)}/messages", message)
+    chat_system.post_json<Chat>("/chats/{i.zero_pad(100)}/messages", message_in(chat: i))
   })
 
   keys = tasks.map_index(agent_count, i => {
@@ -130,6 +158,7 @@ fn main() {
   pass_on_again(supervisor, client(keys[0]), agents[..4])
   pass_on_desks(supervisor, agents[4..])
   post_a_busy_day(chat_system)
+  check_line(supervisor)
 
   // On Windows, :term is a kill.
   stopped = exec.stop(server, :term, 10s)
