@@ -24,6 +24,7 @@ Attention is counted in points, and 100 is all of one person's.
 - **Room is kept** for ten minutes after that: the chat's demand, times the share of its topic's parked customers who lately came back that soon (50% at first). The customer's place is kept until the chat is closed.
 - **An agent's load** is the demand of their active chats, plus that kept room.
 - **A returning customer** goes to their earlier agent at once if they fit. Otherwise they wait ahead of all new customers, until that agent has room or another asks for work.
+- **An urgent chat**, which is one whose topic a supervisor has marked `urgent`, goes ahead of ordinary ones however long those have waited. But returning customers still go before new ones, so the line is urgent returning, ordinary returning, urgent new and then ordinary new, each by their wait. **If urgent customers keep coming, ordinary ones keep waiting,** with no limit. A chat takes up its topic's urgency, as it does the timing, once another of its messages is posted.
 - **A last reply** may be posted after its chat has been put in line by a shift's end, or by being passed on. While the chat is still there, an agent's message that's dated no later than that is accepted, and adds no delay to the report. If it leaves nothing unanswered, the chat is parked with no room kept, under that agent after a shift's end, and otherwise under nobody. Every other agent's message to a chat in line gets 409.
 
 ## When a chat changes hands
@@ -42,7 +43,7 @@ Bodies are JSON, times are RFC 3339, and callers send a bearer token. A write th
 | `POST /chats/:id/close` | chat system | Ends the chat for good, even if its id has never been seen. The id then gets 410 |
 | `POST /chats/:id/transfer` | supervisor, the chat's agent | Gives the chat to the agent `to`, or without that passes it on, and shows the chat. It's refused with 409 `not_active`, `same_agent`, `off_shift`, `over_limit` or `room_kept` |
 | `GET /moves?after=ID` | chat system, supervisor | Each change of a chat's status or agent, oldest first. Poll it with the last `id` seen |
-| `GET /chats/:id` | chat system, supervisor | Its `status` (`new`, `active`, `parked` or `returning`), `agent` and `demand` |
+| `GET /chats/:id` | chat system, supervisor | Its `status` (`new`, `active`, `parked` or `returning`), `agent`, `demand` and `urgent` |
 | `GET /line` | chat system, supervisor | The waiting customers, in order |
 | `GET /agents` | chat system, supervisor | Each agent's `load`, `kept_room`, `limit` and the chats that weigh on them |
 | `GET /agents/:id` | those, and that agent | The same for one agent |
@@ -51,7 +52,7 @@ Bodies are JSON, times are RFC 3339, and callers send a bearer token. A write th
 | `POST /agents` | supervisor | Takes `id` and optionally `limit` (100), and shows the agent's `key` once |
 | `PUT /agents/:id/limit` | supervisor | Takes `limit`, from 70 to 500 |
 | `POST`, `DELETE /agents/:id/key` | supervisor | Replaces or revokes the agent's key |
-| `PUT /topics/:id` | supervisor | Takes `work_seconds` (1 to 3,600), `park_after_seconds` (10 to 86,400) and optionally `answer_within_seconds` (10 to 86,400, or never if it's left out) |
+| `PUT /topics/:id` | supervisor | Takes `work_seconds` (1 to 3,600), `park_after_seconds` (10 to 86,400), and optionally `answer_within_seconds` (10 to 86,400, or never if it's left out) and `urgent` (false if it's left out) |
 | `GET /topics` | supervisor | Those settings, and each topic's learned `return_percent` |
 | `GET /refusals?agent=` | supervisor | Refusals, newest first, with the load, the limit, the customer at the front and the `reason`: `off_shift`, `nobody_waiting`, `over_limit`, `room_kept` or `passed_on` |
 | `GET /transfers?agent=` | supervisor | Each chat that has changed hands, or each that left that agent, newest first: `at`, `chat`, `from`, any `to`, the `cause` (`agent`, `supervisor` or `unanswered`), the `load` of `from` just before, and `waited_seconds` if the customer awaited a reply |
@@ -86,7 +87,9 @@ The proofs take the store and its indexes on trust, and cover calls that don't p
 - Past the check of its caller, a transfer goes through just if the chat is active, and any `to` is another agent who is on shift and has room. One that's refused changes nothing. Otherwise the chat goes where it was sent, no delay is added, and the record has the cause that it was given and the agent's real load. Who may transfer a chat, which cause and which refusal they get, `waited_seconds`, and showing the record are only tested.
 - The start of a wait is noted when its first message is posted, and again at a reply that answers part of it, and at no other line or reply. Noting it for a chat's very first message is only tested.
 - Past the checks of its caller and its id, every close is accepted and recorded, unless the store can't save it.
-- An agent who asks for work gets the customer at the front if they're on shift and have room. The front is the returning customer who has waited longest, or else the new one who has. It leaves out a chat that's withheld from this agent, which still keeps new customers from them. Breaking a tie is only tested.
+- An agent who asks for work gets the customer at the front if they're on shift and have room. The front is a returning customer if there's any, or else a new one. Among those, it's an urgent one if there's any, and then the one who has waited longest. It leaves out a chat that's withheld from this agent, which still keeps new customers from them. Breaking a tie, and showing the line, are only tested.
+- When an agent's returning customers are handed back, one only overtakes another who is ahead in line by being lighter. That leaves out a customer who takes the room that was kept for them, and either side of a tie.
+- A chat's demand, the load that it adds, its status and when it falls due are the same whether or not it's urgent. Putting a topic changes no chat. The step that takes up a topic's settings gives the chat that topic's urgency, and leaves its agent and its wait alone. That every message takes that step, and showing `urgent`, are only tested.
 - A customer's message that no agent has answered counts toward their wait, whatever order it's posted in. That the route passes each late message on, and where the wait starts after a reply that answers only part of it, are only tested.
 - A reply has a delay just when it's the first to answer a wait and isn't dated before the assignment. The delay runs from the later of the two. Adding it to the right tally is only tested.
 - Otherwise the refusal is in the log, in an entry under a minute old, with the agent's real load and limit, and a true cause: they're off shift, nobody waits, the front doesn't fit, or every returning customer is withheld from them. Telling `room_kept` from `over_limit`, and showing the log, are only tested.
@@ -97,7 +100,7 @@ The proofs take the store and its indexes on trust, and cover calls that don't p
 **Checked at run time:** the timer's step panics, and saves nothing, if it's called before a chat is due. The proofs that no chat is parked or counted as unanswered early rest on that check.
 
 **Only tested:**
-- Over generated days, against a plain dispatcher that shares no code with the real one (src/model.tests): demand, kept room, return rates, due times, restarts, changes of topic, emptying a desk when its shift ends, which of several returning customers is handed back, the tallies of delays, and the record of transfers. Messages there are repeated, tied, up to a minute ahead and up to a week late.
+- Over generated days, against a plain dispatcher that shares no code with the real one (src/model.tests): demand, kept room, return rates, due times, restarts, changes of topic and of urgency, emptying a desk when its shift ends, which of several returning customers is handed back, the tallies of delays, and the record of transfers. Messages there are repeated, tied, up to a minute ahead and up to a week late.
 - On the server: that the timer does park a silent chat and pass on an unanswered one, the reports, the feed, who may call each route, the limit on beginning shifts, races, and what survives a crash. Also that no reply to anyone else depends on an agent's key, and that an agent isn't shown another's limit, load or refusals. A refusal does show who is at the front of the line, and a refused transfer shows whether the other agent is on shift and has room.
 
 The default numbers are guesses, and haven't been fitted to a real center's chats.
