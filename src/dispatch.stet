@@ -18,6 +18,12 @@ pub data Message { at: Moment, topic: Name? = none }
 pub fn hear_customer(edit state: State, id: Str, message: Message, now: Moment) {
   claim if succeeds and (old state).is_settled() { state.is_settled() }
   claim succeeds == ((old state).chats.row(id) is not none or (old state).closed.row(id) is none)
+  claim if succeeds {
+    was = (old state).chats.row(id)
+    state.chats.row(id) is some(chat)
+      and chat.rhythm.customer_at == max(was?.rhythm.customer_at else message.at, message.at)
+      and chat.rhythm.agent_at == was?.rhythm.agent_at
+  }
 
   earlier = if state.chats.has(id) or state.closed.has(id) {
     state.chat(id)
@@ -48,6 +54,13 @@ pub fn hear_agent(edit state: State, id: Str, message: Message, now: Moment) {
     none => false
     some(was) =>
       was.stage() is :active | :parked or (was.left_at is some(end) and message.at <= end)
+  }
+
+  claim if succeeds {
+    (old state).chats.row(id) is some(was)
+      and state.chats.row(id) is some(chat)
+      and chat.rhythm.agent_at == max(was.rhythm.agent_at else message.at, message.at)
+      and chat.rhythm.customer_at == was.rhythm.customer_at
   }
 
   // A reply to a chat in line adds no delay, and parks the chat just if it answers everything.
