@@ -81,26 +81,38 @@ The proofs take the store and its indexes on trust, and cover calls that don't p
 - No chat is dropped without being recorded as closed, none that's recorded as closed stays open or is opened later, and no customer becomes new again.
 - No move, refusal or transfer is removed, no count of replies goes down, and no agent without a key is put or left on shift.
 
-**Proved of single functions:**
-- A message that's accepted counts toward its own sender's latest time in that chat, and leaves the other side's alone. Past the checks of its caller and its time, the dispatcher refuses a customer's message only if the chat is closed, and an agent's only if the chat isn't active or parked and the message isn't a last reply. Reading the request is only tested.
-- A last reply adds no delay, and parks the chat, with no room kept, just if it's later than the customer's latest message. The chat keeps its earlier agent, or still has none. Noting which chats a shift's end put in line, and when, is only tested.
-- Past the check of its caller, a transfer goes through just if the chat is active, and any `to` is another agent who is on shift and has room. One that's refused changes nothing. Otherwise the chat goes where it was sent, no delay is added, and the record has the cause that it was given and the agent's real load. Who may transfer a chat, which cause and which refusal they get, `waited_seconds`, and showing the record are only tested.
-- The start of a wait is noted when its first message is posted, and again at a reply that answers part of it, and at no other line or reply. Noting it for a chat's very first message is only tested.
-- Past the checks of its caller and its id, every close is accepted and recorded, unless the store can't save it.
-- An agent who asks for work gets the customer at the front if they're on shift and have room. The front is a returning customer if there's any, or else a new one. Among those, it's an urgent one if there's any, and then the one who has waited longest. It leaves out a chat that's withheld from this agent, which still keeps new customers from them. Breaking a tie, and showing the line, are only tested.
-- When an agent's returning customers are handed back, one only overtakes another who is ahead in line by being lighter. That leaves out a customer who takes the room that was kept for them, and either side of a tie.
-- A chat's demand, the load that it adds, its status and when it falls due are the same whether or not it's urgent. Putting a topic changes no chat. The step that takes up a topic's settings gives the chat that topic's urgency, and leaves its agent and its wait alone. That every message takes that step, and showing `urgent`, are only tested.
-- A customer's message that no agent has answered counts toward their wait, whatever order it's posted in. That the route passes each late message on, and where the wait starts after a reply that answers only part of it, are only tested.
-- A reply has a delay just when it's the first to answer a wait and isn't dated before the assignment. The delay runs from the later of the two. Adding it to the right tally is only tested.
-- Otherwise the refusal is in the log, in an entry under a minute old, with the agent's real load and limit, and a true cause: they're off shift, nobody waits, the front doesn't fit, or every returning customer is withheld from them. Telling `room_kept` from `over_limit`, and showing the log, are only tested.
-- The timer's step leaves a silent or unanswered chat active if the service has been up for under a minute and under the chat's silence time. Otherwise it parks a silent one, and passes on and records an unanswered one. Measuring how long it's been up, and calling the step again on time, are only tested.
+**Proved of single functions.** These begin once a request has been read and its caller checked, and assume that the store can save the change. Reading requests, checking callers and showing the answers are only tested.
+
+*Asking for work, and the line*
+- An agent who asks for work gets the customer at the front if they're on shift and have room. Returning customers come before new ones, then urgent before ordinary, and then the longest wait. A chat that the agent passed on in the last 120 s is skipped, but only for another returning customer. Breaking a tie is only tested.
+- If the agent is refused, that's in the log, in an entry under a minute old, with their real load and limit, and a true cause: they're off shift, nobody waits, the front doesn't fit, or every returning customer has just left them. Telling `room_kept` from `over_limit` is only tested.
 - Any chat fits an agent who is on shift and has no load.
-- An agent's reply, or a customer's message while they wait, never lengthens the estimated pause, and a further line in the first 30 s of a wait doesn't change it. The customer's next answer counts the same however late the reply was, and a shorter pause never means less demand.
+- One agent's returning customers are handed back in the order of the line, except that a lighter one may pass a heavier. This compares only that agent's own customers, so an ordinary one can be handed back while an urgent one who is another agent's, or was passed on, still waits. It also leaves out ties, and a customer who takes the room that was kept for them.
+
+*Urgency*
+- Making a chat urgent or ordinary doesn't itself change its demand, the load that it adds, its status, or when it's due to be parked or passed on. That urgency plays no part later, in the pause or in how much room is kept, is only tested.
+- Putting a topic changes no chat. When a chat takes up its topic's settings, it gets that topic's urgency, and keeps its agent and its wait. That every message makes it do so is only tested.
+
+*Messages and closes*
+- A message with an allowed time is refused only if its chat is closed, or if it's an agent's and is neither to an active or parked chat nor a last reply. One that's accepted counts toward its own sender's latest time in that chat, and leaves the other side's alone.
+- A customer's message that no agent has answered counts toward their wait, whatever order it's posted in. That the route passes each late message on, and where the wait starts after a reply that answers only part of it, are only tested.
+- A last reply adds no delay, and parks the chat, with no room kept, just if it's later than the customer's latest message. The chat keeps its earlier agent, or still has none. Noting which chats a shift's end put in line, and when, is only tested.
+- Every close of a valid id is accepted and recorded.
+
+*The pause and reply delays.* These take messages in the order that they're posted, and aren't put right when an earlier one arrives later.
+- An agent's reply, or a customer's message while they wait, never lengthens the estimated pause, and a further line in the first 30 s of a wait doesn't change it. A shorter pause never means less demand.
+- The customer's next answer counts the same however long the agent took to reply, provided that the reply is posted before that answer. If it's posted after, the answer is taken for a further line, and a frantic chat can stay at 30 points.
+- In an active chat, a reply has a delay just when it's the first one posted that answers a wait, and isn't dated before the assignment. So if two replies are posted in the wrong order, the delay is the later one's. It runs from the start of the wait, or from the assignment if that's later. Adding it to the right tally is only tested.
+
+*Transfers and the timer*
+- A transfer goes through just if the chat is active, and any `to` is another agent who is on shift and has room. One that's refused changes nothing. Otherwise the chat goes where it was sent, no delay is added, and the record has the cause that it was given and the agent's real load. Which cause and which refusal a caller gets, and `waited_seconds`, are only tested.
+- The start of a wait is noted when its first message is posted, and again at a reply that answers part of it, and at no other line or reply. Noting it for a chat's very first message is only tested.
+- When the timer comes to a chat that's due, it parks a silent one, and passes on and records an unanswered one. But it leaves the chat active if the service has been up for under a minute and under the chat's silence time. Measuring how long it's been up, and coming to each chat on time, are only tested.
 
 **Checked at run time:** the timer's step panics, and saves nothing, if it's called before a chat is due. The proofs that no chat is parked or counted as unanswered early rest on that check.
 
 **Only tested:**
-- Over generated days, against a plain dispatcher that shares no code with the real one (src/model.tests): demand, kept room, return rates, due times, restarts, changes of topic and of urgency, emptying a desk when its shift ends, which of several returning customers is handed back, the tallies of delays, and the record of transfers. Messages there are repeated, tied, up to a minute ahead and up to a week late.
+- Over generated days, against a plain dispatcher that shares no code with the real one (src/model.tests): demand, kept room, return rates, due times, restarts, changes of topic and of urgency, emptying a desk when its shift ends, which of several returning customers is handed back, the tallies of delays, and the record of transfers. Messages there are repeated, tied, up to a minute ahead and up to a week late. The plain dispatcher also takes the pause and the delays in the order of posting, so it doesn't show that they're the same in any order.
 - On the server: that the timer does park a silent chat and pass on an unanswered one, the reports, the feed, who may call each route, the limit on beginning shifts, races, and what survives a crash. Also that no reply to anyone else depends on an agent's key, and that an agent isn't shown another's limit, load or refusals. A refusal does show who is at the front of the line, and a refused transfer shows whether the other agent is on shift and has room.
 
 The default numbers are guesses, and haven't been fitted to a real center's chats.
