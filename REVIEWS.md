@@ -36,3 +36,29 @@ README.md or NOTES.md gives each of these rules. I saw each happen, and each cou
 - 55,000 chats in line, of which 5,000 were returning to one agent. A message, an ask and a shift's start each took under 20 ms, and the whole line or a restart 0.4 s.
 
 I didn't try a full disk, a clock that's set back, or data from an older build.
+
+## 2027-01-08, second review, of "Say where the proofs of hand-backs, urgency, the pause and delays stop" (d0bee79)
+I read all of the program, and looked where the review above didn't: older data, the clock, a full disk, full memory, damaged tables, and the gaps that it doesn't list. The cases marked *simulated* ran the real `main` in a test scene, and the rest ran on the built server.
+
+**I found no new bug.** The code hasn't changed since the review above, so its two bugs are still open.
+
+### More gaps, for the owner to decide
+Each follows from a rule in README.md or NOTES.md, or is a case that they leave open. I saw each happen, and each could hurt a user.
+- **A customer's message is refused whole if its topic has a space or an ñ.** `card stolen`, `billing/refund` and an empty topic get 400, and README.md asks for no retry after that. So a new customer isn't put in line, and one who had just written in an active chat was parked. README.md and the error both say "letters", but only a to z count, so no agent can be `peña` either.
+- **Putting a fast clock right stalls the timer, and drops replies from the report** (simulated). Ana got three chats while the service's clock was ten minutes fast, and it was then set back. A customer with a time to answer of 30 s stayed with her unanswered for over ten minutes. A silent chat was parked ten minutes late. None of her six replies in the third chat was reported, though both clocks were right by then.
+- **If the chat system's clock is 5 s slow, first replies look 5 s quicker, and the quickest vanish.** Replies after 3 s and 8 s were reported as one reply of 3 s. If it's over a minute fast, messages get 400, with the same harm as a bad topic.
+- **A full disk counts against agents** (simulated). The disk was full for four minutes, and a reply that Ana wrote within seconds got 507. Within 10 s of the disk having room, her chat was passed on and recorded for good as `unanswered` for 244 s, and a customer whose message had got 507 was parked. Meanwhile nobody could end a shift, and `/healthz` said 200.
+- **An outage can cost a customer the room that was kept for them** (simulated). They wrote within their ten minutes, while the service was down. Two seconds after the start, Ana was given a new customer in that room, and the retried message left them in line. They were also counted as not having come back, so `return_percent` fell from 50 to 45.
+- **Two agents can dodge the time to answer by transferring a chat back and forth.** With a limit of 10 s, they kept a customer unanswered for 28 s, and the reply was reported as 0.001 s. The transfers are on record, each with a wait of 7 s. Nothing limits them: two agents added 5,700 in five seconds, which are kept for good.
+- **A reply can go to the wrong agent's report, or to nobody's.** A message doesn't say which agent wrote it. So a reply that's written half a second after a supervisor's transfer, before the chat system has read the move, counts as the new agent's reply of 0.5 s. And a reply that's overtaken by its chat's close gets 410, and isn't counted.
+- **One impatient customer can hold up the whole line.** After 35 s in line, six lines that are 3 s apart take them from 30 points to 70. Both agents had 40 points free and were refused, while two ordinary customers waited behind. The owner has settled both of the rules that meet here.
+- **An unknown name in a query is ignored,** though one in a body gets 400. `POST /chats/c0/transfer?to=ben` gets 200, and passes the chat on to nobody.
+
+### Tried, with nothing wrong
+- Data from three older builds (3eb0b64, b251212 and 13a5998), each after 6,000 mixed requests, and with the new build killed four times as it started. Every chat, agent, topic, move, refusal, transfer and delay read as before but for `urgent`, and 17,000 more requests on each got no 5xx. The older builds refuse the newer data. A cursor for `GET /line` from before the upgrade starts again at the front.
+- A memory limit of 64 MB. New chats got 507 after 92,000, while a reply, an ask, a shift's end and closes still worked. New ones were taken again after a restart, or once half were closed.
+- 800,000 idempotency keys from eight agents, in 128 MB. Each got 429 at 100,000, and messages were still taken.
+- A table file that's removed or cut short, which stops the start, and one that's changed by a bit, which gives 500 `damaged`. A data folder behind a link, which works, and one that's replaced while in use, which gives 503 for writes.
+- The commands in README.md, an id with `%40` in its path, malformed transfer bodies, and report spans from the year 1 to 9999.
+
+I didn't try a backup and restore, a disk that's really full, or a year of history.
