@@ -1613,6 +1613,27 @@ test "a chat that turns urgent just as an agent asks is either theirs or at the 
   })
 }
 
+test "a customer whose topic isn't a valid id is heard as if they'd named none" {
+  with_server(() => {
+    _ = supervisor().put("/topics/billing", `{"work_seconds":30,"park_after_seconds":10}`)
+    wait(1m)
+    serves(hire("ana"), "a", topic: "billing")
+    expect writes("customer", "a", "card stolen").status() == 200
+    wait(15s)
+    expect place_of("a") == "active with ana"
+    expect chat_system().get("/chats/a").text_at("topic") == "billing"
+
+    for (chat, topic) in [("n1", "contraseña"), ("n2", ""), ("n3", "a".repeat(101))] {
+      expect writes("customer", chat, topic).text_at("topic") == "general"
+    }
+
+    expect whole_line() == "n1 n2 n3"
+    numbered = json.object().put("from", "customer").put("at", Clock.now()).put("topic", 7)
+    expect chat_system().post("/chats/n4/messages", numbered.finish()).status() == 400
+    expect supervisor().post("/agents", `{"id":"peña"}`).status() == 400
+  })
+}
+
 // The access test calls whoever is kept apart a customer. Here that's an agent.
 fn set_up_agent(name: Str) -> Customer {
   agent = hire(name, limit: 70)
