@@ -1634,6 +1634,32 @@ test "a customer whose topic isn't a valid id is heard as if they'd named none" 
   })
 }
 
+// This is README.md's rule for an id.
+fn is_valid_id(text: Str) -> Bool {
+  1 <= text.size <= 100
+    and text[0] != '.'
+    and text.bytes.all(c => c is 'a'..='z' | 'A'..='Z' | '0'..='9' | '-' | '_' | '.' | '@')
+}
+
+test "whatever text its topic is, a message counts, and it names a topic just if that's an id" (
+  topic: Text,
+  is_from_agent: Bool,
+) {
+  with_server(() => {
+    takes(hire("ana"), "a", topic: "billing")
+    if not is_from_agent { _ = writes("agent", "a", "billing") }
+    overtaken_at = Clock.now()
+
+    heard = writes(if is_from_agent { "agent" } else { "customer" }, "a", topic)
+    expect heard.status() == 200
+    expect (json.parse(heard.body).at("awaiting_since").opt_text() is none) == is_from_agent
+    expect heard.text_at("topic") == if is_valid_id(topic) { topic } else { "billing" }
+
+    late = writes_at("agent", "a", overtaken_at, "refund")
+    expect late.text_at("topic") == if is_valid_id(topic) { topic } else { "refund" }
+  })
+}
+
 // The access test calls whoever is kept apart a customer. Here that's an agent.
 fn set_up_agent(name: Str) -> Customer {
   agent = hire(name, limit: 70)
