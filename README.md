@@ -39,7 +39,7 @@ Bodies are JSON, times are RFC 3339, and callers send a bearer token. A write th
 
 | Route | Who | What it does |
 |-|-|-|
-| `POST /chats/:id/messages` | chat system | Takes `from` (`customer` or `agent`), `at` and optionally `topic`. A customer's first message opens the chat |
+| `POST /chats/:id/messages` | chat system | Takes `from` (`customer` or `agent`), `at` and optionally `topic`. A topic that's text, but not a valid id, is taken as if the message named none. A customer's first message opens the chat |
 | `POST /chats/:id/close` | chat system | Ends the chat for good, even if its id has never been seen. The id then gets 410 |
 | `POST /chats/:id/transfer` | supervisor, the chat's agent | Gives the chat to the agent `to`, or without that passes it on, and shows the chat. It's refused with 409 `not_active`, `same_agent`, `off_shift`, `over_limit` or `room_kept` |
 | `GET /moves?after=ID` | chat system, supervisor | Each change of a chat's status or agent, oldest first. Poll it with the last `id` seen |
@@ -58,7 +58,7 @@ Bodies are JSON, times are RFC 3339, and callers send a bearer token. A write th
 | `GET /transfers?agent=` | supervisor | Each chat that has changed hands, or each that left that agent, newest first: `at`, `chat`, `from`, any `to`, the `cause` (`agent`, `supervisor` or `unanswered`), the `load` of `from` just before, and `waited_seconds` if the customer awaited a reply |
 | `GET /reply-delays?agent=&from=&to=` | supervisor | The number of replies, how many took over a minute, and the mean and longest delay, for each ten points of load and for each number of active chats |
 
-The line, agents, topics, refusals and transfers come in pages of `items`. Pass `limit` (up to 200), and the last page's `next` as `cursor`. An id is up to 100 letters, digits or any of `-_.@`, and doesn't begin with a dot.
+The line, agents, topics, refusals and transfers come in pages of `items`. Pass `limit` (up to 200), and the last page's `next` as `cursor`. An id is 1 to 100 unaccented English letters (a to z, in either case), digits or any of `-_.@`, and doesn't begin with a dot.
 
 ## What the chat system has to do
 - **Retry messages and closes** after a 5xx or a lost reply. After a start it has a minute for that, or the chat's silence time if that's shorter. Past that, a customer who wrote during the outage can be parked, and then counts as returning, and a chat that was answered can be passed on.

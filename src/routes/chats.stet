@@ -31,7 +31,9 @@ const max_message_age = 168h
 const max_clock_lead = 1m
 
 type Sender = customer | agent
-data PostedMessage is Json { from: Sender, at: Moment, topic: Name? }
+
+// The topic can be any text, since refusing the message over it would lose the customer.
+data PostedMessage is Json { from: Sender, at: Moment, topic: Text? }
 
 // Whether the message counts toward its sender's latest time, and leaves the other side's alone.
 spec fn is_recorded(from: Sender, at: Moment, before: Chat?, after: Chat?) -> Bool {
@@ -52,7 +54,11 @@ fn post_message(caller: ChatSystem, request: Request, id: Name, posted: PostedMe
     is_recent = tx.now - max_message_age <= posted.at <= tx.now + max_clock_lead
     error.check(is_recent, "`at` is over a week old, or over a minute ahead", code: "bad_time")
 
-    message = Message { at: posted.at, topic: posted.topic }
+    message = Message {
+      at: posted.at,
+      topic: if posted.topic is some(text) { Name.of(text) } else { none },
+    }
+
     match posted.from {
       :customer => dispatch.hear_customer(edit state, id, message, tx.now)
       :agent => dispatch.hear_agent(edit state, id, message, tx.now)
