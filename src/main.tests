@@ -1660,6 +1660,72 @@ test "whatever text its topic is, a message counts, and it names a topic just if
   })
 }
 
+// The agent is given the new chat "a". Returns when, which is just after its customer wrote.
+fn begins_chat(agent: TestClient) -> Moment {
+  takes(agent, "a")
+  time_of_last_move()
+}
+
+// Posts each message to "a" in turn, and none before its date, which counts from `began`.
+fn posts(began: Moment, messages: [(Str, Duration)]) {
+  for (sender, after) in messages { expect writes_at(sender, "a", began + after).status() == 200 }
+}
+
+// The two sides write every 3 s in turn, and one side's messages are posted 4 s after their dates.
+fn has_frantic_chat(agent: TestClient, late_side: Str) {
+  began = begins_chat(agent)
+  var schedule = List<(Duration, Text, Duration)>()
+  for turn in 1..16 {
+    sender: Text = if turn % 2 == 1 { "agent" } else { "customer" }
+    schedule.push((3s * turn + (if sender == late_side { 4s } else { 0s }), sender, 3s * turn))
+  }
+
+  for (posted, sender, dated) in schedule.sorted() {
+    wait_until(began + posted)
+    posts(began, [(sender, dated)])
+  }
+}
+
+fn demand_of(chat: Str) -> Int { chat_system().get("/chats/{chat}").int_at("demand") }
+
+fn awaiting_since(chat: Str) -> Moment? {
+  time.parse(
+    try json.parse(chat_system().get("/chats/{chat}").body).at("awaiting_since").opt_text()
+  )
+}
+
+test "a frantic chat weighs as much if either side's messages are posted late" {
+  late_side = each("neither", "agent", "customer")
+  with_server(() => {
+    ana = hire("ana")
+    has_frantic_chat(ana, late_side)
+    expect demand_of("a") == 70
+
+    for chat in ["n1", "n2", "n3"] { _ = writes("customer", chat) }
+    expect asks(ana).text_at("id") == "n1"
+    expect asks(ana).text_at("reason") == "over_limit"
+  })
+}
+
+test "a reply that's posted late can lower a chat's demand" {
+  with_server(() => {
+    began = begins_chat(hire("ana"))
+    posts(began, [("customer", 160s)])
+    expect demand_of("a") == 30
+    posts(began, [("agent", 10s)])
+    expect demand_of("a") == 24 and awaiting_since("a") == began + 160s
+  })
+}
+
+test "if both sides write at the same time, the customer's goes first, whichever is posted first" {
+  (first, second) = each(("customer", "agent"), ("agent", "customer"))
+  with_server(() => {
+    began = begins_chat(hire("ana"))
+    posts(began, [("agent", 10s), (first, 40s), (second, 40s)])
+    expect demand_of("a") == 35 and awaiting_since("a") == began + 40s
+  })
+}
+
 // The access test calls whoever is kept apart a customer. Here that's an agent.
 fn set_up_agent(name: Str) -> Customer {
   agent = hire(name, limit: 70)
