@@ -474,3 +474,63 @@ test "kept room goes to the customer it was kept for, and not to one who came ba
   expect center.state.chat("0-0").stage() == :returning
   expect center.state.chat("1-0").stage() == :active
 }
+
+// When a message is dated, in seconds from the assignment, and whether it's the agent's.
+type Posting = (u8, Bool)
+
+// Ana is given a chat whose customer wrote at `opened`, and then these are posted.
+fn after_posting(opened: u8, postings: [Posting]) -> State {
+  var state = Center().state
+  (id, began) = ("a", Moment.from_seconds(1_000_000))
+  hear_customer(edit state, id, Message { at: began + 1s * opened }, began)
+  var tx = saved_state.fake_tx("ana", began)
+  expect ask_for_next(edit state, edit tx, "ana") is :assigned(_)
+
+  for (seconds, is_reply) in postings {
+    (message, now) = (Message { at: began + 1s * seconds }, began + 5m)
+    if is_reply {
+      hear_agent(edit state, id, message, now)
+    } else {
+      hear_customer(edit state, id, message, now)
+    }
+  }
+
+  state
+}
+
+// This needs no model, as it compares the dispatcher with itself.
+fn expect_same_as_in_order(opened: u8, postings: [Posting]) {
+  in_order = (postings + [(opened, false)]).sorted()
+  first = in_order.find_where(((_, is_reply)) => not is_reply) else never
+  wanted = after_posting(in_order[first].0, in_order)
+  state = after_posting(opened, postings)
+  expect state.chat("a").rhythm.pause == wanted.chat("a").rhythm.pause
+  expect state.chat("a").demand() == wanted.chat("a").demand()
+}
+
+test "the order of posting changes nothing" (opened: u8, postings: List<Posting>) {
+  // With no more than these, none is overtaken by over fifty.
+  expect_same_as_in_order(opened, postings.first_items(50))
+}
+
+test "nor does it in a long chat, where a message is overtaken by as many as fifty" {
+  var rng = random.new(each(0..100))
+  reply_percent = each(2, 50, 90)
+  drawn = List.filled_by(60 + rng.below(140), _ => {
+    (u8(rng.below(256)), rng.below(100) < reply_percent)
+  })
+
+  all = Set.of(drawn + [(0, false)]).keys().sorted()
+  cut = all.find_where(((at, _)) => all.count(((other, _)) => other > at) <= 50) else never
+
+  // The one at the cut is as late as it may be. It goes last, before its effect has faded.
+  var postings = List<Posting>()
+  for batch in all[..cut].chunks(51).list() + [all[cut + 1..]] {
+    var shuffled = copy batch
+    rng.shuffle(edit shuffled)
+    postings += shuffled
+    for _ in 0..5 { postings.push(postings[rng.below(postings.size)]) }
+  }
+
+  expect_same_as_in_order(0, postings + [all[cut]])
+}

@@ -32,6 +32,9 @@ pub data Chat {
   wait_posted_at: Moment,  // When the wait was begun or partly answered, by the service's clock.
   asked: List<Moment>,
   answered: List<Moment> = [],
+  // The times of the same messages, without repeats or any that over fifty later ones overtook.
+  questions: List<Moment> = [],
+  replies: List<Moment> = [],
   pause: Duration = 70s,
   stage: Stage = :new,
   agent: Text? = none,
@@ -47,6 +50,30 @@ pub fn Chat.topic(self) -> Text { @named.sorted_by(((at, _)) => at).last()?.1 el
 
 pub fn Chat.awaiting_since(self) -> Moment? {
   @asked.filter(ask => @answered.all(answer => answer <= ask)).min()
+}
+
+// Goes through the customer's messages by their times. A reply with the same time comes after.
+fn pause_from(questions: [Moment], replies: [Moment]) -> Duration {
+  var pause = 70s
+  asked = questions.sorted()
+  for i in 1..asked.size {
+    (previous, at) = (asked[i - 1], asked[i])
+    answered_at = replies.filter(reply => reply < at).max() else asked[0]
+    if answered_at > previous {
+      pause = (pause * 2 + min(at - answered_at, 5m)) / 3
+    } else if at > (asked.first_where(ask => ask >= answered_at) else never) + 30s {
+      pause = min(pause, (pause * 2 + min(at - previous, 5m)) / 3)
+    }
+  }
+
+  pause
+}
+
+fn Chat.remember(edit self, at: Moment, is_reply: Bool) {
+  if (@questions + @replies).count(other => other > at) > 50 { return }
+  edit times = if is_reply { @replies } else { @questions }
+  _ = times.push_unique(at)
+  @pause = pause_from(@questions, @replies)
 }
 
 // The fewest points that cover the agent's share of the time.
@@ -167,16 +194,10 @@ pub fn Model.customer_writes(edit self, id: Str, at: Moment, topic: Text?, now: 
   if needs_reply { @stop_keeping_room(id, has_returned: true) }
   @note_message(id, at, topic, now)
   @chats[id].asked.push(at)
-  if needs_reply and earlier.awaiting_since() is none { @chats[id].wait_posted_at = now }
-  if not needs_reply or earlier.asked.any(ask => ask >= at) { return }
+  @chats[id].remember(at, is_reply: false)
+  if not needs_reply or earlier.awaiting_since() is not none { return }
 
-  if earlier.awaiting_since() is some(began) and at <= began + 30s { return }
-
-  was_waiting = earlier.awaiting_since() is not none
-  gap = at - ((if was_waiting { earlier.asked } else { earlier.answered }).max() else never)
-  pause = (earlier.pause * 2 + min(gap, 5m)) / 3
-  if pause < earlier.pause or not was_waiting { @chats[id].pause = pause }
-
+  @chats[id].wait_posted_at = now
   if earlier.stage == :parked { @chats[id].stage = :returning }
   if earlier.kept_room > 0 { _ = @offer(id, earlier.agent else never, now) }
 }
@@ -196,6 +217,7 @@ pub fn Model.agent_writes(edit self, id: Str, at: Moment, topic: Text?, now: Mom
 
   @note_message(id, at, topic, now)
   @chats[id].answered.push(at)
+  @chats[id].remember(at, is_reply: true)
   if @chats[id].awaiting_since() != chat.awaiting_since() { @chats[id].wait_posted_at = now }
   if is_last_reply and @chats[id].awaiting_since() is none {
     @chats[id] = Chat { ..@chats[id], stage: :parked, is_left_waiting: false }
