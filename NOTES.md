@@ -10,7 +10,7 @@
 3. No new customer is given an agent while a returning one waits, even if the new one is urgent.
 4. A returning customer goes to their earlier agent if there is room. One who was passed on has no earlier agent.
 5. Nobody loses their place: a chat stays until the chat system closes it, and a customer who has had an agent never counts as new again.
-6. Leaving a customer waiting never lowers their chat's demand.
+6. Leaving a customer waiting never lowers their chat's demand. A message that's posted late may, by showing that they're slower than they seemed.
 7. A supervisor can see why each request for more work was refused.
 8. An active chat only leaves its agent by a close, its full silence, their shift's end, a transfer to a named agent, being passed on, or going unanswered for its topic's time. Each of the last three is in the record of transfers.
 9. Moves, refusals, transfers, delays and the ids of closed chats are kept for good, and once a close has been accepted, that chat is never in line or with an agent.
@@ -19,6 +19,7 @@
 12. For 120 s, or until it's had another agent, a chat that's passed on isn't given to the agent whom it left. That agent gets no new customer while it's in line.
 13. Urgency only changes the order of the line. It never changes a chat's demand or its wait, and never takes a chat from an agent.
 14. While no chat is urgent, every answer is as it would be without urgency, but for the field `urgent`.
+15. Within README.md's limits, and tied topics aside, the order of posting changes no demand.
 
 ## Other rules
 - The line is strict. An agent who can't fit the customer at the front is refused, even if a lighter chat further back would fit. Only a chat that they may not be given back yet is skipped.
@@ -27,7 +28,9 @@
 - A load can pass its limit when chats speed up or the limit is lowered. No chat is taken away for that.
 - Among returning customers, and among new ones, the urgent are first, then whoever has awaited a reply longest, and a tie goes by id. An agent's returning customers are handed back in that order. But one who fits their earlier agent is handed back wherever they stand, even behind an urgent one who doesn't fit, and kept room is offered first to the customer it was kept for.
 - A customer's message and an agent's with the same time leave the customer awaiting a reply.
-- Messages may be posted twice or out of order, and whose turn it is, and since when, goes by their times. A customer's message that's posted after a later one adds nothing to the pause, and has no delay counted if its reply was posted first.
+- Messages may be posted twice or out of order, and whose turn it is, and since when, goes by their times. Two from the same side with the same time count as one. A customer's message has no delay counted if its reply was posted first.
+- An agent's message that's dated before the customer's first adds nothing to the pause.
+- A late message to a parked chat can change its demand, but not the room that's kept for it.
 - A reply that's posted late answers only what was written before it. To tell what that was, the service remembers a waiting customer's first message and their latest fifty.
 - A message dated over a week ago, or over a minute ahead, gets 400.
 - Each gap moves the pause a third of the way, and counts as five minutes at most. A message that's dated over 30 s into a wait can only shorten it, by the gap from the customer's previous message.

@@ -1,7 +1,7 @@
 // One open chat, and the steps that it can take.
 import error
 import server/store
-import ./attention { Demand }
+import ./attention { Demand, Pause }
 import ./names { Name }
 import ./rhythm { Rhythm }
 import ./topic { Percent, Timing }
@@ -219,6 +219,8 @@ pub fn Chat.hear_agent(edit self, at: Moment, now: Moment) -> Duration? {
   if at < assigned_at { return none }
   min(try delay, at - assigned_at)
 }
+
+pub fn Chat.correct_pause(edit self, pause: Pause) { @rhythm.correct_pause(pause) }
 
 pub fn Chat.assign(edit self, agent: Str, now: Moment) {
   require @is_in_line()

@@ -8,6 +8,7 @@ import ./delays { Tally }
 import ./names { Name }
 import ./refusal { Front, LoggedRefusal, Refusal }
 import ./state { State, frees_only_its_agent, goes_before, total_weight }
+import ./transcript { Entry, Transcript }
 import ./transfer { Cause, Transfer }
 
 const default_topic = "general"
@@ -25,6 +26,12 @@ pub fn hear_customer(edit state: State, id: Str, message: Message, now: Moment) 
       and chat.rhythm.agent_at == was?.rhythm.agent_at
   }
 
+  // Leaving a customer waiting never makes them look slower.
+  claim if succeeds and (old state).chats.row(id)?.rhythm is some(was) and was.is_awaiting_reply() {
+    message.at <= was.latest_at()
+      or (state.chats.row(id) is some(chat) and chat.rhythm.pause <= was.pause)
+  }
+
   earlier = if state.chats.has(id) or state.closed.has(id) {
     state.chat(id)
   } else {
@@ -34,6 +41,7 @@ pub fn hear_customer(edit state: State, id: Str, message: Message, now: Moment) 
   var chat = earlier
   follow_topic(state, edit chat, message)
   chat.hear_customer(message.at, now)
+  transcribe(edit state, id, edit chat, Entry { at: message.at, from: :customer })
   state.chats.put(id, chat)
   proof frees_only_its_agent(old state, state, id)
 
@@ -61,6 +69,7 @@ pub fn hear_agent(edit state: State, id: Str, message: Message, now: Moment) {
       and state.chats.row(id) is some(chat)
       and chat.rhythm.agent_at == max(was.rhythm.agent_at else message.at, message.at)
       and chat.rhythm.customer_at == was.rhythm.customer_at
+      and (message.at <= was.rhythm.latest_at() or chat.rhythm.pause == was.rhythm.pause)
   }
 
   // A reply to a chat in line adds no delay, and parks the chat just if it answers everything.
@@ -83,9 +92,23 @@ pub fn hear_agent(edit state: State, id: Str, message: Message, now: Moment) {
     tally_delay(edit state, agent_id, message.at, delay)
   }
 
+  transcribe(edit state, id, edit chat, Entry { at: message.at, from: :agent })
   state.chats.put(id, chat)
   proof frees_only_its_agent(old state, state, id)
   if chat.agent() is some(agent_id) { hand_back(edit state, agent_id, now) }
+}
+
+// This comes after the chat has heard the message, and before its row is changed.
+fn transcribe(edit state: State, id: Str, edit chat: Chat, entry: Entry) {
+  before = state.chats.get(id)?.rhythm
+  var transcript = state.transcripts.get(id) else Transcript(before)
+  if not transcript.add(entry) { return }
+
+  if before is some(rhythm) and entry.at <= rhythm.latest_at() {
+    chat.correct_pause(transcript.pause())
+  }
+
+  state.transcripts.put(id, transcript)
 }
 
 fn tally_delay(edit state: State, agent_id: Str, replied_at: Moment, delay: Duration) {
@@ -118,6 +141,7 @@ pub fn close(edit state: State, id: Str, now: Moment) {
   chat = state.chats.get(id) else return
   if chat.has_hold() { learn(edit state, chat.topic, has_returned: false) }
   state.chats.remove(id)
+  state.transcripts.remove(id)
   proof frees_only_its_agent(old state, state, id)
   if chat.agent() is some(agent_id) { hand_back(edit state, agent_id, now) }
 }

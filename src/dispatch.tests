@@ -210,7 +210,7 @@ fn Center.check_change(edit self, before: State) {
   var tx = saved_state.fake_tx("", @now)
   saved_state.run_rules(before, @state, edit tx)
   expect tx.broken_rule?.text() is none
-  expect @state.chats.size() == @asked_at.size
+  expect @state.chats.size() == @asked_at.size and @state.transcripts.size() == @asked_at.size
 
   is_anyone_returning = @state.chats.all().values().any(chat => chat.stage() == :returning)
   for id, asked_at in @asked_at {
@@ -533,4 +533,21 @@ test "nor does it in a long chat, where a message is overtaken by as many as fif
   }
 
   expect_same_as_in_order(0, postings + [all[cut]])
+}
+
+test "a message that over fifty later ones have overtaken is left out of the pause" {
+  (later, pause) = each((50, 50s), (51, 70s))
+  replies = List.filled_by(later, i => (u8(100 + i), true))
+  expect after_posting(0, [(10, true)] + replies + [(20, false)]).chat("a").rhythm.pause == pause
+}
+
+test "a chat that an older build saved keeps its pause, and its later messages are put in order" {
+  var state = after_posting(0, [(10, true), (20, false)])
+  state.transcripts.clear()
+  began = Moment.from_seconds(1_000_000)
+  hear_customer(edit state, "a", Message { at: began + 20s }, began + 5m)
+  hear_customer(edit state, "a", Message { at: began + 50s }, began + 5m)
+  expect state.chat("a").rhythm.pause == 50s
+  hear_agent(edit state, "a", Message { at: began + 30s }, began + 5m)
+  expect state.chat("a").rhythm.pause == 40s
 }

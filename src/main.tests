@@ -407,8 +407,9 @@ test "a topic's timing sets its chats' demand, and when they're parked" {
 
     ana = hire("ana")
     serves(ana, "a", topic: "router")
+    expect demand_of("a") == 50
     late = chat_system().post("/chats/a/messages", message("customer", Clock.now() - 1m, "billing"))
-    expect late.text_at("topic") == "router" and late.int_at("demand") == 50
+    expect late.text_at("topic") == "router" and late.int_at("demand") == 52  // The pause is 66 s.
 
     wait(590s)
     expect place_of("a") == "active with ana"

@@ -1,5 +1,6 @@
 // What the times of a chat's messages show: whose turn it is, and how fast the customer writes.
-// Messages may be posted late or twice, so this goes by their times and not by their order.
+// Messages may be posted late or twice, so whose turn it is goes by their times. The pause is only
+// right for messages that come in order, so after a late one it's taken from the transcript.
 import server/store
 import ./attention { Pause, max_pause }
 
@@ -122,6 +123,8 @@ pub fn Rhythm.hear_agent(edit self, at: Moment) -> Duration? {
   @awaiting_since = if at > @customer_at { none } else { @follow_ups.first() else @customer_at }
   at - since
 }
+
+pub fn Rhythm.correct_pause(edit self, pause: Pause) { @pause = pause }
 
 // Moves the estimate a third of the way to the latest gap.
 fn blend(pause: Pause, gap: Duration) -> Pause {

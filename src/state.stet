@@ -9,6 +9,7 @@ import ./chat { Chat, Move, Stage }
 import ./delays
 import ./refusal { LoggedRefusal }
 import ./topic { Topic }
+import ./transcript { Transcript }
 import ./transfer { Transfer }
 
 pub data AgentIndexes { key_hash: store.Index<Text> }
@@ -62,6 +63,7 @@ pub TransferIndexes is store.Indexes<Text, Transfer> {
 pub type State {
   pub agents: store.Table<Text, Agent, store.InMemory, AgentIndexes> = store.Table(),
   pub chats: store.Table<Text, Chat, store.InMemory, ChatIndexes> = store.Table(),
+  pub transcripts: store.Table<Text, Transcript> = store.Table(),  // By the open chat's id.
   pub topics: store.Table<Text, Topic> = store.Table(),
 
   // When each past chat was closed. It keeps a message that's posted late from opening it.
@@ -256,7 +258,17 @@ pub State is saved_state.Stored {
   }
 
   fn rules(before: State, after: State, edit tx: Tx) {
-    State { agents, chats, topics: _, closed, moves, refusals, transfers, delays: tallies } = after
+    State {
+      agents,
+      chats,
+      transcripts: _,
+      topics: _,
+      closed,
+      moves,
+      refusals,
+      transfers,
+      delays: tallies,
+    } = after
 
     agents_stay = agents.all_changes(before.agents, (_, _, agent) => agent is not none)
     kept_agents_stay = tx.keeps_rule("an agent's record is never removed", agents_stay)

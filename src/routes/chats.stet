@@ -10,6 +10,7 @@ import ../chat { Chat }
 import ../dispatch { Message }
 import ../names { Name }
 import ../state { database }
+import ../transcript { Sender }
 import ./views { ChatView, Page, Paging, view_chat }
 
 pub fn add_routes(edit router: http.Router<Text>) {
@@ -29,8 +30,6 @@ fn without_key(caller: ChatSystem) -> rules.Actor<Text> {
 // A time outside these is a mistake, which would jump the line or hide later messages.
 const max_message_age = 168h
 const max_clock_lead = 1m
-
-type Sender = customer | agent
 
 // The topic can be any text, since refusing the message over it would lose the customer.
 data PostedMessage is Json { from: Sender, at: Moment, topic: Text? }
