@@ -1727,6 +1727,69 @@ test "if both sides write at the same time, the customer's goes first, whichever
   })
 }
 
+fn takes_break(agent: TestClient, from: Moment, to: Moment) {
+  for (at, is_on_shift) in [(from, false), (to, true)] {
+    wait_until(at)
+    expect set_own_shift(agent, is_on_shift).status() == 200
+  }
+}
+
+// As in "2 replies, 0 over a minute, mean 25, longest 45", for each band of load, with its lowest
+// load in front. A scene's calls take some milliseconds, so the times are rounded to a second.
+fn delays_by_load(query: Str = "") -> List<Text> {
+  report = json.parse(supervisor().get("/reply-delays?{query}").body)
+  report.at("by_load").items().map(row => {
+    counts = "{row.at("replies").int()} replies, {row.at("over_a_minute").int()} over a minute"
+    (mean, longest) = (row.at("mean_seconds").float(), row.at("longest_seconds").float())
+    "{row.at("load_from").int()}: {counts}, mean {mean.round()}, longest {longest.round()}"
+  })
+}
+
+test "the time to answer goes on where it stopped when a chat is handed back after a break" {
+  with_server(() => {
+    require_answers_in_ten_seconds()
+    ana = hire("ana")
+    began = begins_chat(ana)
+    takes_break(ana, began + 7s, began + 9s)
+    expect_passing_on("a", at: began + 12s)
+    expect last_transfer() == "chat a, from ana, cause unanswered, load 30, waited 10"
+  })
+}
+
+test "another agent who gets the chat during that break starts afresh" {
+  with_server(() => {
+    require_answers_in_ten_seconds()
+    (ana, ben) = (hire("ana"), hire("ben"))
+    began = begins_chat(ana)
+    wait_until(began + 7s)
+    _ = set_own_shift(ana, false)
+    wait_until(began + 8s)
+    expect asks(ben).text_at("id") == "a"
+
+    wait_until(began + 17.5s)
+    expect place_of("a") == "active with ben"
+    wait_until(began + 18.5s)
+    expect last_transfer() == "chat a, from ben, cause unanswered, load 30, waited 10"
+  })
+}
+
+test "a reply's delay has the wait from before each break, even across a restart" {
+  restarts = each(false, true)
+  with_server(() => {
+    ana = hire("ana")
+    began = begins_chat(ana)
+    takes_break(ana, began + 7s, began + 9s)
+    wait_until(began + 16s)
+    _ = set_own_shift(ana, false)
+    if restarts { _ = stop_for(1s) }
+    wait_until(began + 18s)
+    _ = set_own_shift(ana, true)
+
+    posts(began, [("agent", 25s)])
+    expect delays_by_load() == ["30: 1 replies, 0 over a minute, mean 21, longest 21"]
+  })
+}
+
 // The access test calls whoever is kept apart a customer. Here that's an agent.
 fn set_up_agent(name: Str) -> Customer {
   agent = hire(name, limit: 70)
