@@ -272,6 +272,23 @@ pub fn Chat.release(edit self, now: Moment) {
   }
 }
 
+// After a break, the agent has just the time left to answer that they had before it.
+pub proof fn a_break_gains_no_time(chat: Chat, agent: Text, ended_at: Moment, back_at: Moment) {
+  require chat.status is :active(holder, assigned_at) and holder == agent and assigned_at <= ended_at
+  require chat.rhythm.is_awaiting_reply() and chat.put_off_until is none
+  require chat.wait_heard_at is some(heard_at) and Moment.epoch() <= heard_at <= ended_at
+  require ended_at <= back_at <= Moment.from_seconds(100_000_000_000)  // Far from the end of time.
+  claim after_break(chat, agent, ended_at, back_at).due_at().map(due => due - back_at)
+    == chat.due_at().map(due => due - ended_at)
+}
+
+fn after_break(start: Chat, agent: Str, ended_at: Moment, back_at: Moment) -> Chat {
+  var chat = start
+  chat.release(ended_at)
+  chat.assign(agent, back_at)
+  chat
+}
+
 test "a wait that an older build saved is timed from its first message, whatever lines follow" {
   (start, timing) = (Moment.epoch(), Timing { ..topic.unknown.timing, answer_within_seconds: 60 })
   var chat = Chat { ..Chat("general", timing, start + 5s, start + 5s), wait_heard_at: none }

@@ -374,6 +374,36 @@ test "the rules hold through a day of short shifts" {
   expect outcomes.has("parked") and outcomes.has("returning")
 }
 
+// Replies are rare here, so a wait lasts through many breaks, and its start is often posted late.
+test "the rules hold through a day of breaks that interrupt waits" {
+  set_time_limit(5m)
+  var center = Center(), rng = random.new(each(0..4)), most_breaks = 0
+  for about in 0..4 {
+    timing = Timing { work_seconds: 8, park_after_seconds: 60, answer_within_seconds: 30 + about }
+    center.apply(:retime(about, timing))
+  }
+
+  for _ in 0..2_000 {
+    (which, dated) = (rng.below(3), Dated.late(rng.below(50) - 20))
+    who: Who = if rng.below(8) == 0 { 1 } else { 0 }
+    center.apply(match rng.below(40) {
+      0..=5 => :customer_writes(which, draw_topic(edit rng), dated)
+      6..=9 => :agent_writes(which, draw_topic(edit rng), dated)
+      10..=14 => :asks(who)
+      15..=33 => :shift(who, rng.below(2) == 0)
+      34 => :transfers(which, if rng.below(2) == 0 { who } else { none })
+      35 => :closes(which)
+      else => :seconds_pass(u8(rng.below(10)))
+    })
+
+    for _, chat in center.model.chats { most_breaks = max(most_breaks, chat.spells.size) }
+  }
+
+  center.compare_delays()
+  center.compare_transfers()
+  expect most_breaks >= 5 and center.model.transfers.any(row => row.cause == "unanswered")
+}
+
 test "the rules hold through a day of chats that change hands" {
   set_time_limit(5m)
   var center = Center(), rng = random.new(each(0..4))

@@ -44,6 +44,8 @@ pub data Chat {
   is_put_off: Bool = false,
   passed_on: (Text, Moment)? = none,  // From whom, and when, until it has an agent again.
   is_left_waiting: Bool = false,      // Whether its latest move was from an agent into the line.
+  // From when to when its agent had it, before each shift's end that has interrupted this wait.
+  spells: List<(Moment, Moment)> = [],
 }
 
 pub fn Chat.topic(self) -> Text { @named.sorted_by(((at, _)) => at).last()?.1 else "general" }
@@ -85,10 +87,21 @@ pub fn Chat.demand(self) -> Int {
   70
 }
 
+fn Chat.time_in_spells(self, since: Moment) -> Duration {
+  @spells.sum(((from, to)) => max(0s, to - max(from, since)))
+}
+
+// How long its agent has kept the customer waiting.
+fn Chat.waited(self, until: Moment) -> Duration? {
+  since = try @awaiting_since()
+  @time_in_spells(since) + max(0s, until - max(since, @moved_at))
+}
+
 pub fn Chat.due_at(self) -> Moment? {
   if @stage == :active and @awaiting_since() is none { return @heard_at + @timing.silence }
   if @stage == :active {
-    return max(@moved_at, @wait_posted_at) + (try @timing.answer_within)
+    time_left = (try @timing.answer_within) - @time_in_spells(@wait_posted_at)
+    return max(@moved_at, @wait_posted_at) + time_left
   }
 
   if @kept_room > 0 { @moved_at + 10m } else { none }
@@ -144,6 +157,7 @@ pub fn Model.line(self) -> List<Text> {
 fn Model.offer(edit self, id: Str, agent: Str, now: Moment) -> Bool {
   if not @agents[agent].is_on_shift { return false }
   if @load(agent) + @chats[id].demand() > @agents[agent].limit { return false }
+  if @chats[id].agent != agent { @chats[id].spells = [] }
   @chats[id] = Chat {
     ..@chats[id],
     stage: :active,
@@ -210,7 +224,7 @@ pub fn Model.agent_writes(edit self, id: Str, at: Moment, topic: Text?, now: Mom
 
   writer = if chat.stage == :active and at >= chat.moved_at { chat.agent } else { none }
   if chat.awaiting_since() is some(since) and since < at and writer is some(agent) {
-    delay = at - max(since, chat.moved_at)
+    delay = chat.waited(until: at) else never
     active_chats = @active_chats(agent).size
     @replies.push(Reply { agent, at, load: @load(agent), active_chats, delay })
   }
@@ -218,7 +232,11 @@ pub fn Model.agent_writes(edit self, id: Str, at: Moment, topic: Text?, now: Mom
   @note_message(id, at, topic, now)
   @chats[id].answered.push(at)
   @chats[id].remember(at, is_reply: true)
-  if @chats[id].awaiting_since() != chat.awaiting_since() { @chats[id].wait_posted_at = now }
+  if @chats[id].awaiting_since() != chat.awaiting_since() {
+    @chats[id].wait_posted_at = now
+    @chats[id].spells = []
+  }
+
   if is_last_reply and @chats[id].awaiting_since() is none {
     @chats[id] = Chat { ..@chats[id], stage: :parked, is_left_waiting: false }
   }
@@ -260,7 +278,7 @@ fn Model.why_no_room(self, id: Str, agent: Str) -> Text {
 fn Model.record_of(self, id: Str, to: Text?, cause: Str, now: Moment) -> Transfer {
   chat = @chats[id]
   from = chat.agent else never
-  waited = chat.awaiting_since().map(since => max(0s, min(now - since, now - chat.moved_at)))
+  waited = chat.waited(until: now)
   Transfer { at: now, chat: id, from, to, cause, load: @load(from), waited }
 }
 
@@ -300,7 +318,9 @@ pub fn Model.set_shift(edit self, agent: Str, is_on_shift: Bool, now: Moment) {
   for _, edit chat in @chats {
     if is_on_shift or chat.agent != agent { continue }
     chat.kept_room = 0
-    if chat.stage == :active { chat.leave(now) }
+    if chat.stage != :active { continue }
+    if chat.awaiting_since() is not none { chat.spells.push((chat.moved_at, now)) }
+    chat.leave(now)
   }
 }
 
