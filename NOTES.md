@@ -20,6 +20,7 @@
 13. Urgency only changes the order of the line. It never changes a chat's demand or its wait, and never takes a chat from an agent.
 14. While no chat is urgent, every answer is as it would be without urgency, but for the field `urgent`.
 15. Within README.md's limits, and tied topics aside, the order of posting changes no demand.
+16. No agent gains time on a waiting customer by ending and beginning their shift.
 
 ## Other rules
 - The line is strict. An agent who can't fit the customer at the front is refused, even if a lighter chat further back would fit. Only a chat that they may not be given back yet is skipped.
@@ -52,8 +53,9 @@
 - At exactly 120 s, an agent may be given a chat that left them. They still have to ask for it.
 - A refusal's front is the customer who would be offered to that agent, or else the first who was skipped. That holds off shift too.
 - The time to answer restarts when a reply that answers part of the wait is posted, even an earlier agent's. A customer's line that's posted during the wait doesn't restart it, even if it's dated before the rest. For a wait that began before the service saved when it was posted, the message's own time is used.
+- Over a break, each clock goes on from where it stopped. So the time to answer carries what had passed since the wait was posted, and `waited_seconds` and the delay carry what had passed since its date. Nothing is carried if the customer's message was only posted after the shift ended, or from a shift that ended under a build from before this rule.
 - `waited_seconds` has fractions of a second, as the report of delays does.
 - Revoking a key ends the agent's shift, and another can't begin until they have a new key. A key can be revoked or replaced even when the disk is full.
-- A reply delay runs from the customer's first unanswered message, or from the assignment if that's later. A reply that's dated before the assignment may be an earlier agent's, so it has none. A delay is filed under the load when the reply is posted, and `from` and `to` are widened to whole hours.
+- A reply delay runs from the customer's first unanswered message, or from the assignment if that's later, and has any time that was carried over a break. A reply that's dated before the assignment may be an earlier agent's, so it has none, even if that assignment is a hand-back after a break. A delay is filed under the load when the reply is posted, and `from` and `to` are widened to whole hours.
 - The report counts only replies. A wait that ends without one, as when the customer gives up, the shift ends or the chat changes hands, adds no delay.
 - The same refusal repeated within a minute is one entry, with a count of `requests`.

@@ -27,13 +27,14 @@ Attention is counted in points, and 100 is all of one person's.
 - **A returning customer** goes to their earlier agent at once if they fit. Otherwise they wait ahead of all new customers, until that agent has room or another asks for work.
 - **An urgent chat**, which is one whose topic a supervisor has marked `urgent`, goes ahead of ordinary ones however long those have waited. But returning customers still go before new ones, so the line is urgent returning, ordinary returning, urgent new and then ordinary new, each by their wait. **If urgent customers keep coming, ordinary ones keep waiting,** with no limit. A chat takes up its topic's urgency, as it does the timing, once another of its messages is posted.
 - **A last reply** may be posted after its chat has been put in line by a shift's end, or by being passed on. While the chat is still there, an agent's message that's dated no later than that is accepted, and adds no delay to the report. If it leaves nothing unanswered, the chat is parked with no room kept, under that agent after a shift's end, and otherwise under nobody. Every other agent's message to a chat in line gets 409.
+- **A break doesn't wipe out a wait.** If a shift's end puts a chat in line, and the same agent gets it back with no other between, the time that they had already kept the customer waiting still counts toward the time to answer, `waited_seconds` and the reply's delay, however often that happens. Time in line doesn't count. A reply that answers any of the wait uses that time up, and a transfer or a passing on starts afresh.
 
 ## When a chat changes hands
 An active chat can leave its agent in three more ways. In each it keeps its demand, its wait and its silence, and the room that's freed goes to that agent's returning customers. No reply delay is added, and the next agent's delays run from when they got the chat.
 
 - **A transfer to a named agent** makes it active with them at once, whoever is in line. They have to be on shift and have room, as for any assignment.
 - **A chat that's passed on** has no agent, and no earlier one to go back to. It's `returning` if its customer awaits a reply, and otherwise `parked`, with no room kept, until they write. For 120 s, or until it's had another agent, the agent whom it left skips it and is offered the next returning customer. If there's none, they're refused as `passed_on`, and get no new customer.
-- **An unanswered chat** is passed on by itself once its customer has awaited a reply for its topic's `answer_within_seconds`, if the topic has one. That runs from the assignment or transfer, or from the posting of the message that began the wait if that's later. Further lines don't restart it, and a reply that answers part of the wait does. After a start, it's put off for as long as parking is.
+- **An unanswered chat** is passed on by itself once its customer has awaited a reply for its topic's `answer_within_seconds`, if the topic has one. That runs from the assignment or transfer, or from the posting of the message that began the wait if that's later, less what the agent had used before a break. Further lines don't restart it, and a reply that answers part of the wait does. After a start, it's put off for as long as parking is.
 
 ## The API
 Bodies are JSON, times are RFC 3339, and callers send a bearer token. A write that repeats an `Idempotency-Key` header isn't done twice, and each caller may use 100,000 keys a day. Messages and closes ignore that header, since they're safe to post again.

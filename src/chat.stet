@@ -2,6 +2,7 @@
 import error
 import server/store
 import ./attention { Demand, Pause }
+import ./carry { Carry, time_since }
 import ./names { Name }
 import ./rhythm { Rhythm }
 import ./topic { Percent, Timing }
@@ -51,6 +52,9 @@ pub type Chat {
 
   // If the chat is in line because its agent's shift ended or it was passed on, this is when.
   pub readonly left_at: Moment? = none,
+
+  // The part of the wait that its agent had already been through, before their shift ended.
+  pub readonly carry: Carry = Carry(),
 }
   claim if @status is :parked(_, _) { not @rhythm.is_awaiting_reply() }
   claim if @status is :new | :returning(_) { @rhythm.is_awaiting_reply() }
@@ -116,6 +120,21 @@ pub fn Chat.is_withheld_from(self, agent: Str, now: Moment) -> Bool {
   @status is :passed_on(from, at) and from == agent and now < at + withholding_time
 }
 
+// How long the active chat's agent has kept the customer waiting. That leaves out their time in
+// line, which says nothing about this agent's load.
+pub fn Chat.waited(self, until: Moment) -> Duration? {
+  :active(_, assigned_at) = @status else return none
+  since = try @rhythm.awaiting_since
+  @carry.waited(since) + time_since(since, assigned_at, until)
+}
+
+// How much of the time to answer its agent has used.
+pub fn Chat.time_used(self, now: Moment) -> Duration {
+  (:active(_, assigned_at), some(since)) =
+    (@status, @rhythm.awaiting_since) else return @carry.on_timer
+  @carry.on_timer + time_since(@wait_heard_at else since, assigned_at, now)
+}
+
 // When the chat takes its next step, if nobody writes before then.
 pub fn Chat.due_at(self) -> Moment? {
   match @status {
@@ -123,7 +142,7 @@ pub fn Chat.due_at(self) -> Moment? {
     :active(_, assigned_at) => {
       due = if @rhythm.awaiting_since is some(since) {
         answer_within = Duration.from_seconds(try @timing.answer_within_seconds)
-        max(assigned_at, @wait_heard_at else since) + answer_within
+        max(assigned_at, @wait_heard_at else since) + (answer_within - @carry.on_timer)
       } else {
         @heard_at + @timing.park_after()
       }
@@ -140,7 +159,7 @@ pub proof fn urgency_leaves_the_rest_alone(chat: Chat, urgent: Bool) {
   claim marked.stage() == chat.stage() and marked.due_at() == chat.due_at()
 }
 
-// `left_at` counts as part of the status.
+// `left_at` and `carry` count as part of the status.
 pub spec fn Chat.differs_only_in_status(self, other: Chat) -> Bool {
   @topic == other.topic
     and @topic_at == other.topic_at
@@ -187,15 +206,14 @@ pub fn Chat.accepts_reply(self, at: Moment) -> Bool {
   not @is_in_line() or (@left_at is some(left_at) and at <= left_at)
 }
 
-// Returns how long the customer waited for their agent, if this message answers them. That leaves
-// out their time in line, which says nothing about this agent's load.
+// Returns how long the customer waited for their agent, if this message answers them.
 pub fn Chat.hear_agent(edit self, at: Moment, now: Moment) -> Duration? {
   require @accepts_reply(at)
 
   // A reply counts if it was written while this agent had the chat and the customer was waiting.
   claim match (@status, (old self).rhythm.wait_ended_by(at)) {
     (:active(_, assigned_at), some(since)) if assigned_at <= at =>
-      result == at - max(assigned_at, since)
+      result == (old @carry).waited(since) + (at - max(assigned_at, since))
     else => result is none
   }
 
@@ -205,19 +223,23 @@ pub fn Chat.hear_agent(edit self, at: Moment, now: Moment) -> Duration? {
     @wait_heard_at == if is_partly_answered { some(now) } else { old @wait_heard_at }
   }
 
+  // A reply that answers any of the wait uses up what was carried over a break.
+  claim @carry == if (old self).rhythm.wait_ended_by(at) is none { old @carry } else { Carry() }
+
   if at > @rhythm.latest_at() { @heard_at = now }
-  delay = @rhythm.hear_agent(at)
+  delay = @waited(until: at)
+  is_answer = @rhythm.hear_agent(at) is not none
+  if is_answer { @carry = Carry() }
   if not @rhythm.is_awaiting_reply() {
     if @status is :returning(agent) { @status = :parked(agent, none) }
     @left_at = none
-  } else if delay is not none {
+  } else if is_answer {
     @wait_heard_at = now
   }
 
   // An earlier agent's reply may be posted after the chat has moved on.
   :active(_, assigned_at) = @status else return none
-  if at < assigned_at { return none }
-  min(try delay, at - assigned_at)
+  if is_answer and assigned_at <= at { delay } else { none }
 }
 
 pub fn Chat.correct_pause(edit self, pause: Pause) { @rhythm.correct_pause(pause) }
@@ -225,6 +247,7 @@ pub fn Chat.correct_pause(edit self, pause: Pause) { @rhythm.correct_pause(pause
 pub fn Chat.assign(edit self, agent: Str, now: Moment) {
   require @is_in_line()
 
+  if @status != :returning(agent) { @carry = Carry() }
   @status = :active(agent, now)
   @left_at = none
 }
@@ -232,6 +255,7 @@ pub fn Chat.assign(edit self, agent: Str, now: Moment) {
 // With nobody to go to, the chat is passed on.
 pub fn Chat.transfer(edit self, to: Text?, now: Moment) {
   :active(from, _) = @status else panic("only an active chat changes hands")
+  @carry = Carry()
   if to is some(agent) {
     @status = :active(agent, now)
   } else {
@@ -264,7 +288,11 @@ pub fn Chat.time_out(edit self, return_percent: Percent, uptime: Duration, now: 
 // For when the agent's shift ends. The customer keeps their place, and the agent keeps no room.
 pub fn Chat.release(edit self, now: Moment) {
   agent = @agent() else return
-  if @rhythm.is_awaiting_reply() {
+  if @rhythm.awaiting_since is some(since) {
+    if @status is :active(_, assigned_at) {
+      @carry.add(from: assigned_at, to: now, since: since, wait_heard_at: @wait_heard_at else since)
+    }
+
     @status = :returning(agent)
     @left_at = now
   } else {
@@ -274,12 +302,19 @@ pub fn Chat.release(edit self, now: Moment) {
 
 // After a break, the agent has just the time left to answer that they had before it.
 pub proof fn a_break_gains_no_time(chat: Chat, agent: Text, ended_at: Moment, back_at: Moment) {
-  require chat.status is :active(holder, assigned_at) and holder == agent and assigned_at <= ended_at
+  require chat.status is :active(holder, assigned_at)
+    and holder == agent
+    and assigned_at <= ended_at
   require chat.rhythm.is_awaiting_reply() and chat.put_off_until is none
-  require chat.wait_heard_at is some(heard_at) and Moment.epoch() <= heard_at <= ended_at
-  require ended_at <= back_at <= Moment.from_seconds(100_000_000_000)  // Far from the end of time.
-  claim after_break(chat, agent, ended_at, back_at).due_at().map(due => due - back_at)
-    == chat.due_at().map(due => due - ended_at)
+  require chat.wait_heard_at is some(heard_at) and heard_at <= ended_at <= back_at
+
+  // No sum is past either end of time.
+  require (chat.wait_heard_at else ended_at) >= Moment.epoch()
+    and chat.carry.on_timer <= ended_at - Moment.epoch()
+  require back_at <= Moment.from_seconds(100_000_000_000)
+  claim if after_break(chat, agent, ended_at, back_at) returns back {
+    back.due_at().map(due => due - back_at) == chat.due_at().map(due => due - ended_at)
+  }
 }
 
 fn after_break(start: Chat, agent: Str, ended_at: Moment, back_at: Moment) -> Chat {
@@ -295,4 +330,17 @@ test "a wait that an older build saved is timed from its first message, whatever
   chat.assign("ana", start)
   chat.hear_customer(start + 20s, start + 20s)
   expect chat.due_at() == start + 65s
+}
+
+test "a wait is carried over any number of breaks, even if its start is only posted after them" {
+  start = Moment.epoch()
+  var chat = Chat("general", topic.unknown.timing, start + 5s, start + 5s)
+  chat.assign("ana", start)
+  for i in 0..1_000 {
+    chat = after_break(chat, "ana", start + 10s * i + 7s, start + 10s * (i + 1))
+  }
+
+  expect chat.waited(until: start + 10_000s) == 6_995s
+  chat.hear_customer(start + 2s, start + 10_000s)
+  expect chat.waited(until: start + 10_000s) == 6_998s
 }

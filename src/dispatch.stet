@@ -3,6 +3,7 @@ import error
 import server/saved_state { Tx }
 import ./agent { Agent }
 import ./attention { Demand, Limit }
+import ./carry { Carry }
 import ./chat { Chat, Status }
 import ./delays { Tally }
 import ./names { Name }
@@ -227,6 +228,7 @@ spec fn has_changed_hands(
   status: Status = if to is some(taker) { :active(taker, now) } else { :passed_on(from, now) }
   chat.status == status
     and chat.differs_only_in_status(was)
+    and chat.carry == Carry()
     and chat.left_at == (if chat.is_in_line() { some(now) } else { none })
     and identical(after.delays, before.delays)
     and any key: Text {
@@ -240,10 +242,8 @@ spec fn has_changed_hands(
 // This comes just before the chat's row is changed.
 fn record_transfer(edit state: State, edit tx: Tx, id: Str, to: Text?, cause: Cause) {
   chat = state.chats.get(id) else panic("a chat that changes hands is open")
-  :active(from, assigned_at) = chat.status else panic("only an active chat changes hands")
-
-  // A message may be dated up to a minute ahead.
-  waited = chat.rhythm.awaiting_since.map(since => max(tx.now - max(since, assigned_at), 0s))
+  :active(from, _) = chat.status else panic("only an active chat changes hands")
+  waited = chat.waited(until: tx.now)
   transfer = Transfer { at: tx.now, chat: id, from, to, cause, load: state.load(from), waited }
   state.transfers.insert(tx.new_id(), transfer)
 }
@@ -282,11 +282,11 @@ pub fn set_shift(edit state: State, agent_id: Str, is_on_shift: Bool, now: Momen
 
 fn clear_desk(edit state: State, agent_id: Str, now: Moment) {
   proved require state.agents.row(agent_id)?.is_on_shift == false
-  claim is_released(old state, state, agent_id)
+  claim is_released(old state, state, agent_id, now)
   claim if (old state).is_settled() { state.is_settled() }
 
   for (id, _) in state.desk(agent_id) {
-    invariant is_released(old state, state, agent_id)
+    invariant is_released(old state, state, agent_id, now)
     invariant if (old state).is_settled() { state.is_settled() }
 
     spec before = state
@@ -296,14 +296,15 @@ fn clear_desk(edit state: State, agent_id: Str, now: Moment) {
 }
 
 // Whether the only chats that have changed were this agent's, and still are, but aren't active.
-spec fn is_released(before: State, after: State, agent_id: Str) -> Bool {
+spec fn is_released(before: State, after: State, agent_id: Str, now: Moment) -> Bool {
   after.chats.has_same_origin(before.chats) and every id: Text {
     (was, chat) = (before.chats.row(id), after.chats.row(id))
     identical(chat, was)
       or (was?.agent() == agent_id
         and chat?.agent() == agent_id
         and chat?.stage() != :active
-        and identical(chat?.rhythm, was?.rhythm))
+        and identical(chat?.rhythm, was?.rhythm)
+        and chat?.time_used(now) == was?.time_used(now))
   }
 }
 
@@ -545,7 +546,10 @@ spec fn is_handed_back(before: State, after: State, agent_id: Str, now: Moment) 
 
 spec fn is_assigned(before: Chat?, after: Chat?, agent_id: Str, now: Moment) -> Bool {
   (some(was), some(chat)) = (before, after) else return false
-  was.is_in_line() and chat.status == :active(agent_id, now) and chat.differs_only_in_status(was)
+  was.is_in_line()
+    and chat.status == :active(agent_id, now)
+    and chat.differs_only_in_status(was)
+    and chat.carry == if was.agent() == agent_id { was.carry } else { Carry() }
 }
 
 // This is the only place where a chat in line is given to an agent.

@@ -243,7 +243,8 @@ fn is_overdue(chat: Chat, now: Moment) -> Bool {
   :active(_, assigned_at) = chat.status else return false
   since = chat.rhythm.awaiting_since else return false
   allowed = Duration.from_seconds(chat.timing.answer_within_seconds else return false)
-  assigned_at + allowed <= now and (chat.wait_heard_at else since) + allowed <= now
+  left = allowed - chat.carry.on_timer
+  assigned_at + left <= now and (chat.wait_heard_at else since) + left <= now
 }
 
 pub State is saved_state.Stored {
@@ -404,6 +405,18 @@ pub State is saved_state.Stored {
       stays_active,
     )
     proved require kept_stays_active
+
+    gains_no_time = chats.all_changes(before.chats, (_, old_chat, new_chat) => {
+      (some(was), some(chat)) = (old_chat, new_chat) else return true
+      (some(began), some(since)) =
+        (was.rhythm.awaiting_since, chat.rhythm.awaiting_since) else return true
+      chat.agent() != was.agent()
+        or since > began
+        or chat.time_used(tx.now) >= was.time_used(tx.now)
+    })
+
+    kept_gains_no_time = tx.keeps_rule("an agent only gains time by answering", gains_no_time)
+    proved require kept_gains_no_time
 
     serves_nobody_new = chats.all_changes(before.chats, (_, old_chat, chat) => {
       chat?.stage() is none | some(:new)

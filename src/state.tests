@@ -209,6 +209,16 @@ test "an agent who is on shift can't lose a chat before its silence is up" {
   }) is none
 }
 
+test "the end of a shift can't wipe out the time that the agent has used" {
+  (ended_at, is_allowed) = each((now + 7s, true), (now + 7s - 1ms, false))
+  broken = rule_broken_by(state => {
+    _ = state.agents.update("ana", agent => agent.is_on_shift = false)
+    for id in ["a", "b"] { _ = state.chats.update(id, chat => chat.release(ended_at)) }
+  }, at: now + 7s)
+
+  expect if is_allowed { broken is none } else { broken == "an agent only gains time by answering" }
+}
+
 expect rule_broken_by(state => state.chats.put("done", new_chat()))
   == "a closed chat is never opened again"
 
