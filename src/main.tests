@@ -1790,6 +1790,103 @@ test "a reply's delay has the wait from before each break, even across a restart
   })
 }
 
+test "the report has a prompt reply's delay, though a later line was posted first" {
+  asks_again = each(false, true)
+  with_server(() => {
+    began = begins_chat(hire("ana"))
+    if asks_again { posts(began, [("customer", 20s)]) }
+    posts(began, [("agent", 65s)])
+    _ = stop_for(1s)
+
+    expected = if asks_again {
+      "30: 2 replies, 0 over a minute, mean 25, longest 45"
+    } else {
+      "30: 1 replies, 0 over a minute, mean 5, longest 5"
+    }
+
+    for after in [5s, 65s, 5s] {
+      posts(began, [("agent", after)])
+      for query in ["", "agent=ana"] { expect delays_by_load(query) == [expected] }
+      expect demand_of("a") == if asks_again { 37 } else { 30 }
+    }
+  })
+}
+
+test "the report has each of a frantic chat's replies, if either side's are posted late" {
+  late_side = each("neither", "agent", "customer")
+  with_server(() => {
+    has_frantic_chat(hire("ana"), late_side)
+    report = supervisor().get("/reply-delays")
+    expect report.json_at("by_active_chats")
+      == `[{"active_chats":1,"replies":8,"over_a_minute":0,"mean_seconds":3,"longest_seconds":3}]`
+  })
+}
+
+test "a corrected delay stays where it was filed, and one that comes to light is filed anew" {
+  with_server(() => {
+    ana = hire("ana")
+    began = begins_chat(ana)
+    posts(began, [("agent", 65s), ("agent", 100s)])
+    takes(ana, "b")
+    posts(began, [("agent", 5s), ("customer", 90s)])
+    expect delays_by_load() == [
+      "30: 1 replies, 0 over a minute, mean 5, longest 5",
+      "60: 1 replies, 0 over a minute, mean 10, longest 10",
+    ]
+  })
+}
+
+test "when the longest delay is corrected, the next longest takes its place, whoever's it is" {
+  with_server(() => {
+    (ana, ben) = (hire("ana"), hire("ben"))
+    began = begins_chat(ana)
+    takes(ben, "b")
+    _ = writes_at("agent", "b", time_of_last_move() + 25s)
+    closes("b")
+
+    posts(began, [("agent", 65s), ("agent", 5s)])
+    expect delays_by_load() == ["30: 2 replies, 0 over a minute, mean 15, longest 25"]
+    expect delays_by_load("agent=ana") == ["30: 1 replies, 0 over a minute, mean 5, longest 5"]
+  })
+}
+
+test "a late message that's dated before the assignment corrects no delay, then or afterward" {
+  with_server(() => {
+    _ = writes("customer", "a")
+    wait(20s)
+    _ = asks(hire("ana"))
+    began = time_of_last_move()
+    posts(began, [("agent", 30s), ("agent", -10s), ("customer", -5s), ("agent", 40s)])
+    expect delays_by_load() == ["30: 1 replies, 0 over a minute, mean 30, longest 30"]
+    posts(began, [("agent", 20s)])
+    expect delays_by_load() == ["30: 1 replies, 0 over a minute, mean 20, longest 20"]
+  })
+}
+
+test "a corrected delay keeps the wait from before a break" {
+  with_server(() => {
+    ana = hire("ana")
+    began = begins_chat(ana)
+    takes_break(ana, began + 7s, began + 9s)
+    posts(began, [("agent", 65s), ("agent", 15s)])
+    expect delays_by_load() == ["30: 1 replies, 0 over a minute, mean 13, longest 13"]
+  })
+}
+
+test "messages that race each other give the same demand and delays" {
+  with_server(() => {
+    began = begins_chat(hire("ana"))
+    wait(70s)
+    racing: List<(Text, Duration)> = [("agent", 65s), ("customer", 20s), ("agent", 5s)]
+    _ = simulate(only: [], () => tasks.map_index(3, i => {
+      expect writes_at(racing[i].0, "a", began + racing[i].1).status() == 200
+    }))
+
+    expect delays_by_load() == ["30: 2 replies, 0 over a minute, mean 25, longest 45"]
+    expect demand_of("a") == 37
+  })
+}
+
 // The access test calls whoever is kept apart a customer. Here that's an agent.
 fn set_up_agent(name: Str) -> Customer {
   agent = hire(name, limit: 70)
