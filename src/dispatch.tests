@@ -404,6 +404,38 @@ test "the rules hold through a day of breaks that interrupt waits" {
   expect most_breaks >= 5 and center.model.transfers.any(row => row.cause == "unanswered")
 }
 
+// Chats stay with their agents here, so most late messages can correct a delay.
+test "the rules hold through a day of messages that are posted out of order" {
+  set_time_limit(5m)
+  var center = Center(), rng = random.new(each(0..4)), corrections = 0
+  for about in 0..4 {
+    center.apply(:retime(about, Timing { work_seconds: 2 + about, park_after_seconds: 300 }))
+  }
+
+  for _ in 0..1_500 {
+    (which, dated) =
+      (rng.below(3), Dated.late(rng.below(if rng.below(4) == 0 { 400 } else { 90 }) - 10))
+    before = copy center.model.replies
+    center.apply(match rng.below(100) {
+      0..=39 => :customer_writes(which, draw_topic(edit rng), dated)
+      40..=79 => :agent_writes(which, draw_topic(edit rng), dated)
+      80..=84 => :asks(rng.below(2))
+      85 => :transfers(which, rng.below(2))
+      86 => :shift(rng.below(2), rng.below(3) > 0)
+      87 => if rng.below(2) == 0 { :closes(which) } else { :shift(0, true) }
+      else => :seconds_pass(u8(rng.below(40)))
+    })
+
+    if center.model.replies[..before.size] != before {
+      corrections += 1
+      center.compare_delays()
+    }
+  }
+
+  center.compare_delays()
+  expect corrections >= 50
+}
+
 test "the rules hold through a day of chats that change hands" {
   set_time_limit(5m)
   var center = Center(), rng = random.new(each(0..4))
@@ -528,6 +560,13 @@ fn after_posting(opened: u8, postings: [Posting]) -> State {
   state
 }
 
+// Which load a delay is filed under does depend on when it's posted, so this adds up all of them.
+fn whole_tally(state: State, whose: Str) -> Tally {
+  var total = Tally {}
+  for tally in state.delays.all().under(whose).values() { total.add(tally) }
+  total
+}
+
 // This needs no model, as it compares the dispatcher with itself.
 fn expect_same_as_in_order(opened: u8, postings: [Posting]) {
   in_order = (postings + [(opened, false)]).sorted()
@@ -536,6 +575,9 @@ fn expect_same_as_in_order(opened: u8, postings: [Posting]) {
   state = after_posting(opened, postings)
   expect state.chat("a").rhythm.pause == wanted.chat("a").rhythm.pause
   expect state.chat("a").demand() == wanted.chat("a").demand()
+  for whose in ["ana", delays.everyone] {
+    expect whole_tally(state, whose) == whole_tally(wanted, whose)
+  }
 }
 
 test "the order of posting changes nothing" (opened: u8, postings: List<Posting>) {

@@ -25,6 +25,15 @@ pub data Transfer {
 
 pub type Stage = new | active | parked | returning
 
+// What the report goes by, since a chat was last given to an agent.
+pub data Stint {
+  corrects_from: Moment,
+  spells: List<(Moment, Moment)>,  // Those that it began with.
+  questions: List<Moment>,
+  replies: List<Moment> = [],
+  filed: Map<Size, (Moment, Moment)> = Map(),  // The question and reply of its rows in `Model.replies`.
+}
+
 pub data Chat {
   named: List<(Moment, Text)> = [],  // Each topic that a message has named, with its time.
   timing: Topic,
@@ -46,6 +55,7 @@ pub data Chat {
   is_left_waiting: Bool = false,      // Whether its latest move was from an agent into the line.
   // From when to when its agent had it, before each shift's end that has interrupted this wait.
   spells: List<(Moment, Moment)> = [],
+  stint: Stint? = none,
 }
 
 pub fn Chat.topic(self) -> Text { @named.sorted_by(((at, _)) => at).last()?.1 else "general" }
@@ -71,8 +81,10 @@ fn pause_from(questions: [Moment], replies: [Moment]) -> Duration {
   pause
 }
 
+fn Chat.is_too_late(self, at: Moment) -> Bool { (@questions + @replies).count(other => other > at) > 50 }
+
 fn Chat.remember(edit self, at: Moment, is_reply: Bool) {
-  if (@questions + @replies).count(other => other > at) > 50 { return }
+  if @is_too_late(at) { return }
   edit times = if is_reply { @replies } else { @questions }
   _ = times.push_unique(at)
   @pause = pause_from(@questions, @replies)
@@ -87,20 +99,20 @@ pub fn Chat.demand(self) -> Int {
   70
 }
 
-fn Chat.time_in_spells(self, since: Moment) -> Duration {
-  @spells.sum(((from, to)) => max(0s, to - max(from, since)))
+fn time_in(spells: [(Moment, Moment)], since: Moment) -> Duration {
+  spells.sum(((from, to)) => max(0s, to - max(from, since)))
 }
 
 // How long its agent has kept the customer waiting.
 fn Chat.waited(self, until: Moment) -> Duration? {
   since = try @awaiting_since()
-  @time_in_spells(since) + max(0s, until - max(since, @moved_at))
+  time_in(@spells, since) + max(0s, until - max(since, @moved_at))
 }
 
 pub fn Chat.due_at(self) -> Moment? {
   if @stage == :active and @awaiting_since() is none { return @heard_at + @timing.silence }
   if @stage == :active {
-    time_left = (try @timing.answer_within) - @time_in_spells(@wait_posted_at)
+    time_left = (try @timing.answer_within) - time_in(@spells, @wait_posted_at)
     return max(@moved_at, @wait_posted_at) + time_left
   }
 
@@ -158,8 +170,16 @@ fn Model.offer(edit self, id: Str, agent: Str, now: Moment) -> Bool {
   if not @agents[agent].is_on_shift { return false }
   if @load(agent) + @chats[id].demand() > @agents[agent].limit { return false }
   if @chats[id].agent != agent { @chats[id].spells = [] }
+  chat = copy @chats[id]
+  stint = Stint {
+    corrects_from: max(now, chat.answered.max() else now),
+    spells: chat.spells,
+    questions: chat.asked.filter(ask => chat.answered.all(answer => answer <= ask)),
+  }
+
   @chats[id] = Chat {
-    ..@chats[id],
+    ..chat,
+    stint,
     stage: :active,
     agent,
     moved_at: now,
@@ -192,6 +212,44 @@ fn Model.note_message(edit self, id: Str, at: Moment, topic: Text?, now: Moment)
   @chats[id].is_put_off = false
 }
 
+// Works out all of the stint's delays again. This comes before the message has any other effect.
+fn Model.report(edit self, id: Str, at: Moment, is_reply: Bool) {
+  chat = copy @chats[id]
+  (:active, some(agent)) = (chat.stage, chat.agent) else return
+  var stint = chat.stint else never
+  is_overtaken = chat.answered.any(answer => answer > at or (is_reply and answer == at))
+  if is_overtaken and (at < stint.corrects_from or chat.is_too_late(at)) { return }
+  edit times = if is_reply { stint.replies } else { stint.questions }
+  _ = times.push_unique(at)
+
+  var waits = List<(Moment, Moment)>(), unanswered = stint.questions.sorted()
+  for reply in stint.replies.sorted() {
+    if unanswered.first() is some(since) and since < reply { waits.push((since, reply)) }
+    unanswered.retain(ask => ask >= reply)
+  }
+
+  for i, (since, reply) in waits {
+    if reply < chat.moved_at { continue }
+    carried = if i == 0 { time_in(stint.spells, since) } else { 0s }
+    delay = carried + (reply - max(since, chat.moved_at))
+
+    // A row follows its reply, or else its question if that reply no longer answers any.
+    rows = stint.filed.keys()
+    row = rows.first_where(it => stint.filed[it].1 == reply)
+      else rows.first_where(it => waits.all(wait => wait.1 != stint.filed[it].1) and stint.filed[it].0 == since)
+      else @replies.size
+    if row == @replies.size {
+      active_chats = @active_chats(agent).size
+      @replies.push(Reply { agent, at: reply, load: @load(agent), active_chats, delay })
+    }
+
+    @replies[row].delay = delay
+    stint.filed[row] = (since, reply)
+  }
+
+  @chats[id].stint = stint
+}
+
 pub fn Model.customer_writes(edit self, id: Str, at: Moment, topic: Text?, now: Moment) {
   if not @chats.has(id) {
     @chats[id] = Chat {
@@ -203,6 +261,7 @@ pub fn Model.customer_writes(edit self, id: Str, at: Moment, topic: Text?, now: 
     }
   }
 
+  @report(id, at, is_reply: false)
   earlier = copy @chats[id]
   needs_reply = earlier.answered.all(answer => answer <= at)
   if needs_reply { @stop_keeping_room(id, has_returned: true) }
@@ -222,13 +281,7 @@ pub fn Model.agent_writes(edit self, id: Str, at: Moment, topic: Text?, now: Mom
   is_last_reply = chat.is_left_waiting and at <= chat.moved_at
   if chat.stage is :new | :returning and not is_last_reply { return false }
 
-  writer = if chat.stage == :active and at >= chat.moved_at { chat.agent } else { none }
-  if chat.awaiting_since() is some(since) and since < at and writer is some(agent) {
-    delay = chat.waited(until: at) else never
-    active_chats = @active_chats(agent).size
-    @replies.push(Reply { agent, at, load: @load(agent), active_chats, delay })
-  }
-
+  @report(id, at, is_reply: true)
   @note_message(id, at, topic, now)
   @chats[id].answered.push(at)
   @chats[id].remember(at, is_reply: true)
