@@ -1,6 +1,7 @@
 # Notes
 
 ## Open questions
+- **If a late reply splits a wait in two, which delay is the corrected one?** Say the customer wrote at 0 s and 20 s, a reply at 65 s was filed as 65 s, and then a reply at 5 s is posted. Taken as: the reply at 65 s keeps its place in the report, with 45 s, and the 5 s is filed under the load when it's posted. So each reply stays under its own hour. It only matters if the hour or the load differs.
 - **Should a new urgent customer go ahead of an ordinary returning one?** Taken as no. The ticket puts an urgent chat ahead of the ordinary ones in line, but SPEC.md and rule 3 put returning customers ahead of new ones, and the ticket doesn't lift that. So the line is urgent returning, ordinary returning, urgent new, ordinary new, and a new customer whose card was stolen still waits for every returning one. A yes would change SPEC.md and rules 3 and 12, and rule 4 too if it's to stop ordinary customers from being handed back.
 - **Should an urgent returning customer get the room that was kept for an ordinary one who has just written?** Taken as no, since urgency only changes the order of the line, and kept room is offered to its own customer before anyone in line.
 
@@ -13,13 +14,13 @@
 6. Leaving a customer waiting never lowers their chat's demand. A message that's posted late may, by showing that they're slower than they seemed.
 7. A supervisor can see why each request for more work was refused.
 8. An active chat only leaves its agent by a close, its full silence, their shift's end, a transfer to a named agent, being passed on, or going unanswered for its topic's time. Each of the last three is in the record of transfers.
-9. Moves, refusals, transfers, delays and the ids of closed chats are kept for good, and once a close has been accepted, that chat is never in line or with an agent.
+9. Moves, refusals, transfers, delays and the ids of closed chats are kept for good, though a late message may correct a delay, and once a close has been accepted, that chat is never in line or with an agent.
 10. An agent's key is shown once, to the supervisor who asked for it, and is never saved or logged.
 11. Changing hands never takes an agent over their limit, restarts a customer's wait, or parks a customer who awaits a reply.
 12. For 120 s, or until it's had another agent, a chat that's passed on isn't given to the agent whom it left. That agent gets no new customer while it's in line.
 13. Urgency only changes the order of the line. It never changes a chat's demand or its wait, and never takes a chat from an agent.
 14. While no chat is urgent, every answer is as it would be without urgency, but for the field `urgent`.
-15. Within README.md's limits, and tied topics aside, the order of posting changes no demand.
+15. Within README.md's limits, and tied topics aside, the order of posting changes no demand or delay.
 16. No agent gains time on a waiting customer by ending and beginning their shift.
 
 ## Other rules
@@ -29,10 +30,10 @@
 - A load can pass its limit when chats speed up or the limit is lowered. No chat is taken away for that.
 - Among returning customers, and among new ones, the urgent are first, then whoever has awaited a reply longest, and a tie goes by id. An agent's returning customers are handed back in that order. But one who fits their earlier agent is handed back wherever they stand, even behind an urgent one who doesn't fit, and kept room is offered first to the customer it was kept for.
 - A customer's message and an agent's with the same time leave the customer awaiting a reply.
-- Messages may be posted twice or out of order, and whose turn it is, and since when, goes by their times. Two from the same side with the same time count as one. A customer's message has no delay counted if its reply was posted first.
+- Messages may be posted twice or out of order, and whose turn it is, and since when, goes by their times. Two from the same side with the same time count as one.
 - An agent's message that's dated before the customer's first adds nothing to the pause.
 - A late message to a parked chat can change its demand, but not the room that's kept for it.
-- A reply that's posted late answers only what was written before it. To tell what that was, the service remembers a waiting customer's first message and their latest fifty.
+- A reply that's posted late answers only what was written before it. To tell what that was, the service remembers a waiting customer's first message and their latest fifty-one.
 - A message dated over a week ago, or over a minute ahead, gets 400.
 - Each gap moves the pause a third of the way, and counts as five minutes at most. A message that's dated over 30 s into a wait can only shorten it, by the gap from the customer's previous message.
 - Silence is counted from when the latest message reached the service. One that's posted twice, or after a later one, doesn't restart it.
@@ -56,6 +57,7 @@
 - Over a break, each clock goes on from where it stopped. So the time to answer carries what had passed since the wait was posted, and `waited_seconds` and the delay carry what had passed since its date. Nothing is carried if the customer's message was only posted after the shift ended, or from a shift that ended under a build from before this rule.
 - `waited_seconds` has fractions of a second, as the report of delays does.
 - Revoking a key ends the agent's shift, and another can't begin until they have a new key. A key can be revoked or replaced even when the disk is full.
-- A reply delay runs from the customer's first unanswered message, or from the assignment if that's later, and has any time that was carried over a break. A reply that's dated before the assignment may be an earlier agent's, so it has none, even if that assignment is a hand-back after a break. A delay is filed under the load when the reply is posted, and `from` and `to` are widened to whole hours.
+- A reply delay runs from the customer's first unanswered message, or from the assignment if that's later, and has any time that was carried over a break. A reply that's dated before the assignment may be an earlier agent's, so it has none, even if that assignment is a hand-back after a break. A delay is filed under its reply's hour, and under the load just before the message that brings it to light, and `from` and `to` are widened to whole hours.
+- A late message that's dated before the assignment brings no delay to light either, and a hand-back counts as an assignment. The same goes for one that's dated before an earlier agent's last reply, if that was dated ahead, or no later than a message that was posted to a build from before delays were corrected.
 - The report counts only replies. A wait that ends without one, as when the customer gives up, the shift ends or the chat changes hands, adds no delay.
 - The same refusal repeated within a minute is one entry, with a count of `requests`.

@@ -21,6 +21,7 @@ Attention is counted in points, and 100 is all of one person's.
 
 - **A chat's demand** is `100 × work / (work + pause)`, rounded up and kept between 5 and 70. *Work* is the time that one reply takes, which supervisors set for each topic (30 s by default). *Pause* is a running average of how long the customer takes to write again, and starts at 70 s. So a new chat is 30 points, one with a 150 s pause is 17, and a frantic one is 70. Lines that a customer writes in the first 30 s of a wait are one turn, and leave the pause alone.
 - **The order of posting doesn't change the demand.** It's what the chat's accepted messages would give in the order of their times, with the customer's first in a tie. So a late message may raise or lower it, and no chat is taken away for that. The limits are under "What the chat system has to do".
+- **Nor does it change the reply delays,** within the same limits, while a chat stays active with one agent. A late message corrects every figure in the report. A corrected delay stays under the hour and the load where it was filed, and one that only comes to light later is filed under the load at that moment. A late message that's dated before the assignment corrects no delay, and nor does one that's posted after the chat has been parked, put in line or transferred.
 - **A chat is parked** when the agent wrote last and it has been silent for its topic's time (180 s by default). After each start, none is parked for silence until the service has been up for a minute, or for the chat's silence time if that's shorter.
 - **Room is kept** for ten minutes after that: the chat's demand, times the share of its topic's parked customers who lately came back that soon (50% at first). The customer's place is kept until the chat is closed.
 - **An agent's load** is the demand of their active chats, plus that kept room.
@@ -66,7 +67,7 @@ The line, agents, topics, refusals and transfers come in pages of `items`. Pass 
 - **Retry messages and closes** after a 5xx or a lost reply. After a start it has a minute for that, or the chat's silence time if that's shorter. Past that, a customer who wrote during the outage can be parked, and then counts as returning, and a chat that was answered can be passed on.
 - **Leave out holding and automatic messages.** The service sees no text, so "one moment, please" would count as a reply. That customer could be parked while they still wait for an answer, and their delay would be reported short.
 - **Date both sides' messages by one clock.** If an agent's message is dated 50 s ahead, what the customer writes in those 50 s counts as answered, and they can be parked.
-- **Post each message before fifty-one later ones in its chat,** counting both sides. One that over fifty have overtaken still counts toward whose turn it is, but is left out of the demand. Messages that were posted to a build from before this rule aren't put in order either.
+- **Post each message before fifty-one later ones in its chat,** counting both sides. One that over fifty have overtaken still counts toward whose turn it is, but is left out of the demand, and corrects no delay. Messages that were posted to a build from before this rule aren't put in order either.
 
 ## What's proved, and what isn't
 The proofs take the store and its indexes on trust, and cover calls that don't panic. They use a chat's demand and kept room as the code works them out, and those formulas are only tested.

@@ -10,9 +10,21 @@ pub const everyone = ""
 // active chats.
 pub type Key = (Text, Moment, Int, Int)
 
-pub fn key(whose: Str, replied_at: Moment, load: Size, active_chats: Size) -> Key {
-  (whose, replied_at.round_down(period), load - load % band_width, active_chats)
+// A tally's key, and then a delay in microseconds.
+pub type LengthKey = (Text, Moment, Int, Int, Int)
+
+pub fn length_key(key: Key, delay: Duration) -> LengthKey {
+  (key.0, key.1, key.2, key.3, delay.micros())
 }
+
+// Where a delay is filed, for its agent and for `everyone` alike.
+pub data Filing { hour: Moment, band: Int, active_chats: Int }
+
+pub fn Filing.new(replied_at: Moment, load: Size, active_chats: Size) -> Filing {
+  Filing { hour: replied_at.round_down(period), band: load - load % band_width, active_chats }
+}
+
+pub fn Filing.key(self, whose: Str) -> Key { (whose, @hour, @band, @active_chats) }
 
 pub data Tally {
   replies: Int = 0,
@@ -30,4 +42,12 @@ pub fn Tally.add(edit self, other: Tally) {
   @over_a_minute += other.over_a_minute
   @total += other.total
   @longest = max(@longest, other.longest)
+}
+
+// `next_longest` is the longest of the delays that are left.
+pub fn Tally.remove(edit self, delay: Duration, next_longest: Duration) {
+  @replies -= 1
+  @over_a_minute -= Tally.of(delay).over_a_minute
+  @total -= delay
+  @longest = next_longest
 }

@@ -5,10 +5,10 @@ import ./agent { Agent }
 import ./attention { Demand, Limit }
 import ./carry { Carry }
 import ./chat { Chat, Status }
-import ./delays { Tally }
 import ./names { Name }
 import ./refusal { Front, LoggedRefusal, Refusal }
-import ./state { State, frees_only_its_agent, goes_before, total_weight }
+import ./reporting { report_delays }
+import ./state { State, frees_only_its_agent, goes_before }
 import ./transcript { Entry, Transcript }
 import ./transfer { Cause, Transfer }
 
@@ -88,40 +88,25 @@ pub fn hear_agent(edit state: State, id: Str, message: Message, now: Moment) {
   }
 
   follow_topic(state, edit chat, message)
-  if chat.hear_agent(message.at, now) is some(delay) {
-    agent_id = chat.agent() else panic("only an active chat's reply has a delay")
-    tally_delay(edit state, agent_id, message.at, delay)
-  }
-
-  transcribe(edit state, id, edit chat, Entry { at: message.at, from: :agent })
+  delay = chat.hear_agent(message.at, now)
+  transcribe(edit state, id, edit chat, Entry { at: message.at, from: :agent }, delay)
   state.chats.put(id, chat)
   proof frees_only_its_agent(old state, state, id)
   if chat.agent() is some(agent_id) { hand_back(edit state, agent_id, now) }
 }
 
 // This comes after the chat has heard the message, and before its row is changed.
-fn transcribe(edit state: State, id: Str, edit chat: Chat, entry: Entry) {
-  before = state.chats.get(id)?.rhythm
-  var transcript = state.transcripts.get(id) else Transcript(before)
+fn transcribe(edit state: State, id: Str, edit chat: Chat, entry: Entry, delay: Duration? = none) {
+  before = state.chats.get(id)
+  var transcript = state.transcripts.get(id) else Transcript(before?.rhythm)
+  if before is some(was) { report_delays(edit state, id, was, transcript, entry, delay) }
   if not transcript.add(entry) { return }
 
-  if before is some(rhythm) and entry.at <= rhythm.latest_at() {
+  if before is some(was) and entry.at <= was.rhythm.latest_at() {
     chat.correct_pause(transcript.pause())
   }
 
   state.transcripts.put(id, transcript)
-}
-
-fn tally_delay(edit state: State, agent_id: Str, replied_at: Moment, delay: Duration) {
-  desk = state.desk(agent_id)
-  load = total_weight(desk)
-  active_chats = desk.count(((_, chat)) => chat.status is :active(_, _))
-  for whose in [agent_id, delays.everyone] {
-    key = delays.key(whose, replied_at, load, active_chats)
-    var tally = state.delays.get(key) else Tally {}
-    tally.add(Tally.of(delay))
-    state.delays.put(key, tally)
-  }
 }
 
 fn follow_topic(state: State, edit chat: Chat, message: Message) {
@@ -143,6 +128,7 @@ pub fn close(edit state: State, id: Str, now: Moment) {
   if chat.has_hold() { learn(edit state, chat.topic, has_returned: false) }
   state.chats.remove(id)
   state.transcripts.remove(id)
+  state.ledgers.remove(id)
   proof frees_only_its_agent(old state, state, id)
   if chat.agent() is some(agent_id) { hand_back(edit state, agent_id, now) }
 }

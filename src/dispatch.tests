@@ -2,6 +2,7 @@
 // every chat, without the indexes that the dispatcher and `State.rules` share. The whole center is
 // also compared with model.tests, which works out demand, kept room and due times for itself.
 import random
+import ./delays { Tally }
 import ./model { Model }
 import ./topic { Timing, Topic }
 
@@ -211,6 +212,7 @@ fn Center.check_change(edit self, before: State) {
   saved_state.run_rules(before, @state, edit tx)
   expect tx.broken_rule?.text() is none
   expect @state.chats.size() == @asked_at.size and @state.transcripts.size() == @asked_at.size
+  expect @state.ledgers.all().keys().all(id => @asked_at.has(id))
 
   is_anyone_returning = @state.chats.all().values().any(chat => chat.stage() == :returning)
   for id, asked_at in @asked_at {
@@ -622,4 +624,43 @@ test "a chat that an older build saved keeps its pause, and its later messages a
   expect state.chat("a").rhythm.pause == 50s
   hear_agent(edit state, "a", Message { at: began + 30s }, began + 5m)
   expect state.chat("a").rhythm.pause == 40s
+}
+
+test "a message that over fifty later ones have overtaken corrects no delay" {
+  (later, delay) = each((50, 5s), (51, 100s))
+  replies = List.filled_by(later, i => (u8(100 + i), true))
+  expect whole_tally(after_posting(0, replies + [(5, true)]), "ana") == Tally.of(delay)
+}
+
+test "a reply that fifty lines have overtaken leaves the line that it's tied with waiting" {
+  lines = List.filled_by(51, i => (u8(5 + i), false))
+  expect_same_as_in_order(0, lines + [(5, true), (100, true)])
+}
+
+test "an earlier agent's reply that was dated ahead isn't corrected, or counted for the next" {
+  var state = after_posting(0, [(50, true)])
+  began = Moment.from_seconds(1_000_000)
+  var tx = saved_state.fake_tx("", began + 10s)
+  change_hands(edit state, edit tx, "a", "ben", :agent)
+  hear_customer(edit state, "a", Message { at: began + 30s }, began + 30s)
+  hear_agent(edit state, "a", Message { at: began + 20s }, began + 30s)
+  expect whole_tally(state, delays.everyone) == Tally.of(50s)
+}
+
+test "a tally that an older build saved keeps its longest, whatever is added and corrected" {
+  (wrong, right) = each((60, 5), (40, 5), (30, 5), (60, 50))
+  var state = after_posting(0, [(20, true), (90, false), (130, true)])
+  state.transcripts.clear()
+  state.ledgers.clear()
+  state.shorter_delays.clear()
+
+  // Each pause is 70 s, so the chat stays at 30 points, and all go in one tally.
+  asked_at = Moment.from_seconds(1_000_200)
+  hear_customer(edit state, "a", Message { at: asked_at }, asked_at + 1m)
+  for after in [wrong, right] {
+    hear_agent(edit state, "a", Message { at: asked_at + 1s * after }, asked_at + 1m)
+  }
+
+  expect state.delays.all().under("ana").values()
+    == [Tally { replies: 3, total: 60s + 1s * right, longest: max(40s, 1s * right) }]
 }

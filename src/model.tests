@@ -31,7 +31,8 @@ pub data Stint {
   spells: List<(Moment, Moment)>,  // Those that it began with.
   questions: List<Moment>,
   replies: List<Moment> = [],
-  filed: Map<Size, (Moment, Moment)> = Map(),  // The question and reply of its rows in `Model.replies`.
+  // The question and reply of its rows in `Model.replies`.
+  filed: Map<Size, (Moment, Moment)> = Map(),
 }
 
 pub data Chat {
@@ -81,7 +82,9 @@ fn pause_from(questions: [Moment], replies: [Moment]) -> Duration {
   pause
 }
 
-fn Chat.is_too_late(self, at: Moment) -> Bool { (@questions + @replies).count(other => other > at) > 50 }
+fn Chat.is_too_late(self, at: Moment) -> Bool {
+  (@questions + @replies).count(other => other > at) > 50
+}
 
 fn Chat.remember(edit self, at: Moment, is_reply: Bool) {
   if @is_too_late(at) { return }
@@ -236,7 +239,9 @@ fn Model.report(edit self, id: Str, at: Moment, is_reply: Bool) {
     // A row follows its reply, or else its question if that reply no longer answers any.
     rows = stint.filed.keys()
     row = rows.first_where(it => stint.filed[it].1 == reply)
-      else rows.first_where(it => waits.all(wait => wait.1 != stint.filed[it].1) and stint.filed[it].0 == since)
+      else rows.first_where(
+        it => waits.all(wait => wait.1 != stint.filed[it].1) and stint.filed[it].0 == since
+      )
       else @replies.size
     if row == @replies.size {
       active_chats = @active_chats(agent).size

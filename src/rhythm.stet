@@ -9,8 +9,9 @@ const assumed_pause = 70s
 // What a customer writes this soon after their wait began is all one turn, and needs one reply.
 const turn_length = 30s
 
-// This keeps a row small, however often a waiting customer writes.
-const max_follow_ups = 50
+// This keeps a row small, however often a waiting customer writes. It's enough for fifty that
+// overtake a reply, and one that's tied with it.
+const max_follow_ups = 51
 
 pub type Rhythm {
   pub readonly customer_at: Moment,  // The time of the customer's latest message.

@@ -51,8 +51,8 @@ test "after a reply that's posted late, the wait runs from the first message tha
   expect rhythm.hear_agent(second(60)) == 20s
 }
 
-test "only a waiting customer's first message and their latest fifty are remembered" {
-  (last, since) = each((50, 1), (51, 2))
+test "only a waiting customer's first message and their latest fifty-one are remembered" {
+  (last, since) = each((50, 1), (51, 1), (52, 2))
   is_backward = each(false, true)
   var rhythm = Rhythm(second(if is_backward { last } else { 0 }))
   for i in 0..=last {

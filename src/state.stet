@@ -7,6 +7,7 @@ import server/store
 import ./agent { Agent }
 import ./chat { Chat, Move, Stage }
 import ./delays
+import ./ledger { Ledger }
 import ./refusal { LoggedRefusal }
 import ./topic { Topic }
 import ./transcript { Transcript }
@@ -63,8 +64,11 @@ pub TransferIndexes is store.Indexes<Text, Transfer> {
 pub type State {
   pub agents: store.Table<Text, Agent, store.InMemory, AgentIndexes> = store.Table(),
   pub chats: store.Table<Text, Chat, store.InMemory, ChatIndexes> = store.Table(),
-  pub transcripts: store.Table<Text, Transcript> = store.Table(),  // By the open chat's id.
   pub topics: store.Table<Text, Topic> = store.Table(),
+
+  // These go by a chat's id, and are removed when it's closed.
+  pub transcripts: store.Table<Text, Transcript> = store.Table(),
+  pub ledgers: store.Table<Text, Ledger> = store.Table(),
 
   // When each past chat was closed. It keeps a message that's posted late from opening it.
   pub closed: store.Table<Text, Moment, store.OnDisk> = store.Table(),
@@ -72,6 +76,11 @@ pub type State {
   pub refusals: store.Table<Text, LoggedRefusal, store.OnDisk, RefusalIndexes> = store.Table(),
   pub transfers: store.Table<Text, Transfer, store.OnDisk, TransferIndexes> = store.Table(),
   pub delays: store.Table<delays.Key, delays.Tally, store.OnDisk> = store.Table(),
+
+  // How many of each tally's delays, besides its longest, have each length. One of
+  // them takes its place if it's corrected. An older build's are missing, but they never would,
+  // since its longest can't be corrected.
+  pub shorter_delays: store.Table<delays.LengthKey, Int, store.OnDisk> = store.Table(),
 }
 
 pub State is store.Tables
@@ -262,13 +271,15 @@ pub State is saved_state.Stored {
     State {
       agents,
       chats,
-      transcripts: _,
       topics: _,
+      transcripts: _,
+      ledgers: _,
       closed,
       moves,
       refusals,
       transfers,
       delays: tallies,
+      shorter_delays: _,
     } = after
 
     agents_stay = agents.all_changes(before.agents, (_, _, agent) => agent is not none)

@@ -1,11 +1,11 @@
-// The times of a chat's latest messages, from which its pause is worked out again when one is
-// posted late. It's apart from the chat's row, which is read whenever a load is added up.
+// The times of a chat's latest messages, by which its pause and its delays are put right when one
+// is posted late. It's apart from the chat's row, which is read whenever a load is added up.
 import server/store
 import ./attention { Pause }
 import ./rhythm { Rhythm }
 
 // A message that more than this many later ones have overtaken is left out.
-const max_overtaking = 50
+pub const max_overtaking = 50
 
 pub type Sender = customer | agent
 
@@ -26,9 +26,27 @@ pub Transcript is store.Row
 
 pub fn Transcript.new(take earlier: Rhythm?) -> Transcript { Transcript { earlier } }
 
-// Returns false if the message is a repeat, or is left out.
+// Whether the message is neither a repeat nor left out.
+fn Transcript.takes(self, entry: Entry) -> Bool {
+  not @recent.has(entry) and @recent.count(it => it.at > entry.at) <= max_overtaking
+}
+
+// Whether it takes the message, and knows the time of each one that's as late or later.
+pub fn Transcript.can_place(self, entry: Entry) -> Bool {
+  @takes(entry) and not (@earlier is some(rhythm) and entry.at <= rhythm.latest_at())
+}
+
+pub fn Transcript.first_reply_after(self, at: Moment) -> Moment? {
+  @recent.first_where(it => it.from == :agent and it.at > at)?.at
+}
+
+pub fn Transcript.first_question_from(self, at: Moment) -> Moment? {
+  @recent.first_where(it => it.from == :customer and it.at >= at)?.at
+}
+
+// Returns false if it doesn't take the message.
 pub fn Transcript.add(edit self, entry: Entry) -> Bool {
-  if @recent.has(entry) or @recent.count(it => it.at > entry.at) > max_overtaking { return false }
+  if not @takes(entry) { return false }
   @recent.insert(@recent.partition_point(it => it.goes_before(entry)), entry)
 
   // The one more is for a reply that's tied with a late question.

@@ -1,0 +1,82 @@
+// What a message does to the report of reply delays.
+import ./chat { Chat }
+import ./delays { Filing, Tally, length_key }
+import ./ledger { Correction, Ledger, Wait }
+import ./state { State, total_weight }
+import ./transcript { Entry, Transcript }
+
+// The chat, its transcript and the agent's load are all as the message found them. `delay` is the
+// message's own, if it answers a customer who was still waiting.
+pub fn report_delays(
+  edit state: State,
+  id: Str,
+  chat: Chat,
+  transcript: Transcript,
+  entry: Entry,
+  delay: Duration?,
+) {
+  :active(agent_id, assigned_at) = chat.status else return
+  var ledger = match state.ledgers.get(id) {
+    some(saved) if saved.is_for(agent_id, assigned_at) => saved
+    else => Ledger(agent_id, assigned_at, chat.rhythm.agent_at)
+  }
+
+  if delay is some(waited) {
+    asked_at = chat.rhythm.awaiting_since else panic("only a reply to a wait has a delay")
+    file(edit state, edit ledger, agent_id, Wait { asked_at, replied_at: entry.at, delay: waited })
+  } else {
+    revision = ledger.revise(entry, transcript)
+    if revision.corrected is some(correction) { correct(edit state, agent_id, correction) }
+    if revision.found is some(wait) { file(edit state, edit ledger, agent_id, wait) }
+  }
+
+  state.ledgers.put(id, ledger)
+}
+
+fn file(edit state: State, edit ledger: Ledger, agent_id: Str, wait: Wait) {
+  desk = state.desk(agent_id)
+  active_chats = desk.count(((_, chat)) => chat.status is :active(_, _))
+  filing = Filing(wait.replied_at, total_weight(desk), active_chats)
+  ledger.file(wait, filing)
+  for whose in [agent_id, delays.everyone] { add(edit state, filing.key(whose), wait.delay) }
+}
+
+fn correct(edit state: State, agent_id: Str, correction: Correction) {
+  for whose in [agent_id, delays.everyone] {
+    key = correction.filing.key(whose)
+    add(edit state, key, correction.right)
+    remove(edit state, key, correction.wrong)
+  }
+}
+
+fn add(edit state: State, key: delays.Key, delay: Duration) {
+  var tally = state.delays.get(key) else Tally {}
+  if tally.replies > 0 {
+    shorter = length_key(key, min(delay, tally.longest))
+    state.shorter_delays.put(shorter, (state.shorter_delays.get(shorter) else 0) + 1)
+  }
+
+  tally.add(Tally.of(delay))
+  state.delays.put(key, tally)
+}
+
+// The tally has to have another delay, to be its longest if this one was.
+fn remove(edit state: State, key: delays.Key, delay: Duration) {
+  var tally = state.delays.get(key) else panic("a delay that was filed has a tally")
+  var shorter = length_key(key, delay), longest = tally.longest
+  if delay == longest {
+    [next] = state.shorter_delays.all().under(key).reversed().limit(1).keys()
+      else panic("the tally has another delay")
+    (shorter, longest) = (next, 1us * next.4)
+  }
+
+  count = state.shorter_delays.get(shorter) else panic("a delay that was filed is counted")
+  if count == 1 {
+    state.shorter_delays.remove(shorter)
+  } else {
+    state.shorter_delays.put(shorter, count - 1)
+  }
+
+  tally.remove(delay, next_longest: longest)
+  state.delays.put(key, tally)
+}
