@@ -1887,6 +1887,27 @@ test "messages that race each other give the same demand and delays" {
   })
 }
 
+test "a retry of a tied message doesn't take a chat's urgency away, even across a restart" {
+  with_server(() => {
+    set_topic("fraud", urgent: true)
+    _ = writes("customer", "a")
+    at = Clock.now() + 1s
+    for topic in ["billing", "fraud"] { _ = writes_at("customer", "b", at, topic) }
+    expect whole_line() == "b! a"
+
+    _ = stop_for(1s)
+    expect writes_at("customer", "b", at, "billing").text_at("topic") == "fraud"
+    expect whole_line() == "b! a"
+
+    // The repeat still takes up the current topic's new settings.
+    set_topic("fraud", urgent: true, work_seconds: 70)
+    expect writes_at("customer", "b", at, "billing").int_at("demand") == 50
+
+    _ = writes_at("customer", "b", at + 1s, "billing")
+    expect whole_line() == "a b"
+  })
+}
+
 // The access test calls whoever is kept apart a customer. Here that's an agent.
 fn set_up_agent(name: Str) -> Customer {
   agent = hire(name, limit: 70)
