@@ -664,3 +664,27 @@ test "a tally that an older build saved keeps its longest, whatever is added and
   expect state.delays.all().under("ana").values()
     == [Tally { replies: 3, total: 60s + 1s * right, longest: max(40s, 1s * right) }]
 }
+
+type Second = Int where 0 <= it <= 2
+
+test "posting a message again never changes its chat's topic" (
+  messages: List<(Bool, Second, About?)>,
+) {
+  var center = Center()
+  for step in [Step.customer_writes(0, none, :just_now), :asks(0)] { center.apply(step) }
+  (id, began) = (center.chat_id(0), center.now)
+
+  for latest in 0..min(messages.size, 30) {
+    var topic: Text? = none
+    for (is_reply, second, about) in [messages[latest]] + messages[..=latest] {
+      message = Message { at: began + 1s * second, topic: about.map(it => topics[it]) }
+      if is_reply { center.agent_writes(id, message) } else { center.customer_writes(id, message) }
+
+      // The first is the new message, and the rest are repeats.
+      if topic is none { topic = center.state.chat(id).topic }
+      expect center.state.chat(id).topic == topic
+    }
+
+    center.compare_with_model()
+  }
+}

@@ -210,7 +210,7 @@ fn Model.stop_keeping_room(edit self, id: Str, has_returned: Bool) {
 fn Model.note_message(edit self, id: Str, at: Moment, topic: Text?, now: Moment) {
   times = @chats[id].asked + @chats[id].answered
   if times.all(time => time < at) { @chats[id].heard_at = now }
-  if topic is some(name) { @chats[id].named.push((at, name)) }
+  if topic is some(name) { _ = @chats[id].named.push_unique((at, name)) }
   @chats[id].timing = @topic(@chats[id].topic())
   @chats[id].is_put_off = false
 }
