@@ -2,8 +2,6 @@
 
 ## Open questions
 - **If a late reply splits a wait in two, which delay is the corrected one?** Say the customer wrote at 0 s and 20 s, a reply at 65 s was filed as 65 s, and then a reply at 5 s is posted. Taken as: the reply at 65 s keeps its place in the report, with 45 s, and the 5 s is filed under the load when it's posted. So each reply stays under its own hour. It only matters if the hour or the load differs.
-- **Should a new urgent customer go ahead of an ordinary returning one?** Taken as no. The ticket puts an urgent chat ahead of the ordinary ones in line, but SPEC.md and rule 3 put returning customers ahead of new ones, and the ticket doesn't lift that. So the line is urgent returning, ordinary returning, urgent new, ordinary new, and a new customer whose card was stolen still waits for every returning one. A yes would change SPEC.md and rules 3 and 12, and rule 4 too if it's to stop ordinary customers from being handed back.
-- **Should an urgent returning customer get the room that was kept for an ordinary one who has just written?** Taken as no, since urgency only changes the order of the line, and kept room is offered to its own customer before anyone in line.
 
 ## Rules that must always hold
 1. An agent is given a chat only if their estimated load, with the room kept for parked customers, stays within their limit.
@@ -22,13 +20,14 @@
 14. While no chat is urgent, every answer is as it would be without urgency, but for the field `urgent`.
 15. Within README.md's limits, and tied topics aside, the order of posting changes no demand or delay.
 16. No agent gains time on a waiting customer by ending and beginning their shift.
+17. Posting a message again never changes its chat's topic.
 
 ## Other rules
 - The line is strict. An agent who can't fit the customer at the front is refused, even if a lighter chat further back would fit. Only a chat that they may not be given back yet is skipped.
 - A returning customer is one who writes again in a parked chat, or who awaited a reply when their agent's shift ended or their chat was passed on. Someone who opens a second chat is new.
 - A returning customer can't use room that's kept for others.
 - A load can pass its limit when chats speed up or the limit is lowered. No chat is taken away for that.
-- Among returning customers, and among new ones, the urgent are first, then whoever has awaited a reply longest, and a tie goes by id. An agent's returning customers are handed back in that order. But one who fits their earlier agent is handed back wherever they stand, even behind an urgent one who doesn't fit, and kept room is offered first to the customer it was kept for.
+- Among returning customers, and among new ones, the urgent are first, then whoever has awaited a reply longest, and a tie goes by id. An agent's returning customers are handed back in that order. But one who fits their earlier agent is handed back wherever they stand, even behind an urgent one who doesn't fit, and kept room is offered first to the customer it was kept for, even while an urgent one waits.
 - A customer's message and an agent's with the same time leave the customer awaiting a reply.
 - Messages may be posted twice or out of order, and whose turn it is, and since when, goes by their times. Two from the same side with the same time count as one.
 - An agent's message that's dated before the customer's first adds nothing to the pause.
@@ -40,7 +39,7 @@
 - A chat whose parking or passing on is put off after a start stays active, at its full demand. The end of a shift, and the end of kept room, aren't put off.
 - Only a start puts those off. If the disk was full, or the network was cut, while the service kept running, a chat can be parked or passed on before a message is retried.
 - An agent's message leaves a parked chat parked, even one that was passed on.
-- A chat's topic is the one in the latest message that names any, or else `general`. Of two with the same time, the one that's posted last counts. A topic's new timing or urgency applies to a chat once another of its messages is posted, even a repeat.
+- A chat's topic is the one in the latest message that names any, or else `general`. Of two with the same time, the one that's posted last counts, unless its topic has already been named at that time. A build from before that rule saved only the topic that won, so one that lost under it can still win once. A topic's new timing or urgency applies to a chat once another of its messages is posted, even a repeat.
 - A topic or a chat that was saved before there was urgency isn't urgent. A null `urgent` gets 400.
 - A change of urgency adds no move.
 - Closing an id that's never been seen adds no move.

@@ -35,6 +35,7 @@ pub data Move { at: Moment, chat: Text, stage: Stage, agent: Text? }
 pub type Chat {
   pub readonly topic: Name,
   pub readonly topic_at: Moment? = none,  // The time of the latest message that named it.
+  tied_topics: List<Name> = [],           // The others that were named at that time.
   pub readonly timing: Timing,            // The topic's, as it was when a message was last posted.
   pub readonly rhythm: Rhythm,
   pub readonly status: Status,
@@ -163,6 +164,7 @@ pub proof fn urgency_leaves_the_rest_alone(chat: Chat, urgent: Bool) {
 pub spec fn Chat.differs_only_in_status(self, other: Chat) -> Bool {
   @topic == other.topic
     and @topic_at == other.topic_at
+    and @tied_topics == other.tied_topics
     and @timing == other.timing
     and identical(@rhythm, other.rhythm)
     and @heard_at == other.heard_at
@@ -170,9 +172,24 @@ pub spec fn Chat.differs_only_in_status(self, other: Chat) -> Bool {
     and @put_off_until == other.put_off_until
 }
 
-// A message that's posted late doesn't undo a later change of topic.
+// Whether a later message has named a topic, or one with this time has named this topic.
+fn Chat.ignores_topic(self, topic: Name, at: Moment) -> Bool {
+  latest = @topic_at else return false
+  at < latest or (at == latest and (topic == @topic or @tied_topics.has(topic)))
+}
+
+// A message that's posted late or twice doesn't undo a later change of topic.
 pub fn Chat.name_topic(edit self, topic: Name, at: Moment) {
-  if @topic_at is some(latest) and at < latest { return }
+  claim @topic == if (old self).ignores_topic(topic, at) { old @topic } else { topic }
+
+  // So once a message has been posted, posting it again never changes the topic.
+  claim @ignores_topic(topic, at)
+  claim every other: Name, other_at: Moment {
+    if (old self).ignores_topic(other, other_at) { @ignores_topic(other, other_at) }
+  }
+
+  if @ignores_topic(topic, at) { return }
+  if @topic_at == at { @tied_topics.push(@topic) } else { @tied_topics.clear() }
   @topic = topic
   @topic_at = at
 }
