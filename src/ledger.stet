@@ -26,6 +26,7 @@ pub type Ledger {
 }
 
 pub Ledger is store.Row
+pub Ledger is Equal
 
 // `agent_at` is the time of the latest reply that was posted before the assignment.
 pub fn Ledger.new(agent: Str, assigned_at: Moment, agent_at: Moment?) -> Ledger {

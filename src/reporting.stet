@@ -16,8 +16,9 @@ pub fn report_delays(
   delay: Duration?,
 ) {
   :active(agent_id, assigned_at) = chat.status else return
-  var ledger = match state.ledgers.get(id) {
-    some(saved) if saved.is_for(agent_id, assigned_at) => saved
+  saved = state.ledgers.get(id)
+  var ledger = match saved {
+    some(current) if current.is_for(agent_id, assigned_at) => current
     else => Ledger(agent_id, assigned_at, chat.rhythm.agent_at)
   }
 
@@ -30,7 +31,7 @@ pub fn report_delays(
     if revision.found is some(wait) { file(edit state, edit ledger, agent_id, wait) }
   }
 
-  state.ledgers.put(id, ledger)
+  if saved != ledger { state.ledgers.put(id, ledger) }
 }
 
 fn file(edit state: State, edit ledger: Ledger, agent_id: Str, wait: Wait) {
