@@ -1,6 +1,7 @@
 // A rush at the built server, with real sockets and files: every agent fills the largest desk that
 // the limits allow, with the longest ids, and is handed it all back after a break. Then the server
 // is killed. Once it's back, every chat is passed on, and it takes a busy day's messages.
+// One desk's chats are first posted as far out of order as is put right.
 // Every other chat is urgent, and the whole line is read at the end.
 //
 // It runs in an empty folder, with the program's path in PROGRAM and its address in URL.
@@ -22,8 +23,10 @@ data Chat is Json { id: Text }
 data Waiting is Json { id: Text, status: Text, urgent: Bool, awaiting_since: Moment }
 data Line is Json { items: List<Waiting>, next: Text? }
 data Refused is Json { reason: Text }
-data Agent is Json { load: Int, chats: List<Chat> }
+data Agent is Json { id: Text, load: Int, chats: List<Chat> }
 data Agents is Json { items: List<Agent> }
+data Tally is Json { replies: Int }
+data Report is Json { by_load: List<Tally> }
 data Transfer is Json { chat: Text }
 data Transfers is Json { items: List<Transfer>, next: Text? }
 
@@ -62,6 +65,24 @@ fn post_a_busy_day(chat_system: web.Client) {
     post = web.Request { method: "POST", headers: [("idempotency-key", key)], body: :json(message) }
     _ = chat_system.request("/chats/busy-{i / 20}/messages", post)
   })
+}
+
+// In each chat, the agent and the customer write 25 more times in turn, and the last is posted
+// first.
+fn post_backward(supervisor: web.Client, chat_system: web.Client, agent: Agent) {
+  began = Clock.now()
+  _ = tasks.map_index(agent.chats.size, max_tasks: 32, i => {
+    for turn in reverse 0..50 {
+      from = if turn % 2 == 0 { "agent" } else { "customer" }
+      message = json.object().put("from", from).put("at", began + 10ms * turn).finish()
+      _ = chat_system.post_json<Chat>("/chats/{agent.chats[i].id}/messages", message)
+    }
+  })
+
+  replies = supervisor.get_json<Report>("/reply-delays").by_load.sum(tally => tally.replies)
+  if replies != 25 * chats_each { panic("the report doesn't have each reply once") }
+  load = supervisor.get_json<Agent>("/agents/{agent.id}").load
+  if load != 70 * chats_each { panic("a frantic chat was taken for a calm one") }
 }
 
 fn pass_on_desks(supervisor: web.Client, agents: [Agent]) {
@@ -156,6 +177,7 @@ fn main() {
 
   pass_on_desks(supervisor, agents[..4])
   pass_on_again(supervisor, client(keys[0]), agents[..4])
+  post_backward(supervisor, chat_system, agents[4])
   pass_on_desks(supervisor, agents[4..])
   post_a_busy_day(chat_system)
   check_line(supervisor)
