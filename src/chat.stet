@@ -172,6 +172,18 @@ pub spec fn Chat.differs_only_in_status(self, other: Chat) -> Bool {
     and @put_off_until == other.put_off_until
 }
 
+pub spec fn Chat.differs_only_in_pause(self, other: Chat) -> Bool {
+  @status == other.status
+    and @timing == other.timing
+    and @heard_at == other.heard_at
+    and @wait_heard_at == other.wait_heard_at
+    and @left_at == other.left_at
+    and @carry == other.carry
+    and @rhythm.customer_at == other.rhythm.customer_at
+    and @rhythm.agent_at == other.rhythm.agent_at
+    and @rhythm.awaiting_since == other.rhythm.awaiting_since
+}
+
 // Whether a later message has named a topic, or one with this time has named this topic.
 fn Chat.ignores_topic(self, topic: Name, at: Moment) -> Bool {
   latest = @topic_at else return false

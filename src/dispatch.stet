@@ -7,7 +7,7 @@ import ./carry { Carry }
 import ./chat { Chat, Status }
 import ./names { Name }
 import ./refusal { Front, LoggedRefusal, Refusal }
-import ./reporting { report_delays }
+import ./reporting { keeps_replies, report_delays }
 import ./state { State, frees_only_its_agent, goes_before }
 import ./transcript { Entry, Transcript }
 import ./transfer { Cause, Transfer }
@@ -97,6 +97,13 @@ pub fn hear_agent(edit state: State, id: Str, message: Message, now: Moment) {
 
 // This comes after the chat has heard the message, and before its row is changed.
 fn transcribe(edit state: State, id: Str, edit chat: Chat, entry: Entry, delay: Duration? = none) {
+  claim keeps_replies(old state, state)
+  claim state.chats.row(id)?.stage() == :active or identical(state.delays, old state.delays)
+  claim chat.differs_only_in_pause(old chat)
+  claim if state.chats.row(id) is some(was) and entry.at > was.rhythm.latest_at() {
+    chat.rhythm.pause == (old chat).rhythm.pause
+  }
+
   before = state.chats.get(id)
   var transcript = state.transcripts.get(id) else Transcript(before?.rhythm)
   if before is some(was) { report_delays(edit state, id, was, transcript, entry, delay) }

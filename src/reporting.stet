@@ -15,6 +15,9 @@ pub fn report_delays(
   entry: Entry,
   delay: Duration?,
 ) {
+  claim keeps_replies(old state, state)
+  claim chat.stage() == :active or identical(state.delays, old state.delays)
+
   :active(agent_id, assigned_at) = chat.status else return
   saved = state.ledgers.get(id)
   var ledger = match saved {
@@ -34,7 +37,18 @@ pub fn report_delays(
   if saved != ledger { state.ledgers.put(id, ledger) }
 }
 
+// Whether each tally still has as many replies.
+pub spec fn keeps_replies(before: State, after: State) -> Bool {
+  after.delays.has_same_origin(before.delays) and every key: delays.Key {
+    if before.delays.row(key) is some(was) {
+      after.delays.row(key) is some(tally) and tally.replies >= was.replies
+    }
+  }
+}
+
 fn file(edit state: State, edit ledger: Ledger, agent_id: Str, wait: Wait) {
+  claim keeps_replies(old state, state)
+
   desk = state.desk(agent_id)
   active_chats = desk.count(((_, chat)) => chat.status is :active(_, _))
   filing = Filing(wait.replied_at, total_weight(desk), active_chats)
@@ -43,6 +57,8 @@ fn file(edit state: State, edit ledger: Ledger, agent_id: Str, wait: Wait) {
 }
 
 fn correct(edit state: State, agent_id: Str, correction: Correction) {
+  claim keeps_replies(old state, state)
+
   for whose in [agent_id, delays.everyone] {
     key = correction.filing.key(whose)
     add(edit state, key, correction.right)
