@@ -173,8 +173,12 @@ pub spec fn Chat.differs_only_in_status(self, other: Chat) -> Bool {
 }
 
 pub spec fn Chat.differs_only_in_pause(self, other: Chat) -> Bool {
-  @status == other.status
+  @topic == other.topic
+    and @topic_at == other.topic_at
+    and @tied_topics == other.tied_topics
     and @timing == other.timing
+    and @status == other.status
+    and @put_off_until == other.put_off_until
     and @heard_at == other.heard_at
     and @wait_heard_at == other.wait_heard_at
     and @left_at == other.left_at
@@ -194,10 +198,10 @@ fn Chat.ignores_topic(self, topic: Name, at: Moment) -> Bool {
 pub fn Chat.name_topic(edit self, topic: Name, at: Moment) {
   claim @topic == if (old self).ignores_topic(topic, at) { old @topic } else { topic }
 
-  // So once a message has been posted, posting it again never changes the topic.
-  claim @ignores_topic(topic, at)
+  // From now on it also ignores a repeat of this message, and any earlier one, but nothing else.
   claim every other: Name, other_at: Moment {
-    if (old self).ignores_topic(other, other_at) { @ignores_topic(other, other_at) }
+    is_covered = other_at < at or (other_at == at and other == topic)
+    @ignores_topic(other, other_at) == ((old self).ignores_topic(other, other_at) or is_covered)
   }
 
   if @ignores_topic(topic, at) { return }

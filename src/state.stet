@@ -77,9 +77,9 @@ pub type State {
   pub transfers: store.Table<Text, Transfer, store.OnDisk, TransferIndexes> = store.Table(),
   pub delays: store.Table<delays.Key, delays.Tally, store.OnDisk> = store.Table(),
 
-  // How many of each tally's delays, besides its longest, have each length. One of
-  // them takes its place if it's corrected. An older build's are missing, but they never would,
-  // since its longest can't be corrected.
+  // How many of each tally's delays, besides its longest, have each length. One of them takes the
+  // longest's place if that's corrected. Those that an older build tallied are missing, but are
+  // never needed, since the longest of them can't be corrected.
   pub shorter_delays: store.Table<delays.LengthKey, Int, store.OnDisk> = store.Table(),
 }
 
