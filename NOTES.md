@@ -40,6 +40,7 @@
 - Only a start puts those off. If the disk was full, or the network was cut, while the service kept running, a chat can be parked or passed on before a message is retried.
 - An agent's message leaves a parked chat parked, even one that was passed on.
 - A chat's topic is the one in the latest message that names any, or else `general`. Of two with the same time, the one that's posted last counts, unless its topic has already been named at that time. A build from before that rule saved only the topic that won, so one that lost under it can still win once. A topic's new timing or urgency applies to a chat once another of its messages is posted, even a repeat.
+- A message whose topic is neither a string nor null gets 400, and so does one whose topic isn't valid Unicode, as with half of a surrogate pair.
 - A topic or a chat that was saved before there was urgency isn't urgent. A null `urgent` gets 400.
 - A change of urgency adds no move.
 - Closing an id that's never been seen adds no move.

@@ -80,7 +80,8 @@ The proofs take the store and its indexes on trust, and cover calls that don't p
 - No returning customer is left waiting while their earlier agent is on shift and has room, besides what's kept for others. This holds of a new store, and every change keeps it true. Data from before the proof was held to the same rule by a check at each save, which still runs.
 - A chat only gets another agent, or loses its own, by being assigned from the line, or by a change that adds it to the record of transfers, with the right agents and time. Such a transfer keeps its demand, its wait and its silence. Otherwise, while its agent is on shift, an active chat stays active until it's closed, or is parked after its full silence. Noting when that silence began, and how long its topic allows, is only tested.
 - A chat that's passed on isn't given to the agent whom it left for 120 s, unless it's had another since.
-- No chat is recorded as unanswered unless its customer awaits a reply, and its time to answer has passed since both the assignment and the noted start of the wait. Taking that time from the topic is only tested.
+- No chat is recorded as unanswered unless its customer awaits a reply, and its time to answer has passed since both the assignment and the noted start of the wait, less any time that's noted as carried over a break. Taking that time from the topic is only tested.
+- While a waiting customer keeps their agent, whether active or in line, no change lowers how much of the time to answer that agent has used, unless it answers some of the wait. So ending and beginning a shift doesn't.
 - No chat is dropped without being recorded as closed, none that's recorded as closed stays open or is opened later, and no customer becomes new again.
 - No move, refusal or transfer is removed, no count of replies goes down, and no agent without a key is put or left on shift.
 
@@ -100,22 +101,25 @@ The proofs take the store and its indexes on trust, and cover calls that don't p
 - A message with an allowed time is refused only if its chat is closed, or if it's an agent's and is neither to an active or parked chat nor a last reply. One that's accepted counts toward its own sender's latest time in that chat, and leaves the other side's alone.
 - A customer's message that no agent has answered counts toward their wait, whatever order it's posted in. That the route passes each late message on, and where the wait starts after a reply that answers only part of it, are only tested.
 - A last reply adds no delay, and parks the chat, with no room kept, just if it's later than the customer's latest message. The chat keeps its earlier agent, or still has none. Noting which chats a shift's end put in line, and when, is only tested.
+- A message's topic becomes its chat's unless a later message has named one, or one with the same time has named that topic. Once a topic has been named at a time, naming it again at that time changes nothing, whatever is named in between. That the route passes each message's topic on is only tested.
 - Every close of a valid id is accepted and recorded.
 
-*The pause and reply delays.* These take messages in the order that they're posted, and aren't put right when an earlier one arrives later.
-- An agent's reply, or a customer's message while they wait, never lengthens the estimated pause, and a further line in the first 30 s of a wait doesn't change it. A shorter pause never means less demand.
-- The customer's next answer counts the same however long the agent took to reply, provided that the reply is posted before that answer. If it's posted after, the answer is taken for a further line, and a frantic chat can stay at 30 points.
-- In an active chat, a reply has a delay just when it's the first one posted that answers a wait, and isn't dated before the assignment. So if two replies are posted in the wrong order, the delay is the later one's. It runs from the start of the wait, or from the assignment if that's later. Adding it to the right tally is only tested.
+*The pause and reply delays.* These are about a message that's dated after all of its chat's others. Putting the pause and the delays right for a late one is only tested, except that no count of replies goes down.
+- An agent's reply doesn't change the estimated pause, and a customer's message while they wait never lengthens it. A further line in the first 30 s of a wait doesn't change it. A shorter pause never means less demand.
+- The customer's next answer counts the same however long the agent took to reply.
+- In an active chat, a reply has a delay just when it answers a wait, and isn't dated before the assignment. It runs from the start of the wait, or from the assignment if that's later, plus what's noted as carried over a break. Working that out, and adding the delay to the right tally, are only tested.
 
 *Transfers and the timer*
 - A transfer goes through just if the chat is active, and any `to` is another agent who is on shift and has room. One that's refused changes nothing. Otherwise the chat goes where it was sent, no delay is added, and the record has the cause that it was given and the agent's real load. Which cause and which refusal a caller gets, and `waited_seconds`, are only tested.
 - The start of a wait is noted when its first message is posted, and again at a reply that answers part of it, and at no other line or reply. Noting it for a chat's very first message is only tested.
+- A chat that's handed back after a break has just as long left before it's due to be passed on as it had when the shift ended. That leaves out one that was put off after a start, or whose wait began before the service noted when, and a clock that's set back. A reply that answers any of the wait clears what was carried, and so does getting another agent or being passed on. That `waited_seconds` has the carried time is only tested.
 - When the timer comes to a chat that's due, it parks a silent one, and passes on and records an unanswered one. But it leaves the chat active if the service has been up for under a minute and under the chat's silence time. Measuring how long it's been up, and coming to each chat on time, are only tested.
 
 **Checked at run time:** the timer's step panics, and saves nothing, if it's called before a chat is due. The proofs that no chat is parked or counted as unanswered early rest on that check.
 
 **Only tested:**
-- Over generated days, against a plain dispatcher that shares no code with the real one (src/model.tests): demand, kept room, return rates, due times, restarts, changes of topic and of urgency, emptying a desk when its shift ends, which of several returning customers is handed back, the tallies of delays, and the record of transfers. Messages there are repeated, tied, up to a minute ahead and up to a week late. The plain dispatcher also takes the pause and the delays in the order of posting, so it doesn't show that they're the same in any order.
-- On the server: that the timer does park a silent chat and pass on an unanswered one, the reports, the feed, who may call each route, the limit on beginning shifts, races, and what survives a crash. Also that no reply to anyone else depends on an agent's key, and that an agent isn't shown another's limit, load or refusals. A refusal does show who is at the front of the line, and a refused transfer shows whether the other agent is on shift and has room.
+- Over generated days, against a plain dispatcher that shares no code with the real one (src/model.tests): demand, kept room, return rates, due times, restarts, changes of topic and of urgency, emptying a desk when its shift ends, waits that are carried over breaks, which of several returning customers is handed back, the tallies of delays, and the record of transfers. Messages there are repeated, tied, up to a minute ahead and up to a week late. The plain dispatcher works the pause and the delays out afresh from the messages' times.
+- Against the real dispatcher, given the same messages in order: that the order of posting changes no demand or delay, with up to fifty overtaking a message.
+- On the server: that any text will do as a message's topic, that the timer does park a silent chat and pass on an unanswered one, the reports, the feed, who may call each route, the limit on beginning shifts, races, and what survives a crash. Also that no reply to anyone else depends on an agent's key, and that an agent isn't shown another's limit, load or refusals. A refusal does show who is at the front of the line, and a refused transfer shows whether the other agent is on shift and has room.
 
 The default numbers are guesses, and haven't been fitted to a real center's chats.
