@@ -1,63 +1,73 @@
 # Notes
 
-## Open questions
-- **If a late reply splits a wait in two, which delay is the corrected one?** Say the customer wrote at 0 s and 20 s, a reply at 65 s was filed as 65 s, and then a reply at 5 s is posted. Taken as: the reply at 65 s keeps its place in the report, with 45 s, and the 5 s is filed under the load when it's posted. So each reply stays under its own hour. It only matters if the hour or the load differs.
-
 ## Rules that must always hold
-1. An agent is given a chat only if their estimated load, with the room kept for parked customers, stays within their limit.
-2. A chat is never parked while the customer is awaiting a reply, and a restart never brings its parking forward.
-3. No new customer is given an agent while a returning one waits, even if the new one is urgent.
-4. A returning customer goes to their earlier agent if there is room. One who was passed on has no earlier agent.
-5. Nobody loses their place: a chat stays until the chat system closes it, and a customer who has had an agent never counts as new again.
-6. Leaving a customer waiting never lowers their chat's demand. A message that's posted late may, by showing that they're slower than they seemed.
-7. A supervisor can see why each request for more work was refused.
-8. An active chat only leaves its agent by a close, its full silence, their shift's end, a transfer to a named agent, being passed on, or going unanswered for its topic's time. Each of the last three is in the record of transfers.
-9. Moves, refusals, transfers, delays and the ids of closed chats are kept for good, though a late message may correct a delay, and once a close has been accepted, that chat is never in line or with an agent.
+1. However a chat is moved, its agent is only given it if their estimated load, with the room kept for parked customers, stays within their limit, and it's never parked while the customer awaits a reply. A restart never brings its parking forward.
+2. Returning customers go first. No new customer is given an agent while one waits, even if the new one is urgent, and each goes to their earlier agent if they have one with room.
+3. Nobody loses their place. A chat stays until the chat system closes it, a customer who has had an agent never counts as new again, and changing hands never restarts their wait.
+4. An agent gains nothing by leaving a customer waiting. That never lowers the chat's demand, and ending and beginning a shift gains them no time.
+5. An active chat only leaves its agent by a close, its full silence, their shift's end, a transfer to a named agent, being passed on, or going unanswered for its topic's time. Each of the last three is in the record of transfers.
+6. For 120 s, or until it's had another agent, a chat that's passed on isn't given to the agent whom it left. That agent gets no new customer while it's in line.
+7. Urgency only changes the order of the line. It never changes a chat's demand or its wait, and never takes a chat from an agent.
+8. Within README.md's limits, and tied topics aside, the order of posting changes no demand or delay. Posting a message again never changes its chat's topic.
+9. History is kept for good: moves, transfers, delays, why each request for more work was refused, and the ids of closed chats. A late message may correct a delay, but a closed chat is never again in line or with an agent.
 10. An agent's key is shown once, to the supervisor who asked for it, and is never saved or logged.
-11. Changing hands never takes an agent over their limit, restarts a customer's wait, or parks a customer who awaits a reply.
-12. For 120 s, or until it's had another agent, a chat that's passed on isn't given to the agent whom it left. That agent gets no new customer while it's in line.
-13. Urgency only changes the order of the line. It never changes a chat's demand or its wait, and never takes a chat from an agent.
-14. While no chat is urgent, every answer is as it would be without urgency, but for the field `urgent`.
-15. Within README.md's limits, and tied topics aside, the order of posting changes no demand or delay.
-16. No agent gains time on a waiting customer by ending and beginning their shift.
-17. Posting a message again never changes its chat's topic.
 
 ## Other rules
+
+### The line
 - The line is strict. An agent who can't fit the customer at the front is refused, even if a lighter chat further back would fit. Only a chat that they may not be given back yet is skipped.
+- A tie in the line goes by id.
 - A returning customer is one who writes again in a parked chat, or who awaited a reply when their agent's shift ended or their chat was passed on. Someone who opens a second chat is new.
-- A returning customer can't use room that's kept for others.
+- An agent's returning customers are handed back in the order of the line. But one who fits is handed back wherever they stand, even behind an urgent one who doesn't fit.
+- Kept room is offered first to the customer it was kept for, even while an urgent one waits. No other returning customer can use it.
 - A load can pass its limit when chats speed up or the limit is lowered. No chat is taken away for that.
-- Among returning customers, and among new ones, the urgent are first, then whoever has awaited a reply longest, and a tie goes by id. An agent's returning customers are handed back in that order. But one who fits their earlier agent is handed back wherever they stand, even behind an urgent one who doesn't fit, and kept room is offered first to the customer it was kept for, even while an urgent one waits.
-- A customer's message and an agent's with the same time leave the customer awaiting a reply.
-- Messages may be posted twice or out of order, and whose turn it is, and since when, goes by their times. Two from the same side with the same time count as one.
-- An agent's message that's dated before the customer's first adds nothing to the pause.
-- A late message to a parked chat can change its demand, but not the room that's kept for it.
-- A reply that's posted late answers only what was written before it. To tell what that was, the service remembers a waiting customer's first message and their latest fifty-one.
+- A refusal's front is the customer who would be offered to that agent, or else the first who was skipped. That holds off shift too.
+- The same refusal repeated within a minute is one entry, with a count of `requests`.
+
+### Messages and topics
 - A message dated over a week ago, or over a minute ahead, gets 400.
-- Each gap moves the pause a third of the way, and counts as five minutes at most. A message that's dated over 30 s into a wait can only shorten it, by the gap from the customer's previous message.
+- Whose turn it is, and since when, goes by the messages' times. Two from the same side with the same time count as one. If both sides write at the same time, the customer's goes first, and they still await a reply.
+- A reply that's posted late answers only what was written before it. To tell what that was, the service remembers a waiting customer's first message and their latest fifty-one.
+- Each gap moves the pause a third of the way, and counts as five minutes at most. Lines in the first 30 s of a wait are one turn, and leave it alone. A later one can only shorten it, by the gap from the customer's previous message.
+- An agent's message that's dated before the customer's first adds nothing to the pause.
+- A late message may raise or lower a chat's demand, but doesn't change the room that's kept for it.
+- A chat's topic is the one in the latest message that names any, or else `general`. Of two with the same time, the one that's posted last counts, unless its topic has already been named at that time.
+- A chat takes up its topic's new settings even from a message that's a repeat. A change of urgency adds no move.
+- A message whose topic is neither a string nor null gets 400, and so does one whose topic isn't valid Unicode, as with half of a surrogate pair. So does a topic whose `urgent` is null.
+- Closing an id that's never been seen adds no move.
+
+### Parking and the time to answer
 - Silence is counted from when the latest message reached the service. One that's posted twice, or after a later one, doesn't restart it.
+- An agent's message leaves a parked chat parked, even one that was passed on.
+- The time to answer runs from the assignment or transfer, or from the posting of the message that began the wait if that's later. It restarts when a reply that answers part of the wait is posted, even an earlier agent's. A customer's further line doesn't restart it, even if it's dated before the rest.
 - A chat whose parking or passing on is put off after a start stays active, at its full demand. The end of a shift, and the end of kept room, aren't put off.
 - Only a start puts those off. If the disk was full, or the network was cut, while the service kept running, a chat can be parked or passed on before a message is retried.
-- An agent's message leaves a parked chat parked, even one that was passed on.
-- A chat's topic is the one in the latest message that names any, or else `general`. Of two with the same time, the one that's posted last counts, unless its topic has already been named at that time. A build from before that rule saved only the topic that won, so one that lost under it can still win once. A topic's new timing or urgency applies to a chat once another of its messages is posted, even a repeat.
-- A message whose topic is neither a string nor null gets 400, and so does one whose topic isn't valid Unicode, as with half of a surrogate pair.
-- A topic or a chat that was saved before there was urgency isn't urgent. A null `urgent` gets 400.
-- A change of urgency adds no move.
-- Closing an id that's never been seen adds no move.
+
+### Shifts and last replies
 - A new agent is on shift, and no shift ends by itself. One who walks away keeps their chats, but for those that are passed on, and is still handed their returning customers.
-- When an agent's shift ends, their customers who await a reply become returning ones, and the rest are parked with no room kept.
-- A last reply that leaves something unanswered leaves the chat in line, and its wait runs from the first unanswered message. The shift's end is the one that put the chat there, even if the agent has begun or ended another since. Revoking a key counts as such an end. A chat that was put in line before the service began saving those ends accepts no last reply.
-- The chat system's clock is taken to agree with the service's. A shift's end and a passing on are dated by the service, so if the chat system runs 5 s ahead, a last reply from the final 5 s gets 409.
+- Revoking a key ends the agent's shift, and another can't begin until they have a new key. A key can be revoked or replaced even when the disk is full.
+- Over a break, each clock goes on from where it stopped, however many breaks there are. So the time to answer carries what had passed since the wait was posted, and `waited_seconds` and the delay carry what had passed since its date.
+- Nothing is carried if the customer's message was only posted after the shift ended. A reply that answers any of the wait uses up what was carried, and a transfer or a passing on starts afresh.
+- A last reply that answers everything parks the chat with no room kept, under that agent after a shift's end, and otherwise under nobody. One that doesn't leaves the chat in line, and its wait runs from the first unanswered message.
+- For a last reply, the shift's end is the one that put the chat in line, even if the agent has begun or ended another since. That end, like a passing on, is dated by the service, so if the chat system runs 5 s ahead, a last reply from the final 5 s gets 409.
 - A last reply gets 409 if its question was also posted after the shift ended or the chat was passed on, since the customer's message put that chat in line.
+
+### Transfers
 - A transfer is checked in this order: the caller's role, the body, the chat's id, that it's active, that the caller may move it, and then `to`. So any agent gets 409 `not_active`, and not 403, for a chat that isn't active.
 - Transfers have no rate limit.
 - At exactly 120 s, an agent may be given a chat that left them. They still have to ask for it.
-- A refusal's front is the customer who would be offered to that agent, or else the first who was skipped. That holds off shift too.
-- The time to answer restarts when a reply that answers part of the wait is posted, even an earlier agent's. A customer's line that's posted during the wait doesn't restart it, even if it's dated before the rest. For a wait that began before the service saved when it was posted, the message's own time is used.
-- Over a break, each clock goes on from where it stopped. So the time to answer carries what had passed since the wait was posted, and `waited_seconds` and the delay carry what had passed since its date. Nothing is carried if the customer's message was only posted after the shift ended, or from a shift that ended under a build from before this rule.
 - `waited_seconds` has fractions of a second, as the report of delays does.
-- Revoking a key ends the agent's shift, and another can't begin until they have a new key. A key can be revoked or replaced even when the disk is full.
-- A reply delay runs from the customer's first unanswered message, or from the assignment if that's later, and has any time that was carried over a break. A reply that's dated before the assignment may be an earlier agent's, so it has none, even if that assignment is a hand-back after a break. A delay is filed under its reply's hour, and under the load just before the message that brings it to light, and `from` and `to` are widened to whole hours.
-- A late message that's dated before the assignment brings no delay to light either, and a hand-back counts as an assignment. The same goes for one that's dated before an earlier agent's last reply, if that was dated ahead, or no later than a message that was posted to a build from before delays were corrected.
-- The report counts only replies. A wait that ends without one, as when the customer gives up, the shift ends or the chat changes hands, adds no delay.
-- The same refusal repeated within a minute is one entry, with a count of `requests`.
+
+### Reply delays
+- A delay runs from the customer's first unanswered message, or from the assignment if that's later, and has any time that was carried over a break. A hand-back and a transfer count as assignments.
+- The report counts only replies. A wait that ends without one, as when the customer gives up, the shift ends or the chat changes hands, adds no delay. Nor does a last reply, or any that's dated before the assignment, since it may be an earlier agent's.
+- A delay is filed under its reply's hour, and under the load just before the message that brings it to light. A corrected one stays where it was filed. The report's `from` and `to` are widened to whole hours.
+- If a late reply splits a wait in two, the later reply keeps its place in the report, with a shorter delay, and the late one's delay is filed anew.
+- A late message neither corrects a delay nor brings one to light if it's posted after the chat has been parked, put in line or transferred. The same goes for one that's dated before the assignment, or before an earlier agent's last reply if that was dated ahead.
+
+### Data from older builds
+- A topic or a chat that was saved before there was urgency isn't urgent.
+- A build that didn't save tied topics saved only the one that won, so one that lost under it can still win once.
+- Messages that were posted to a build that didn't put them in order stay as it took them. A late message that's dated no later than one of those changes no delay.
+- A chat that was put in line by a build that didn't save when accepts no last reply, and nothing is carried from a shift that ended under a build that carried nothing.
+- If a wait began under a build that didn't save when it was posted, the message's own time is used.
