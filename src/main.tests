@@ -7,14 +7,15 @@ import server/scenarios {
   Reply, TestClient, anonymous, checkpoint, count_writes_containing, kill, start, wait,
 }
 import server/two_worlds
-import ./scenes {
-  asks, chat_system, closes, hire, message, passes_on, place_of, serves, supervisor, takes,
-  token_settings, transfers, with_key, writes, writes_at,
+import ./scenes/helpers {
+  asks, awaiting_since, begins_chat, chat_system, closes, count_of, delays_by_load, demand_of,
+  expect_move, hire, kept_room_of, last_transfer, load_of, message, passes_on, place_of, posts,
+  return_to_a_full_desk, serves, set_limit, set_own_shift, set_topic, stop_for, supervisor, takes,
+  takes_break, time_of_last_move, token_settings, topic_of, transfers, wait_out_start, wait_until,
+  whole_line, with_key, with_server, writes, writes_at, writes_each,
 }
 
 with scenarios
-
-fn with_server(scene: fn()) { scenarios.run(main, settings: token_settings, scene) }
 
 test "only a supervisor adds an agent, whose id stays taken after a crash" {
   with_server(() => {
@@ -24,8 +25,7 @@ test "only a supervisor adds an agent, whose id stays taken after a crash" {
     expect chat_system().post("/agents", `{"id":"ben"}`).status() == 403
     expect supervisor().post("/agents", `{"id":"ben","limit":69}`).status() == 400
 
-    kill()
-    start([])
+    _ = stop_for(0s)
     expect supervisor().post("/agents", `{"id":"ana"}`).text_at("error") == "id_taken"
   })
 }
@@ -36,8 +36,7 @@ test "customers line up by their first messages, and the line outlasts a crash" 
     _ = writes("customer", "a")
     expect writes("customer", "z", topic: "refund").text_at("topic") == "refund"
 
-    kill()
-    start([])
+    _ = stop_for(0s)
     first = supervisor().get("/line?limit=1")
     expect first.text_at("items.0.id") == "z"
     expect supervisor().get("/line?cursor={first.text_at("next")}").text_at("items.0.id") == "a"
@@ -48,7 +47,7 @@ test "a customer whose first message is posted after their second doesn't lose t
   with_server(() => {
     now = Clock.now()
     for (chat, ago) in [("later", 20s), ("earlier", 10s), ("earlier", 30s)] {
-      _ = chat_system().post("/chats/{chat}/messages", message("customer", now - ago))
+      _ = posts("customer", chat, now - ago)
     }
 
     expect asks(hire("ana")).text_at("id") == "earlier"
@@ -58,7 +57,7 @@ test "a customer whose first message is posted after their second doesn't lose t
 test "a message from the future or the distant past is refused" {
   with_server(() => {
     for offset in [2m, -169h] {
-      posted = chat_system().post("/chats/a/messages", message("customer", Clock.now() + offset))
+      posted = posts("customer", "a", Clock.now() + offset)
       expect posted.text_at("error") == "bad_time"
     }
 
@@ -69,7 +68,7 @@ test "a message from the future or the distant past is refused" {
 test "a message may be up to a minute ahead, or up to a week old" {
   (offset, status) = each((1m, 200), (61s, 400), (1s - 168h, 200), (-1s - 168h, 400))
   with_server(() => {
-    posted = chat_system().post("/chats/a/messages", message("customer", Clock.now() + offset))
+    posted = posts("customer", "a", Clock.now() + offset)
     expect posted.status() == status
   })
 }
@@ -77,12 +76,9 @@ test "a message may be up to a minute ahead, or up to a week old" {
 test "a closed chat leaves the line, and a late message doesn't open it again" {
   with_server(() => {
     _ = writes("customer", "a")
-    for _ in 0..2 {
-      expect chat_system().post("/chats/a/close", "").status() == 204
-    }
-
+    for _ in 0..2 { closes("a") }
     expect writes("customer", "a").status() == 410
-    expect supervisor().get("/line").int_at("items.size") == 0
+    expect count_of("/line") == 0
   })
 }
 
@@ -93,26 +89,21 @@ test "a close that overtakes the first message closes the chat for good, and add
     for sender in ["customer", "agent"] { expect writes(sender, "x9").status() == 410 }
     expect chat_system().get("/chats/x9").status() == 410
     closes("x9")
-    expect supervisor().get("/line").int_at("items.size") == 0
-    expect chat_system().get("/moves").int_at("items.size") == 0
+    expect count_of("/line") == 0
+    expect count_of("/moves") == 0
     expect chat_system().post("/chats/.x9/close", "").status() == 404
   })
 }
 
 test "a close that races the first message leaves nobody in line" {
   with_server(() => {
-    first = message("customer", Clock.now())
+    at = Clock.now()
     replies = simulate(only: [], () => tasks.map_index(2, i => {
-      if i == 0 {
-        chat_system().post("/chats/a/close", "")
-      } else {
-        chat_system().post("/chats/a/messages", first)
-      }
+      if i == 0 { chat_system().post("/chats/a/close", "") } else { posts("customer", "a", at) }
     }))
 
     expect replies[0].status() == 204 and chat_system().get("/chats/a").status() == 410
-    expect (replies[1].status(), chat_system().get("/moves").int_at("items.size")) is (200, 2)
-      | (410, 0)
+    expect (replies[1].status(), count_of("/moves")) is (200, 2) | (410, 0)
     expect asks(hire("ana")).text_at("reason") == "nobody_waiting"
   })
 }
@@ -145,7 +136,7 @@ test "five opening lines weigh no more than one, and don't hold up the line" {
     }
 
     expect asks(ana).text_at("id") == "c"
-    expect ana.get("/agents/ana").int_at("load") == 90
+    expect load_of("ana") == 90
   })
 }
 
@@ -194,8 +185,7 @@ test "a silent chat is parked, even across a crash, but not one that awaits a re
     wait(170s)
     expect place_of("quiet") == "active with ana"
 
-    kill()
-    start([])
+    _ = stop_for(0s)
     wait(61s)
     expect place_of("quiet") == "parked with ana"
     expect writes("agent", "quiet").text_at("status") == "parked"
@@ -207,26 +197,9 @@ test "a silent chat is parked, even across a crash, but not one that awaits a re
   })
 }
 
-// Returns when the server came back.
-fn stop_for(outage: Duration) -> Moment {
-  kill()
-  wait(outage)
-  start([])
-  Clock.now()
-}
-
-fn wait_until(time: Moment) { wait(time - Clock.now()) }
-
-fn expect_parking(chat: Str, at: Moment) {
-  wait_until(at - 500ms)
-  expect place_of(chat) == "active with ana"
-  wait_until(at + 500ms)
-  expect place_of(chat) == "parked with ana"
-}
-
 test "customers who wrote during an outage stay with their agent" {
   with_server(() => {
-    _ = supervisor().put("/topics/quick", `{"work_seconds":30,"park_after_seconds":10}`)
+    _ = set_topic("quick", park_after: 10)
     ana = hire("ana")
     for chat in ["a", "b", "quiet"] { serves(ana, chat, topic: "quick") }
     _ = writes("customer", "fresh")
@@ -239,7 +212,7 @@ test "customers who wrote during an outage stay with their agent" {
       expect writes_at("customer", chat, started - 8s, "quick").text_at("status") == "active"
     }
 
-    expect_parking("quiet", at: started + 10s)
+    expect_move("quiet", at: started + 10s, to: "parked with ana")
     for chat in ["a", "b"] { expect place_of(chat) == "active with ana" }
   })
 }
@@ -250,7 +223,11 @@ test "a chat is parked a minute after a long outage, and on time after a short o
     serves(hire("ana"), "a")
     replied_at = Clock.now()
     started = stop_for(if is_long { 10m } else { 1s })
-    expect_parking("a", at: if is_long { started + 60s } else { replied_at + 180s })
+    expect_move(
+      "a",
+      at: if is_long { started + 60s } else { replied_at + 180s },
+      to: "parked with ana",
+    )
   })
 }
 
@@ -259,8 +236,7 @@ test "a chat keeps its full demand until both its silence and the time to retry 
   silence = each(10s, 45s, 61s, 180s)
   outages = List.filled(each(1, 2), each(1s, 30s, 150s, 2h))
   with_server(() => {
-    timing = json.object().put("work_seconds", 30).put("park_after_seconds", silence.seconds())
-    _ = supervisor().put("/topics/general", timing.finish())
+    _ = set_topic("general", park_after: silence.seconds())
     ana = hire("ana")
     serves(ana, "a")
 
@@ -268,10 +244,10 @@ test "a chat keeps its full demand until both its silence and the time to retry 
     for outage in outages {
       due = max(due, stop_for(outage) + min(silence, 60s))
       wait(5s)
-      expect ana.get("/agents/ana").int_at("load") == 30
+      expect load_of("ana") == 30
     }
 
-    expect_parking("a", at: due)
+    expect_move("a", at: due, to: "parked with ana")
   })
 }
 
@@ -281,11 +257,11 @@ test "the end of a shift, and the end of kept room, don't wait after a start" {
     serves(ana, "gone")
     wait(4m)
     serves(ana, "quiet")
-    expect ana.get("/agents/ana").int_at("load") == 45
+    expect load_of("ana") == 45
 
     _ = stop_for(10m)
     wait(1s)
-    expect ana.get("/agents/ana").int_at("load") == 30
+    expect load_of("ana") == 30
     expect set_own_shift(ana, false).int_at("load") == 0
     expect place_of("quiet") == "parked with ana"
   })
@@ -294,16 +270,15 @@ test "the end of a shift, and the end of kept room, don't wait after a start" {
 test "the time to retry follows a topic that's named during it" {
   (first, second, retry_time) = each(("general", "quick", 10s), ("quick", "general", 60s))
   with_server(() => {
-    _ = supervisor().put("/topics/quick", `{"work_seconds":30,"park_after_seconds":10}`)
-    _ = writes("customer", "a")
-    _ = asks(hire("ana"))
+    _ = set_topic("quick", park_after: 10)
+    takes(hire("ana"), "a")
     replied_at = Clock.now() + 1s
     _ = writes_at("agent", "a", replied_at, first)
 
     started = stop_for(10m)
     wait(2s)
     _ = writes_at("agent", "a", replied_at, second)
-    expect_parking("a", at: started + retry_time)
+    expect_move("a", at: started + retry_time, to: "parked with ana")
   })
 }
 
@@ -321,18 +296,8 @@ test "putting the date right after a start neither cuts the time to retry nor ho
     _ = stop_for(1s)
     scenarios.move_clock(-1h)
     serves(ana, "b")
-    expect_parking("b", at: Clock.now() + 180s)
+    expect_move("b", at: Clock.now() + 180s, to: "parked with ana")
   })
-}
-
-// Leaves the customer "back" in line, since Ana filled up while they were away. The customer
-// "fresh" has waited longer.
-fn return_to_a_full_desk(ana: TestClient) {
-  serves(ana, "back")
-  wait(1h)
-  for chat in ["a", "b", "c", "fresh"] { _ = writes("customer", chat) }
-  for _ in 0..3 { _ = asks(ana) }
-  expect writes("customer", "back").text_at("status") == "returning"
 }
 
 test "a returning customer whose agent is full goes to the next who asks, ahead of a new one" {
@@ -361,7 +326,7 @@ test "a returning customer goes to their earlier agent as soon as there's room" 
 test "an agent's message that names a lighter topic makes room for a returning customer" {
   with_server(() => {
     return_to_a_full_desk(hire("ana", limit: 90))
-    _ = supervisor().put("/topics/hours", `{"work_seconds":5,"park_after_seconds":180}`)
+    _ = set_topic("hours", work: 5)
     _ = writes("agent", "a", topic: "hours")
     expect place_of("back") == "active with ana"
   })
@@ -385,14 +350,13 @@ test "room for just one of two returning customers goes to the one who has waite
 test "a message that's posted twice or late doesn't restart the silence" {
   (sender, age) = each(("agent", 0ms), ("agent", 500ms), ("customer", 500ms))
   with_server(() => {
-    _ = writes("customer", "a")
-    _ = asks(hire("ana"))
+    takes(hire("ana"), "a")
     wait(1s)
     replied_at = Clock.now()
-    _ = chat_system().post("/chats/a/messages", message("agent", replied_at))
+    _ = posts("agent", "a", replied_at)
 
     wait(170s)
-    again = chat_system().post("/chats/a/messages", message(sender, replied_at - age))
+    again = posts(sender, "a", replied_at - age)
     expect again.text_at("status") == "active"
     wait(15s)
     expect place_of("a") == "parked with ana"
@@ -401,14 +365,13 @@ test "a message that's posted twice or late doesn't restart the silence" {
 
 test "a topic's timing sets its chats' demand, and when they're parked" {
   with_server(() => {
-    timing = `{"work_seconds":70,"park_after_seconds":600}`
-    expect supervisor().put("/topics/router", timing).status() == 200
+    _ = set_topic("router", work: 70, park_after: 600)
     expect supervisor().get("/topics").int_at("items.0.work_seconds") == 70
 
     ana = hire("ana")
     serves(ana, "a", topic: "router")
     expect demand_of("a") == 50
-    late = chat_system().post("/chats/a/messages", message("customer", Clock.now() - 1m, "billing"))
+    late = posts("customer", "a", Clock.now() - 1m, "billing")
     expect late.text_at("topic") == "router" and late.int_at("demand") == 52  // The pause is 66 s.
 
     wait(590s)
@@ -420,7 +383,7 @@ test "a topic's timing sets its chats' demand, and when they're parked" {
 
 test "a topic still counts if its message is overtaken by one that names none" {
   with_server(() => {
-    _ = supervisor().put("/topics/router", `{"work_seconds":300,"park_after_seconds":600}`)
+    _ = set_topic("router", work: 300, park_after: 600)
     ana = hire("ana", limit: 90)
     serves(ana, "a")
 
@@ -429,7 +392,7 @@ test "a topic still counts if its message is overtaken by one that names none" {
       _ = chat_system().post("/chats/b/messages", body)
     }
 
-    expect chat_system().get("/chats/b").text_at("topic") == "router"
+    expect topic_of("b") == "router"
     expect asks(ana).text_at("reason") == "over_limit"
   })
 }
@@ -440,9 +403,8 @@ test "a topic's new timing applies from a chat's next message, and keeps what wa
     wait(4m)
     demand = writes("customer", "a").int_at("demand")
 
-    timing = `{"work_seconds":3600,"park_after_seconds":10}`
-    expect supervisor().put("/topics/general", timing).int_at("return_percent") == 55
-    expect chat_system().get("/chats/a").int_at("demand") == demand
+    expect set_topic("general", work: 3_600, park_after: 10).int_at("return_percent") == 55
+    expect demand_of("a") == demand
     expect writes("agent", "a").int_at("demand") == 70
     wait(11s)
     expect place_of("a") == "parked with ana"
@@ -500,7 +462,7 @@ test "the room that's kept follows how often the topic's customers come back" {
 
     serves(ana, "next", topic: "billing")
     wait(4m)
-    expect ana.get("/agents/ana").int_at("kept_room") == 17
+    expect kept_room_of("ana") == 17
   })
 }
 
@@ -509,13 +471,13 @@ test "when a shift ends, waiting customers go to the front of the line and the r
     (ana, ben) = (hire("ana"), hire("ben"))
     for chat in ["waiting", "answered"] { serves(ana, chat) }
     for chat in ["fresh", "waiting"] { _ = writes("customer", chat) }
-    expect ana.put("/agents/ana/shift", `{"on_shift":false}`).int_at("load") == 0
+    expect set_own_shift(ana, false).int_at("load") == 0
     expect place_of("answered") == "parked with ana"
     expect asks(ana).text_at("reason") == "off_shift"
     expect asks(ben).text_at("id") == "waiting"
 
     expect writes("customer", "answered").text_at("status") == "returning"
-    _ = ana.put("/agents/ana/shift", `{"on_shift":true}`)
+    _ = set_own_shift(ana, true)
     expect place_of("answered") == "active with ana"
   })
 }
@@ -543,10 +505,10 @@ test "a reply that's posted just after its agent's shift ends takes the customer
     for _ in 0..2 {
       expect writes_at("agent", "a", began + 20s).status() == 200
       expect place_of("a") == "parked with ana"
-      expect supervisor().get("/line").int_at("items.size") == 0
-      expect supervisor().get("/agents/ana").int_at("load") == 0
-      expect supervisor().get("/reply-delays").int_at("by_load.size") == 0
-      expect chat_system().get("/moves").int_at("items.size") == 4
+      expect count_of("/line") == 0
+      expect load_of("ana") == 0
+      expect delays_by_load().is_empty()
+      expect count_of("/moves") == 4
     }
   })
 }
@@ -557,7 +519,7 @@ test "such a reply leaves the customer in line if they wrote again after it" {
     replied = writes_at("agent", "a", began + 20s)
     expect replied.status() == 200 and replied.text_at("status") == "returning"
     expect replied.json_at("awaiting_since") == json.encode(began + 25s)
-    expect supervisor().get("/reply-delays").int_at("by_load.size") == 0
+    expect delays_by_load().is_empty()
     expect writes_at("agent", "a", began + 31s).status() == 409
   })
 }
@@ -565,7 +527,7 @@ test "such a reply leaves the customer in line if they wrote again after it" {
 test "a reply that's dated at the very end of a shift is accepted, and none after it" {
   with_server(() => {
     _ = leave_unanswered([])
-    ended_at = time.parse(chat_system().get("/moves").text_at("items.2.at")) else never
+    ended_at = time_of_last_move()
 
     // Ending it again doesn't move the end.
     _ = chat_system().put("/agents/ana/shift", `{"on_shift":false}`)
@@ -594,7 +556,7 @@ test "if a last reply is posted just as another agent asks, they're told what be
     expect replies[1].status() == 200
     expect (replies[0].text_at("outcome"), place_of("a")) is ("assigned", "active with ben")
       | ("refused", "parked with ana")
-    expect supervisor().get("/reply-delays").int_at("by_load.size") == 0
+    expect delays_by_load().is_empty()
   })
 }
 
@@ -602,8 +564,7 @@ test "a lower limit takes no chat away, and a higher one lets a returning custom
   with_server(() => {
     return_to_a_full_desk(hire("ana", limit: 90))
     for (limit, load) in [(70, 90), (106, 90), (107, 107)] {
-      body = json.object().put("limit", limit).finish()
-      expect supervisor().put("/agents/ana/limit", body).int_at("load") == load
+      expect set_limit("ana", limit).int_at("load") == load
     }
   })
 }
@@ -618,7 +579,7 @@ test "an agent whose key is revoked loses their chats, until they have a new key
     expect chat_system().put("/agents/ana/shift", `{"on_shift":true}`).text_at("error") == "no_key"
 
     back = with_key("ana", supervisor().post("/agents/ana/key", "").text_at("key"))
-    expect back.put("/agents/ana/shift", `{"on_shift":true}`).text_at("chats.0.id") == "a"
+    expect set_own_shift(back, true).text_at("chats.0.id") == "a"
     _ = supervisor().post("/agents/ana/key", "")
     expect asks(back).status() == 401
   })
@@ -646,8 +607,7 @@ test "a supervisor sees each refusal with the numbers behind it, newest first" {
     return_to_a_full_desk(ana)
     _ = asks(ana)
 
-    kill()
-    start([])
+    _ = stop_for(0s)
     everyone = supervisor().get("/refusals")
     expect everyone.int_at("items.size") == 3
     expect everyone.text_at("items.0.agent") == "ana"
@@ -666,11 +626,9 @@ test "a supervisor sees each refusal with the numbers behind it, newest first" {
 fn takes_to_reply(chat: Str, delay: Duration) {
   wait(150s)
   asked_at = Clock.now()
-  _ = chat_system().post("/chats/{chat}/messages", message("customer", asked_at))
+  _ = posts("customer", chat, asked_at)
   wait(delay)
-  for _ in 0..2 {
-    _ = chat_system().post("/chats/{chat}/messages", message("agent", asked_at + delay))
-  }
+  for _ in 0..2 { _ = posts("agent", chat, asked_at + delay) }
 }
 
 test "reply delays are reported by load, by agent and by hour, without the time in line" {
@@ -684,8 +642,7 @@ test "reply delays are reported by load, by agent and by hour, without the time 
     _ = asks(ana)
     for delay in [60s, 90s] { takes_to_reply("a", delay) }
 
-    kill()
-    start([])
+    _ = stop_for(0s)
     report = supervisor().get("/reply-delays")
     expect report.int_at("by_load.size") == 2
     expect report.int_at("by_load.0.load_from") == 30 and report.int_at("by_load.0.replies") == 2
@@ -711,17 +668,16 @@ test "reply delays are reported by load, by agent and by hour, without the time 
 test "a reply that's posted after its chat has moved on isn't counted as the next agent's" {
   with_server(() => {
     (ana, ben) = (hire("ana"), hire("ben"))
-    _ = writes("customer", "a")
-    _ = asks(ana)
+    takes(ana, "a")
     wait(5m)
-    slow_reply = message("agent", Clock.now())
+    replied_at = Clock.now()
 
     wait(1s)
-    _ = ana.put("/agents/ana/shift", `{"on_shift":false}`)
+    _ = set_own_shift(ana, false)
     expect asks(ben).text_at("id") == "a"
-    expect chat_system().post("/chats/a/messages", slow_reply).status() == 200
-    expect supervisor().get("/reply-delays?agent=ben").int_at("by_load.size") == 0
-    expect supervisor().get("/reply-delays").int_at("by_load.size") == 0
+    expect posts("agent", "a", replied_at).status() == 200
+    expect delays_by_load("agent=ben").is_empty()
+    expect delays_by_load().is_empty()
   })
 }
 
@@ -758,7 +714,7 @@ test "the feed has each of a chat's moves once, including those that nobody aske
     serves(ana, "a")
     wait(1h)
     _ = writes("customer", "a")
-    _ = ana.put("/agents/ana/shift", `{"on_shift":false}`)
+    _ = set_own_shift(ana, false)
     _ = asks(hire("ben"))
     closes("a")
 
@@ -778,12 +734,8 @@ test "the feed has each of a chat's moves once, including those that nobody aske
       last_id = next.text_at("items.0.id")
     }
 
-    expect chat_system().get("/moves?after={last_id}").int_at("items.size") == 0
+    expect count_of("/moves?after={last_id}") == 0
   })
-}
-
-fn set_own_shift(agent: TestClient, is_on_shift: Bool) -> Reply {
-  agent.put("/agents/{agent.name}/shift", json.object().put("on_shift", is_on_shift).finish())
 }
 
 test "an agent may begin thirty shifts at once and then one every two minutes, and always end one" {
@@ -828,15 +780,14 @@ test "whatever an agent repeats in a rush, it soon adds no more moves, refusals 
   pattern = [each(AgentWrite.all), each(AgentWrite.all), each(AgentWrite.all)]
   with_server(() => {
     ana = hire("ana")
-    _ = writes("customer", "a")
-    _ = asks(ana)
+    takes(ana, "a")
     repeat_writes(ana, pattern, times: 35)
 
     lists = ["/moves", "/refusals?limit=200", "/transfers"]
-    sizes = lists.map(path => supervisor().get(path).int_at("items.size"))
+    sizes = lists.map(path => count_of(path))
     expect sizes.all(size => size < 200)
     repeat_writes(ana, pattern, times: 3)
-    expect lists.map(path => supervisor().get(path).int_at("items.size")) == sizes
+    expect lists.map(path => count_of(path)) == sizes
   })
 }
 
@@ -857,16 +808,15 @@ test "whatever fails, an agent keeps the chat they were told of, and a retry get
       expect place_of(chat) == "active with ana"
     }
 
-    expect supervisor().get("/line").int_at("items.size") == 1
-    expect chat_system().get("/moves").int_at("items.size") == 5
+    expect count_of("/line") == 1
+    expect count_of("/moves") == 5
   })
 }
 
 test "messages and closes count once if they're retried, and use up no idempotency key" {
   with_server(() => {
     sender = chat_system().with_header("idempotency-key", "the same")
-    _ = writes("customer", "a")
-    _ = asks(hire("ana"))
+    takes(hire("ana"), "a")
     for from in ["agent", "customer"] {
       wait(10s)
       body = message(from, Clock.now())
@@ -876,7 +826,7 @@ test "messages and closes count once if they're retried, and use up no idempoten
 
     for _ in 0..2 { expect sender.post("/chats/a/close", "").status() == 204 }
     expect supervisor().get("/reply-delays").int_at("by_load.0.replies") == 1
-    expect chat_system().get("/moves").int_at("items.size") == 3
+    expect count_of("/moves") == 3
   })
 }
 
@@ -884,8 +834,7 @@ test "a customer who writes just as their chat falls due isn't left parked" {
   early = each(2ms, 0ms, -1ms)
   with_server(() => {
     ana = hire("ana")
-    _ = writes("customer", "a")
-    _ = asks(ana)
+    takes(ana, "a")
     due = Clock.now() + 1s + 3m
     _ = writes("agent", "a")
     simulate(only: [], () => {
@@ -925,30 +874,6 @@ test "if room is freed just as another agent asks, the returning customer gets e
   })
 }
 
-fn count_of(list: Str) -> Int { supervisor().get(list).int_at("items.size") }
-fn load_of(agent: Str) -> Int { supervisor().get("/agents/{agent}").int_at("load") }
-
-fn time_of_last_move() -> Moment {
-  time.parse(supervisor().get("/moves").text_at("items.{count_of("/moves") - 1}.at")) else never
-}
-
-// The newest record, without its time. A scene's calls take some milliseconds, so the wait is
-// rounded to a second.
-fn last_transfer() -> Text {
-  record = json.parse(supervisor().get("/transfers").json_at("items.0"))
-  var parts = List<Text>()
-  for name in ["chat", "from", "to", "cause"] {
-    if record.at(name).opt_text() is some(value) { parts.push("{name} {value}") }
-  }
-
-  parts.push("load {record.at("load").int()}")
-  if record.at("waited_seconds").opt_float() is some(waited) {
-    parts.push("waited {waited.round()}")
-  }
-
-  parts.join(", ")
-}
-
 test "a chat goes to a named agent in one move, and keeps its wait" {
   with_server(() => {
     (ana, ben) = (hire("ana"), hire("ben"))
@@ -966,7 +891,7 @@ test "a chat goes to a named agent in one move, and keeps its wait" {
     expect (load_of("ana"), load_of("ben"), count_of("/moves")) == (0, 90, moves + 1)
     expect last_transfer() == "chat c1, from ana, to ben, cause agent, load 30, waited 40"
     expect supervisor().get("/transfers").json_at("items.0.at") == json.encode(time_of_last_move())
-    expect supervisor().get("/reply-delays").int_at("by_load.size") == 0
+    expect delays_by_load().is_empty()
 
     _ = writes_at("agent", "c1", time_of_last_move() + 10s)
     report = supervisor().get("/reply-delays?agent=ben")
@@ -1052,7 +977,7 @@ test "a record's wait leaves out the time in line, and is never below zero" {
   (offset, waited) = each((-10m, 5), (3s, 2), (50s, 0))
   with_server(() => {
     (ana, _) = (hire("ana"), hire("ben"))
-    _ = chat_system().post("/chats/a/messages", message("customer", Clock.now() + offset))
+    _ = posts("customer", "a", Clock.now() + offset)
     _ = asks(ana)
     wait(5s)
     _ = transfers(supervisor(), "a", to: "ben")
@@ -1108,7 +1033,7 @@ test "a chat that's passed on goes to the next agent who asks, and its room is h
     for chat in ["c1", "c2", "c3"] { takes(ana, chat) }
     for chat in ["c2", "c3"] { _ = writes("agent", chat) }
     _ = writes("customer", "n1")
-    _ = supervisor().put("/topics/slow", `{"work_seconds":62,"park_after_seconds":180}`)
+    _ = set_topic("slow", work: 62)
     expect writes("customer", "r1", topic: "slow").int_at("demand") == 30
     expect place_of("r1") == "returning with ana"
 
@@ -1182,7 +1107,7 @@ test "a chat that's parked when it's passed on is withheld too, until it's had a
 test "an answered chat that's passed on is parked with nobody, and comes back ahead of new ones" {
   with_server(() => {
     ana = hire("ana")
-    _ = supervisor().put("/topics/general", `{"work_seconds":30,"park_after_seconds":180}`)
+    _ = set_topic("general")
     serves(ana, "a")
     expect passes_on(supervisor(), "a").status() == 200
     expect place_of("a") == "parked with nobody" and load_of("ana") == 0
@@ -1225,36 +1150,20 @@ test "a last reply is accepted up to the passing on, and the chat still has no a
     expect place_of("a") == "returning with nobody"
     expect writes_at("agent", "a", passed_at).status() == 200
     expect place_of("a") == "parked with nobody" and count_of("/line") == 0
-    expect supervisor().get("/reply-delays").int_at("by_load.size") == 0
+    expect delays_by_load().is_empty()
 
     _ = writes("customer", "a")
     expect writes_at("agent", "a", passed_at).status() == 409
   })
 }
 
-// Sets the topic "general", and waits out the time that the chat system has after a start.
-fn require_answers_in_ten_seconds(park_after: Int = 180) {
-  timing = json.object()
-    .put("work_seconds", 30)
-    .put("park_after_seconds", park_after)
-    .put("answer_within_seconds", 10)
-  expect supervisor().put("/topics/general", timing.finish()).int_at("answer_within_seconds") == 10
-  wait(1m)
-}
-
 // The timer takes up to a second to notice a chat that a change has made due at once.
 const timer_lag = 1.1s
 
-fn expect_passing_on(chat: Str, at: Moment) {
-  wait_until(at - 500ms)
-  expect place_of(chat) == "active with ana"
-  wait_until(at + 500ms)
-  expect place_of(chat) == "returning with nobody"
-}
-
 test "a chat that goes unanswered is passed on by itself, and takes a last reply" {
   with_server(() => {
-    require_answers_in_ten_seconds()
+    _ = set_topic("general", answer_within: 10)
+    wait_out_start()
     ana = hire("ana")
     began = Clock.now()
     _ = writes_at("customer", "a", began)
@@ -1262,8 +1171,8 @@ test "a chat that goes unanswered is passed on by itself, and takes a last reply
     _ = asks(ana)
     _ = writes_at("customer", "a", began + 20s)
 
-    expect_passing_on("a", at: began + 25s)
-    expect chat_system().get("/chats/a").json_at("awaiting_since") == json.encode(began)
+    expect_move("a", at: began + 25s, to: "returning with nobody")
+    expect awaiting_since("a") == began
     expect last_transfer() == "chat a, from ana, cause unanswered, load 30, waited 10"
     expect ana.get("/agents/ana").json_at("on_shift") == "true"
     expect asks(ana).text_at("reason") == "passed_on"
@@ -1272,13 +1181,14 @@ test "a chat that goes unanswered is passed on by itself, and takes a last reply
     expect writes_at("agent", "a", began + 26s).status() == 409
     expect writes_at("agent", "a", began + 24s).status() == 200
     expect place_of("a") == "parked with nobody"
-    expect supervisor().get("/reply-delays").int_at("by_load.size") == 0
+    expect delays_by_load().is_empty()
   })
 }
 
 test "the time to answer runs from when a message is posted, and only if the topic has one" {
   with_server(() => {
-    require_answers_in_ten_seconds()
+    _ = set_topic("general", answer_within: 10)
+    wait_out_start()
     ana = hire("ana")
     serves(ana, "a")
     serves(ana, "b", topic: "patient")
@@ -1287,7 +1197,7 @@ test "the time to answer runs from when a message is posted, and only if the top
     now = Clock.now()
     _ = writes_at("customer", "a", now - 1m)
     _ = writes_at("customer", "b", now - 1m, "patient")
-    expect_passing_on("a", at: now + 10s)
+    expect_move("a", at: now + 10s, to: "returning with nobody")
     wait(1h)
     expect place_of("b") == "active with ana"
   })
@@ -1296,15 +1206,11 @@ test "the time to answer runs from when a message is posted, and only if the top
 test "a topic's time to answer is from 10 s to a day, and leaving it out ends it" {
   with_server(() => {
     for (seconds, status) in [(9, 400), (86_401, 400), (10, 200), (86_400, 200)] {
-      timing = json.object()
-        .put("work_seconds", 30)
-        .put("park_after_seconds", 180)
-        .put("answer_within_seconds", seconds)
-      expect supervisor().put("/topics/a", timing.finish()).status() == status
+      _ = set_topic("a", answer_within: seconds, status: status)
     }
 
     expect supervisor().get("/topics").int_at("items.0.answer_within_seconds") == 86_400
-    _ = supervisor().put("/topics/a", `{"work_seconds":30,"park_after_seconds":180}`)
+    _ = set_topic("a")
     expect not supervisor().get("/topics").contains("answer_within_seconds")
   })
 }
@@ -1312,7 +1218,8 @@ test "a topic's time to answer is from 10 s to a day, and leaving it out ends it
 test "a topic's new time to answer applies from a chat's next message, to the wait so far" {
   with_server(() => {
     takes(hire("ana"), "a")
-    require_answers_in_ten_seconds()
+    _ = set_topic("general", answer_within: 10)
+    wait_out_start()
     expect place_of("a") == "active with ana"
     _ = writes("customer", "a")
     wait(timer_lag)
@@ -1322,7 +1229,8 @@ test "a topic's new time to answer applies from a chat's next message, to the wa
 
 test "a transfer or a reply to part of the wait restarts the time to answer, and a repeat doesn't" {
   with_server(() => {
-    require_answers_in_ten_seconds()
+    _ = set_topic("general", answer_within: 10)
+    wait_out_start()
     (_, ben) = (hire("ana"), hire("ben"))
     takes(ben, "a")
     began = Clock.now()
@@ -1335,20 +1243,21 @@ test "a transfer or a reply to part of the wait restarts the time to answer, and
     }
 
     _ = writes_at("customer", "a", began + 6s)
-    expect_passing_on("a", at: began + 26s)
+    expect_move("a", at: began + 26s, to: "returning with nobody")
   })
 }
 
 test "after a start, passing on is put off for as long as parking is" {
   with_server(() => {
-    require_answers_in_ten_seconds(park_after: 20)
+    _ = set_topic("general", park_after: 20, answer_within: 10)
+    wait_out_start()
     ana = hire("ana")
     for chat in ["first", "second"] { takes(ana, chat) }
     started = stop_for(15s)
     wait(5s)
     expect writes_at("agent", "first", started - 10s).status() == 200
 
-    expect_passing_on("second", at: started + 20s)
+    expect_move("second", at: started + 20s, to: "returning with nobody")
     expect place_of("first") == "active with ana" and count_of("/transfers") == 1
   })
 }
@@ -1356,7 +1265,8 @@ test "after a start, passing on is put off for as long as parking is" {
 test "the room that an unanswered chat frees goes to a returning customer" {
   with_server(() => {
     return_to_a_full_desk(hire("ana", limit: 90))
-    require_answers_in_ten_seconds()
+    _ = set_topic("general", answer_within: 10)
+    wait_out_start()
     _ = writes("customer", "a")
     wait(timer_lag)
     expect place_of("a") == "returning with nobody" and place_of("back") == "active with ana"
@@ -1366,7 +1276,8 @@ test "the room that an unanswered chat frees goes to a returning customer" {
 test "a reply that's posted just as its time is up is accepted, and counted or recorded once" {
   early = each(2ms, 0ms, -1ms)
   with_server(() => {
-    require_answers_in_ten_seconds()
+    _ = set_topic("general", answer_within: 10)
+    wait_out_start()
     takes(hire("ana"), "a")
     due = time_of_last_move() + 10s
     simulate(only: [], () => {
@@ -1375,23 +1286,15 @@ test "a reply that's posted just as its time is up is accepted, and counted or r
       wait(1m)
     })
 
-    replies = supervisor().get("/reply-delays").int_at("by_load.size")
+    replies = delays_by_load().size
     expect (place_of("a"), replies, count_of("/transfers")) is ("active with ana", 1, 0)
       | ("parked with nobody", 0, 1)
   })
 }
 
-fn set_topic(id: Str, urgent: Bool, work_seconds: Int = 30) {
-  settings = json.object()
-    .put("work_seconds", work_seconds)
-    .put("park_after_seconds", 180)
-    .put("urgent", urgent)
-  expect supervisor().put("/topics/{id}", settings.finish()).json_at("urgent") == "{urgent}"
-}
-
 test "a topic's `urgent` is true or false, outlasts a crash, and is false if it's left out" {
   with_server(() => {
-    set_topic("fraud", urgent: true)
+    _ = set_topic("fraud", urgent: true)
     for wrong in [`"yes"`, "1", "null"] {
       body = `{"work_seconds":5,"park_after_seconds":10,"urgent":` + wrong + "}"
       expect supervisor().put("/topics/fraud", body).status() == 400
@@ -1402,7 +1305,7 @@ test "a topic's `urgent` is true or false, outlasts a crash, and is false if it'
     expect topics.json_at("items.0.urgent") == "true"
       and topics.int_at("items.0.work_seconds") == 30
 
-    _ = supervisor().put("/topics/fraud", `{"work_seconds":30,"park_after_seconds":180}`)
+    _ = set_topic("fraud")
     expect supervisor().get("/topics").json_at("items.0.urgent") == "false"
   })
 }
@@ -1410,7 +1313,7 @@ test "a topic's `urgent` is true or false, outlasts a crash, and is false if it'
 test "a chat has `urgent` wherever it's shown in full, and a move, refusal or transfer doesn't" {
   urgent = each(true, false)
   with_server(() => {
-    set_topic("fraud", urgent)
+    _ = set_topic("fraud", urgent: urgent)
     (ana, ben) = (hire("ana"), hire("ben"))
     _ = set_own_shift(ben, false)
     shown = [
@@ -1431,22 +1334,9 @@ test "a chat has `urgent` wherever it's shown in full, and a move, refusal or tr
   })
 }
 
-// Reads every page, and marks an urgent chat as in "u1!".
-fn whole_line(page_size: Int = 50) -> Text {
-  var ids = List<Text>(), cursor = ""
-  loop {
-    page = json.parse(supervisor().get("/line?limit={page_size}&cursor={cursor}").body)
-    for chat in page.at("items").items() {
-      ids.push("{chat.at("id").text()}{if chat.at("urgent").bool() { "!" } else { "" }}")
-    }
-
-    cursor = page.at("next").opt_text() else return ids.join(" ")
-  }
-}
-
 test "urgent customers go first, by their wait and then by id, in pages and after a restart" {
   with_server(() => {
-    set_topic("fraud", urgent: true)
+    _ = set_topic("fraud", urgent: true)
     began = Clock.now()
     for (chat, after) in [("n1", 0s), ("n2", 10s)] {
       _ = writes_at("customer", chat, began + after, "billing")
@@ -1468,7 +1358,7 @@ test "urgent customers go first, by their wait and then by id, in pages and afte
 
 test "an agent who can't fit the urgent chat at the front isn't offered a lighter one" {
   with_server(() => {
-    set_topic("outage", urgent: true, work_seconds: 70)
+    _ = set_topic("outage", work: 70, urgent: true)
     ana = hire("ana")
     for chat in ["a", "b"] { takes(ana, chat) }
     _ = writes("customer", "n1", "billing")
@@ -1484,7 +1374,7 @@ test "an agent who can't fit the urgent chat at the front isn't offered a lighte
 
 test "a chat takes its new topic's urgency, keeps its demand and its wait, and adds no move" {
   with_server(() => {
-    set_topic("fraud", urgent: true)
+    _ = set_topic("fraud", urgent: true)
     began = Clock.now()
     _ = writes_at("customer", "n1", began, "billing")
     _ = writes_at("customer", "n2", began + 10s, "billing")
@@ -1504,14 +1394,14 @@ test "a topic's new urgency applies from a chat's next message, even across a re
   restarts = each(false, true)
   with_server(() => {
     for chat in ["n1", "n2"] { _ = writes("customer", chat, "billing") }
-    set_topic("billing", urgent: true)
+    _ = set_topic("billing", urgent: true)
     if restarts { _ = stop_for(1s) }
     expect supervisor().get("/topics").json_at("items.0.urgent") == "true"
     expect whole_line() == "n1 n2"
     _ = writes("customer", "n2", "billing")
     expect whole_line() == "n2! n1"
 
-    ordinary = supervisor().put("/topics/billing", `{"work_seconds":30,"park_after_seconds":180}`)
+    ordinary = set_topic("billing")
     if restarts { _ = stop_for(1s) }
     expect ordinary.json_at("urgent") == "false" and whole_line() == "n2! n1"
     _ = writes("customer", "n2", "billing")
@@ -1521,15 +1411,15 @@ test "a topic's new urgency applies from a chat's next message, even across a re
 
 test "room for just one of two returning customers goes to the urgent one" {
   with_server(() => {
-    set_topic("billing", urgent: false, work_seconds: 70)
-    set_topic("fraud", urgent: true, work_seconds: 70)
+    _ = set_topic("billing", work: 70, urgent: false)
+    _ = set_topic("fraud", work: 70, urgent: true)
     ana = hire("ana")
     takes(ana, "r1", "billing")
     takes(ana, "r2", "fraud")
     _ = set_own_shift(ana, false)
     expect whole_line() == "r2! r1"
 
-    _ = supervisor().put("/agents/ana/limit", `{"limit":70}`)
+    _ = set_limit("ana", 70)
     expect set_own_shift(ana, true).int_at("load") == 50
     expect place_of("r2") == "active with ana" and whole_line() == "r1"
   })
@@ -1537,7 +1427,7 @@ test "room for just one of two returning customers goes to the urgent one" {
 
 test "a new urgent customer waits for an ordinary returning one, even one who is withheld" {
   with_server(() => {
-    set_topic("fraud", urgent: true)
+    _ = set_topic("fraud", urgent: true)
     (ana, ben) = (hire("ana"), hire("ben"))
     takes(ana, "back")
     for (chat, topic) in [("fresh", "billing"), ("stolen", "fraud")] {
@@ -1553,7 +1443,7 @@ test "a new urgent customer waits for an ordinary returning one, even one who is
 
 test "an urgent chat is withheld from the agent who passed it on, like any other" {
   with_server(() => {
-    set_topic("fraud", urgent: true)
+    _ = set_topic("fraud", urgent: true)
     (ana, ben) = (hire("ana"), hire("ben"))
     takes(ben, "ordinary")
     takes(ana, "skipped", "fraud")
@@ -1569,12 +1459,12 @@ test "an urgent chat is withheld from the agent who passed it on, like any other
 
 test "a returning customer who fits their agent is handed back, though an urgent one doesn't fit" {
   with_server(() => {
-    set_topic("outage", urgent: true, work_seconds: 70)
+    _ = set_topic("outage", work: 70, urgent: true)
     ana = hire("ana", limit: 130)
     for chat in ["heavy1", "heavy2"] { takes(ana, chat, "outage") }
     takes(ana, "light")
     _ = set_own_shift(ana, false)
-    _ = supervisor().put("/agents/ana/limit", `{"limit":80}`)
+    _ = set_limit("ana", 80)
 
     expect set_own_shift(ana, true).int_at("load") == 80
     expect place_of("light") == "active with ana" and whole_line() == "heavy2!"
@@ -1583,7 +1473,7 @@ test "a returning customer who fits their agent is handed back, though an urgent
 
 test "an urgent customer takes neither an agent's chat nor the room that's kept for another" {
   with_server(() => {
-    set_topic("fraud", urgent: true)
+    _ = set_topic("fraud", urgent: true)
     ana = hire("ana", limit: 90)
     serves(ana, "stolen", "fraud")
     wait(1h)
@@ -1601,12 +1491,12 @@ test "an urgent customer takes neither an agent's chat nor the room that's kept 
 
 test "a chat that turns urgent just as an agent asks is either theirs or at the front" {
   with_server(() => {
-    set_topic("fraud", urgent: true)
+    _ = set_topic("fraud", urgent: true)
     ana = hire("ana")
     for chat in ["n1", "n2", "n3"] { _ = writes("customer", chat) }
-    body = message("customer", Clock.now(), "fraud")
+    at = Clock.now()
     replies = simulate(only: [], () => tasks.map_index(2, i => {
-      if i == 0 { asks(ana) } else { chat_system().post("/chats/n3/messages", body) }
+      if i == 0 { asks(ana) } else { posts("customer", "n3", at, "fraud") }
     }))
 
     expect replies[1].status() == 200
@@ -1616,13 +1506,13 @@ test "a chat that turns urgent just as an agent asks is either theirs or at the 
 
 test "a customer whose topic isn't a valid id is heard as if they'd named none" {
   with_server(() => {
-    _ = supervisor().put("/topics/billing", `{"work_seconds":30,"park_after_seconds":10}`)
-    wait(1m)
+    _ = set_topic("billing", park_after: 10)
+    wait_out_start()
     serves(hire("ana"), "a", topic: "billing")
     expect writes("customer", "a", "card stolen").status() == 200
     wait(15s)
     expect place_of("a") == "active with ana"
-    expect chat_system().get("/chats/a").text_at("topic") == "billing"
+    expect topic_of("a") == "billing"
 
     for (chat, topic) in [("n1", "contraseña"), ("n2", ""), ("n3", "a".repeat(101))] {
       expect writes("customer", chat, topic).text_at("topic") == "general"
@@ -1661,17 +1551,6 @@ test "whatever text its topic is, a message counts, and it names a topic just if
   })
 }
 
-// The agent is given the new chat "a". Returns when, which is just after its customer wrote.
-fn begins_chat(agent: TestClient) -> Moment {
-  takes(agent, "a")
-  time_of_last_move()
-}
-
-// Posts each message to "a" in turn, and none before its date, which counts from `began`.
-fn posts(began: Moment, messages: [(Str, Duration)]) {
-  for (sender, after) in messages { expect writes_at(sender, "a", began + after).status() == 200 }
-}
-
 // The two sides write every 3 s in turn, and one side's messages are posted 4 s after their dates.
 fn has_frantic_chat(agent: TestClient, late_side: Str) {
   began = begins_chat(agent)
@@ -1683,16 +1562,8 @@ fn has_frantic_chat(agent: TestClient, late_side: Str) {
 
   for (posted, sender, dated) in schedule.sorted() {
     wait_until(began + posted)
-    posts(began, [(sender, dated)])
+    writes_each(began, [(sender, dated)])
   }
-}
-
-fn demand_of(chat: Str) -> Int { chat_system().get("/chats/{chat}").int_at("demand") }
-
-fn awaiting_since(chat: Str) -> Moment? {
-  time.parse(
-    try json.parse(chat_system().get("/chats/{chat}").body).at("awaiting_since").opt_text()
-  )
 }
 
 test "a frantic chat weighs as much if either side's messages are posted late" {
@@ -1711,9 +1582,9 @@ test "a frantic chat weighs as much if either side's messages are posted late" {
 test "a reply that's posted late can lower a chat's demand" {
   with_server(() => {
     began = begins_chat(hire("ana"))
-    posts(began, [("customer", 160s)])
+    writes_each(began, [("customer", 160s)])
     expect demand_of("a") == 30
-    posts(began, [("agent", 10s)])
+    writes_each(began, [("agent", 10s)])
     expect demand_of("a") == 24 and awaiting_since("a") == began + 160s
   })
 }
@@ -1722,43 +1593,27 @@ test "if both sides write at the same time, the customer's goes first, whichever
   (first, second) = each(("customer", "agent"), ("agent", "customer"))
   with_server(() => {
     began = begins_chat(hire("ana"))
-    posts(began, [("agent", 10s), (first, 40s), (second, 40s)])
+    writes_each(began, [("agent", 10s), (first, 40s), (second, 40s)])
     expect demand_of("a") == 35 and awaiting_since("a") == began + 40s
-  })
-}
-
-fn takes_break(agent: TestClient, from: Moment, to: Moment) {
-  for (at, is_on_shift) in [(from, false), (to, true)] {
-    wait_until(at)
-    expect set_own_shift(agent, is_on_shift).status() == 200
-  }
-}
-
-// As in "2 replies, 0 over a minute, mean 25, longest 45", for each band of load, with its lowest
-// load in front. A scene's calls take some milliseconds, so the times are rounded to a second.
-fn delays_by_load(query: Str = "") -> List<Text> {
-  report = json.parse(supervisor().get("/reply-delays?{query}").body)
-  report.at("by_load").items().map(row => {
-    counts = "{row.at("replies").int()} replies, {row.at("over_a_minute").int()} over a minute"
-    (mean, longest) = (row.at("mean_seconds").float(), row.at("longest_seconds").float())
-    "{row.at("load_from").int()}: {counts}, mean {mean.round()}, longest {longest.round()}"
   })
 }
 
 test "the time to answer goes on where it stopped when a chat is handed back after a break" {
   with_server(() => {
-    require_answers_in_ten_seconds()
+    _ = set_topic("general", answer_within: 10)
+    wait_out_start()
     ana = hire("ana")
     began = begins_chat(ana)
     takes_break(ana, began + 7s, began + 9s)
-    expect_passing_on("a", at: began + 12s)
+    expect_move("a", at: began + 12s, to: "returning with nobody")
     expect last_transfer() == "chat a, from ana, cause unanswered, load 30, waited 10"
   })
 }
 
 test "another agent who gets the chat during that break starts afresh" {
   with_server(() => {
-    require_answers_in_ten_seconds()
+    _ = set_topic("general", answer_within: 10)
+    wait_out_start()
     (ana, ben) = (hire("ana"), hire("ben"))
     began = begins_chat(ana)
     wait_until(began + 7s)
@@ -1766,9 +1621,7 @@ test "another agent who gets the chat during that break starts afresh" {
     wait_until(began + 8s)
     expect asks(ben).text_at("id") == "a"
 
-    wait_until(began + 17.5s)
-    expect place_of("a") == "active with ben"
-    wait_until(began + 18.5s)
+    expect_move("a", at: began + 18s, to: "returning with nobody", from: "active with ben")
     expect last_transfer() == "chat a, from ben, cause unanswered, load 30, waited 10"
   })
 }
@@ -1785,7 +1638,7 @@ test "a reply's delay has the wait from before each break, even across a restart
     wait_until(began + 18s)
     _ = set_own_shift(ana, true)
 
-    posts(began, [("agent", 25s)])
+    writes_each(began, [("agent", 25s)])
     expect delays_by_load() == ["30: 1 replies, 0 over a minute, mean 21, longest 21"]
   })
 }
@@ -1794,8 +1647,8 @@ test "the report has a prompt reply's delay, though a later line was posted firs
   asks_again = each(false, true)
   with_server(() => {
     began = begins_chat(hire("ana"))
-    if asks_again { posts(began, [("customer", 20s)]) }
-    posts(began, [("agent", 65s)])
+    if asks_again { writes_each(began, [("customer", 20s)]) }
+    writes_each(began, [("agent", 65s)])
     _ = stop_for(1s)
 
     expected = if asks_again {
@@ -1805,7 +1658,7 @@ test "the report has a prompt reply's delay, though a later line was posted firs
     }
 
     for after in [5s, 65s, 5s] {
-      posts(began, [("agent", after)])
+      writes_each(began, [("agent", after)])
       for query in ["", "agent=ana"] { expect delays_by_load(query) == [expected] }
       expect demand_of("a") == if asks_again { 37 } else { 30 }
     }
@@ -1826,9 +1679,9 @@ test "a corrected delay stays where it was filed, and one that comes to light is
   with_server(() => {
     ana = hire("ana")
     began = begins_chat(ana)
-    posts(began, [("agent", 65s), ("agent", 100s)])
+    writes_each(began, [("agent", 65s), ("agent", 100s)])
     takes(ana, "b")
-    posts(began, [("agent", 5s), ("customer", 90s)])
+    writes_each(began, [("agent", 5s), ("customer", 90s)])
     expect delays_by_load() == [
       "30: 1 replies, 0 over a minute, mean 5, longest 5",
       "60: 1 replies, 0 over a minute, mean 10, longest 10",
@@ -1844,7 +1697,7 @@ test "when the longest delay is corrected, the next longest takes its place, who
     _ = writes_at("agent", "b", time_of_last_move() + 25s)
     closes("b")
 
-    posts(began, [("agent", 65s), ("agent", 5s)])
+    writes_each(began, [("agent", 65s), ("agent", 5s)])
     expect delays_by_load() == ["30: 2 replies, 0 over a minute, mean 15, longest 25"]
     expect delays_by_load("agent=ana") == ["30: 1 replies, 0 over a minute, mean 5, longest 5"]
   })
@@ -1856,9 +1709,9 @@ test "a late message that's dated before the assignment corrects no delay, then 
     wait(20s)
     _ = asks(hire("ana"))
     began = time_of_last_move()
-    posts(began, [("agent", 30s), ("agent", -10s), ("customer", -5s), ("agent", 40s)])
+    writes_each(began, [("agent", 30s), ("agent", -10s), ("customer", -5s), ("agent", 40s)])
     expect delays_by_load() == ["30: 1 replies, 0 over a minute, mean 30, longest 30"]
-    posts(began, [("agent", 20s)])
+    writes_each(began, [("agent", 20s)])
     expect delays_by_load() == ["30: 1 replies, 0 over a minute, mean 20, longest 20"]
   })
 }
@@ -1868,7 +1721,7 @@ test "a corrected delay keeps the wait from before a break" {
     ana = hire("ana")
     began = begins_chat(ana)
     takes_break(ana, began + 7s, began + 9s)
-    posts(began, [("agent", 65s), ("agent", 15s)])
+    writes_each(began, [("agent", 65s), ("agent", 15s)])
     expect delays_by_load() == ["30: 1 replies, 0 over a minute, mean 13, longest 13"]
   })
 }
@@ -1889,7 +1742,7 @@ test "messages that race each other give the same demand and delays" {
 
 test "a retry of a tied message doesn't take a chat's urgency away, even across a restart" {
   with_server(() => {
-    set_topic("fraud", urgent: true)
+    _ = set_topic("fraud", urgent: true)
     _ = writes("customer", "a")
     at = Clock.now() + 1s
     for topic in ["billing", "fraud"] { _ = writes_at("customer", "b", at, topic) }
@@ -1900,7 +1753,7 @@ test "a retry of a tied message doesn't take a chat's urgency away, even across 
     expect whole_line() == "b! a"
 
     // The repeat still takes up the current topic's new settings.
-    set_topic("fraud", urgent: true, work_seconds: 70)
+    _ = set_topic("fraud", work: 70, urgent: true)
     expect writes_at("customer", "b", at, "billing").int_at("demand") == 50
 
     _ = writes_at("customer", "b", at + 1s, "billing")
@@ -1912,13 +1765,12 @@ test "a retry of a tied message doesn't take a chat's urgency away, even across 
 fn set_up_agent(name: Str) -> Customer {
   agent = hire(name, limit: 70)
   _ = asks(agent)
-  timing = `{"work_seconds":30,"park_after_seconds":10,"answer_within_seconds":10}`
-  _ = supervisor().put("/topics/quick", timing)
+  _ = set_topic("quick", park_after: 10, answer_within: 10)
   for chat in ["{name}-done", "{name}-open"] { serves(agent, chat, topic: "quick") }
   _ = hire("{name}-mate")
   expect transfers(agent, "{name}-done", to: "{name}-mate").status() == 200
   closes("{name}-done")
-  _ = agent.put("/agents/{name}/shift", `{"on_shift":true}`)
+  _ = set_own_shift(agent, true)
 
   Customer {
     people: [agent],
@@ -1992,7 +1844,7 @@ test "an agent learns nothing of another's limit, load or refusals" {
     (ana, ben) = (hire("ana"), hire("ben"))
     serves(ana, "a")
     _ = worlds.secretly(owner: ana, outsiders: [ben, anonymous()], () => {
-      _ = supervisor().put("/agents/ana/limit", `{"limit":70}`)
+      _ = set_limit("ana", 70)
       _ = writes("customer", "a")
       asks(ana)
     })
@@ -2008,9 +1860,9 @@ test "a refused transfer says nothing more of that agent's limit or load" {
     for chat in ["a1", "a2", "a3"] { takes(ana, chat) }
     takes(ben, "b")
     _ = worlds.secretly(owner: ana, outsiders: [ben, anonymous()], () => {
-      _ = supervisor().put("/topics/router", `{"work_seconds":70,"park_after_seconds":600}`)
+      _ = set_topic("router", work: 70, park_after: 600)
       _ = writes("customer", "a3", topic: "router")
-      supervisor().put("/agents/ana/limit", `{"limit":70}`)
+      set_limit("ana", 70)
     })
 
     expect transfers(ben, "b", to: "ana").text_at("error") == "over_limit"
