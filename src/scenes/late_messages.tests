@@ -2,8 +2,9 @@
 import tasks
 import server/scenarios { TestClient, wait }
 import ./helpers {
-  asks, awaiting_since, begins_chat, closes, delays_by_load, demand_of, hire, stop_for, supervisor,
-  takes, takes_break, time_of_last_move, wait_until, with_server, writes, writes_at, writes_each,
+  asks, awaiting_since, begins_chat, closes, delays_by_load, demand_of, hire, kept_room_of,
+  place_of, posts, set_topic, stop_for, supervisor, takes, takes_break, time_of_last_move,
+  wait_out_start, wait_until, with_server, writes, writes_at, writes_each,
 }
 
 with scenarios
@@ -43,6 +44,26 @@ test "a reply that's posted late can lower a chat's demand" {
     expect demand_of("a") == 30
     writes_each(began, [("agent", 10s)])
     expect demand_of("a") == 24 and awaiting_since("a") == began + 160s
+  })
+}
+
+test "a late message to a parked chat changes its demand, but not its kept room or the report" {
+  are_dated_ahead = each(true, false)
+  with_server(() => {
+    _ = set_topic("general", park_after: 10)
+    wait_out_start()
+    began = begins_chat(hire("ana"))
+    for after in [10s, 30s] {
+      if not are_dated_ahead { wait_until(began + after) }
+      expect posts("agent", "a", began + after).status() == 200
+    }
+
+    wait(11s)
+    expect place_of("a") == "parked with ana" and kept_room_of("ana") == 15
+    writes_each(began, [("customer", 20s)])
+    expect place_of("a") == "parked with ana" and kept_room_of("ana") == 15
+    expect demand_of("a") == 38
+    expect delays_by_load() == ["30: 1 replies, 0 over a minute, mean 10, longest 10"]
   })
 }
 
@@ -97,6 +118,21 @@ test "a corrected delay stays where it was filed, and one that comes to light is
     expect delays_by_load() == [
       "30: 1 replies, 0 over a minute, mean 5, longest 5",
       "60: 1 replies, 0 over a minute, mean 10, longest 10",
+    ]
+  })
+}
+
+test "if a late reply splits a wait, the later reply keeps its place and the late one is filed anew" {
+  with_server(() => {
+    wait_out_start()
+    ana = hire("ana")
+    began = begins_chat(ana)
+    writes_each(began, [("customer", 20s), ("agent", 65s)])
+    takes(ana, "b")
+    writes_each(began, [("agent", 5s)])
+    expect delays_by_load() == [
+      "30: 1 replies, 0 over a minute, mean 45, longest 45",
+      "60: 1 replies, 0 over a minute, mean 5, longest 5",
     ]
   })
 }

@@ -1,9 +1,9 @@
 // The end of a shift, breaks, and the limit on beginning shifts.
 import server/scenarios { TestClient, wait }
 import ./helpers {
-  asks, begins_chat, chat_system, count_of, delays_by_load, expect_move, hire, last_transfer,
-  passes_on, place_of, serves, set_own_shift, set_topic, stop_for, takes, takes_break,
-  wait_out_start, wait_until, with_server, writes, writes_each,
+  asks, awaiting_since, begins_chat, chat_system, count_of, delays_by_load, expect_move, hire,
+  last_transfer, passes_on, place_of, serves, set_own_shift, set_topic, stop_for, takes,
+  takes_break, wait_out_start, wait_until, with_server, writes, writes_each,
 }
 
 with scenarios
@@ -82,6 +82,18 @@ test "a reply's delay has the wait from before each break, even across a restart
 
     writes_each(began, [("agent", 25s)])
     expect delays_by_load() == ["30: 1 replies, 0 over a minute, mean 21, longest 21"]
+  })
+}
+
+test "a reply from before a break that's posted after the hand-back answers, but adds no delay" {
+  with_server(() => {
+    wait_out_start()
+    ana = hire("ana")
+    began = begins_chat(ana)
+    takes_break(ana, began + 7s, began + 9s)
+    writes_each(began, [("agent", 5s)])
+    expect place_of("a") == "active with ana" and awaiting_since("a") is none
+    expect delays_by_load().is_empty()
   })
 }
 

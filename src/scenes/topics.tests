@@ -135,6 +135,17 @@ test "a customer whose topic isn't a valid id is heard as if they'd named none" 
   })
 }
 
+test "a null topic names none, and one that isn't valid Unicode is refused" {
+  with_server(() => {
+    wait_out_start()
+    opening = `{"from":"customer","at":` + json.encode(Clock.now()) + `,"topic":`
+    expect chat_system().post("/chats/a/messages", opening + "null}").status() == 200
+    expect chat_system().post("/chats/b/messages", opening + `"\ud83d"}`).status() == 400
+    expect whole_line() == "a" and topic_of("a") == "general"
+    expect chat_system().get("/chats/b").status() == 404
+  })
+}
+
 test "whatever text its topic is, a message counts, and it names a topic just if that's an id" (
   topic: Text,
   is_from_agent: Bool,

@@ -1,9 +1,9 @@
 // The time to answer, after which a chat is passed on by itself.
 import server/scenarios { wait }
 import ./helpers {
-  asks, awaiting_since, delays_by_load, expect_move, hire, last_transfer, place_of,
-  return_to_a_full_desk, serves, set_topic, takes, transfers, wait_out_start, wait_until,
-  with_server, writes, writes_at,
+  asks, awaiting_since, delays_by_load, expect_move, hire, last_transfer, place_of, posts,
+  return_to_a_full_desk, serves, set_topic, supervisor, takes, transfers, wait_out_start,
+  wait_until, with_server, writes, writes_at,
 }
 
 with scenarios
@@ -51,6 +51,21 @@ test "the time to answer runs from when a message is posted, and only if the top
     expect_move("a", at: now + 10s, to: "returning with nobody")
     wait(1h)
     expect place_of("b") == "active with ana"
+  })
+}
+
+test "the time to answer runs from when a chat's first message is posted, even if it's dated ahead" {
+  with_server(() => {
+    _ = set_topic("general", answer_within: 10)
+    wait_out_start()
+    ana = hire("ana")
+    began = Clock.now()
+    _ = posts("customer", "a", began + 50s)
+    _ = asks(ana)
+
+    expect_move("a", at: began + 10s, to: "returning with nobody")
+    expect last_transfer() == "chat a, from ana, cause unanswered, load 30, waited 0"
+    expect supervisor().get("/transfers").json_at("items.0.waited_seconds") == "0"
   })
 }
 

@@ -4,7 +4,7 @@ import time
 import server/scenarios { wait }
 import ./helpers {
   asks, count_of, hire, passes_on, place_of, posts, serves, set_limit, set_own_shift, set_topic,
-  stop_for, supervisor, takes, whole_line, with_server, writes, writes_at,
+  stop_for, supervisor, takes, wait_out_start, whole_line, with_server, writes, writes_at,
 }
 
 with scenarios
@@ -30,6 +30,21 @@ test "a chat has `urgent` wherever it's shown in full, and a move, refusal or tr
     for list in ["/moves", "/refusals", "/transfers"] {
       expect count_of(list) > 0 and not supervisor().get(list).contains("urgent")
     }
+  })
+}
+
+test "an urgent chat is parked like any other, with as much room kept, and stays urgent" {
+  with_server(() => {
+    _ = set_topic("fraud", park_after: 10, urgent: true)
+    wait_out_start()
+    ana = hire("ana")
+    serves(ana, "a", "fraud")
+    wait(12s)
+
+    (shown, desk) = (supervisor().get("/chats/a"), ana.get("/agents/ana"))
+    expect shown.text_at("status") == "parked" and shown.json_at("urgent") == "true"
+    expect desk.text_at("chats.0.status") == "parked" and desk.json_at("chats.0.urgent") == "true"
+    expect desk.int_at("kept_room") == 15
   })
 }
 
