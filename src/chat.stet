@@ -3,6 +3,7 @@ import error
 import server/store
 import ./attention { Demand, Pause }
 import ./carry { Carry, time_since }
+import ./delays { Wait }
 import ./names { Name }
 import ./rhythm { Rhythm }
 import ./topic { Percent, Timing }
@@ -239,16 +240,25 @@ pub fn Chat.accepts_reply(self, at: Moment) -> Bool {
   not @is_in_line() or (@left_at is some(left_at) and at <= left_at)
 }
 
-// Returns how long the customer waited for their agent, if this message answers them.
-pub fn Chat.hear_agent(edit self, at: Moment, now: Moment) -> Duration? {
-  require @accepts_reply(at)
-
+// The wait that a reply at this time would end, if it counts toward the report of delays.
+pub fn Chat.wait_answered_at(self, at: Moment) -> Wait? {
   // A reply counts if it was written while this agent had the chat and the customer was waiting.
-  claim match (@status, (old self).rhythm.wait_ended_by(at)) {
-    (:active(_, assigned_at), some(since)) if assigned_at <= at =>
-      result == (old @carry).waited(since) + (at - max(assigned_at, since))
+  claim match (@status, @rhythm.wait_ended_by(at)) {
+    (:active(_, assigned_at), some(since)) if assigned_at <= at => result is some(wait)
+      and (wait.asked_at, wait.replied_at) == (since, at)
+      and wait.delay == @carry.waited(since) + (at - max(assigned_at, since))
     else => result is none
   }
+
+  // An earlier agent's reply may be posted after the chat has moved on.
+  :active(_, assigned_at) = @status else return none
+  if at < assigned_at { return none }
+  asked_at = try @rhythm.first_answered_by(at)
+  Wait { asked_at, replied_at: at, delay: try @waited(until: at) }
+}
+
+pub fn Chat.hear_agent(edit self, at: Moment, now: Moment) {
+  require @accepts_reply(at)
 
   // Only a reply that answers part of the wait restarts the time to answer the rest.
   claim if @rhythm.is_awaiting_reply() {
@@ -260,8 +270,8 @@ pub fn Chat.hear_agent(edit self, at: Moment, now: Moment) -> Duration? {
   claim @carry == if (old self).rhythm.wait_ended_by(at) is none { old @carry } else { Carry() }
 
   if at > @rhythm.latest_at() { @heard_at = now }
-  delay = @waited(until: at)
-  is_answer = @rhythm.hear_agent(at) is not none
+  is_answer = @rhythm.first_answered_by(at) is not none
+  @rhythm.hear_agent(at)
   if is_answer { @carry = Carry() }
   if not @rhythm.is_awaiting_reply() {
     if @status is :returning(agent) { @status = :parked(agent, none) }
@@ -269,10 +279,6 @@ pub fn Chat.hear_agent(edit self, at: Moment, now: Moment) -> Duration? {
   } else if is_answer {
     @wait_heard_at = now
   }
-
-  // An earlier agent's reply may be posted after the chat has moved on.
-  :active(_, assigned_at) = @status else return none
-  if is_answer and assigned_at <= at { delay } else { none }
 }
 
 pub fn Chat.correct_pause(edit self, pause: Pause) { @rhythm.correct_pause(pause) }

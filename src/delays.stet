@@ -17,6 +17,14 @@ pub fn length_key(key: Key, delay: Duration) -> LengthKey {
   (key.0, key.1, key.2, key.3, delay.micros())
 }
 
+pub fn length_in(key: LengthKey) -> Duration {
+  (_, _, _, _, microseconds) = key
+  1us * microseconds
+}
+
+// A wait that a reply ended. Its delay leaves out time in line, and has any from before a break.
+pub data Wait { asked_at: Moment, replied_at: Moment, delay: Duration }
+
 // Where a delay is filed, for its agent and for `everyone` alike.
 pub data Filing { hour: Moment, band: Int, active_chats: Int }
 

@@ -5,44 +5,65 @@ import ./agent { Agent }
 import ./attention { Demand, Limit }
 import ./carry { Carry }
 import ./chat { Chat, Status }
+import ./message { Message }
 import ./names { Name }
 import ./refusal { Front, LoggedRefusal, Refusal }
-import ./reporting { keeps_replies, report_delays }
+import ./reporting { keeps_replies, record_delays }
 import ./state { State, frees_only_its_agent, goes_before }
-import ./transcript { Entry, Transcript }
+import ./transcript { Transcript }
 import ./transfer { Cause, Transfer }
 
 const default_topic = "general"
 
-pub data Message { at: Moment, topic: Name? = none }
-
-// A customer's first message opens their chat.
-pub fn hear_customer(edit state: State, id: Str, message: Message, now: Moment) {
+// `topic` is the one that the message names, if any.
+pub fn hear(edit state: State, id: Str, message: Message, topic: Name?, now: Moment) {
   claim if succeeds and (old state).is_settled() { state.is_settled() }
-  claim succeeds == ((old state).chats.row(id) is not none or (old state).closed.row(id) is none)
+  claim succeeds == is_accepted(old state, id, message)
   claim if succeeds {
-    was = (old state).chats.row(id)
+    is_recorded(message, (old state).chats.row(id), state.chats.row(id))
+  }
+
+  claim keeps_replies(old state, state)
+  claim (old state).chats.row(id)?.stage() == :active or identical(state.delays, old state.delays)
+
+  // A reply that's in order leaves the pause alone, and leaving a customer waiting never makes them
+  // look slower.
+  claim if succeeds
+      and (old state).chats.row(id)?.rhythm is some(was)
+      and message.at > was.latest_at() {
+    state.chats.row(id) is some(chat) and match message.from {
+      :agent => chat.rhythm.pause == was.pause
+      :customer => not was.is_awaiting_reply() or chat.rhythm.pause <= was.pause
+    }
+  }
+
+  // A reply to a chat in line parks it just if it answers everything.
+  claim if succeeds
+      and message.from == :agent
+      and (old state).chats.row(id) is some(was)
+      and was.stage() == :returning {
+    is_answered = message.at > was.rhythm.customer_at
     state.chats.row(id) is some(chat)
-      and chat.rhythm.customer_at == max(was?.rhythm.customer_at else message.at, message.at)
-      and chat.rhythm.agent_at == was?.rhythm.agent_at
+      and chat.agent() == was.agent()
+      and is_answered == (chat.stage() == :parked and not chat.has_hold())
   }
 
-  // Leaving a customer waiting never makes them look slower.
-  claim if succeeds and (old state).chats.row(id)?.rhythm is some(was) and was.is_awaiting_reply() {
-    message.at <= was.latest_at()
-      or (state.chats.row(id) is some(chat) and chat.rhythm.pause <= was.pause)
-  }
-
-  earlier = if state.chats.has(id) or state.closed.has(id) {
-    state.chat(id)
-  } else {
-    Chat(default_topic, state.topic(default_topic).timing, message.at, now)
-  }
+  earlier = chat_that_takes(state, id, message, now)
+  var transcript = state.transcripts.get(id) else Transcript(state.chats.get(id)?.rhythm)
+  record_delays(edit state, id, earlier, transcript, message)
 
   var chat = earlier
-  follow_topic(state, edit chat, message)
-  chat.hear_customer(message.at, now)
-  transcribe(edit state, id, edit chat, Entry { at: message.at, from: :customer })
+  follow_topic(state, edit chat, topic, message.at)
+  match message.from {
+    :customer => chat.hear_customer(message.at, now)
+    :agent => chat.hear_agent(message.at, now)
+  }
+
+  if transcript.add(message) {
+    correct_pause_if_late(edit chat, earlier, transcript, message)
+    state.transcripts.put(id, transcript)
+  }
+
   state.chats.put(id, chat)
   proof frees_only_its_agent(old state, state, id)
 
@@ -57,70 +78,51 @@ pub fn hear_customer(edit state: State, id: Str, message: Message, now: Moment) 
   hand_back(edit state, agent_id, now)
 }
 
-pub fn hear_agent(edit state: State, id: Str, message: Message, now: Moment) {
-  claim if succeeds and (old state).is_settled() { state.is_settled() }
-  claim succeeds == match (old state).chats.row(id) {
-    none => false
-    some(was) =>
-      was.stage() is :active | :parked or (was.left_at is some(end) and message.at <= end)
+spec fn is_accepted(state: State, id: Str, message: Message) -> Bool {
+  chat = state.chats.row(id) else return message.from == :customer and state.closed.row(id) is none
+  message.from == :customer
+    or chat.stage() is :active | :parked
+    or (chat.left_at is some(end) and message.at <= end)
+}
+
+// Whether the message counts toward its sender's latest time, and leaves the other side's alone.
+pub spec fn is_recorded(message: Message, before: Chat?, after: Chat?) -> Bool {
+  Message { at, from } = message
+  (customer_at, agent_at) = (before?.rhythm.customer_at, before?.rhythm.agent_at)
+  rhythm = after?.rhythm else return false
+  match from {
+    :customer => rhythm.customer_at == max(customer_at else at, at) and rhythm.agent_at == agent_at
+    :agent => rhythm.agent_at == max(agent_at else at, at) and rhythm.customer_at == customer_at
+  }
+}
+
+// A customer's first message opens their chat. This fails if the message is refused.
+fn chat_that_takes(state: State, id: Str, message: Message, now: Moment) -> Chat {
+  if message.from == :customer and not state.chats.has(id) and not state.closed.has(id) {
+    return Chat(default_topic, state.topic(default_topic).timing, message.at, now)
   }
 
-  claim if succeeds {
-    (old state).chats.row(id) is some(was)
-      and state.chats.row(id) is some(chat)
-      and chat.rhythm.agent_at == max(was.rhythm.agent_at else message.at, message.at)
-      and chat.rhythm.customer_at == was.rhythm.customer_at
-      and (message.at <= was.rhythm.latest_at() or chat.rhythm.pause == was.rhythm.pause)
-  }
-
-  // A reply to a chat in line adds no delay, and parks the chat just if it answers everything.
-  claim if succeeds and (old state).chats.row(id) is some(was) and was.stage() == :returning {
-    is_answered = message.at > was.rhythm.customer_at
-    identical(state.delays, old state.delays)
-      and state.chats.row(id) is some(chat)
-      and chat.agent() == was.agent()
-      and is_answered == (chat.stage() == :parked and not chat.has_hold())
-  }
-
-  var chat = state.chat(id)
-  if not chat.accepts_reply(message.at) {
+  chat = state.chat(id)
+  if message.from == :agent and not chat.accepts_reply(message.at) {
     fail error.conflict("the chat has no agent", code: "not_assigned")
   }
 
-  follow_topic(state, edit chat, message)
-  delay = chat.hear_agent(message.at, now)
-  transcribe(edit state, id, edit chat, Entry { at: message.at, from: :agent }, delay)
-  state.chats.put(id, chat)
-  proof frees_only_its_agent(old state, state, id)
-  if chat.agent() is some(agent_id) { hand_back(edit state, agent_id, now) }
+  chat
 }
 
-// This comes after the chat has heard the message, and before its row is changed.
-fn transcribe(edit state: State, id: Str, edit chat: Chat, entry: Entry, delay: Duration? = none) {
-  claim keeps_replies(old state, state)
-  claim state.chats.row(id)?.stage() == :active or identical(state.delays, old state.delays)
+// A late message changes the gaps on both sides of it, which only the transcript knows.
+fn correct_pause_if_late(edit chat: Chat, earlier: Chat, transcript: Transcript, message: Message) {
   claim chat.differs_only_in_pause(old chat)
-  claim if state.chats.row(id) is some(was) and entry.at > was.rhythm.latest_at() {
-    chat.rhythm.pause == (old chat).rhythm.pause
-  }
+  claim if message.at > earlier.rhythm.latest_at() { chat.rhythm.pause == (old chat).rhythm.pause }
 
-  before = state.chats.get(id)
-  var transcript = state.transcripts.get(id) else Transcript(before?.rhythm)
-  if before is some(was) { report_delays(edit state, id, was, transcript, entry, delay) }
-  if not transcript.add(entry) { return }
-
-  if before is some(was) and entry.at <= was.rhythm.latest_at() {
-    chat.correct_pause(transcript.pause())
-  }
-
-  state.transcripts.put(id, transcript)
+  if message.at <= earlier.rhythm.latest_at() { chat.correct_pause(transcript.pause()) }
 }
 
-fn follow_topic(state: State, edit chat: Chat, message: Message) {
+fn follow_topic(state: State, edit chat: Chat, topic: Name?, at: Moment) {
   claim chat.timing.urgent == (state.topics.row(chat.topic)?.timing.urgent else false)
   claim chat.status == (old chat).status and identical(chat.rhythm, (old chat).rhythm)
 
-  if message.topic is some(topic) { chat.name_topic(topic, message.at) }
+  if topic is some(name) { chat.name_topic(name, at) }
   chat.set_timing(state.topic(chat.topic).timing)
 }
 

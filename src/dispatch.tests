@@ -57,16 +57,19 @@ fn Center.new() -> Center {
 
 fn Center.chat_id(self, which: Which) -> Text { "{which}-{@closings[which]}" }
 
-fn Center.message(self, id: Str, about: About?, dated: Dated) -> Message {
-  at = match dated {
+fn Center.date(self, id: Str, dated: Dated) -> Moment {
+  match dated {
     :just_now => @now
     :late(seconds) => @now - 1s * seconds
     :as_last_question => @asked_at.get(id) else @now
     :as_last_reply => @answered_at.get(id) else @now
   }
-
-  Message { at, topic: about.map(it => topics[it]) }
 }
+
+fn topic_name(about: About?) -> Name? { topics[try about] }
+
+fn question_at(at: Moment) -> Message { Message { at, from: :customer } }
+fn reply_at(at: Moment) -> Message { Message { at, from: :agent } }
 
 fn Center.apply(edit self, step: Step) {
   @now += 1s
@@ -74,18 +77,18 @@ fn Center.apply(edit self, step: Step) {
   match step {
     :customer_writes(which, about, dated) => {
       id = @chat_id(which)
-      @customer_writes(id, @message(id, about, dated))
+      @customer_writes(id, @date(id, dated), topic_name(about))
     }
     :agent_writes(which, about, dated) => {
       id = @chat_id(which)
-      @agent_writes(id, @message(id, about, dated))
+      @agent_writes(id, @date(id, dated), topic_name(about))
     }
     :asks(who) => @ask(team[who])
     :transfers(which, who) => @transfer(@chat_id(which), who.map(it => team[it]))
     :closes(which) => {
       id = @chat_id(which)
       close(edit @state, id, @now)
-      expect hear_customer(edit @state, id, Message { at: @now }, @now) fails error.Error {
+      expect hear(edit @state, id, question_at(@now), none, @now) fails error.Error {
         status: 410,
         ..,
       }
@@ -118,22 +121,22 @@ fn Center.apply(edit self, step: Step) {
   @check_change(before)
 }
 
-fn Center.customer_writes(edit self, id: Str, message: Message) {
-  hear_customer(edit @state, id, message, @now)
-  @model.customer_writes(id, message.at, message.topic, @now)
-  @asked_at[id] = max(message.at, @asked_at.get(id) else message.at)
+fn Center.customer_writes(edit self, id: Str, at: Moment, topic: Name?) {
+  hear(edit @state, id, question_at(at), topic, @now)
+  @model.customer_writes(id, at, topic, @now)
+  @asked_at[id] = max(at, @asked_at.get(id) else at)
 }
 
-fn Center.agent_writes(edit self, id: Str, message: Message) {
-  is_accepted = @model.agent_writes(id, message.at, message.topic, @now)
-  hear_agent(edit @state, id, message, @now) catch _ {
+fn Center.agent_writes(edit self, id: Str, at: Moment, topic: Name?) {
+  is_accepted = @model.agent_writes(id, at, topic, @now)
+  hear(edit @state, id, reply_at(at), topic, @now) catch _ {
     expect @state.chats.get(id)?.stage() is none | some(:new | :returning)
     expect not is_accepted
     return
   }
 
   expect is_accepted
-  @answered_at[id] = max(message.at, @answered_at.get(id) else message.at)
+  @answered_at[id] = max(at, @answered_at.get(id) else at)
 }
 
 fn Center.transfer(edit self, id: Str, to: Text?) {
@@ -546,17 +549,13 @@ type Posting = (u8, Bool)
 fn after_posting(opened: u8, postings: [Posting]) -> State {
   var state = Center().state
   (id, began) = ("a", Moment.from_seconds(1_000_000))
-  hear_customer(edit state, id, Message { at: began + 1s * opened }, began)
+  hear(edit state, id, question_at(began + 1s * opened), none, began)
   var tx = saved_state.fake_tx("ana", began)
   expect ask_for_next(edit state, edit tx, "ana") is :assigned(_)
 
   for (seconds, is_reply) in postings {
-    (message, now) = (Message { at: began + 1s * seconds }, began + 5m)
-    if is_reply {
-      hear_agent(edit state, id, message, now)
-    } else {
-      hear_customer(edit state, id, message, now)
-    }
+    at = began + 1s * seconds
+    hear(edit state, id, if is_reply { reply_at(at) } else { question_at(at) }, none, began + 5m)
   }
 
   state
@@ -619,10 +618,10 @@ test "a chat that an older build saved keeps its pause, and its later messages a
   var state = after_posting(0, [(10, true), (20, false)])
   state.transcripts.clear()
   began = Moment.from_seconds(1_000_000)
-  hear_customer(edit state, "a", Message { at: began + 20s }, began + 5m)
-  hear_customer(edit state, "a", Message { at: began + 50s }, began + 5m)
+  hear(edit state, "a", question_at(began + 20s), none, began + 5m)
+  hear(edit state, "a", question_at(began + 50s), none, began + 5m)
   expect state.chat("a").rhythm.pause == 50s
-  hear_agent(edit state, "a", Message { at: began + 30s }, began + 5m)
+  hear(edit state, "a", reply_at(began + 30s), none, began + 5m)
   expect state.chat("a").rhythm.pause == 40s
 }
 
@@ -642,8 +641,8 @@ test "an earlier agent's reply that was dated ahead isn't corrected, or counted 
   began = Moment.from_seconds(1_000_000)
   var tx = saved_state.fake_tx("", began + 10s)
   change_hands(edit state, edit tx, "a", "ben", :agent)
-  hear_customer(edit state, "a", Message { at: began + 30s }, began + 30s)
-  hear_agent(edit state, "a", Message { at: began + 20s }, began + 30s)
+  hear(edit state, "a", question_at(began + 30s), none, began + 30s)
+  hear(edit state, "a", reply_at(began + 20s), none, began + 30s)
   expect whole_tally(state, delays.everyone) == Tally.of(50s)
 }
 
@@ -656,9 +655,9 @@ test "a tally that an older build saved keeps its longest, whatever is added and
 
   // Each pause is 70 s, so the chat stays at 30 points, and all go in one tally.
   asked_at = Moment.from_seconds(1_000_200)
-  hear_customer(edit state, "a", Message { at: asked_at }, asked_at + 1m)
+  hear(edit state, "a", question_at(asked_at), none, asked_at + 1m)
   for after in [wrong, right] {
-    hear_agent(edit state, "a", Message { at: asked_at + 1s * after }, asked_at + 1m)
+    hear(edit state, "a", reply_at(asked_at + 1s * after), none, asked_at + 1m)
   }
 
   expect state.delays.all().under("ana").values()
@@ -677,8 +676,12 @@ test "posting a message again never changes its chat's topic" (
   for latest in 0..min(messages.size, 30) {
     var topic: Text? = none
     for (is_reply, second, about) in [messages[latest]] + messages[..=latest] {
-      message = Message { at: began + 1s * second, topic: about.map(it => topics[it]) }
-      if is_reply { center.agent_writes(id, message) } else { center.customer_writes(id, message) }
+      (at, named) = (began + 1s * second, topic_name(about))
+      if is_reply {
+        center.agent_writes(id, at, named)
+      } else {
+        center.customer_writes(id, at, named)
+      }
 
       // The first is the new message, and the rest are repeats.
       if topic is none { topic = center.state.chat(id).topic }

@@ -2,11 +2,9 @@
 // posted late can correct them. This mends only the wait that the message falls in. Working them
 // all out again would let in the late messages that mustn't count.
 import server/store
-import ./delays { Filing }
-import ./transcript { Entry, Transcript, max_overtaking }
-
-// A wait that a reply ended. Its delay leaves out time in line, and has any from before a break.
-pub data Wait { asked_at: Moment, replied_at: Moment, delay: Duration }
+import ./delays { Filing, Wait }
+import ./message { Message, max_overtaking }
+import ./transcript { Transcript }
 
 data Filed { wait: Wait, filing: Filing }
 
@@ -44,12 +42,12 @@ pub fn Ledger.file(edit self, wait: Wait, filing: Filing) {
 }
 
 // This comes before the message is added to the transcript.
-pub fn Ledger.revise(edit self, entry: Entry, transcript: Transcript) -> Revision {
-  if entry.at < @corrects_from or not transcript.can_place(entry) { return Revision {} }
-  match entry.from {
+pub fn Ledger.revise(edit self, message: Message, transcript: Transcript) -> Revision {
+  if message.at < @corrects_from or not transcript.can_place(message) { return Revision {} }
+  match message.from {
     :customer =>
-      @hear_question(entry.at, transcript.first_reply_after(entry.at) else return Revision {})
-    :agent => @hear_reply(entry.at, transcript.first_question_from(entry.at))
+      @hear_question(message.at, transcript.first_reply_after(message.at) else return Revision {})
+    :agent => @hear_reply(message.at, transcript.first_question_from(message.at))
   }
 }
 

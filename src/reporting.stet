@@ -1,19 +1,19 @@
 // What a message does to the report of reply delays.
 import ./chat { Chat }
-import ./delays { Filing, Tally, length_key }
-import ./ledger { Correction, Ledger, Wait }
+import ./delays { Filing, Tally, Wait, length_in, length_key }
+import ./ledger { Correction, Ledger }
+import ./message { Message }
 import ./state { State, total_weight }
-import ./transcript { Entry, Transcript }
+import ./transcript { Transcript }
 
-// The chat, its transcript and the agent's load are all as the message found them. `delay` is the
-// message's own, if it answers a customer who was still waiting.
-pub fn report_delays(
+// Adds the delay of a reply to a waiting customer, or else mends what a late message shows to be
+// wrong. It goes by the chat, its transcript and the agent's load as the message found them.
+pub fn record_delays(
   edit state: State,
   id: Str,
   chat: Chat,
   transcript: Transcript,
-  entry: Entry,
-  delay: Duration?,
+  message: Message,
 ) {
   claim keeps_replies(old state, state)
   claim chat.stage() == :active or identical(state.delays, old state.delays)
@@ -25,11 +25,10 @@ pub fn report_delays(
     else => Ledger(agent_id, assigned_at, chat.rhythm.agent_at)
   }
 
-  if delay is some(waited) {
-    asked_at = chat.rhythm.awaiting_since else panic("only a reply to a wait has a delay")
-    file(edit state, edit ledger, agent_id, Wait { asked_at, replied_at: entry.at, delay: waited })
+  if message.from == :agent and chat.wait_answered_at(message.at) is some(wait) {
+    file(edit state, edit ledger, agent_id, wait)
   } else {
-    revision = ledger.revise(entry, transcript)
+    revision = ledger.revise(message, transcript)
     if revision.corrected is some(correction) { correct(edit state, agent_id, correction) }
     if revision.found is some(wait) { file(edit state, edit ledger, agent_id, wait) }
   }
@@ -84,7 +83,7 @@ fn remove(edit state: State, key: delays.Key, delay: Duration) {
   if delay == longest {
     [next] = state.shorter_delays.all().under(key).reversed().limit(1).keys()
       else panic("the tally has another delay")
-    (shorter, longest) = (next, 1us * next.4)
+    (shorter, longest) = (next, length_in(next))
   }
 
   count = state.shorter_delays.get(shorter) else panic("a delay that was filed is counted")

@@ -3,15 +3,12 @@
 // right for messages that come in order, so after a late one it's taken from the transcript.
 import server/store
 import ./attention { Pause, max_pause }
+import ./message { max_remembered }
 
 const assumed_pause = 70s
 
 // What a customer writes this soon after their wait began is all one turn, and needs one reply.
 const turn_length = 30s
-
-// This keeps a row small, however often a waiting customer writes. It's enough for fifty that
-// overtake a reply, and one that's tied with it.
-const max_follow_ups = 51
 
 pub type Rhythm {
   pub readonly customer_at: Moment,  // The time of the customer's latest message.
@@ -95,7 +92,7 @@ fn Rhythm.add_follow_up(edit self, at: Moment) {
 
   if @follow_ups.has(at) { return }
   @follow_ups.insert(@follow_ups.partition_point(earlier => earlier < at), at)
-  if @follow_ups.size > max_follow_ups { _ = @follow_ups.remove(0) }
+  if @follow_ups.size > max_remembered { _ = @follow_ups.remove(0) }
 }
 
 // When the wait began, if a reply at this time is the first to answer it.
@@ -104,25 +101,26 @@ pub spec fn Rhythm.wait_ended_by(self, replied_at: Moment) -> Moment? {
   if replied_at > max(since, @agent_at else since) { since } else { none }
 }
 
-// Returns how long the customer waited, if this message answers them.
-pub fn Rhythm.hear_agent(edit self, at: Moment) -> Duration? {
+// The earliest of the customer's unanswered messages, if a reply at this time would answer it.
+pub fn Rhythm.first_answered_by(self, replied_at: Moment) -> Moment? {
+  claim result == @wait_ended_by(replied_at)
+  claim if result is some(asked_at) { replied_at - asked_at > 0s }
+
+  if @agent_at is some(latest) and replied_at <= latest { return none }
+  since = try @awaiting_since
+  if since < replied_at { since } else { none }
+}
+
+pub fn Rhythm.hear_agent(edit self, at: Moment) {
   claim @agent_at == max((old @agent_at) else at, at) and @customer_at == old @customer_at
   claim @pause == old @pause
-  claim if result is some(delay) { delay > 0s }
-  claim if (old self).wait_ended_by(at) is some(since) {
-    result == at - since
-  } else {
-    result is none
-  }
 
-  if @agent_at is some(latest) and at <= latest { return none }
-  @agent_at = at
-  since = try @awaiting_since
-  if at <= since { return none }
+  is_answer = @first_answered_by(at) is not none
+  @agent_at = max(@agent_at else at, at)
+  if not is_answer { return }
 
   @follow_ups.retain(written_at => written_at >= at)
   @awaiting_since = if at > @customer_at { none } else { @follow_ups.first() else @customer_at }
-  at - since
 }
 
 pub fn Rhythm.correct_pause(edit self, pause: Pause) { @pause = pause }
@@ -144,7 +142,7 @@ pub proof fn late_replies_earn_no_room(rhythm: Rhythm, prompt: Moment, late: Mom
 
 fn pause_after_turn(start: Rhythm, reply_at: Moment, gap: Duration) -> Pause {
   var rhythm = start
-  _ = rhythm.hear_agent(reply_at)
+  rhythm.hear_agent(reply_at)
   rhythm.hear_customer(reply_at + gap)
   rhythm.pause
 }

@@ -1,5 +1,12 @@
 fn second(n: Int) -> Moment { Moment.from_seconds(n) }
 
+// Hears a reply, and returns how long the customer waited for it, if it answers them.
+fn Rhythm.reply(edit self, at: Moment) -> Duration? {
+  asked_at = @first_answered_by(at)
+  @hear_agent(at)
+  at - (try asked_at)
+}
+
 test "the pause follows how soon the customer answers" {
   rhythm = Rhythm(second(0))
   expect pause_after_turn(rhythm, second(20), 10s) == 50s
@@ -23,7 +30,7 @@ test "a turn runs from the first unanswered message, even if another was posted 
   rhythm.hear_customer(second(35))
   expect rhythm.pause == 55s
 
-  _ = rhythm.hear_agent(second(20))
+  rhythm.hear_agent(second(20))
   rhythm.hear_customer(second(36))
   expect rhythm.pause == 55s
 }
@@ -31,24 +38,24 @@ test "a turn runs from the first unanswered message, even if another was posted 
 test "a delay runs from the first unanswered message, and counts once" {
   var rhythm = Rhythm(second(0))
   rhythm.hear_customer(second(5))
-  expect rhythm.hear_agent(second(30)) == 30s
-  expect rhythm.hear_agent(second(30)) is none
-  expect rhythm.hear_agent(second(31)) is none
+  expect rhythm.reply(second(30)) == 30s
+  expect rhythm.reply(second(30)) is none
+  expect rhythm.reply(second(31)) is none
 }
 
 test "a reply that's posted late doesn't answer what came after it" {
   var rhythm = Rhythm(second(0))
   rhythm.hear_customer(second(50))
-  expect rhythm.hear_agent(second(30)) == 30s
+  expect rhythm.reply(second(30)) == 30s
   expect rhythm.awaiting_since == second(50)
 }
 
 test "after a reply that's posted late, the wait runs from the first message that it missed" {
   var rhythm = Rhythm(second(0))
   for at in [20, 40, 50] { rhythm.hear_customer(second(at)) }
-  expect rhythm.hear_agent(second(30)) == 30s
+  expect rhythm.reply(second(30)) == 30s
   expect rhythm.awaiting_since == second(40)
-  expect rhythm.hear_agent(second(60)) == 20s
+  expect rhythm.reply(second(60)) == 20s
 }
 
 test "only a waiting customer's first message and their latest fifty-one are remembered" {
@@ -61,13 +68,13 @@ test "only a waiting customer's first message and their latest fifty-one are rem
     }
   }
 
-  expect rhythm.hear_agent(second(1)) == 1s
+  expect rhythm.reply(second(1)) == 1s
   expect rhythm.awaiting_since == second(since)
 }
 
 test "a late reply leaves the customer waiting in a row that was saved without follow-ups" {
   var rhythm = Rhythm { ..Rhythm(second(0)), customer_at: second(50) }
-  _ = rhythm.hear_agent(second(30))
+  rhythm.hear_agent(second(30))
   expect rhythm.awaiting_since == second(50)
 }
 
@@ -83,7 +90,7 @@ test "a wait depends only on the times, and a tie leaves the customer waiting" (
       rhythm.hear_customer(second(at))
       asked.push(at)
     } else {
-      _ = rhythm.hear_agent(second(at))
+      rhythm.hear_agent(second(at))
       answered.push(at)
     }
 

@@ -28,7 +28,7 @@ fn passed_on_chat(from: Str, at: Moment = now) -> Chat {
 
 fn answered_chat(agent: Str) -> Chat {
   var chat = active_chat(agent)
-  _ = chat.hear_agent(now + 1s, now)
+  chat.hear_agent(now + 1s, now)
   chat
 }
 
@@ -151,7 +151,7 @@ test "a transfer can't change a chat's demand, its wait or its silence" {
     _ = state.chats.update("quiet", chat => match part {
       "demand" => chat.set_timing(topic.Timing { ..chat.timing, work_seconds: 5 })
       "wait" => chat.hear_customer(now + 71s, now)
-      else => { _ = chat.hear_agent(now + 2s, now + 2s) }
+      else => chat.hear_agent(now + 2s, now + 2s)
     })
   }) == "a chat that changes hands keeps its demand, wait and silence"
 }

@@ -6,11 +6,10 @@ import server/http { Request, Response }
 import server/rules
 import server/verbs { Verbs }
 import ../access { AgentOrSupervisor, ChatSystem, Overseer }
-import ../chat { Chat }
-import ../dispatch { Message }
+import ../dispatch { is_recorded }
+import ../message { Message, Sender }
 import ../names { Name }
 import ../state { database }
-import ../transcript { Sender }
 import ./views { ChatView, Page, Paging, view_chat }
 
 pub fn add_routes(edit router: http.Router<Text>) {
@@ -34,35 +33,22 @@ const max_clock_lead = 1m
 // The topic can be any text, since refusing the message over it would lose the customer.
 data PostedMessage is Json { from: Sender, at: Moment, topic: Text? }
 
-// Whether the message counts toward its sender's latest time, and leaves the other side's alone.
-spec fn is_recorded(from: Sender, at: Moment, before: Chat?, after: Chat?) -> Bool {
-  (customer_at, agent_at) = (before?.rhythm.customer_at, before?.rhythm.agent_at)
-  rhythm = after?.rhythm else return false
-  match from {
-    :customer => rhythm.customer_at == max(customer_at else at, at) and rhythm.agent_at == agent_at
-    :agent => rhythm.agent_at == max(agent_at else at, at) and rhythm.customer_at == customer_at
-  }
-}
-
 fn post_message(caller: ChatSystem, request: Request, id: Name, posted: PostedMessage) -> Response {
   database.write(request, without_key(caller), (state, tx) => {
     claim if succeeds {
-      is_recorded(posted.from, posted.at, (old state).chats.row(id), state.chats.row(id))
+      is_recorded(
+        Message { at: posted.at, from: posted.from },
+        (old state).chats.row(id),
+        state.chats.row(id),
+      )
     }
 
     is_recent = tx.now - max_message_age <= posted.at <= tx.now + max_clock_lead
     error.check(is_recent, "`at` is over a week old, or over a minute ahead", code: "bad_time")
 
-    message = Message {
-      at: posted.at,
-      topic: if posted.topic is some(text) { Name.of(text) } else { none },
-    }
-
-    match posted.from {
-      :customer => dispatch.hear_customer(edit state, id, message, tx.now)
-      :agent => dispatch.hear_agent(edit state, id, message, tx.now)
-    }
-
+    message = Message { at: posted.at, from: posted.from }
+    topic = if posted.topic is some(text) { Name.of(text) } else { none }
+    dispatch.hear(edit state, id, message, topic, tx.now)
     http.json_of(200, view_chat(id, state.chat(id)))
   })
 }

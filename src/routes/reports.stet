@@ -16,7 +16,7 @@ import ./views { Page, Paging, RefusalView, view_refusal }
 pub fn add_routes(edit router: http.Router<Text>) {
   router.read("GET /refusals", list_refusals)
   router.read("GET /transfers", list_transfers)
-  router.read("GET /reply-delays", report_delays)
+  router.read("GET /reply-delays", show_delays)
 }
 
 data Whose is http.Query { agent: Name? }
@@ -97,7 +97,7 @@ fn view_tally(tally: Tally) -> format.Flat<TallyView> {
   }
 }
 
-fn report_delays(_: Supervisor, request: Request, whose: Whose, span: Span) -> DelayReport {
+fn show_delays(_: Supervisor, request: Request, whose: Whose, span: Span) -> DelayReport {
   if span.from is some(from) and span.to is some(to) {
     error.check(from < to, "`from` has to be before `to`", code: "bad_time")
   }
