@@ -6,7 +6,7 @@ import ./carry { Carry, time_since }
 import ./delays { Wait }
 import ./names { Name }
 import ./rhythm { Rhythm }
-import ./topic { Percent, Timing }
+import ./topic { Percent, Settings }
 
 const hold_time = 10m
 
@@ -36,8 +36,8 @@ pub data Move { at: Moment, chat: Text, stage: Stage, agent: Text? }
 pub type Chat {
   pub readonly topic: Name,
   pub readonly topic_at: Moment? = none,  // The time of the latest message that named it.
-  tied_topics: List<Name> = [],           // The others that were named at that time.
-  pub readonly timing: Timing,            // The topic's, as it was when a message was last posted.
+  tied_topics: List<Name> = [],  // The others that were named at that time.
+  pub readonly settings: Settings,  // The topic's, as they were when a message was last posted.
   pub readonly rhythm: Rhythm,
   pub readonly status: Status,
 
@@ -64,13 +64,17 @@ pub type Chat {
     @status is :returning(_) | :passed_on(_, _) and @rhythm.is_awaiting_reply()
   }
 
-pub Chat is store.Row { left_at as "shift_ended_at" }
+pub Chat is store.Row {
+  left_at as "shift_ended_at"
+  settings as "timing"
+}
+
 pub Chat is Equal
 
-pub fn Chat.new(topic: Name, timing: Timing, first_message_at: Moment, now: Moment) -> Chat {
+pub fn Chat.new(topic: Name, settings: Settings, first_message_at: Moment, now: Moment) -> Chat {
   Chat {
     topic,
-    timing,
+    settings,
     rhythm: Rhythm(first_message_at),
     status: :new,
     heard_at: now,
@@ -78,7 +82,7 @@ pub fn Chat.new(topic: Name, timing: Timing, first_message_at: Moment, now: Mome
   }
 }
 
-pub fn Chat.demand(self) -> Demand { attention.demand(@timing.work_seconds, @rhythm.pause) }
+pub fn Chat.demand(self) -> Demand { attention.demand(@settings.work_seconds, @rhythm.pause) }
 
 pub fn Chat.agent(self) -> Text? {
   match @status {
@@ -143,10 +147,10 @@ pub fn Chat.due_at(self) -> Moment? {
     :new | :returning(_) | :passed_on(_, _) => none
     :active(_, assigned_at) => {
       due = if @rhythm.awaiting_since is some(since) {
-        answer_within = Duration.from_seconds(try @timing.answer_within_seconds)
+        answer_within = Duration.from_seconds(try @settings.answer_within_seconds)
         max(assigned_at, @wait_heard_at else since) + (answer_within - @carry.on_timer)
       } else {
-        @heard_at + @timing.park_after()
+        @heard_at + @settings.park_after()
       }
 
       max(due, @put_off_until else due)
@@ -156,7 +160,7 @@ pub fn Chat.due_at(self) -> Moment? {
 }
 
 pub proof fn urgency_leaves_the_rest_alone(chat: Chat, urgent: Bool) {
-  marked = Chat { ..chat, timing: Timing { ..chat.timing, urgent } }
+  marked = Chat { ..chat, settings: Settings { ..chat.settings, urgent } }
   claim marked.demand() == chat.demand() and marked.weight() == chat.weight()
   claim marked.stage() == chat.stage() and marked.due_at() == chat.due_at()
 }
@@ -166,7 +170,7 @@ pub spec fn Chat.differs_only_in_status(self, other: Chat) -> Bool {
   @topic == other.topic
     and @topic_at == other.topic_at
     and @tied_topics == other.tied_topics
-    and @timing == other.timing
+    and @settings == other.settings
     and identical(@rhythm, other.rhythm)
     and @heard_at == other.heard_at
     and @wait_heard_at == other.wait_heard_at
@@ -177,7 +181,7 @@ pub spec fn Chat.differs_only_in_pause(self, other: Chat) -> Bool {
   @topic == other.topic
     and @topic_at == other.topic_at
     and @tied_topics == other.tied_topics
-    and @timing == other.timing
+    and @settings == other.settings
     and @status == other.status
     and @put_off_until == other.put_off_until
     and @heard_at == other.heard_at
@@ -211,9 +215,9 @@ pub fn Chat.name_topic(edit self, topic: Name, at: Moment) {
   @topic_at = at
 }
 
-pub fn Chat.set_timing(edit self, timing: Timing) {
-  @timing = timing
-  @put_off_until = none  // It was worked out from the earlier timing.
+pub fn Chat.take_up(edit self, settings: Settings) {
+  @settings = settings
+  @put_off_until = none  // It was worked out from the earlier ones.
 }
 
 pub fn Chat.hear_customer(edit self, at: Moment, now: Moment) {
@@ -308,7 +312,7 @@ pub fn Chat.transfer(edit self, to: Text?, now: Moment) {
 pub fn Chat.time_out(edit self, return_percent: Percent, uptime: Duration, now: Moment) {
   require @due_at() is some(due) and due <= now
 
-  retry_time = min(max_retry_time, @timing.park_after())
+  retry_time = min(max_retry_time, @settings.park_after())
   if @status is :active(_, _) and uptime < retry_time {
     @put_off_until = now + (retry_time - uptime)
     return
@@ -364,8 +368,9 @@ fn after_break(start: Chat, agent: Str, ended_at: Moment, back_at: Moment) -> Ch
 }
 
 test "a wait that an older build saved is timed from its first message, whatever lines follow" {
-  (start, timing) = (Moment.epoch(), Timing { ..topic.unknown.timing, answer_within_seconds: 60 })
-  var chat = Chat { ..Chat("general", timing, start + 5s, start + 5s), wait_heard_at: none }
+  (start, settings) =
+    (Moment.epoch(), Settings { ..topic.unknown.settings, answer_within_seconds: 60 })
+  var chat = Chat { ..Chat("general", settings, start + 5s, start + 5s), wait_heard_at: none }
   chat.assign("ana", start)
   chat.hear_customer(start + 20s, start + 20s)
   expect chat.due_at() == start + 65s
@@ -373,7 +378,7 @@ test "a wait that an older build saved is timed from its first message, whatever
 
 test "a wait is carried over any number of breaks, even if its start is only posted after them" {
   start = Moment.epoch()
-  var chat = Chat("general", topic.unknown.timing, start + 5s, start + 5s)
+  var chat = Chat("general", topic.unknown.settings, start + 5s, start + 5s)
   chat.assign("ana", start)
   for i in 0..1_000 {
     chat = after_break(chat, "ana", start + 10s * i + 7s, start + 10s * (i + 1))

@@ -99,7 +99,7 @@ pub spec fn is_recorded(message: Message, before: Chat?, after: Chat?) -> Bool {
 // A customer's first message opens their chat. This fails if the message is refused.
 fn chat_that_takes(state: State, id: Str, message: Message, now: Moment) -> Chat {
   if message.from == :customer and not state.chats.has(id) and not state.closed.has(id) {
-    return Chat(default_topic, state.topic(default_topic).timing, message.at, now)
+    return Chat(default_topic, state.topic(default_topic).settings, message.at, now)
   }
 
   chat = state.chat(id)
@@ -119,11 +119,11 @@ fn correct_pause_if_late(edit chat: Chat, earlier: Chat, transcript: Transcript,
 }
 
 fn follow_topic(state: State, edit chat: Chat, topic: Name?, at: Moment) {
-  claim chat.timing.urgent == (state.topics.row(chat.topic)?.timing.urgent else false)
+  claim chat.settings.urgent == (state.topics.row(chat.topic)?.settings.urgent else false)
   claim chat.status == (old chat).status and identical(chat.rhythm, (old chat).rhythm)
 
   if topic is some(name) { chat.name_topic(name, at) }
-  chat.set_timing(state.topic(chat.topic).timing)
+  chat.take_up(state.topic(chat.topic).settings)
 }
 
 // A close may overtake the chat's first message, so an id that's never been seen is closed too.
@@ -149,7 +149,7 @@ pub fn time_out(edit state: State, edit tx: Tx, id: Str, uptime: Duration) {
   // A silent chat is parked, and an unanswered one passed on, just when the chat system has had its
   // time to retry.
   claim if (old state).chats.row(id) is some(was) and was.status is :active(agent, _) {
-    has_had_time = uptime >= 60s or uptime >= was.timing.park_after()
+    has_had_time = uptime >= 60s or uptime >= was.settings.park_after()
     state.chats.row(id) is some(chat)
       and if not has_had_time {
         chat.status == was.status

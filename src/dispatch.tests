@@ -4,7 +4,7 @@
 import random
 import ./delays { Tally }
 import ./model { Model }
-import ./topic { Timing, Topic }
+import ./topic { Settings, Topic }
 
 const team: List<Text> = ["ana", "ben"]
 const topics: List<Name> = ["light", "usual", "heavy", "general"]
@@ -27,7 +27,7 @@ type Step =
   | closes(Which)
   | shift(Who, Bool)
   | limit(Who, Limit)
-  | retime(About, Timing)
+  | set_topic(About, Settings)
   | seconds_pass(u8)
   | seconds_down(u8)
 
@@ -49,7 +49,7 @@ fn Center.new() -> Center {
   }
 
   for about, work_seconds in [8, 30, 120] {
-    center.apply(:retime(about, Timing { work_seconds, park_after_seconds: 60 }))
+    center.apply(:set_topic(about, Settings { work_seconds, park_after_seconds: 60 }))
   }
 
   center
@@ -104,12 +104,12 @@ fn Center.apply(edit self, step: Step) {
       set_limit(edit @state, team[who], limit, @now)
       @model.agents[team[who]].limit = limit
     }
-    :retime(about, timing) => {
-      @state.topics.put(topics[about], Topic { ..@state.topic(topics[about]), timing })
+    :set_topic(about, settings) => {
+      @state.topics.put(topics[about], Topic { ..@state.topic(topics[about]), settings })
       edit topic = @model.topics.get_or_insert(topics[about], model.Topic {})
-      (topic.work, topic.silence) = (1s * timing.work_seconds, 1s * timing.park_after_seconds)
-      topic.answer_within = timing.answer_within_seconds.map(seconds => 1s * seconds)
-      topic.is_urgent = timing.urgent
+      (topic.work, topic.silence) = (1s * settings.work_seconds, 1s * settings.park_after_seconds)
+      topic.answer_within = settings.answer_within_seconds.map(seconds => 1s * seconds)
+      topic.is_urgent = settings.urgent
     }
     :seconds_pass(seconds) => return @pass(1s * seconds)
     :seconds_down(seconds) => {
@@ -170,7 +170,7 @@ fn Center.ask(edit self, agent: Str) {
   waiting = @state.chats.all().to_list().filter(((_, chat)) => chat.stage() is :new | :returning)
   front = waiting.min_by(((id, chat)) => {
     since = chat.rhythm.awaiting_since else @now
-    (chat.stage() == :new, @has_just_left(id, agent), not chat.timing.urgent, since, id)
+    (chat.stage() == :new, @has_just_left(id, agent), not chat.settings.urgent, since, id)
   })
 
   fits = front is some((id, chat)) and @fits(agent, chat.demand()) and not @has_just_left(id, agent)
@@ -253,7 +253,7 @@ fn Center.compare_with_model(self) {
     chat = @state.chat(id)
     expect (id, chat.stage().name, chat.agent()) == (id, plain.stage.name, plain.agent)
     expect chat.topic == plain.topic() and chat.demand() == plain.demand()
-    expect chat.timing.urgent == plain.timing.is_urgent
+    expect chat.settings.urgent == plain.settings.is_urgent
     expect chat.rhythm.awaiting_since == plain.awaiting_since()
     if plain.stage == :active and plain.due_at() is some(up_at) and plain.is_put_off {
       // It stays put off if it changes hands, but never past the time to retry.
@@ -336,12 +336,12 @@ test "the rules hold through a long, busy day" {
       34 => :shift(rng.below(2), rng.below(4) > 0)
       35 => :limit(rng.below(2), 70 + rng.below(60))
       36 => {
-        timing = Timing {
+        settings = Settings {
           work_seconds: 1 + rng.below(120),
           park_after_seconds: 10 + rng.below(110),
         }
 
-        :retime(rng.below(4), timing)
+        :set_topic(rng.below(4), settings)
       }
       37 => :seconds_down(u8(rng.below(200)))
       else => :seconds_pass(u8(rng.below(200)))
@@ -384,8 +384,13 @@ test "the rules hold through a day of breaks that interrupt waits" {
   set_time_limit(5m)
   var center = Center(), rng = random.new(each(0..4)), most_breaks = 0
   for about in 0..4 {
-    timing = Timing { work_seconds: 8, park_after_seconds: 60, answer_within_seconds: 30 + about }
-    center.apply(:retime(about, timing))
+    settings = Settings {
+      work_seconds: 8,
+      park_after_seconds: 60,
+      answer_within_seconds: 30 + about,
+    }
+
+    center.apply(:set_topic(about, settings))
   }
 
   for _ in 0..2_000 {
@@ -414,7 +419,7 @@ test "the rules hold through a day of messages that are posted out of order" {
   set_time_limit(5m)
   var center = Center(), rng = random.new(each(0..4)), corrections = 0
   for about in 0..4 {
-    center.apply(:retime(about, Timing { work_seconds: 2 + about, park_after_seconds: 300 }))
+    center.apply(:set_topic(about, Settings { work_seconds: 2 + about, park_after_seconds: 300 }))
   }
 
   for _ in 0..1_500 {
@@ -456,13 +461,13 @@ test "the rules hold through a day of chats that change hands" {
       26 => :closes(which)
       27 => :seconds_down(u8(rng.below(100)))
       28 => {
-        timing = Timing {
+        settings = Settings {
           work_seconds: 1 + rng.below(60),
           park_after_seconds: 10 + rng.below(110),
           answer_within_seconds: if rng.below(4) > 0 { 10 + rng.below(60) } else { none },
         }
 
-        :retime(rng.below(4), timing)
+        :set_topic(rng.below(4), settings)
       }
       else => :seconds_pass(u8(rng.below(100)))
     })
@@ -489,14 +494,14 @@ test "the rules hold through a day of urgent topics" {
       26 => :limit(rng.below(2), 70 + rng.below(90))
       27 => :closes(which)
       28..=29 => {
-        timing = Timing {
+        settings = Settings {
           work_seconds: 1 + rng.below(60),
           park_after_seconds: 10 + rng.below(110),
           answer_within_seconds: if rng.below(4) == 0 { 10 + rng.below(60) } else { none },
           urgent: rng.below(2) == 0,
         }
 
-        :retime(rng.below(4), timing)
+        :set_topic(rng.below(4), settings)
       }
       else => :seconds_pass(u8(rng.below(100)))
     })
@@ -504,7 +509,7 @@ test "the rules hold through a day of urgent topics" {
     // These are the kinds of chat that have stood just ahead of each other.
     kinds = center.model.line().map(id => {
       chat = center.model.chats[id]
-      "{if chat.timing.is_urgent { "urgent" } else { "ordinary" }} {chat.stage.name}"
+      "{if chat.settings.is_urgent { "urgent" } else { "ordinary" }} {chat.stage.name}"
     })
 
     for at in 1..kinds.size { pairs.add("{kinds[at - 1]}, {kinds[at]}") }

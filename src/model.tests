@@ -37,7 +37,7 @@ pub data Stint {
 
 pub data Chat {
   named: List<(Moment, Text)> = [],  // Each topic that a message has named, with its time.
-  timing: Topic,
+  settings: Topic,
   heard_at: Moment,
   wait_posted_at: Moment,  // When the wait was begun or partly answered, by the service's clock.
   asked: List<Moment>,
@@ -96,7 +96,7 @@ fn Chat.remember(edit self, at: Moment, is_reply: Bool) {
 // The fewest points that cover the agent's share of the time.
 pub fn Chat.demand(self) -> Int {
   for points in 5..70 {
-    if points * (@timing.work + @pause).ms() >= 100 * @timing.work.ms() { return points }
+    if points * (@settings.work + @pause).ms() >= 100 * @settings.work.ms() { return points }
   }
 
   70
@@ -113,9 +113,9 @@ fn Chat.waited(self, until: Moment) -> Duration? {
 }
 
 pub fn Chat.due_at(self) -> Moment? {
-  if @stage == :active and @awaiting_since() is none { return @heard_at + @timing.silence }
+  if @stage == :active and @awaiting_since() is none { return @heard_at + @settings.silence }
   if @stage == :active {
-    time_left = (try @timing.answer_within) - time_in(@spells, @wait_posted_at)
+    time_left = (try @settings.answer_within) - time_in(@spells, @wait_posted_at)
     return max(@moved_at, @wait_posted_at) + time_left
   }
 
@@ -139,7 +139,7 @@ pub data Model {
 
 // Until then, it isn't parked for silence, or passed on for want of a reply.
 pub fn Model.retries_end(self, id: Str) -> Moment {
-  @started_at + min(60s, @chats[id].timing.silence)
+  @started_at + min(60s, @chats[id].settings.silence)
 }
 
 pub fn Model.topic(self, id: Str) -> Topic { @topics.get(id) else Topic {} }
@@ -161,7 +161,7 @@ pub fn Model.line(self) -> List<Text> {
   for stage in [Stage.returning, :new] {
     for is_urgent in [true, false] {
       line += @chats.keys()
-        .filter(id => @chats[id].stage == stage and @chats[id].timing.is_urgent == is_urgent)
+        .filter(id => @chats[id].stage == stage and @chats[id].settings.is_urgent == is_urgent)
         .sorted_by(id => (@chats[id].awaiting_since() else never, id))
     }
   }
@@ -211,7 +211,7 @@ fn Model.note_message(edit self, id: Str, at: Moment, topic: Text?, now: Moment)
   times = @chats[id].asked + @chats[id].answered
   if times.all(time => time < at) { @chats[id].heard_at = now }
   if topic is some(name) { _ = @chats[id].named.push_unique((at, name)) }
-  @chats[id].timing = @topic(@chats[id].topic())
+  @chats[id].settings = @topic(@chats[id].topic())
   @chats[id].is_put_off = false
 }
 
@@ -258,7 +258,7 @@ fn Model.report(edit self, id: Str, at: Moment, is_reply: Bool) {
 pub fn Model.customer_writes(edit self, id: Str, at: Moment, topic: Text?, now: Moment) {
   if not @chats.has(id) {
     @chats[id] = Chat {
-      timing: Topic {},
+      settings: Topic {},
       heard_at: now,
       wait_posted_at: now,
       asked: [at],

@@ -36,7 +36,7 @@ pub ChatIndexes is store.Indexes<Text, Chat> {
     @due.add(chat.due_at())
 
     since = chat.rhythm.awaiting_since else return
-    rank = if chat.timing.urgent { 0 } else { 1 }
+    rank = if chat.settings.urgent { 0 } else { 1 }
     match chat.status {
       :returning(agent) => {
         @line.add((0, rank, since))
@@ -145,7 +145,7 @@ pub fn State.kept_room(self, agent_id: Str) -> Int {
 // The order of the line as the rules mean it, with no index. It leaves a tie open.
 pub spec fn goes_before(chat: Chat, other: Chat) -> Bool {
   if chat.stage() != other.stage() { return chat.stage() == :returning }
-  if chat.timing.urgent != other.timing.urgent { return chat.timing.urgent }
+  if chat.settings.urgent != other.settings.urgent { return chat.settings.urgent }
   chat.rhythm.awaiting_since is some(since)
     and other.rhythm.awaiting_since is some(later)
     and since < later
@@ -251,7 +251,7 @@ fn adds_transfer(before: State, after: State, id: Str, from: Str, to: Text?, now
 fn is_overdue(chat: Chat, now: Moment) -> Bool {
   :active(_, assigned_at) = chat.status else return false
   since = chat.rhythm.awaiting_since else return false
-  allowed = Duration.from_seconds(chat.timing.answer_within_seconds else return false)
+  allowed = Duration.from_seconds(chat.settings.answer_within_seconds else return false)
   left = allowed - chat.carry.on_timer
   assigned_at + left <= now and (chat.wait_heard_at else since) + left <= now
 }
@@ -408,7 +408,7 @@ pub State is saved_state.Stored {
         or chat.agent() != id  // The two rules above cover this.
         or agents.get(id)?.is_on_shift == false
         or (chat.stage() == :parked
-          and max(was.heard_at, chat.heard_at) + was.timing.park_after() <= tx.now)
+          and max(was.heard_at, chat.heard_at) + was.settings.park_after() <= tx.now)
     })
 
     kept_stays_active = tx.keeps_rule(

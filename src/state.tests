@@ -5,7 +5,7 @@ import ./refusal { Refusal }
 const now = Moment.epoch()
 
 fn new_chat() -> Chat {
-  Chat("general", topic.Timing { ..topic.unknown.timing, answer_within_seconds: 60 }, now, now)
+  Chat("general", topic.Settings { ..topic.unknown.settings, answer_within_seconds: 60 }, now, now)
 }
 
 fn active_chat(agent: Str) -> Chat {
@@ -88,7 +88,7 @@ expect rule_broken_by(state => state.chats.put("fresh", active_chat("ben")))
 test "a chat can't be replaced by one that has lost a customer's latest message or their wait" {
   at = each(now - 1s, now + 1s)
   expect rule_broken_by(
-    state => state.chats.put("fresh", Chat("general", topic.unknown.timing, at, now))
+    state => state.chats.put("fresh", Chat("general", topic.unknown.settings, at, now))
   ) == "a customer's message is never forgotten"
 }
 
@@ -149,7 +149,7 @@ test "a transfer can't change a chat's demand, its wait or its silence" {
   expect rule_broken_by(state => {
     transfer_quiet(edit state, transfer_of_quiet(to: "ben"))
     _ = state.chats.update("quiet", chat => match part {
-      "demand" => chat.set_timing(topic.Timing { ..chat.timing, work_seconds: 5 })
+      "demand" => chat.take_up(topic.Settings { ..chat.settings, work_seconds: 5 })
       "wait" => chat.hear_customer(now + 71s, now)
       else => chat.hear_agent(now + 2s, now + 2s)
     })

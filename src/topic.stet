@@ -1,27 +1,31 @@
 // What a chat's topic says about it.
 import json { Json }
+import server/store
 import ./attention { WorkSeconds }
 
 pub type SilenceSeconds = Int where 10 <= it <= 86_400
 pub type AnswerSeconds = Int where 10 <= it <= 86_400
 
 // Supervisors set these.
-pub data Timing is Json {
+pub data Settings is Json {
   work_seconds: WorkSeconds,
   park_after_seconds: SilenceSeconds,
   answer_within_seconds: AnswerSeconds? = none,  // Without it, no chat is passed on by itself.
   urgent: Bool = false,
 }
 
-pub fn Timing.park_after(self) -> Duration { Duration.from_seconds(@park_after_seconds) }
+pub fn Settings.park_after(self) -> Duration { Duration.from_seconds(@park_after_seconds) }
 
 pub type Percent = Int where 0 <= it <= 100
 
 // `return_percent` is how many of its parked customers came back while room was kept for them.
-pub data Topic { timing: Timing, return_percent: Percent }
+pub data Topic { settings: Settings, return_percent: Percent }
+
+// The settings were first saved under this name, when they were all about time.
+pub Topic is store.Row { settings as "timing" }
 
 pub const unknown = Topic {
-  timing: Timing { work_seconds: 30, park_after_seconds: 180 },
+  settings: Settings { work_seconds: 30, park_after_seconds: 180 },
   return_percent: 50,
 }
 

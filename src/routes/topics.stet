@@ -5,11 +5,11 @@ import server/verbs { Verbs }
 import ../access { Supervisor }
 import ../names { Name }
 import ../state { database }
-import ../topic { Timing, Topic }
+import ../topic { Settings, Topic }
 import ./views { Page, Paging }
 
 pub fn add_routes(edit router: http.Router<Text>) {
-  router.write("PUT /topics/:id", set_timing)
+  router.write("PUT /topics/:id", put)
   router.read("GET /topics", list)
 }
 
@@ -23,7 +23,7 @@ data TopicView is Json {
 }
 
 fn view_topic(id: Str, topic: Topic) -> TopicView {
-  Timing { work_seconds, park_after_seconds, answer_within_seconds, urgent } = topic.timing
+  Settings { work_seconds, park_after_seconds, answer_within_seconds, urgent } = topic.settings
   TopicView {
     id,
     work_seconds,
@@ -34,12 +34,12 @@ fn view_topic(id: Str, topic: Topic) -> TopicView {
   }
 }
 
-fn set_timing(caller: Supervisor, request: Request, id: Name, timing: Timing) -> Response {
+fn put(caller: Supervisor, request: Request, id: Name, settings: Settings) -> Response {
   database.write(request, caller.by, (state, _) => {
     claim identical(state.chats, old state.chats)
 
     var topic = state.topic(id)
-    topic.timing = timing
+    topic.settings = settings
     state.topics.put(id, topic)
     http.json_of(200, view_topic(id, topic))
   })

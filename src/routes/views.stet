@@ -28,7 +28,7 @@ pub fn view_chat(id: Str, chat: Chat) -> ChatView {
   ChatView {
     id,
     topic: chat.topic,
-    urgent: chat.timing.urgent,
+    urgent: chat.settings.urgent,
     status: chat.stage(),
     agent: chat.agent(),
     demand: chat.demand(),
