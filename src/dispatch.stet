@@ -69,7 +69,7 @@ pub fn hear(edit state: State, id: Str, message: Message, topic: Name?, now: Mom
 
   agent_id = chat.agent() else return
   if earlier.has_hold() and chat.is_in_line() {
-    learn(edit state, earlier.topic, has_returned: true)
+    learn(edit state, earlier.topic.name, has_returned: true)
 
     // The room was kept for this customer, so they're offered it before anyone else.
     _ = assign_if_room(edit state, id, agent_id, state.load(agent_id), now)
@@ -82,7 +82,7 @@ spec fn is_accepted(state: State, id: Str, message: Message) -> Bool {
   chat = state.chats.row(id) else return message.from == :customer and state.closed.row(id) is none
   message.from == :customer
     or chat.stage() is :active | :parked
-    or (chat.left_at is some(end) and message.at <= end)
+    or (chat.place.left_at is some(end) and message.at <= end)
 }
 
 // Whether the message counts toward its sender's latest time, and leaves the other side's alone.
@@ -119,11 +119,11 @@ fn correct_pause_if_late(edit chat: Chat, earlier: Chat, transcript: Transcript,
 }
 
 fn follow_topic(state: State, edit chat: Chat, topic: Name?, at: Moment) {
-  claim chat.settings.urgent == (state.topics.row(chat.topic)?.settings.urgent else false)
-  claim chat.status == (old chat).status and identical(chat.rhythm, (old chat).rhythm)
+  claim chat.settings.urgent == (state.topics.row(chat.topic.name)?.settings.urgent else false)
+  claim chat.place == (old chat).place and identical(chat.rhythm, (old chat).rhythm)
 
   if topic is some(name) { chat.name_topic(name, at) }
-  chat.take_up(state.topic(chat.topic).settings)
+  chat.take_up(state.topic(chat.topic.name).settings)
 }
 
 // A close may overtake the chat's first message, so an id that's never been seen is closed too.
@@ -134,7 +134,7 @@ pub fn close(edit state: State, id: Str, now: Moment) {
   state.closed.insert(id, now)
 
   chat = state.chats.get(id) else return
-  if chat.has_hold() { learn(edit state, chat.topic, has_returned: false) }
+  if chat.has_hold() { learn(edit state, chat.topic.name, has_returned: false) }
   state.chats.remove(id)
   state.transcripts.remove(id)
   state.ledgers.remove(id)
@@ -148,11 +148,11 @@ pub fn time_out(edit state: State, edit tx: Tx, id: Str, uptime: Duration) {
 
   // A silent chat is parked, and an unanswered one passed on, just when the chat system has had its
   // time to retry.
-  claim if (old state).chats.row(id) is some(was) and was.status is :active(agent, _) {
+  claim if (old state).chats.row(id) is some(was) and was.place.status is :active(agent, _) {
     has_had_time = uptime >= 60s or uptime >= was.settings.park_after()
     state.chats.row(id) is some(chat)
       and if not has_had_time {
-        chat.status == was.status
+        chat.place.status == was.place.status
       } else if was.rhythm.is_awaiting_reply() {
         chat.stage() == :returning
           and has_changed_hands(old state, state, id, none, :unanswered, tx.now)
@@ -164,8 +164,8 @@ pub fn time_out(edit state: State, edit tx: Tx, id: Str, uptime: Duration) {
   earlier = state.chats.get(id) else panic("a chat that's due is open")
   agent_id = earlier.agent() else panic("a chat that's due has an agent")
   var chat = earlier
-  if chat.has_hold() { learn(edit state, chat.topic, has_returned: false) }
-  chat.time_out(state.topic(chat.topic).return_percent, uptime, tx.now)
+  if chat.has_hold() { learn(edit state, chat.topic.name, has_returned: false) }
+  chat.time_out(state.topic(chat.topic.name).return_percent, uptime, tx.now)
   if chat.agent() is none {
     record_transfer(edit state, edit tx, id, to: none, cause: :unanswered)
   }
@@ -200,7 +200,7 @@ pub fn change_hands(edit state: State, edit tx: Tx, id: Str, to: Text?, cause: C
 
 spec fn can_change_hands(state: State, id: Str, to: Text?) -> Bool {
   chat = state.chats.row(id) else return false
-  :active(from, _) = chat.status else return false
+  :active(from, _) = chat.place.status else return false
   taker_id = to else return true
   taker = state.agents.row(taker_id) else return false
   taker_id != from
@@ -219,12 +219,12 @@ spec fn has_changed_hands(
   now: Moment,
 ) -> Bool {
   (some(was), some(chat)) = (before.chats.row(id), after.chats.row(id)) else return false
-  :active(from, _) = was.status else return false
+  :active(from, _) = was.place.status else return false
   status: Status = if to is some(taker) { :active(taker, now) } else { :passed_on(from, now) }
-  chat.status == status
-    and chat.differs_only_in_status(was)
-    and chat.carry == Carry()
-    and chat.left_at == (if chat.is_in_line() { some(now) } else { none })
+  chat.place.status == status
+    and chat.differs_only_in_place(was)
+    and chat.place.carry == Carry()
+    and chat.place.left_at == (if chat.is_in_line() { some(now) } else { none })
     and identical(after.delays, before.delays)
     and any key: Text {
       before.transfers.row(key) is none
@@ -237,7 +237,7 @@ spec fn has_changed_hands(
 // This comes just before the chat's row is changed.
 fn record_transfer(edit state: State, edit tx: Tx, id: Str, to: Text?, cause: Cause) {
   chat = state.chats.get(id) else panic("a chat that changes hands is open")
-  :active(from, _) = chat.status else panic("only an active chat changes hands")
+  :active(from, _) = chat.place.status else panic("only an active chat changes hands")
   waited = chat.waited(until: tx.now)
   transfer = Transfer { at: tx.now, chat: id, from, to, cause, load: state.load(from), waited }
   state.transfers.insert(tx.new_id(), transfer)
@@ -324,7 +324,7 @@ pub fn ask_for_next(edit state: State, edit tx: Tx, agent_id: Str) -> Answer {
   claim succeeds == ((old state).agents.row(agent_id) is not none)
   claim if succeeds and result is :assigned(id) {
     is_offered(old state, id, agent_id, tx.now)
-      and state.chats.row(id)?.status == :active(agent_id, tx.now)
+      and state.chats.row(id)?.place.status == :active(agent_id, tx.now)
   }
 
   claim if succeeds and result is :refused(refusal) and refusal.front is some(front) {
@@ -358,7 +358,7 @@ pub fn ask_for_next(edit state: State, edit tx: Tx, agent_id: Str) -> Answer {
 }
 
 spec fn has_just_left(chat: Chat, agent_id: Str, now: Moment) -> Bool {
-  chat.status is :passed_on(from, at) and from == agent_id and now < at + 120s
+  chat.place.status is :passed_on(from, at) and from == agent_id and now < at + 120s
 }
 
 // Whether the chat is in line, this agent may have it, and nobody there has a better claim, but for
@@ -515,9 +515,9 @@ spec fn overtakes_only_heavier(before: State, after: State, agent_id: Str) -> Bo
   every served_id: Text, left_id: Text {
     if before.chats.row(served_id) is some(served)
         and before.chats.row(left_id) is some(left)
-        and served.status == :returning(agent_id)
+        and served.place.status == :returning(agent_id)
         and after.chats.row(served_id)?.stage() == :active
-        and after.chats.row(left_id)?.status == :returning(agent_id)
+        and after.chats.row(left_id)?.place.status == :returning(agent_id)
         and goes_before(left, served) {
       served.demand() < left.demand()
     }
@@ -534,7 +534,7 @@ spec fn keeps_other_loads(before: State, after: State, agent_id: Str) -> Bool {
 spec fn is_handed_back(before: State, after: State, agent_id: Str, now: Moment) -> Bool {
   after.chats.has_same_origin(before.chats) and every id: Text {
     identical(after.chats.row(id), before.chats.row(id))
-      or (before.chats.row(id)?.status == :returning(agent_id)
+      or (before.chats.row(id)?.place.status == :returning(agent_id)
         and is_assigned(before.chats.row(id), after.chats.row(id), agent_id, now))
   }
 }
@@ -542,9 +542,9 @@ spec fn is_handed_back(before: State, after: State, agent_id: Str, now: Moment) 
 spec fn is_assigned(before: Chat?, after: Chat?, agent_id: Str, now: Moment) -> Bool {
   (some(was), some(chat)) = (before, after) else return false
   was.is_in_line()
-    and chat.status == :active(agent_id, now)
-    and chat.differs_only_in_status(was)
-    and chat.carry == if was.agent() == agent_id { was.carry } else { Carry() }
+    and chat.place.status == :active(agent_id, now)
+    and chat.differs_only_in_place(was)
+    and chat.place.carry == if was.agent() == agent_id { was.place.carry } else { Carry() }
 }
 
 // This is the only place where a chat in line is given to an agent.

@@ -198,7 +198,7 @@ fn Center.has_just_left(self, id: Str, agent: Str) -> Bool {
 }
 
 fn Center.load(self, agent: Str) -> Int {
-  @state.chats.all().values().sum(chat => match chat.status {
+  @state.chats.all().values().sum(chat => match chat.place.status {
     :active(owner, _) if owner == agent => Int(chat.demand())
     :parked(owner, some(hold)) if owner == agent => hold.points
     else => 0
@@ -220,19 +220,19 @@ fn Center.check_change(edit self, before: State) {
   is_anyone_returning = @state.chats.all().values().any(chat => chat.stage() == :returning)
   for id, asked_at in @asked_at {
     (earlier, chat) = (before.chats.get(id), @state.chat(id))
-    match chat.status {
+    match chat.place.status {
       :new => expect earlier?.agent() is none
       :parked(_, _) => expect @answered_at.get(id) is some(at) and at > asked_at
       :returning(agent) => expect not @fits(agent, chat.demand())
       :passed_on(_, _) => {
         is_answered = @answered_at.get(id) is some(at) and at > asked_at
         expect chat.stage() == if is_answered { :parked } else { :returning }
-        if earlier?.status is some(:active(_, _)) {
+        if earlier?.place.status is some(:active(_, _)) {
           expect @state.transfers.size() == before.transfers.size() + 1
           continue
         }
       }
-      :active(agent, _) => if earlier?.status != chat.status {
+      :active(agent, _) => if earlier?.place.status != chat.place.status {
         expect @fits(agent, 0)
         expect earlier?.stage() != :new or not is_anyone_returning
         if earlier?.agent() is some(first) {
@@ -252,7 +252,7 @@ fn Center.compare_with_model(self) {
   for id, plain in @model.chats {
     chat = @state.chat(id)
     expect (id, chat.stage().name, chat.agent()) == (id, plain.stage.name, plain.agent)
-    expect chat.topic == plain.topic() and chat.demand() == plain.demand()
+    expect chat.topic.name == plain.topic() and chat.demand() == plain.demand()
     expect chat.settings.urgent == plain.settings.is_urgent
     expect chat.rhythm.awaiting_since == plain.awaiting_since()
     if plain.stage == :active and plain.due_at() is some(up_at) and plain.is_put_off {
@@ -689,8 +689,8 @@ test "posting a message again never changes its chat's topic" (
       }
 
       // The first is the new message, and the rest are repeats.
-      if topic is none { topic = center.state.chat(id).topic }
-      expect center.state.chat(id).topic == topic
+      if topic is none { topic = center.state.chat(id).topic.name }
+      expect center.state.chat(id).topic.name == topic
     }
 
     center.compare_with_model()

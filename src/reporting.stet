@@ -18,7 +18,7 @@ pub fn record_delays(
   claim keeps_replies(old state, state)
   claim chat.stage() == :active or identical(state.delays, old state.delays)
 
-  :active(agent_id, assigned_at) = chat.status else return
+  :active(agent_id, assigned_at) = chat.place.status else return
   saved = state.ledgers.get(id)
   var ledger = match saved {
     some(current) if current.is_for(agent_id, assigned_at) => current
@@ -49,7 +49,7 @@ fn file(edit state: State, edit ledger: Ledger, agent_id: Str, wait: Wait) {
   claim keeps_replies(old state, state)
 
   desk = state.desk(agent_id)
-  active_chats = desk.count(((_, chat)) => chat.status is :active(_, _))
+  active_chats = desk.count(((_, chat)) => chat.place.status is :active(_, _))
   filing = Filing(wait.replied_at, total_weight(desk), active_chats)
   ledger.file(wait, filing)
   for whose in [agent_id, delays.everyone] { add(edit state, filing.key(whose), wait.delay) }

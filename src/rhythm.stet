@@ -123,6 +123,10 @@ pub fn Rhythm.hear_agent(edit self, at: Moment) {
   @awaiting_since = if at > @customer_at { none } else { @follow_ups.first() else @customer_at }
 }
 
+pub spec fn Rhythm.differs_only_in_pause(self, other: Rhythm) -> Bool {
+  identical(self, Rhythm { ..other, pause: @pause })
+}
+
 pub fn Rhythm.correct_pause(edit self, pause: Pause) { @pause = pause }
 
 // Moves the estimate a third of the way to the latest gap.

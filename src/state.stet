@@ -37,7 +37,7 @@ pub ChatIndexes is store.Indexes<Text, Chat> {
 
     since = chat.rhythm.awaiting_since else return
     rank = if chat.settings.urgent { 0 } else { 1 }
-    match chat.status {
+    match chat.place.status {
       :returning(agent) => {
         @line.add((0, rank, since))
         @returning_to.add((agent, rank, since))
@@ -105,7 +105,7 @@ pub fn State.topic(self, id: Str) -> Topic { @topics.get(id) else topic.unknown 
 // What a chat adds to an agent's load: its demand while it's active with them, and the room that
 // they keep for it while it's parked.
 pub spec fn share(chat: Chat, agent_id: Str) -> Int {
-  match chat.status {
+  match chat.place.status {
     :active(agent, _) if agent == agent_id => chat.demand()
     :parked(agent, some(hold)) if agent == agent_id => hold.points
     else => 0
@@ -153,9 +153,9 @@ pub spec fn goes_before(chat: Chat, other: Chat) -> Bool {
 
 // The agent's earlier customers who are in line, in its order.
 pub fn State.returning_to(self, agent_id: Str) -> List<Text> {
-  claim every id in result { @chats.row(id)?.status == :returning(agent_id) }
+  claim every id in result { @chats.row(id)?.place.status == :returning(agent_id) }
   claim every id: Text {
-    if @chats.row(id)?.status == :returning(agent_id) { result.has(id) }
+    if @chats.row(id)?.place.status == :returning(agent_id) { result.has(id) }
   }
 
   claim every later in 0..result.size {
@@ -178,7 +178,7 @@ fn State.is_anyone_returning(self) -> Bool {
 // Whether this is a returning customer who would fit their earlier agent.
 pub spec fn State.waits_despite_room(self, id: Str) -> Bool {
   chat = @chats.row(id) else return false
-  :returning(agent_id) = chat.status else return false
+  :returning(agent_id) = chat.place.status else return false
   agent = @agents.row(agent_id) else return false
   agent.is_on_shift and @true_load(agent_id) + chat.demand() <= agent.limit
 }
@@ -249,11 +249,11 @@ fn adds_transfer(before: State, after: State, id: Str, from: Str, to: Text?, now
 
 // Whether the customer has awaited a reply from this agent for as long as their topic allows.
 fn is_overdue(chat: Chat, now: Moment) -> Bool {
-  :active(_, assigned_at) = chat.status else return false
+  :active(_, assigned_at) = chat.place.status else return false
   since = chat.rhythm.awaiting_since else return false
   allowed = Duration.from_seconds(chat.settings.answer_within_seconds else return false)
-  left = allowed - chat.carry.on_timer
-  assigned_at + left <= now and (chat.wait_heard_at else since) + left <= now
+  left = allowed - chat.place.carry.on_timer
+  assigned_at + left <= now and (chat.clocks.wait_heard_at else since) + left <= now
 }
 
 pub State is saved_state.Stored {
@@ -324,7 +324,7 @@ pub State is saved_state.Stored {
 
     within_limit = chats.all_new_values(
       before.chats,
-      chat => chat.status,
+      chat => chat.place.status,
       status => {
         :active(id, _) = status else return true
         agents.get(id) is some(agent) and agent.is_on_shift and after.load(id) <= agent.limit
@@ -336,7 +336,7 @@ pub State is saved_state.Stored {
     proved require kept_within_limit
 
     place_is_kept = chats.all_changes(before.chats, (_, old_chat, chat) => {
-      chat?.status != :new or old_chat is none or old_chat?.status == :new
+      chat?.place.status != :new or old_chat is none or old_chat?.place.status == :new
     })
 
     kept_place_is_kept =
@@ -356,7 +356,7 @@ pub State is saved_state.Stored {
       chat = new_chat else return true
       chat.agent() == old_chat?.agent()
         or (chat.stage() == :active and old_chat?.is_in_line() == true)
-        or (old_chat?.status is some(:active(from, _))
+        or (old_chat?.place.status is some(:active(from, _))
           and adds_transfer(before, after, id, from, chat.agent(), tx.now))
     })
 
@@ -369,7 +369,7 @@ pub State is saved_state.Stored {
       if was.stage() != :active or chat.agent() == was.agent() { return true }
       chat.demand() == was.demand()
         and chat.rhythm.awaiting_since == was.rhythm.awaiting_since
-        and chat.heard_at == was.heard_at
+        and chat.clocks.heard_at == was.clocks.heard_at
     })
 
     kept_rest_is_kept =
@@ -389,10 +389,10 @@ pub State is saved_state.Stored {
     // Until the chat has another agent, it remembers whom it left, and when.
     not_given_back = chats.all_changes(before.chats, (_, old_chat, new_chat) => {
       (some(was), some(chat)) = (old_chat, new_chat) else return true
-      match (was.status, chat.status) {
+      match (was.place.status, chat.place.status) {
         (:active(agent, _), :passed_on(from, at)) => from == agent and at == tx.now
         (:passed_on(from, at), :active(agent, _)) => agent != from or at + 120s <= tx.now
-        (:passed_on(_, _), _) | (_, :passed_on(_, _)) => chat.status == was.status
+        (:passed_on(_, _), _) | (_, :passed_on(_, _)) => chat.place.status == was.place.status
         else => true
       }
     })
@@ -403,12 +403,12 @@ pub State is saved_state.Stored {
 
     stays_active = chats.all_changes(before.chats, (_, old_chat, new_chat) => {
       (some(was), some(chat)) = (old_chat, new_chat) else return true
-      :active(id, _) = was.status else return true
-      chat.status == was.status
+      :active(id, _) = was.place.status else return true
+      chat.place.status == was.place.status
         or chat.agent() != id  // The two rules above cover this.
         or agents.get(id)?.is_on_shift == false
         or (chat.stage() == :parked
-          and max(was.heard_at, chat.heard_at) + was.settings.park_after() <= tx.now)
+          and max(was.clocks.heard_at, chat.clocks.heard_at) + was.settings.park_after() <= tx.now)
     })
 
     kept_stays_active = tx.keeps_rule(

@@ -32,7 +32,7 @@ pub proof fn frees_only_its_agent(before: State, after: State, id: Str) {
   require if after.chats.row(id) is some(chat) {
     chat.agent() is none
       or chat.agent() == before.chats.row(id)?.agent()
-      or (chat.status is :active(to, _) and after.agents.row(to) is not none)
+      or (chat.place.status is :active(to, _) and after.agents.row(to) is not none)
   }
 
   claim if before.is_settled() { after.is_settled_but_for(before.chats.row(id)?.agent()) }

@@ -27,7 +27,7 @@ pub data ChatView is Json {
 pub fn view_chat(id: Str, chat: Chat) -> ChatView {
   ChatView {
     id,
-    topic: chat.topic,
+    topic: chat.topic.name,
     urgent: chat.settings.urgent,
     status: chat.stage(),
     agent: chat.agent(),
