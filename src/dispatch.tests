@@ -1,10 +1,24 @@
 // Generated days at a small center. After each step, the spec's rules are checked by looking at
 // every chat, without the indexes that the dispatcher and `State.rules` share. The whole center is
 // also compared with model.tests, which works out demand, kept room and due times for itself.
+import error
 import random
+import server/saved_state
+import ./agent { Agent }
+import ./attention { Limit }
 import ./delays { Tally }
+import ./dispatch/asking { ask_for_next }
+import ./dispatch/closing { close }
+import ./dispatch/messages { hear }
+import ./dispatch/shifts { set_limit, set_shift }
+import ./dispatch/timer { time_out }
+import ./dispatch/transferring { change_hands }
+import ./message { Message }
 import ./model { Model }
+import ./names { Name }
+import ./state { State }
 import ./topic { Settings, Topic }
+import ./transfer { Transfer }
 
 const team: List<Text> = ["ana", "ben"]
 const topics: List<Name> = ["light", "usual", "heavy", "general"]

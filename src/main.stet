@@ -11,7 +11,11 @@ import server/saved_state
 import server/saved_state_disk
 import ./access
 import ./chat
-import ./dispatch
+import ./dispatch/asking
+import ./dispatch/assigning
+import ./dispatch/closing
+import ./dispatch/timer
+import ./dispatch/transferring
 import ./rhythm
 import ./routes/agents
 import ./routes/chats
@@ -20,17 +24,17 @@ import ./routes/reports
 import ./routes/topics
 import ./state { database }
 
-claim never uses chat.Chat.assign except [dispatch.assign_if_room]
-claim never uses chat.Chat.transfer except [dispatch.change_hands, dispatch.time_out]
-claim never uses chat.Chat.time_out except [dispatch.time_out]
+claim never uses chat.Chat.assign except [assigning.assign_if_room]
+claim never uses chat.Chat.transfer except [transferring.change_hands, timer.time_out]
+claim never uses chat.Chat.time_out except [timer.time_out]
 
 // Only a posted message counts as a reply.
 claim never uses rhythm.Rhythm.hear_agent except [chats.post_message]
 
 // No timer or other route closes or transfers a chat, or asks for work on an agent's behalf.
-claim never uses dispatch.close except [chats.close]
-claim never uses dispatch.change_hands except [chats.transfer]
-claim never uses dispatch.ask_for_next except [agents.ask_for_next]
+claim never uses closing.close except [chats.close]
+claim never uses transferring.change_hands except [chats.transfer]
+claim never uses asking.ask_for_next except [agents.ask_for_next]
 
 fn add_routes(edit router: http.Router<Text>) {
   agents.add_routes(edit router)
@@ -45,7 +49,7 @@ fn add_routes(edit router: http.Router<Text>) {
     jobs.when_due(
       database,
       state => state.chats.times(it => it.due),
-      (state, tx, id) => dispatch.time_out(edit state, edit tx, id, Clock.monotonic() - started),
+      (state, tx, id) => timer.time_out(edit state, edit tx, id, Clock.monotonic() - started),
     )
   })
 }

@@ -102,6 +102,13 @@ pub fn State.agent(self, id: Str) -> Agent { error.found(@agents.get(id)) }
 
 pub fn State.topic(self, id: Str) -> Topic { @topics.get(id) else topic.unknown }
 
+// Notes whether a parked customer came back while room was kept for them.
+pub fn State.learn(edit self, topic_id: Str, has_returned: Bool) {
+  var topic = @topic(topic_id)
+  topic.learn(has_returned)
+  @topics.put(topic_id, topic)
+}
+
 // What a chat adds to an agent's load: its demand while it's active with them, and the room that
 // they keep for it while it's parked.
 pub spec fn share(chat: Chat, agent_id: Str) -> Int {

@@ -1,4 +1,4 @@
-// Facts about loads, for the proofs in state.stet and dispatch.stet.
+// Facts about loads, for the proofs in state.stet and dispatch/.
 part of state
 
 spec fn has_distinct_ids(rows: [(Text, Chat)]) -> Bool {

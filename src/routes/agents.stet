@@ -9,7 +9,8 @@ import server/verbs { Verbs }
 import ../access { Overseer, Supervisor, ThatAgent, ThatAgentOrOverseer }
 import ../agent { Agent }
 import ../attention { Limit }
-import ../dispatch
+import ../dispatch/asking
+import ../dispatch/shifts
 import ../names { Name }
 import ../state { State, database }
 import ./views { ChatView, Page, Paging, RefusalView, view_chat, view_refusal }
@@ -82,7 +83,7 @@ AnswerView is Json { tag = :member("outcome") }
 // A refusal is a 200 too, since a 4xx would discard its entry in the log.
 fn ask_for_next(caller: ThatAgent, request: Request, id: Name) -> Response {
   database.write(request, caller.by, (state, tx) => {
-    answer: AnswerView = match dispatch.ask_for_next(edit state, edit tx, id) {
+    answer: AnswerView = match asking.ask_for_next(edit state, edit tx, id) {
       :assigned(chat_id) => :assigned(view_chat(chat_id, state.chat(chat_id)))
       :refused(refusal) => :refused(view_refusal(refusal))
     }
@@ -104,7 +105,7 @@ fn set_shift(caller: ThatAgentOrOverseer, request: Request, id: Name, new: NewSh
       fail error.conflict("the agent's key was revoked", code: "no_key")
     }
 
-    dispatch.set_shift(edit state, id, new.on_shift, tx.now)
+    shifts.set_shift(edit state, id, new.on_shift, tx.now)
     http.json_of(200, view_agent(state, id))
   })
 }
@@ -113,7 +114,7 @@ data NewLimit is Json { limit: Limit }
 
 fn set_limit(caller: Supervisor, request: Request, id: Name, new: NewLimit) -> Response {
   database.write(request, caller.by, (state, tx) => {
-    dispatch.set_limit(edit state, id, new.limit, tx.now)
+    shifts.set_limit(edit state, id, new.limit, tx.now)
     http.json_of(200, view_agent(state, id))
   })
 }
@@ -132,7 +133,7 @@ fn revoke_key(caller: Supervisor, request: Request, id: Name) -> Response {
   database.write(request, caller.by, (state, tx) => {
     tx.allow_when_full()
     state.agents.put(id, Agent { ..state.agent(id), key_hash: none })
-    dispatch.set_shift(edit state, id, is_on_shift: false, now: tx.now)
+    shifts.set_shift(edit state, id, is_on_shift: false, now: tx.now)
     http.empty(204)
   })
 }

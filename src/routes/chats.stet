@@ -6,7 +6,9 @@ import server/http { Request, Response }
 import server/rules
 import server/verbs { Verbs }
 import ../access { AgentOrSupervisor, ChatSystem, Overseer }
-import ../dispatch { is_recorded }
+import ../dispatch/closing
+import ../dispatch/messages { is_recorded }
+import ../dispatch/transferring
 import ../message { Message, Sender }
 import ../names { Name }
 import ../state { database }
@@ -48,7 +50,7 @@ fn post_message(caller: ChatSystem, request: Request, id: Name, posted: PostedMe
 
     message = Message { at: posted.at, from: posted.from }
     topic = if posted.topic is some(text) { Name.of(text) } else { none }
-    dispatch.hear(edit state, id, message, topic, tx.now)
+    messages.hear(edit state, id, message, topic, tx.now)
     http.json_of(200, view_chat(id, state.chat(id)))
   })
 }
@@ -57,7 +59,7 @@ fn close(caller: ChatSystem, request: Request, id: Name) -> Response {
   database.write(request, without_key(caller), (state, tx) => {
     claim succeeds and state.closed.row(id) is not none
 
-    dispatch.close(edit state, id, tx.now)
+    closing.close(edit state, id, tx.now)
     http.empty(204)
   })
 }
@@ -74,7 +76,7 @@ fn transfer(
   to = if body.bytes.is_empty() { none } else { handover.read().to }
   database.write(request, caller.by, (state, tx) => {
     cause = caller.permit_transfer(from: state.chat(id).active_agent())
-    dispatch.change_hands(edit state, edit tx, id, to, cause)
+    transferring.change_hands(edit state, edit tx, id, to, cause)
     http.json_of(200, view_chat(id, state.chat(id)))
   })
 }

@@ -1,14 +1,14 @@
 // What a message does to the report of reply delays.
-import ./chat { Chat }
-import ./delays { Filing, Tally, Wait, length_in, length_key }
-import ./ledger { Correction, Ledger }
-import ./message { Message }
-import ./state { State, total_weight }
-import ./transcript { Transcript }
+import ../chat { Chat }
+import ../delays { Filing, Tally, Wait, length_in, length_key }
+import ../ledger { Correction, Ledger }
+import ../message { Message }
+import ../state { State, total_weight }
+import ../transcript { Transcript }
 
 // Adds the delay of a reply to a waiting customer, or else mends what a late message shows to be
 // wrong. It goes by the chat, its transcript and the agent's load as the message found them.
-pub fn record_delays(
+internal fn record_delays(
   edit state: State,
   id: Str,
   chat: Chat,
@@ -37,7 +37,7 @@ pub fn record_delays(
 }
 
 // Whether each tally still has as many replies.
-pub spec fn keeps_replies(before: State, after: State) -> Bool {
+internal spec fn keeps_replies(before: State, after: State) -> Bool {
   after.delays.has_same_origin(before.delays) and every key: delays.Key {
     if before.delays.row(key) is some(was) {
       after.delays.row(key) is some(tally) and tally.replies >= was.replies
