@@ -21,6 +21,12 @@ pub AgentIndexes is store.Indexes<Text, Agent> {
   }
 }
 
+// The lower rank goes first. A caller's cursor for the line holds these, so keep their values.
+const returning_rank = 0
+const new_rank = 1
+const urgent_rank = 0
+const ordinary_rank = 1
+
 pub data ChatIndexes {
   // The customers who need an agent, in the order that they get one: returning before new, then
   // urgent before ordinary, and then by their wait.
@@ -36,14 +42,14 @@ pub ChatIndexes is store.Indexes<Text, Chat> {
     @due.add(chat.due_at())
 
     since = chat.rhythm.awaiting_since else return
-    rank = if chat.settings.urgent { 0 } else { 1 }
+    urgency = if chat.settings.urgent { urgent_rank } else { ordinary_rank }
     match chat.place.status {
       :returning(agent) => {
-        @line.add((0, rank, since))
-        @returning_to.add((agent, rank, since))
+        @line.add((returning_rank, urgency, since))
+        @returning_to.add((agent, urgency, since))
       }
-      :passed_on(_, _) => @line.add((0, rank, since))
-      :new => @line.add((1, rank, since))
+      :passed_on(_, _) => @line.add((returning_rank, urgency, since))
+      :new => @line.add((new_rank, urgency, since))
       :active(_, _) | :parked(_, _) => {}
     }
   }
@@ -176,10 +182,29 @@ pub fn State.returning_to(self, agent_id: Str) -> List<Text> {
   @chats.all_by(it => it.returning_to).under(agent_id).keys()
 }
 
+// The first `count` returning customers, in the order of the line.
+pub fn State.first_returning(self, count: Size) -> List<(Text, Chat)> {
+  claim every row in result {
+    identical(@chats.row(row.0), some(row.1)) and row.1.stage() == :returning
+  }
+
+  claim every id: Text {
+    if @chats.row(id) is some(chat) and chat.stage() == :returning {
+      (result.size >= count or any row in result { row.0 == id }) and every at in 0..result.size {
+        if goes_before(chat, result[at].1) {
+          any earlier in 0..at { result[earlier].0 == id }
+        }
+      }
+    }
+  }
+
+  @chats.all_by(it => it.line).under(returning_rank).limit(count).to_list()
+}
+
 fn State.is_anyone_returning(self) -> Bool {
   claim result == any id: Text { @chats.row(id)?.stage() == :returning }
 
-  not @chats.all_by(it => it.line).under(0).limit(1).keys().is_empty()
+  not @chats.all_by(it => it.line).under(returning_rank).limit(1).keys().is_empty()
 }
 
 // Whether this is a returning customer who would fit their earlier agent.

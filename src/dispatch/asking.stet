@@ -126,29 +126,10 @@ fn first_returning_for(state: State, agent_id: Str, now: Moment) -> (Text, Chat)
   // A proof knows the order of a list and not of a walk, so this reads ever longer lists.
   var count: Size = 2
   loop {
-    returning = first_returning(state, count)
+    returning = state.first_returning(count)
     found = returning.find_where(((_, chat)) => not chat.is_withheld_from(agent_id, now))
     if found is some(at) { return returning[at] }
     if returning.size < count { return none }
     count *= 2
   }
-}
-
-// The first `count` returning customers, in the order of the line.
-fn first_returning(state: State, count: Size) -> List<(Text, Chat)> {
-  claim every row in result {
-    identical(state.chats.row(row.0), some(row.1)) and row.1.stage() == :returning
-  }
-
-  claim every id: Text {
-    if state.chats.row(id) is some(chat) and chat.stage() == :returning {
-      (result.size >= count or any row in result { row.0 == id }) and every at in 0..result.size {
-        if goes_before(chat, result[at].1) {
-          any earlier in 0..at { result[earlier].0 == id }
-        }
-      }
-    }
-  }
-
-  state.chats.all_by(it => it.line).under(0).limit(count).to_list()
 }
