@@ -12,10 +12,6 @@ pub type Answer = assigned(chat: Text) | refused(Refusal)
 // exception is a chat that has just left this agent.
 pub fn ask_for_next(edit state: State, edit tx: Tx, agent_id: Str) -> Answer {
   claim if succeeds and (old state).is_settled() { state.is_settled() }
-  claim if succeeds and result is :assigned(id) and (old state).chats.row(id)?.stage() == :new {
-    every other: Text { (old state).chats.row(other)?.stage() != :returning }
-  }
-
   claim succeeds == ((old state).agents.row(agent_id) is not none)
   claim if succeeds and result is :assigned(id) {
     is_offered(old state, id, agent_id, tx.now)
@@ -66,6 +62,12 @@ spec fn is_offered(state: State, id: Str, agent_id: Str, now: Moment) -> Bool {
       has_just_left(chat, agent_id, now) and first.stage() == :returning
     }
   }
+}
+
+// So `ask_for_next` never serves a new customer while a returning one waits.
+pub proof fn new_customers_are_offered_last(state: State, id: Str, agent_id: Str, now: Moment) {
+  require is_offered(state, id, agent_id, now) and state.chats.row(id)?.stage() == :new
+  claim every other: Text { state.chats.row(other)?.stage() != :returning }
 }
 
 // Whether every returning customer has just left this agent, and this is the first of them.
