@@ -1,5 +1,5 @@
 // The stored data, and the rules that every change to it has to follow.
-part state_lemmas
+part state_lemmas, state_rules
 
 import error
 import server/saved_state { Tx }
@@ -201,12 +201,6 @@ pub fn State.first_returning(self, count: Size) -> List<(Text, Chat)> {
   @chats.all_by(it => it.line).under(returning_rank).limit(count).to_list()
 }
 
-fn State.is_anyone_returning(self) -> Bool {
-  claim result == any id: Text { @chats.row(id)?.stage() == :returning }
-
-  not @chats.all_by(it => it.line).under(returning_rank).limit(1).keys().is_empty()
-}
-
 // Whether this is a returning customer who would fit their earlier agent.
 pub spec fn State.waits_despite_room(self, id: Str) -> Bool {
   chat = @chats.row(id) else return false
@@ -229,34 +223,6 @@ pub spec fn State.is_settled_but_for(self, freed: Text?) -> Bool {
 
 pub proof fn new_state_is_settled() { claim State {}.is_settled() }
 
-// Whether one of the agent's earlier customers is in line, though the agent has room for them.
-fn State.keeps_someone_waiting(self, agent_id: Str) -> Bool {
-  claim if result { not @is_settled() }
-
-  agent = @agents.get(agent_id) else return false
-  returning = @returning_to(agent_id)
-  if returning.is_empty() { return false }
-
-  load = @load(agent_id)
-  returning.any(id => @chats.get(id) is some(chat) and agent.has_room(load, chat.demand()))
-}
-
-// Each is listed once, since the end of a shift can move a hundred of one agent's chats.
-fn agents_affected(before: State, after: State) -> Set<Text> {
-  var ids = Set<Text>()
-  _ = after.agents.all_changes(before.agents, (id, _, _) => {
-    ids.add(id)
-    true
-  })
-
-  _ = after.chats.all_changes(before.chats, (_, old_chat, _) => {
-    if old_chat?.agent() is some(id) { ids.add(id) }
-    true
-  })
-
-  ids
-}
-
 fn moves_between(before: State, after: State, now: Moment) -> List<Move> {
   var moves = List<Move>()
   _ = after.chats.all_changes(before.chats, (id, old_chat, chat) => {
@@ -271,23 +237,6 @@ fn moves_between(before: State, after: State, now: Moment) -> List<Move> {
   moves
 }
 
-// Whether the change adds a record that this chat has just left one agent, for `to` or for nobody.
-fn adds_transfer(before: State, after: State, id: Str, from: Str, to: Text?, now: Moment) -> Bool {
-  not after.transfers.all_changes(before.transfers, (_, _, row) => {
-    added = row else return true
-    not (added.chat == id and added.from == from and added.to == to and added.at == now)
-  })
-}
-
-// Whether the customer has awaited a reply from this agent for as long as their topic allows.
-fn is_overdue(chat: Chat, now: Moment) -> Bool {
-  :active(_, assigned_at) = chat.place.status else return false
-  since = chat.rhythm.awaiting_since else return false
-  allowed = Duration.from_seconds(chat.settings.answer_within_seconds else return false)
-  left = allowed - chat.place.carry.on_timer
-  assigned_at + left <= now and (chat.clocks.wait_heard_at else since) + left <= now
-}
-
 pub State is saved_state.Stored {
   fn check_caller(self, user: saved_state.AppUser, _now: Moment) {
     hash = user.key_hash else return
@@ -299,180 +248,89 @@ pub State is saved_state.Stored {
     for move in moves_between(before, after, tx.now) { after.moves.insert(tx.new_id(), move) }
   }
 
+  // Each rule's test is in state_rules.stet, in this order.
   fn rules(before: State, after: State, edit tx: Tx) {
+    // A new table has to be listed here, which is the time to ask what rules it needs.
     State {
-      agents,
-      chats,
+      agents: _,
+      chats: _,
       topics: _,
       transcripts: _,
       ledgers: _,
-      closed,
-      moves,
-      refusals,
-      transfers,
-      delays: tallies,
+      closed: _,
+      moves: _,
+      refusals: _,
+      transfers: _,
+      delays: _,
       shorter_delays: _,
     } = after
 
-    agents_stay = agents.all_changes(before.agents, (_, _, agent) => agent is not none)
-    kept_agents_stay = tx.keeps_rule("an agent's record is never removed", agents_stay)
-    proved require kept_agents_stay
-
-    chats_stay =
-      chats.all_changes(before.chats, (id, _, chat) => chat is not none or closed.has(id))
-    kept_chats_stay = tx.keeps_rule("a chat stays until it's closed", chats_stay)
-    proved require kept_chats_stay
-
-    stays_closed = chats.all_changes(before.chats, (id, old_chat, _) => {
-      old_chat is not none or not closed.has(id)
-    })
-
-    kept_stays_closed = tx.keeps_rule("a closed chat is never opened again", stays_closed)
-    proved require kept_stays_closed
-
-    closing_ends = closed.all_changes(before.closed, (id, _, _) => not chats.has(id))
-    kept_closing_ends = tx.keeps_rule("a chat that's closed doesn't stay open", closing_ends)
-    proved require kept_closing_ends
-
-    history_stays = closed.all_old_rows(before.closed, _ => false)
-      and moves.all_old_rows(before.moves, _ => false)
-      and transfers.all_old_rows(before.transfers, _ => false)
-      and tallies.all_changes(before.delays, (_, was, tally) => {
-        tally is some(kept) and kept.replies >= (was?.replies else kept.replies)
-      })
-      and refusals.all_changes(before.refusals, (_, was, logged) => {
-        was is none or (logged?.agent == was?.agent and logged?.refusal == was?.refusal)
-      })
-
-    kept_history_stays = tx.keeps_rule("history is kept for good", history_stays)
-    proved require kept_history_stays
-
-    needs_key = agents.all_changes(before.agents, (_, was, agent) => {
-      agent?.works_without_key() != true or was?.works_without_key() == true
-    })
-
-    kept_needs_key = tx.keeps_rule("an agent with no key is off shift", needs_key)
-    proved require kept_needs_key
-
-    within_limit = chats.all_new_values(
-      before.chats,
-      chat => chat.place.status,
-      status => {
-        :active(id, _) = status else return true
-        agents.get(id) is some(agent) and agent.is_on_shift and after.load(id) <= agent.limit
-      },
+    // Nothing is lost.
+    var kept = tx.keeps_rule("an agent's record is never removed", agents_stay(before, after))
+    proved require kept
+    kept = tx.keeps_rule("a chat stays until it's closed", chats_stay(before, after))
+    proved require kept
+    kept = tx.keeps_rule("a closed chat is never opened again", closed_stays_closed(before, after))
+    proved require kept
+    kept = tx.keeps_rule("a chat that's closed doesn't stay open", closing_ends_chat(before, after))
+    proved require kept
+    kept = tx.keeps_rule("history is kept for good", history_stays(before, after))
+    proved require kept
+    kept = tx.keeps_rule(
+      "a customer who has had an agent is never new again",
+      nobody_is_new_again(before, after),
     )
+    proved require kept
+    kept = tx.keeps_rule("a customer's message is never forgotten", messages_stay(before, after))
+    proved require kept
 
-    kept_within_limit =
-      tx.keeps_rule("a chat is assigned only within its agent's limit", within_limit)
-    proved require kept_within_limit
+    // Who may be given work.
+    kept = tx.keeps_rule("an agent with no key is off shift", shift_needs_key(before, after))
+    proved require kept
+    kept = tx.keeps_rule(
+      "a chat is assigned only within its agent's limit",
+      assigns_within_limit(before, after),
+    )
+    proved require kept
 
-    place_is_kept = chats.all_changes(before.chats, (_, old_chat, chat) => {
-      chat?.place.status != :new or old_chat is none or old_chat?.place.status == :new
-    })
-
-    kept_place_is_kept =
-      tx.keeps_rule("a customer who has had an agent is never new again", place_is_kept)
-    proved require kept_place_is_kept
-
-    // Forgetting a message could leave a waiting customer parked, or further back in the line.
-    messages_stay = chats.all_changes(before.chats, (_, old_chat, new_chat) => {
-      (some(was), some(chat)) = (old_chat, new_chat) else return true
-      chat.rhythm.remembers_customer(was.rhythm)
-    })
-
-    kept_messages_stay = tx.keeps_rule("a customer's message is never forgotten", messages_stay)
-    proved require kept_messages_stay
-
-    agent_is_kept = chats.all_changes(before.chats, (id, old_chat, new_chat) => {
-      chat = new_chat else return true
-      chat.agent() == old_chat?.agent()
-        or (chat.stage() == :active and old_chat?.is_in_line() == true)
-        or (old_chat?.place.status is some(:active(from, _))
-          and adds_transfer(before, after, id, from, chat.agent(), tx.now))
-    })
-
-    kept_agent_is_kept =
-      tx.keeps_rule("a chat only changes agents from the line, or on the record", agent_is_kept)
-    proved require kept_agent_is_kept
-
-    rest_is_kept = chats.all_changes(before.chats, (_, old_chat, new_chat) => {
-      (some(was), some(chat)) = (old_chat, new_chat) else return true
-      if was.stage() != :active or chat.agent() == was.agent() { return true }
-      chat.demand() == was.demand()
-        and chat.rhythm.awaiting_since == was.rhythm.awaiting_since
-        and chat.clocks.heard_at == was.clocks.heard_at
-    })
-
-    kept_rest_is_kept =
-      tx.keeps_rule("a chat that changes hands keeps its demand, wait and silence", rest_is_kept)
-    proved require kept_rest_is_kept
-
-    was_overdue = transfers.all_changes(before.transfers, (_, _, row) => {
-      added = row else return true
-      added.cause != :unanswered
-        or (before.chats.get(added.chat) is some(chat) and is_overdue(chat, tx.now))
-    })
-
-    kept_was_overdue =
-      tx.keeps_rule("a chat only counts as unanswered once its time is up", was_overdue)
-    proved require kept_was_overdue
-
-    // Until the chat has another agent, it remembers whom it left, and when.
-    not_given_back = chats.all_changes(before.chats, (_, old_chat, new_chat) => {
-      (some(was), some(chat)) = (old_chat, new_chat) else return true
-      match (was.place.status, chat.place.status) {
-        (:active(agent, _), :passed_on(from, at)) => from == agent and at == tx.now
-        (:passed_on(from, at), :active(agent, _)) => agent != from or at + 120s <= tx.now
-        (:passed_on(_, _), _) | (_, :passed_on(_, _)) => chat.place.status == was.place.status
-        else => true
-      }
-    })
-
-    kept_not_given_back =
-      tx.keeps_rule("a chat that's passed on isn't given straight back", not_given_back)
-    proved require kept_not_given_back
-
-    stays_active = chats.all_changes(before.chats, (_, old_chat, new_chat) => {
-      (some(was), some(chat)) = (old_chat, new_chat) else return true
-      :active(id, _) = was.place.status else return true
-      chat.place.status == was.place.status
-        or chat.agent() != id  // The two rules above cover this.
-        or agents.get(id)?.is_on_shift == false
-        or (chat.stage() == :parked
-          and max(was.clocks.heard_at, chat.clocks.heard_at) + was.settings.park_after() <= tx.now)
-    })
-
-    kept_stays_active = tx.keeps_rule(
+    // How a chat leaves its agent.
+    kept = tx.keeps_rule(
+      "a chat only changes agents from the line, or on the record",
+      changes_agents_openly(before, after, tx.now),
+    )
+    proved require kept
+    kept = tx.keeps_rule(
+      "a chat that changes hands keeps its demand, wait and silence",
+      changes_hands_intact(before, after),
+    )
+    proved require kept
+    kept = tx.keeps_rule(
       "an agent's chat stays active until it's silent or the shift ends",
-      stays_active,
+      stays_active(before, after, tx.now),
     )
-    proved require kept_stays_active
+    proved require kept
+    kept = tx.keeps_rule(
+      "a chat that's passed on isn't given straight back",
+      is_not_given_back(before, after, tx.now),
+    )
+    proved require kept
+    kept = tx.keeps_rule(
+      "a chat only counts as unanswered once its time is up",
+      unanswered_was_overdue(before, after, tx.now),
+    )
+    proved require kept
+    kept =
+      tx.keeps_rule("an agent only gains time by answering", gains_no_time(before, after, tx.now))
+    proved require kept
 
-    gains_no_time = chats.all_changes(before.chats, (_, old_chat, new_chat) => {
-      (some(was), some(chat)) = (old_chat, new_chat) else return true
-      (some(began), some(since)) =
-        (was.rhythm.awaiting_since, chat.rhythm.awaiting_since) else return true
-      chat.agent() != was.agent()
-        or since > began
-        or chat.time_used(tx.now) >= was.time_used(tx.now)
-    })
+    // Returning customers go first.
+    kept = tx.keeps_rule(
+      "no new customer is served while a returning one waits",
+      serves_returning_first(before, after),
+    )
+    proved require kept
 
-    kept_gains_no_time = tx.keeps_rule("an agent only gains time by answering", gains_no_time)
-    proved require kept_gains_no_time
-
-    serves_nobody_new = chats.all_changes(before.chats, (_, old_chat, chat) => {
-      chat?.stage() is none | some(:new)
-        or old_chat?.stage() is some(:active | :parked | :returning)
-    })
-
-    returning_first = serves_nobody_new or not after.is_anyone_returning()
-    kept_returning_first =
-      tx.keeps_rule("no new customer is served while a returning one waits", returning_first)
-    proved require kept_returning_first
-
-    nobody_kept_waiting =
-      not agents_affected(before, after).any(id => after.keeps_someone_waiting(id))
+    nobody_kept_waiting = keeps_nobody_waiting(before, after)
     tx.guard_rule(
       "a returning customer doesn't wait while their agent has room",
       nobody_kept_waiting,
