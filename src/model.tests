@@ -1,5 +1,5 @@
 // A slow, plain dispatcher, written from README.md and NOTES.md. It imports none of the real code,
-// so that one slip can't change both. dispatch.tests runs the two side by side.
+// so that one slip can't change both. dispatch/center.tests runs the two side by side.
 
 pub data Agent { limit: Int, is_on_shift: Bool = true }
 
@@ -40,11 +40,12 @@ pub data Chat {
   settings: Topic,
   heard_at: Moment,
   wait_posted_at: Moment,  // When the wait was begun or partly answered, by the service's clock.
-  asked: List<Moment>,
-  answered: List<Moment> = [],
-  // The times of the same messages, without repeats or any that over fifty later ones overtook.
-  questions: List<Moment> = [],
-  replies: List<Moment> = [],
+  // The time of every message that was accepted. These say whose turn it is.
+  all_questions: List<Moment>,
+  all_replies: List<Moment> = [],
+  // The same, without repeats or any that over fifty later ones overtook. These give the pause.
+  counted_questions: List<Moment> = [],
+  counted_replies: List<Moment> = [],
   pause: Duration = 70s,
   stage: Stage = :new,
   agent: Text? = none,
@@ -62,7 +63,7 @@ pub data Chat {
 pub fn Chat.topic(self) -> Text { @named.sorted_by(((at, _)) => at).last()?.1 else "general" }
 
 pub fn Chat.awaiting_since(self) -> Moment? {
-  @asked.filter(ask => @answered.all(answer => answer <= ask)).min()
+  @all_questions.filter(ask => @all_replies.all(answer => answer <= ask)).min()
 }
 
 // Goes through the customer's messages by their times. A reply with the same time comes after.
@@ -83,14 +84,14 @@ fn pause_from(questions: [Moment], replies: [Moment]) -> Duration {
 }
 
 fn Chat.is_too_late(self, at: Moment) -> Bool {
-  (@questions + @replies).count(other => other > at) > 50
+  (@counted_questions + @counted_replies).count(other => other > at) > 50
 }
 
 fn Chat.remember(edit self, at: Moment, is_reply: Bool) {
   if @is_too_late(at) { return }
-  edit times = if is_reply { @replies } else { @questions }
+  edit times = if is_reply { @counted_replies } else { @counted_questions }
   _ = times.push_unique(at)
-  @pause = pause_from(@questions, @replies)
+  @pause = pause_from(@counted_questions, @counted_replies)
 }
 
 // The fewest points that cover the agent's share of the time.
@@ -175,9 +176,9 @@ fn Model.offer(edit self, id: Str, agent: Str, now: Moment) -> Bool {
   if @chats[id].agent != agent { @chats[id].spells = [] }
   chat = copy @chats[id]
   stint = Stint {
-    corrects_from: max(now, chat.answered.max() else now),
+    corrects_from: max(now, chat.all_replies.max() else now),
     spells: chat.spells,
-    questions: chat.asked.filter(ask => chat.answered.all(answer => answer <= ask)),
+    questions: chat.all_questions.filter(ask => chat.all_replies.all(answer => answer <= ask)),
   }
 
   @chats[id] = Chat {
@@ -208,7 +209,7 @@ fn Model.stop_keeping_room(edit self, id: Str, has_returned: Bool) {
 }
 
 fn Model.note_message(edit self, id: Str, at: Moment, topic: Text?, now: Moment) {
-  times = @chats[id].asked + @chats[id].answered
+  times = @chats[id].all_questions + @chats[id].all_replies
   if times.all(time => time < at) { @chats[id].heard_at = now }
   if topic is some(name) { _ = @chats[id].named.push_unique((at, name)) }
   @chats[id].settings = @topic(@chats[id].topic())
@@ -220,7 +221,7 @@ fn Model.report(edit self, id: Str, at: Moment, is_reply: Bool) {
   chat = copy @chats[id]
   (:active, some(agent)) = (chat.stage, chat.agent) else return
   var stint = chat.stint else never
-  is_overtaken = chat.answered.any(answer => answer > at or (is_reply and answer == at))
+  is_overtaken = chat.all_replies.any(answer => answer > at or (is_reply and answer == at))
   if is_overtaken and (at < stint.corrects_from or chat.is_too_late(at)) { return }
   edit times = if is_reply { stint.replies } else { stint.questions }
   _ = times.push_unique(at)
@@ -261,17 +262,17 @@ pub fn Model.customer_writes(edit self, id: Str, at: Moment, topic: Text?, now: 
       settings: Topic {},
       heard_at: now,
       wait_posted_at: now,
-      asked: [at],
+      all_questions: [at],
       moved_at: now,
     }
   }
 
   @report(id, at, is_reply: false)
   earlier = copy @chats[id]
-  needs_reply = earlier.answered.all(answer => answer <= at)
+  needs_reply = earlier.all_replies.all(answer => answer <= at)
   if needs_reply { @stop_keeping_room(id, has_returned: true) }
   @note_message(id, at, topic, now)
-  @chats[id].asked.push(at)
+  @chats[id].all_questions.push(at)
   @chats[id].remember(at, is_reply: false)
   if not needs_reply or earlier.awaiting_since() is not none { return }
 
@@ -288,7 +289,7 @@ pub fn Model.agent_writes(edit self, id: Str, at: Moment, topic: Text?, now: Mom
 
   @report(id, at, is_reply: true)
   @note_message(id, at, topic, now)
-  @chats[id].answered.push(at)
+  @chats[id].all_replies.push(at)
   @chats[id].remember(at, is_reply: true)
   if @chats[id].awaiting_since() != chat.awaiting_since() {
     @chats[id].wait_posted_at = now
