@@ -1,8 +1,9 @@
-// A rush at the built server, with real sockets and files: every agent fills the largest desk that
-// the limits allow, with the longest ids, and is handed it all back after a break. Then the server
-// is killed. Once it's back, every chat is passed on, and it takes a busy day's messages.
-// One desk's chats are first posted as far out of order as is put right.
-// Every other chat is urgent, and the whole line is read at the end.
+// A rush at the built server, with real sockets and files. Every other chat in it is urgent.
+//
+// Every agent fills the largest desk that the limits allow, with the longest ids, and is handed it
+// all back after a break. Then the server is killed. Once it's back, every chat is passed on, but
+// one desk's chats first get messages that are as far out of order as is put right. Last, it takes
+// a busy day's messages, and the whole line is read.
 //
 // It runs in an empty folder, with the program's path in PROGRAM and its address in URL.
 import exec
@@ -21,14 +22,14 @@ const chat_system_token = "chat-system-token-for-tests"
 data Hired is Json { key: Text }
 data Chat is Json { id: Text }
 data Waiting is Json { id: Text, status: Text, urgent: Bool, awaiting_since: Moment }
-data Line is Json { items: List<Waiting>, next: Text? }
 data Refused is Json { reason: Text }
 data Agent is Json { id: Text, load: Int, chats: List<Chat> }
-data Agents is Json { items: List<Agent> }
 data Tally is Json { replies: Int }
 data Report is Json { by_load: List<Tally> }
 data Transfer is Json { chat: Text }
-data Transfers is Json { items: List<Transfer>, next: Text? }
+
+data Page<T: Owned> { items: List<T>, next: Text? }
+Page<T: Json> is Json
 
 // Starts the server, and waits until it says that it's ready.
 fn start() -> exec.Child {
@@ -50,6 +51,16 @@ fn start() -> exec.Child {
 fn client(token: Str) -> web.Client {
   url = settings.url("URL") else panic("URL isn't set")
   web.Client { site: web.site(url), auth: web.bearer_from_secret(copy token, url) }
+}
+
+// Reads every page of a list. With an `agent`, it reads only their entries.
+fn read_all<T: Json + Owned>(caller: web.Client, list: Str, agent: Str = "") -> List<T> {
+  var items = List<T>(), cursor = ""
+  loop {
+    page = caller.get_json<Page<T>>("/{list}?agent={agent}&limit=200&cursor={cursor}")
+    items.append(take page.items)
+    cursor = page.next else return items
+  }
 }
 
 fn message_in(chat: Int) -> Text {
@@ -107,26 +118,14 @@ fn pass_on_again(supervisor: web.Client, first: web.Client, agents: [Agent]) {
     panic("an agent with only their own chats in line got another reason")
   }
 
-  var recorded = List<Text>(), cursor = ""
-  loop {
-    page = supervisor.get_json<Transfers>("/transfers?agent={first_id}&limit=200&cursor={cursor}")
-    recorded.append(page.items.map(transfer => transfer.chat))
-    cursor = page.next else break
-  }
-
-  if recorded.sorted() != chats.map(chat => chat.id).sorted() {
+  recorded = read_all<Transfer>(supervisor, "transfers", agent: first_id)
+  if recorded.map(transfer => transfer.chat).sorted() != chats.map(chat => chat.id).sorted() {
     panic("the record doesn't have each chat once")
   }
 }
 
 fn check_line(supervisor: web.Client) {
-  var line = List<Waiting>(), cursor = ""
-  loop {
-    page = supervisor.get_json<Line>("/line?limit=200&cursor={cursor}")
-    line.extend(page.items)
-    cursor = page.next else break
-  }
-
+  line = read_all<Waiting>(supervisor, "line")
   chat_count = agent_count * chats_each + 1 + messages_a_day / 20
   if line.size != chat_count or line.count(chat => chat.urgent) != chat_count / 2 {
     panic("the line doesn't have each chat, with its urgency")
@@ -170,7 +169,7 @@ fn main() {
 
   _ = exec.stop(server, :kill, 0s)
   server = start()
-  agents = supervisor.get_json<Agents>("/agents").items
+  agents = read_all<Agent>(supervisor, "agents")
   chat_ids = Set.of(agents.flat_map(agent => agent.chats.map(chat => chat.id)))
   if agents.any(agent => agent.load != 500) { panic("an agent's load is wrong") }
   if chat_ids.size != agent_count * chats_each { panic("a chat is lost or shared") }

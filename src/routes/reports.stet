@@ -4,12 +4,13 @@ import format
 import json { Json }
 import time { Seconds }
 import server/http { Request }
+import server/store
 import server/verbs { Verbs }
 import ../access { Supervisor }
 import ../delays { Tally }
 import ../names { Name }
 import ../refusal { LoggedRefusal }
-import ../state { database }
+import ../state { State, database }
 import ../transfer { Cause, Transfer }
 import ./views { Page, Paging, RefusalView, view_refusal }
 
@@ -20,6 +21,25 @@ pub fn add_routes(edit router: http.Router<Text>) {
 }
 
 data Whose is http.Query { agent: Name? }
+
+// Fails with 404 if it names an agent who doesn't exist.
+fn Whose.checked(self, state: State) -> Name? {
+  if @agent is some(id) { _ = state.agent(id) }
+  @agent
+}
+
+// A page of a log, or of just that agent's entries in it.
+fn newest_first<Entry: store.Row + store.DiskRow + Copy + Owned, By: store.Indexes<Text, Entry>, View: Owned>(
+  log: store.Table<Text, Entry, store.OnDisk, By>,
+  by_agent: pure fn(By) -> store.Index<Text>,
+  agent: Name?,
+  paging: Paging,
+  view: fn(Text, Entry) -> View?,
+) -> Page<View> {
+  Paging { cursor, limit } = paging
+  id = agent else return Page.of(log.all().reversed().page(cursor, limit, view))
+  Page.of(log.all_with_key(by_agent, id).reversed().page(cursor, limit, view))
+}
 
 data LoggedRefusalView is Json {
   agent: Text,
@@ -39,14 +59,8 @@ fn list_refusals(
   whose: Whose,
   paging: Paging,
 ) -> Page<LoggedRefusalView> {
-  Paging { cursor, limit } = paging
   database.read(request, state => {
-    agent = whose.agent
-      else return Page.of(state.refusals.all().reversed().page(cursor, limit, view_logged))
-
-    _ = state.agent(agent)
-    theirs = state.refusals.all_with_key(it => it.agent, agent)
-    Page.of(theirs.reversed().page(cursor, limit, view_logged))
+    newest_first(state.refusals, it => it.agent, whose.checked(state), paging, view_logged)
   })
 }
 
@@ -71,14 +85,8 @@ fn list_transfers(
   whose: Whose,
   paging: Paging,
 ) -> Page<TransferView> {
-  Paging { cursor, limit } = paging
   database.read(request, state => {
-    agent = whose.agent
-      else return Page.of(state.transfers.all().reversed().page(cursor, limit, view_transfer))
-
-    _ = state.agent(agent)
-    theirs = state.transfers.all_with_key(it => it.from, agent)
-    Page.of(theirs.reversed().page(cursor, limit, view_transfer))
+    newest_first(state.transfers, it => it.from, whose.checked(state), paging, view_transfer)
   })
 }
 
@@ -103,8 +111,7 @@ fn show_delays(_: Supervisor, request: Request, whose: Whose, span: Span) -> Del
   }
 
   database.read(request, state => {
-    if whose.agent is some(agent) { _ = state.agent(agent) }
-    owner: Text = whose.agent else delays.everyone
+    owner: Text = whose.checked(state) else delays.everyone
     var rows = state.delays.all().under(owner)
     if span.from is some(from) { rows = rows.from((owner, from.round_down(delays.period))) }
     if span.to is some(to) { rows = rows.before((owner, to)) }
