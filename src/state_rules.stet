@@ -162,7 +162,9 @@ fn serves_returning_first(before: State, after: State) -> Bool {
 fn State.is_anyone_returning(self) -> Bool {
   claim result == any id: Text { @chats.row(id)?.stage() == :returning }
 
-  not @chats.all_by(it => it.line).under(returning_rank).limit(1).keys().is_empty()
+  first = @chats.all_by(it => it.line).under(returning_rank).limit(1).keys()
+  prove every id in first { @chats.row(id)?.stage() == :returning }
+  not first.is_empty()
 }
 
 fn keeps_nobody_waiting(before: State, after: State) -> Bool {

@@ -42,6 +42,15 @@ spec fn is_assigned(before: Chat?, after: Chat?, agent_id: Str, now: Moment) -> 
     and chat.place.carry == if was.agent() == agent_id { was.place.carry } else { Carry() }
 }
 
+// Room that was kept for a customer is offered to them before anyone else.
+internal fn offer_kept_room(edit state: State, id: Str, agent_id: Str, now: Moment) {
+  proved require state.chats.row(id)?.place.status == :returning(agent_id)
+  claim is_handed_back(old state, state, agent_id, now)
+  claim if (old state).is_settled_but_for(agent_id) { state.is_settled_but_for(agent_id) }
+
+  _ = assign_if_room(edit state, id, agent_id, state.load(agent_id), now)
+}
+
 // Gives an agent each of their returning customers who fits, without being asked. It follows every
 // change that can free some of their room.
 internal fn hand_back(edit state: State, agent_id: Str, now: Moment) {

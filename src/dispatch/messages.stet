@@ -5,7 +5,7 @@ import ../message { Message }
 import ../names { Name }
 import ../state { State, frees_only_its_agent }
 import ../transcript { Transcript }
-import ./assigning { assign_if_room, hand_back }
+import ./assigning { hand_back, offer_kept_room }
 import ./reporting { keeps_replies, record_delays }
 
 const default_topic = "general"
@@ -65,9 +65,7 @@ pub fn hear(edit state: State, id: Str, message: Message, topic: Name?, now: Mom
   agent_id = chat.agent() else return
   if earlier.has_hold() and chat.is_in_line() {
     state.learn(earlier.topic.name, has_returned: true)
-
-    // The room was kept for this customer, so they're offered it before anyone else.
-    _ = assign_if_room(edit state, id, agent_id, state.load(agent_id), now)
+    offer_kept_room(edit state, id, agent_id, now)
   }
 
   hand_back(edit state, agent_id, now)
@@ -93,6 +91,14 @@ pub spec fn is_recorded(message: Message, before: Chat?, after: Chat?) -> Bool {
 
 // A customer's first message opens their chat. This fails if the message is refused.
 fn chat_that_takes(state: State, id: Str, message: Message, now: Moment) -> Chat {
+  claim if succeeds {
+    if state.chats.row(id) is some(chat) {
+      identical(result, chat)
+    } else {
+      result.place.status == :new
+    }
+  }
+
   if message.from == :customer and not state.chats.has(id) and not state.closed.has(id) {
     return Chat(default_topic, state.topic(default_topic).settings, message.at, now)
   }
