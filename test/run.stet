@@ -139,9 +139,9 @@ fn main() {
   var server = start()
   (supervisor, chat_system) = (client(supervisor_token), client(chat_system_token))
   for (topic, urgent) in [("general", false), ("fraud", true)] {
-    timing =
+    body =
       json.object().put("work_seconds", 1).put("park_after_seconds", 86_400).put("urgent", urgent)
-    put = web.Request { method: "PUT", body: :json(timing.finish()) }
+    put = web.Request { method: "PUT", body: :json(body.finish()) }
     _ = supervisor.request("/topics/{topic}", put)
   }
 
